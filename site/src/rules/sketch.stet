@@ -1,0 +1,198 @@
+// A sketch of one application: its boxes, the wires between them, the operations that must succeed
+// together, and the services that have been drawn round the boxes.
+import json { Json }
+
+pub const max_name_bytes = 120
+pub const max_rate = 1_000_000_000
+pub const max_coordinate = 1_000_000
+
+pub type BoxId = Int
+pub type ServiceId = Int
+pub type OperationId = Int
+
+// A box that hasn't been circled is still in the monolith. The rules treat that as one more
+// service.
+pub const monolith: ServiceId = 0
+
+pub type Name = Text where 1 <= it.size <= max_name_bytes, "must be 1 to 120 bytes"
+
+// How many times a minute something happens. A nightly job rounds to 0, and is still a dependency.
+pub type Rate = Int where 0 <= it <= max_rate
+
+pub type Coordinate = Int where -max_coordinate <= it <= max_coordinate
+pub data Spot { x: Coordinate, y: Coordinate }
+
+pub type BoxKind = module | table
+
+pub data Box {
+  name: Name,
+  kind: BoxKind,
+  spot: Spot,
+  home: ServiceId = monolith,
+  is_pinned: Bool = false,
+}
+
+pub table WireKind | verb: Str | target: BoxKind {
+  call             | "calls"   | :module
+  read             | "reads"   | :table
+  write            | "writes"  | :table
+}
+
+pub data Route { from: BoxId, to: BoxId, kind: WireKind }
+pub data Wire { route: Route, rate: Rate }
+pub data Operation { name: Name, members: Set<BoxId> }
+pub data Service { name: Name, hue: Int, is_collapsed: Bool = false }
+
+pub type Sketch {
+  pub readonly boxes: Map<BoxId, Box> = Map(),
+  pub readonly wires: List<Wire> = [],
+  pub readonly operations: Map<OperationId, Operation> = Map(),
+  pub readonly services: Map<ServiceId, Service> = Map(),
+  next_id: Int = 1,
+}
+  // Nothing refers to a box or a service that isn't there. A file is tested for this as it's read.
+  claim every wire in @wires { can_wire(@boxes, wire.route) },
+    "has a wire that can't join its boxes"
+  claim every _, operation in @operations {
+    every id in operation.members { @boxes.has(id) }
+  },
+    "has an operation on a box that isn't there"
+  claim every _, box in @boxes { box.home == monolith or @services.has(box.home) },
+    "has a box in a service that isn't there"
+  // allow(slow-guard): A sketch that a person can read has at most a few thousand wires.
+  claim every later in 0..@wires.size {
+    every earlier in 0..later { @wires[earlier].route != @wires[later].route }
+  },
+    "has the same wire twice"
+
+  // A new id has never been used, and is never the monolith's.
+  claim @next_id > monolith
+  claim every id, _ in @boxes { id < @next_id }
+  claim every id, _ in @operations { id < @next_id }
+  claim every id, _ in @services { monolith < id < @next_id }
+
+pub Sketch is Json
+
+pub fn Sketch.new() -> Sketch { Sketch {} }
+
+// A wire starts at a module. A call ends at another module, and a read or a write at a table.
+pub fn can_wire(boxes: Map<BoxId, Box>, route: Route) -> Bool {
+  from = boxes.get(route.from) else return false
+  to = boxes.get(route.to) else return false
+  route.from != route.to and from.kind == :module and to.kind == route.kind.target
+}
+
+pub fn Sketch.home(self, id: BoxId) -> ServiceId { @boxes.get(id)?.home else monolith }
+
+pub fn Sketch.is_pinned(self, id: BoxId) -> Bool { @boxes.get(id)?.is_pinned else false }
+
+pub fn Sketch.members(self, service: ServiceId) -> List<BoxId> {
+  @boxes.keys().filter(id => @home(id) == service)
+}
+
+pub fn Sketch.service_name(self, id: ServiceId) -> Text { @services.get(id)?.name else "Monolith" }
+
+// The methods that change a sketch do nothing if they're given something that has been removed.
+
+pub fn Sketch.add_box(edit self, name: Name, kind: BoxKind, spot: Spot) -> BoxId {
+  @boxes[@next_id] = Box { name, kind, spot }
+  @next_id += 1
+  @next_id - 1
+}
+
+pub fn Sketch.rename_box(edit self, id: BoxId, name: Name) {
+  if edit @boxes.get(id) is some(box) { box.name = name }
+}
+
+pub fn Sketch.place(edit self, id: BoxId, spot: Spot) {
+  if edit @boxes.get(id) is some(box) { box.spot = spot }
+}
+
+pub fn Sketch.pin(edit self, id: BoxId, is_pinned: Bool) {
+  if edit @boxes.get(id) is some(box) { box.is_pinned = is_pinned }
+}
+
+pub fn Sketch.remove_box(edit self, id: BoxId) {
+  @wires.retain(wire => wire.route.from != id and wire.route.to != id)
+  for _, edit operation in @operations { operation.members.retain(member => member != id) }
+  @boxes.retain((other, _) => other != id)
+  @drop_empty_services()
+}
+
+// Adds the wire, or changes its rate if it's there already.
+pub fn Sketch.set_wire(edit self, route: Route, rate: Rate) {
+  if not can_wire(@boxes, route) { return }
+  match @wires.find_where(wire => wire.route == route) {
+    some(at) => @wires[at].rate = rate
+    none => @wires.push(Wire { route, rate })
+  }
+}
+
+pub fn Sketch.remove_wire(edit self, route: Route) { @wires.retain(wire => wire.route != route) }
+
+pub fn Sketch.add_operation(edit self, name: Name, members: [BoxId]) -> OperationId {
+  @operations[@next_id] = Operation { name, members: Set.of(members.filter(id => @boxes.has(id))) }
+  @next_id += 1
+  @next_id - 1
+}
+
+pub fn Sketch.rename_operation(edit self, id: OperationId, name: Name) {
+  if edit @operations.get(id) is some(operation) { operation.name = name }
+}
+
+pub fn Sketch.set_operation_members(edit self, id: OperationId, members: [BoxId]) {
+  known = Set.of(members.filter(member => @boxes.has(member)))
+  if edit @operations.get(id) is some(operation) { operation.members = known }
+}
+
+pub fn Sketch.remove_operation(edit self, id: OperationId) {
+  @operations.retain((other, _) => other != id)
+}
+
+// Draws a new service round these boxes. It returns none if every one of them is pinned.
+pub fn Sketch.add_service(edit self, name: Name, hue: Int, members: [BoxId]) -> ServiceId? {
+  id = @next_id
+  @services[id] = Service { name, hue }
+  @next_id += 1
+  @assign(members, id)
+  if @services.has(id) { id } else { none }
+}
+
+// Puts boxes in a service. A pinned box stays where it is, and a service that's left empty goes.
+pub fn Sketch.assign(edit self, ids: [BoxId], to: ServiceId) {
+  claim identical(@wires, old @wires) and identical(@operations, old @operations)
+  claim every id: BoxId { @boxes.has(id) == (old @boxes).has(id) }
+  claim every id, box in old @boxes {
+    spec moves = ids.has(id) and not box.is_pinned and (to == monolith or (old @services).has(to))
+    @boxes.get(id) == if moves { Box { ..box, home: to } } else { box }
+  }
+
+  if to != monolith and not @services.has(to) { return }
+  for id, edit box in @boxes {
+    if ids.has(id) and not box.is_pinned { box.home = to }
+  }
+
+  @drop_empty_services()
+}
+
+pub fn Sketch.rename_service(edit self, id: ServiceId, name: Name) {
+  if edit @services.get(id) is some(service) { service.name = name }
+}
+
+pub fn Sketch.collapse(edit self, id: ServiceId, is_collapsed: Bool) {
+  if edit @services.get(id) is some(service) { service.is_collapsed = is_collapsed }
+}
+
+// Rubs out a boundary, so that all of its boxes are back in the monolith.
+pub fn Sketch.dissolve(edit self, id: ServiceId) {
+  for _, edit box in @boxes {
+    if box.home == id { box.home = monolith }
+  }
+
+  @drop_empty_services()
+}
+
+fn Sketch.drop_empty_services(edit self) {
+  homes = Set.of(@boxes.values().map(box => box.home))
+  @services.retain((id, _) => homes.has(id))
+}
