@@ -1,0 +1,111 @@
+// The arrows that are drawn. A collapsed service stands in for its members, so the wires inside it
+// are hidden, and those that cross its boundary are added together.
+import ./sketch { BoxId, ServiceId, Sketch, Wire }
+
+pub type End = box(BoxId) | service(ServiceId)
+
+// One arrow, whose rate is the total of all the wires that run between its ends.
+pub data Link { from: End, to: End, rate: Int }
+
+pub fn is_collapsed(sketch: Sketch, service: ServiceId) -> Bool {
+  sketch.services.get(service)?.is_collapsed else false
+}
+
+// What is drawn for a box, which is either the box or the collapsed service that hides it.
+pub fn end_of(sketch: Sketch, id: BoxId) -> End {
+  home = sketch.home(id)
+  if is_collapsed(sketch, home) { :service(home) } else { :box(id) }
+}
+
+pub fn runs_between(sketch: Sketch, wire: Wire, from: End, to: End) -> Bool {
+  end_of(sketch, wire.route.from) == from and end_of(sketch, wire.route.to) == to
+}
+
+// The traffic on the wires that go from the members of a service to any box outside it.
+spec fn leaving(sketch: Sketch, wires: [Wire], id: ServiceId) -> Int {
+  wires.sum(wire => {
+    (from, to) = (sketch.home(wire.route.from), sketch.home(wire.route.to))
+    if from == id and to != id { wire.rate } else { 0 }
+  })
+}
+
+spec fn entering(sketch: Sketch, wires: [Wire], id: ServiceId) -> Int {
+  wires.sum(wire => {
+    (from, to) = (sketch.home(wire.route.from), sketch.home(wire.route.to))
+    if from != id and to == id { wire.rate } else { 0 }
+  })
+}
+
+spec fn between(sketch: Sketch, wires: [Wire], from: End, to: End) -> Int {
+  wires.sum(wire => if runs_between(sketch, wire, from, to) { wire.rate } else { 0 })
+}
+
+pub fn sent(arrows: [Link], end: End) -> Int {
+  arrows.sum(link => if link.from == end { link.rate } else { 0 })
+}
+
+pub fn received(arrows: [Link], end: End) -> Int {
+  arrows.sum(link => if link.to == end { link.rate } else { 0 })
+}
+
+pub fn links(sketch: Sketch) -> List<Link> {
+  // A collapsed service's arrows total exactly the crossing wires of its members, each way.
+  claim every id, service in sketch.services {
+    if service.is_collapsed {
+      sent(result, :service(id)) == leaving(sketch, sketch.wires, id)
+        and received(result, :service(id)) == entering(sketch, sketch.wires, id)
+    }
+  }
+
+  // No traffic is shown on the wrong arrow, and no crossing wire is hidden, even if its rate is 0.
+  claim every link in result {
+    link.rate == between(sketch, sketch.wires, link.from, link.to)
+  }
+
+  claim every wire in sketch.wires {
+    sketch.home(wire.route.from) == sketch.home(wire.route.to)
+      or any link in result { runs_between(sketch, wire, link.from, link.to) }
+  }
+
+  var found = List<Link>()
+  for done, wire in sketch.wires {
+    invariant every id, service in sketch.services {
+      if service.is_collapsed {
+        found.sum(link => if link.from == :service(id) { link.rate } else { 0 })
+          == leaving(sketch, sketch.wires[..done], id)
+      }
+    }
+
+    invariant every id, service in sketch.services {
+      if service.is_collapsed {
+        found.sum(link => if link.to == :service(id) { link.rate } else { 0 })
+          == entering(sketch, sketch.wires[..done], id)
+      }
+    }
+
+    invariant every link in found {
+      link.from != link.to
+        and link.rate == between(sketch, sketch.wires[..done], link.from, link.to)
+    }
+
+    invariant every later in 0..found.size {
+      every earlier in 0..later {
+        found[earlier].from != found[later].from or found[earlier].to != found[later].to
+      }
+    }
+
+    invariant every other in sketch.wires[..done] {
+      end_of(sketch, other.route.from) == end_of(sketch, other.route.to)
+        or any link in found { runs_between(sketch, other, link.from, link.to) }
+    }
+
+    (from, to) = (end_of(sketch, wire.route.from), end_of(sketch, wire.route.to))
+    if from == to { continue }
+    match found.find_where(link => link.from == from and link.to == to) {
+      some(at) => found[at].rate += wire.rate
+      none => found.push(Link { from, to, rate: wire.rate })
+    }
+  }
+
+  found
+}
