@@ -1,0 +1,59 @@
+import ./samples { Recipe, add, circle, wire }
+
+// Puts each module in a service of its own, wires them by position, and names the steps.
+fn steps_for(names: [Text], calls: [(Int, Int, Int)]) -> List<Text> {
+  var sketch = Sketch()
+  ids = names.map(name => add(edit sketch, name))
+  for at, name in names {
+    if name != "Monolith" { _ = circle(edit sketch, name, [ids[at]]) }
+  }
+
+  for (from, to, rate) in calls { wire(edit sketch, ids[from], :call, ids[to], rate) }
+  extraction_order(sketch).map(step => step.map(id => sketch.service_name(id)).sorted().join("+"))
+}
+
+test "a service comes after those that it calls" {
+  expect steps_for([], []).is_empty()
+  expect steps_for(["A", "B", "C"], [(0, 1, 5), (1, 2, 5)]) == ["C", "B", "A"]
+}
+
+test "of two services that are ready, the quieter goes first" {
+  expect steps_for(["A", "B", "C"], [(0, 1, 900), (0, 2, 5)]) == ["C", "B", "A"]
+  expect steps_for(["A", "B", "C"], [(0, 1, 5), (0, 2, 900)]) == ["B", "C", "A"]
+}
+
+test "two circles that touch one way stay two steps" {
+  calls = [(0, 1, 1), (1, 0, 1), (1, 2, 1), (2, 3, 1), (3, 4, 1), (4, 2, 0)]
+  expect steps_for(["A", "B", "C", "D", "E"], calls) == ["C+D+E", "A+B"]
+}
+
+test "a circle can run through the monolith" {
+  calls = [(0, 1, 1), (1, 2, 1), (2, 0, 1)]
+  expect steps_for(["A", "Monolith", "B"], calls) == ["A+B+Monolith"]
+}
+
+// A slow and plain search, which shares no code with the order.
+fn reaches(sketch: Sketch, from: ServiceId, to: ServiceId, hops: Int = 4) -> Bool {
+  if from == to { return true }
+  hops > 0 and sketch.wires.any(it => {
+    (start, end) = (sketch.boxes[it.route.from].home, sketch.boxes[it.route.to].home)
+    start == from and end != from and reaches(sketch, end, to, hops: hops - 1)
+  })
+}
+
+test "services share a step only if each can reach the other" (recipe: Recipe, size: u8) {
+  var sketch = recipe.build()
+  for it in copy sketch.wires {
+    if sketch.wires.size > size { sketch.remove_wire(it.route) }
+  }
+
+  order = extraction_order(sketch)
+  listed = order.flatten()
+  expect Set.of(listed).size == listed.size and order.all(step => not step.is_empty())
+  for a in listed {
+    for b in listed {
+      are_together = order.any(step => step.has(a) and step.has(b))
+      expect are_together == (reaches(sketch, a, b) and reaches(sketch, b, a))
+    }
+  }
+}
