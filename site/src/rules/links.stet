@@ -109,3 +109,17 @@ pub fn links(sketch: Sketch) -> List<Link> {
 
   found
 }
+
+pub fn service_at(sketch: Sketch, end: End) -> ServiceId {
+  match end {
+    :box(id) => sketch.home(id)
+    :service(id) => id
+  }
+}
+
+pub fn name_at(sketch: Sketch, end: End) -> Text {
+  match end {
+    :box(id) => sketch.box_name(id)
+    :service(id) => sketch.service_name(id)
+  }
+}

@@ -90,6 +90,8 @@ pub fn Sketch.members(self, service: ServiceId) -> List<BoxId> {
   @boxes.keys().filter(id => @home(id) == service)
 }
 
+pub fn Sketch.box_name(self, id: BoxId) -> Text { @boxes.get(id)?.name else "A removed box" }
+
 pub fn Sketch.service_name(self, id: ServiceId) -> Text { @services.get(id)?.name else "Monolith" }
 
 // The methods that change a sketch do nothing if they're given something that has been removed.

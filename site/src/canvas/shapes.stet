@@ -1,0 +1,132 @@
+// The shapes on the canvas. Each passes its attributes and handlers to its outermost element.
+import icons { Icon }
+import ../drawing/geometry { Point }
+import ../drawing/scene {
+  Arrow, Card, Region, Tile, box_height, box_width, card_height, card_width,
+}
+import ../words
+
+// A table is a drum, whose lid is drawn over it.
+const drum = "M-64 -15A64 8 0 0 1 64 -15V15A64 8 0 0 1 -64 15Z"
+const lid = "M-64 -15A64 8 0 0 0 64 -15"
+
+pub view TileShape(tile: Tile, ...g) {
+  <g
+    class="tile"
+    class.tinted={tile.hue is not none}
+    style.--hue={tile.hue else 0}
+    transform="translate({Point.of(tile.box.spot).svg()})"
+    ...
+  >
+    <title>{tile.box.name}</title>
+    if tile.box.kind == :table {
+      <path class="body" d={drum}/>
+      <path class="lid" d={lid}/>
+    } else {
+      <Plate width={box_width} height={box_height} radius={9.0} class="body"/>
+    }
+    <text
+      class="name"
+      class.table={tile.box.kind == :table}
+      y={if tile.box.kind == :table { 7 } else { 0 }}
+    >
+      {words.shortened(tile.box.name, 14)}
+    </text>
+    if tile.box.is_pinned {
+      <Mark icon={icons.pin} x={-60.0} y={-20.0} class="pinned"/>
+    }
+    match tile.tie {
+      :whole => <Mark icon={icons.link} x={60.0} y={-20.0} class="whole"/>
+      :split => <Mark icon={icons.unlink} x={60.0} y={-20.0} class="split"/>
+      :untied => {}
+    }
+    if tile.writers > 0 {
+      <g class="writers" transform="translate(0 29)">
+        <Plate width={76.0} height={19.0} radius={9.5}/>
+        <text>"{tile.writers} writers"</text>
+      </g>
+    }
+  </g>
+}
+
+// A patch of bare canvas, which shows that a box isn't part of the service all round it.
+pub view Moat(tile: Tile) {
+  <g transform="translate({Point.of(tile.box.spot).svg()})">
+    <Plate width={box_width + 20.0} height={box_height + 22.0} radius={18.0} class="moat"/>
+  </g>
+}
+
+pub view RegionShape(region: Region, ...path) {
+  <path class="region" style.--hue={region.service.hue} d={region.outline.path()} .../>
+}
+
+pub view RegionLabel(region: Region, ...g) {
+  name = words.shortened(region.service.name, 24)
+  width = 30.0 + 9.0 * F64(name.char_count())
+
+  <g
+    class="region-label"
+    style.--hue={region.service.hue}
+    transform="translate({region.outline.crown().svg()})"
+    ...
+  >
+    <Plate width={width} height={28.0} radius={14.0} class="body"/>
+    <text>{name}</text>
+    if region.is_in_circle {
+      <Mark icon={icons.refresh_cw} x={width / 2.0 + 4.0} y={0.0} class="circle"/>
+    }
+  </g>
+}
+
+pub view CardShape(card: Card, ...g) {
+  <g
+    class="service-card"
+    style.--hue={card.service.hue}
+    transform="translate({card.frame.center.svg()})"
+    ...
+  >
+    <g transform="translate(0 7)">
+      <Plate width={card_width - 16.0} height={card_height} radius={16.0} class="behind"/>
+    </g>
+    <Plate width={card_width} height={card_height} radius={16.0} class="body"/>
+    <text class="name" y="-26">{words.shortened(card.service.name, 16)}</text>
+    <text class="total" y="4">"{words.per_minute(card.received)} in"</text>
+    <text class="total" y="25">"{words.per_minute(card.sent)} out"</text>
+    if card.is_in_circle {
+      <Mark icon={icons.refresh_cw} x={86.0} y={-42.0} class="circle"/>
+    }
+  </g>
+}
+
+pub view ArrowShape(arrow: Arrow, ...g) {
+  <g class="arrow" class.cut={arrow.is_cut} class.reads={arrow.only_reads} ...>
+    <path class="reach" d={arrow.curve.line()}/>
+    <path class="line" d={arrow.curve.line()} stroke-width={thickness(arrow.rate)}/>
+    <path class="head" d={arrow.curve.head()}/>
+  </g>
+}
+
+// Rates differ by thousands of times, so a line thickens with the number of digits.
+fn thickness(rate: Int) -> F64 {
+  (F64(rate + 1).log10() * 1.1 - 0.4).clamp(1.2, 5.0).round_to(1)
+}
+
+pub view RateLabel(arrow: Arrow, ...g) {
+  figure = arrow.rate.with_commas()
+
+  <g class="rate" class.cut={arrow.is_cut} transform="translate({arrow.curve.middle().svg()})" ...>
+    <Plate width={14.0 + 7.6 * F64(figure.size)} height={21.0} radius={10.5}/>
+    <text>{figure}</text>
+  </g>
+}
+
+view Plate(width: F64, height: F64, radius: F64, ...rect) {
+  <rect x={-width / 2.0} y={-height / 2.0} width={width} height={height} rx={radius} .../>
+}
+
+view Mark(icon: icons.Drawing, x: F64, y: F64, ...g) {
+  <g class="mark" transform="translate({x} {y})" ...>
+    <circle r="11"/>
+    <Icon name={icon} x="-7" y="-7" width="14" height="14"/>
+  </g>
+}
