@@ -1,6 +1,38 @@
+// A page on which engineers draw service boundaries round the modules and tables of one large
+// application, and see what each boundary would cut.
+import extra/panes { Pane, Panes }
 import ./canvas/canvas { Canvas }
-import ./example
+import ./panel/panel { Panel }
+import ./state/document
+
+const side_by_side = [
+  Pane { label: "Sketch", least: 320 },
+  Pane { label: "Analysis", size: 370, least: 330, most: 640, collapses: true },
+]
+
+const stacked = [Pane { label: "Sketch", least: 200 }, Pane { label: "Analysis", least: 100 }]
+
+var is_narrow = false
+
+task watch_width {
+  loop {
+    @is_narrow = Window.size().0 < 760
+    await Window.wait_for(["resize"])
+  }
+}
 
 view Page() {
-  <main class="app"><Canvas sketch={example.shop()}/></main>
+  <div class="app">
+    <main>
+      <Panes
+        panes={if @is_narrow { stacked } else { side_by_side }}
+        is_stacked={@is_narrow}
+        key={@is_narrow}
+      >
+        view pane(index) {
+          if index == 0 { <Canvas sketch={document.current}/> } else { <Panel/> }
+        }
+      </Panes>
+    </main>
+  </div>
 }

@@ -1,4 +1,7 @@
 // How figures and names are written on the page.
+import ./rules/cuts
+import ./rules/plan { Stage }
+import ./rules/sketch { BoxId, Route, ServiceId, Sketch, monolith }
 
 pub fn per_minute(rate: Int) -> Text { "{rate.with_commas()}/min" }
 
@@ -14,3 +17,42 @@ pub fn shortened(name: Str, most: Int) -> Text {
 }
 
 expect shortened("Résumés", 7) == "Résumés" and shortened("Résumés", 5) == "Résu…"
+
+// Joins names as a sentence would, as in "Cart, Tax and Search".
+pub fn listed(names: [Text]) -> Text {
+  last = names.last() else return ""
+  if names.size == 1 { last } else { "{names[..names.size - 1].join(", ")} and {last}" }
+}
+
+expect listed(["A"]) == "A" and listed(["A", "B", "C"]) == "A, B and C"
+
+pub fn service_names(sketch: Sketch, ids: [ServiceId]) -> Text {
+  listed(ids.map(id => if id == monolith { "the monolith" } else { sketch.service_name(id) }))
+}
+
+pub fn box_names(sketch: Sketch, ids: [BoxId]) -> Text {
+  listed(ids.map(id => sketch.box_name(id)))
+}
+
+pub fn route_text(sketch: Sketch, route: Route) -> Text {
+  "{sketch.box_name(route.from)} {route.kind.verb} {sketch.box_name(route.to)}"
+}
+
+// What happens at one step of the extraction.
+pub fn stage_text(sketch: Sketch, stage: Stage) -> Text {
+  needs = if stage.needs.is_empty() {
+    ""
+  } else {
+    " Depends on {service_names(sketch, stage.needs)}."
+  }
+
+  if stage.services == [monolith] { return "What's left stays where it is.{needs}" }
+
+  wires = stage.newly_cut.size.with_noun("wire", "wires")
+  cut = "Cuts {wires}, {per_minute(cuts.total_rate(stage.newly_cut))}.{needs}"
+  if stage.services.size == 1 {
+    cut
+  } else {
+    "These depend on each other in a circle, so they go together. {cut}"
+  }
+}

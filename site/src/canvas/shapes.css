@@ -1,8 +1,3 @@
-.tile, .region, .region-label, .service-card {
-  --strong: light-dark(oklch(0.5 0.13 var(--hue)), oklch(0.76 0.11 var(--hue)));
-  --soft: light-dark(oklch(0.985 0.012 var(--hue)), oklch(0.29 0.04 var(--hue)));
-}
-
 text { text-anchor: middle; dominant-baseline: central; fill: var(--foreground); font-size: 13px }
 
 .tile .body { fill: var(--card); stroke: var(--input); stroke-width: 1.5 }

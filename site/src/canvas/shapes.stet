@@ -57,7 +57,7 @@ pub view Moat(tile: Tile) {
 }
 
 pub view RegionShape(region: Region, ...path) {
-  <path class="region" style.--hue={region.service.hue} d={region.outline.path()} .../>
+  <path class="region tinted" style.--hue={region.service.hue} d={region.outline.path()} .../>
 }
 
 pub view RegionLabel(region: Region, ...g) {
@@ -65,7 +65,7 @@ pub view RegionLabel(region: Region, ...g) {
   width = 30.0 + 9.0 * F64(name.char_count())
 
   <g
-    class="region-label"
+    class="region-label tinted"
     style.--hue={region.service.hue}
     transform="translate({region.outline.crown().svg()})"
     ...
@@ -80,7 +80,7 @@ pub view RegionLabel(region: Region, ...g) {
 
 pub view CardShape(card: Card, ...g) {
   <g
-    class="service-card"
+    class="service-card tinted"
     style.--hue={card.service.hue}
     transform="translate({card.frame.center.svg()})"
     ...

@@ -1,0 +1,33 @@
+// The panel beside the canvas.
+import widgets/tabs
+import ./findings { Findings }
+import ./scoreboard { Scoreboard }
+import ./steps { Steps }
+
+table Tab | label: Str {
+  cuts    | "Cuts"
+  order   | "Order"
+}
+
+var open_tab = Tab.cuts
+
+pub view Panel() {
+  <aside class="panel" aria-label="Analysis">
+    <Scoreboard/>
+    <tabs.Tabs
+      id="analysis"
+      aria-label="Analysis"
+      items={Tab.all}
+      selected={@open_tab}
+      on.select={@open_tab = value}
+    >
+      view label(tab) { {tab.label} }
+    </tabs.Tabs>
+    <tabs.Panel id="analysis" class="panel-body" key={@open_tab}>
+      match @open_tab {
+        :cuts => <Findings/>
+        :order => <Steps/>
+      }
+    </tabs.Panel>
+  </aside>
+}

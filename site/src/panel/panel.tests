@@ -1,0 +1,36 @@
+import test_tabs { css, open_tab }
+
+with test_tabs
+
+test "the example's figures and cuts are those that were worked out by hand" {
+  tab = open_tab("/")
+  expect tab.texts(css(".scoreboard strong")) == ["7,188", "1", "1", "2"]
+  expect tab.texts(css("#operations li")) == [
+    "Reserve stock Needs a transaction across Ordering and Catalog Split",
+    "Place an order Whole",
+    "Take a payment Whole",
+  ]
+  expect tab.texts(css("#shared li")) == ["orders Written by Ordering and Billing 2 writers"]
+  expect tab.texts(css("#circles li")) == ["Billing Ordering Circle"]
+  expect tab.texts(css("#crossing li")) == [
+    "Pricing reads products Ordering → Catalog 3,200/min",
+    "Storefront calls Search Monolith → Catalog 2,400/min",
+    "Storefront calls Cart Monolith → Ordering 1,100/min",
+    "Inventory writes stock Ordering → Catalog 260/min",
+    "Checkout calls Payments Ordering → Billing 130/min",
+    "Shipping reads orders Monolith → Ordering 90/min",
+    "Refunds writes orders Billing → Ordering 8/min",
+  ]
+}
+
+test "the order lists the services of a circle together" {
+  tab = open_tab("/")
+  tab.click("Order")
+  expect tab.texts(css(".steps .tags")) == ["Catalog", "Billing Ordering", "Monolith"]
+  expect tab.texts(css(".steps p")) == [
+    "Cuts 3 wires, 5,860/min.",
+    "These depend on each other in a circle, so they go together. Cuts 4 wires, 1,328/min. Depends on Catalog.",
+    "What's left stays where it is. Depends on Catalog and Ordering.",
+  ]
+  expect tab.texts(css(".strands li")) == ["Billing → Ordering 8/min", "Ordering → Billing 130/min"]
+}

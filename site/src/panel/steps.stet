@@ -1,0 +1,44 @@
+// The Order tab, which lists the steps of the extraction.
+import ../rules/plan { Stage }
+import ../state/document
+import ../words
+import ./parts { ServiceTag }
+
+pub view Steps() {
+  live stages = plan.stages(document.current)
+
+  if document.current.services.is_empty() {
+    <p class="muted">
+      "Circle some boxes into a service, and the order to extract them shows here."
+    </p>
+  } else {
+    <p class="muted">
+      "Each service leaves after those that it depends on. Where there's a choice, the quieter one goes first."
+    </p>
+    <ol class="steps">
+      for at, stage in @stages key at { <Step stage={stage}/> }
+    </ol>
+  }
+}
+
+view Step(stage: Stage) {
+  <li class.circle={stage.services.size > 1}>
+    <div class="tags">
+      for id in stage.services { <ServiceTag id={id}/> }
+    </div>
+    <p>{words.stage_text(document.current, stage)}</p>
+    if not stage.strands.is_empty() {
+      <ul class="strands" aria-label="Dependencies in this circle">
+        for strand in stage.strands key strand.dependency {
+          (from, to) = (strand.dependency.from, strand.dependency.to)
+          <li>
+            <span>
+              "{document.current.service_name(from)} → {document.current.service_name(to)}"
+            </span>
+            <strong>{words.per_minute(strand.rate)}</strong>
+          </li>
+        }
+      </ul>
+    }
+  </li>
+}
