@@ -1,9 +1,11 @@
 // A page on which engineers draw service boundaries round the modules and tables of one large
 // application, and see what each boundary would cut.
 import extra/panes { Pane, Panes }
+import widgets/tooltips
 import ./canvas/canvas { Canvas }
 import ./panel/panel { Panel }
 import ./state/document
+import ./top_bar { TopBar }
 
 const side_by_side = [
   Pane { label: "Sketch", least: 320 },
@@ -23,6 +25,7 @@ task watch_width {
 
 view Page() {
   <div class="app">
+    <TopBar/>
     <main>
       <Panes
         panes={if @is_narrow { stacked } else { side_by_side }}
@@ -34,5 +37,6 @@ view Page() {
         }
       </Panes>
     </main>
+    <tooltips.Tooltips/>
   </div>
 }

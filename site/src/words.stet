@@ -1,6 +1,7 @@
 // How figures and names are written on the page.
 import ./rules/cuts
 import ./rules/plan { Stage }
+import ./rules/score { Score }
 import ./rules/sketch { BoxId, Route, ServiceId, Sketch, monolith }
 
 pub fn per_minute(rate: Int) -> Text { "{rate.with_commas()}/min" }
@@ -55,4 +56,30 @@ pub fn stage_text(sketch: Sketch, stage: Stage) -> Text {
   } else {
     "These depend on each other in a circle, so they go together. {cut}"
   }
+}
+
+pub data Effect { text: Text, is_gain: Bool }
+
+// What a suggested move would change. Only the traffic can get worse.
+pub fn effects(before: Score, after: Score) -> List<Effect> {
+  mended = before.split_operations - after.split_operations
+  freed = before.in_circles - after.in_circles
+  unshared = before.shared_tables - after.shared_tables
+  saved = before.traffic - after.traffic
+  traffic = if saved > 0 { "less" } else { "more" }
+  lines = [
+    (mended, "Makes {mended.with_noun("operation", "operations")} whole"),
+    (freed, "Frees {freed.with_noun("service", "services")} from a circle"),
+    (unshared, "Leaves {unshared.with_noun("shared table", "shared tables")} with one writer"),
+    (saved, "{per_minute(saved.abs())} {traffic} over the network"),
+  ]
+  lines.filter(((gain, _)) => gain != 0).map(((gain, text)) => Effect { text, is_gain: gain > 0 })
+}
+
+test "a move that costs traffic says so" {
+  before = Score { split_operations: 2, in_circles: 0, shared_tables: 0, traffic: 10 }
+  expect effects(before, Score { ..before, split_operations: 0, traffic: 1510 }) == [
+    Effect { text: "Makes 2 operations whole", is_gain: true },
+    Effect { text: "1,500/min more over the network", is_gain: false },
+  ]
 }

@@ -3,9 +3,11 @@ import widgets/tabs
 import ./findings { Findings }
 import ./scoreboard { Scoreboard }
 import ./steps { Steps }
+import ./suggestions { Suggestions }
 
 table Tab | label: Str {
   cuts    | "Cuts"
+  moves   | "Moves"
   order   | "Order"
 }
 
@@ -21,11 +23,17 @@ pub view Panel() {
       selected={@open_tab}
       on.select={@open_tab = value}
     >
-      view label(tab) { {tab.label} }
+      view label(tab) {
+        {tab.label}
+        if tab == :moves and not suggestions.offered.is_empty() {
+          <span class="badge primary" aria-hidden="true">{suggestions.offered.size}</span>
+        }
+      }
     </tabs.Tabs>
     <tabs.Panel id="analysis" class="panel-body" key={@open_tab}>
       match @open_tab {
         :cuts => <Findings/>
+        :moves => <Suggestions/>
         :order => <Steps/>
       }
     </tabs.Panel>

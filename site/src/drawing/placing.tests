@@ -1,0 +1,28 @@
+import ../rules/samples { Recipe }
+import ../rules/score { Score }
+
+test "a move's boxes land on free spots, and no other box changes" (recipe: Recipe) {
+  sketch = recipe.build()
+  for suggestion in moves.suggest(sketch).first_items(2) {
+    moved = carried_out(sketch, suggestion.move)
+    expect Score.of(moved) == suggestion.score
+    for id, box in moved.boxes {
+      if not suggestion.move.boxes.has(id) {
+        expect box == sketch.boxes[id]
+        continue
+      }
+
+      expect not frames_except(moved, id)
+        .any(it => it.overlaps(scene.box_frame(Point.of(box.spot))))
+    }
+  }
+}
+
+test "boxes that are added at one point don't cover each other" {
+  var sketch = Sketch()
+  for _ in 0..30 {
+    id = sketch.add_box("Box", :module, spot_near(sketch, Point { x: 0.0, y: 0.0 }))
+    frame = scene.box_frame(Point.of(sketch.boxes[id].spot))
+    expect not frames_except(sketch, id).any(it => it.overlaps(frame))
+  }
+}

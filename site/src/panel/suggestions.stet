@@ -1,0 +1,60 @@
+// The Moves tab, which offers single moves that would help.
+import icons { Icon }
+import ../drawing/placing
+import ../rules/moves { Suggestion }
+import ../rules/score { Score }
+import ../state/document
+import ../words
+import ./parts { ServiceTag }
+
+pub live offered = moves.suggest(document.current)
+
+pub view Suggestions() {
+  live now = Score.of(document.current)
+
+  if @offered.is_empty() {
+    <p class="muted">
+      if document.current.services.is_empty() {
+        "Circle some boxes into a service, and moves that would help show here."
+      } else {
+        "No single move would help. To do better, draw another boundary, unpin a box or change a wire."
+      }
+    </p>
+  } else {
+    <p class="muted">
+      "No move splits an operation or shifts a pinned box. The most helpful comes first."
+    </p>
+    <ul class="moves" tabindex="-1">
+      for suggestion in @offered key suggestion.move.boxes {
+        <Offer suggestion={suggestion} now={@now}/>
+      }
+    </ul>
+  }
+}
+
+view Offer(suggestion: Suggestion, now: Score) {
+  move = suggestion.move
+  names = words.box_names(document.current, move.boxes)
+
+  <li class="move">
+    <h3>"Move {names}"</h3>
+    <div class="tags">
+      <ServiceTag id={move.from}/>
+      <Icon name={icons.arrow_right} aria-label="to"/>
+      <ServiceTag id={move.to}/>
+    </div>
+    <ul class="effects">
+      for effect in words.effects(now, suggestion.score) key effect.text {
+        <li class={if effect.is_gain { "success" } else { "warning" }}>
+          {effect.text}
+        </li>
+      }
+    </ul>
+    <button
+      aria-label="Apply: move {names}"
+      on.click={document.set(placing.carried_out(document.current, move))}
+    >
+      "Apply"
+    </button>
+  </li>
+}
