@@ -30,7 +30,6 @@ pub data Card {
   key id: ServiceId,
   service: Service,
   frame: Frame,
-  size: Int,
   sent: Int,
   received: Int,
   is_in_circle: Bool,
@@ -52,19 +51,19 @@ pub fn Scene.of(sketch: Sketch) -> Scene {
   var regions = List<Region>(), cards = List<Card>()
   for id, service in sketch.services {
     members = frames_of(sketch, sketch.members(id))
-    bounds = Frame.around(members.map(frame => frame.center)) else continue
+    if members.is_empty() { continue }
     is_in_circle = in_circles.has(id)
     if service.is_collapsed {
-      frame = Frame { ..bounds, width: card_width, height: card_height }
+      frame = frame_at(sketch, :service(id))
       (sent, received) =
         (links.sent(all_links, :service(id)), links.received(all_links, :service(id)))
-      cards.push(Card { id, service, frame, size: members.size, sent, received, is_in_circle })
+      cards.push(Card { id, service, frame, sent, received, is_in_circle })
     } else {
       regions.push(Region { id, service, outline: Outline.around(members), is_in_circle })
     }
   }
 
-  Scene { arrows: arrows(sketch, all_links, cards), tiles: tiles(sketch, regions), regions, cards }
+  Scene { arrows: arrows(sketch, all_links), tiles: tiles(sketch, regions), regions, cards }
 }
 
 fn tiles(sketch: Sketch, regions: [Region]) -> List<Tile> {
@@ -99,7 +98,7 @@ fn ties_of(sketch: Sketch) -> Map<BoxId, Tie> {
   ties
 }
 
-fn arrows(sketch: Sketch, all_links: [links.Link], cards: [Card]) -> List<Arrow> {
+fn arrows(sketch: Sketch, all_links: [links.Link]) -> List<Arrow> {
   do_more_than_read = Set.of(sketch.wires.filter(wire => wire.route.kind != :read).map(wire => {
     (links.end_of(sketch, wire.route.from), links.end_of(sketch, wire.route.to))
   }))
@@ -108,16 +107,21 @@ fn arrows(sketch: Sketch, all_links: [links.Link], cards: [Card]) -> List<Arrow>
     from: link.from,
     to: link.to,
     rate: link.rate,
-    curve: Curve.between(frame_at(sketch, cards, link.from), frame_at(sketch, cards, link.to)),
+    curve: Curve.between(frame_at(sketch, link.from), frame_at(sketch, link.to)),
     is_cut: links.service_at(sketch, link.from) != links.service_at(sketch, link.to),
     only_reads: not do_more_than_read.has((link.from, link.to)),
   })
 }
 
-fn frame_at(sketch: Sketch, cards: [Card], end: End) -> Frame {
+// Where an arrow's end is drawn. A collapsed service sits in the middle of the boxes that it hides.
+pub fn frame_at(sketch: Sketch, end: End) -> Frame {
   match end {
     :box(id) => box_frame(Point.of(sketch.boxes[id].spot))
-    :service(id) => cards.first_where(card => card.id == id)?.frame else panic("it has a card")
+    :service(id) => {
+      centers = sketch.members(id).map(member => Point.of(sketch.boxes[member].spot))
+      bounds = Frame.around(centers) else panic("only a service that has boxes is drawn")
+      Frame { ..bounds, width: card_width, height: card_height }
+    }
   }
 }
 

@@ -1,0 +1,113 @@
+// What a drag across the canvas does to a sketch. The page applies a gesture to a copy while it's
+// under way, and to the sketch itself when it ends, so what's previewed is what happens.
+import ../drawing/geometry { Point }
+import ../drawing/outline { Outline }
+import ../drawing/scene
+import ../rules/links
+import ../rules/sketch { BoxId, Route, ServiceId, Sketch, can_wire, monolith }
+import ./naming
+import ./subject { Subject }
+
+// How far a box can stretch its service's boundary before it breaks away.
+const stretch = 150.0
+
+const first_rate = 100
+
+pub type Intent = carry_box(BoxId) | carry_service(ServiceId) | circle | tie | wire(from: BoxId)
+
+pub data Gesture { intent: Intent, trail: List<Point> } where trail.size > 0
+
+pub fn Gesture.end(self) -> Point { @trail[@trail.size - 1] }
+
+// Returns what the gesture has made, if anything.
+pub fn Gesture.apply(self, edit sketch: Sketch) -> Subject? {
+  offset = @end().minus(@trail[0])
+  match @intent {
+    :carry_box(id) => carry_box(edit sketch, id, offset)
+    :carry_service(id) => for member in sketch.members(id) { shift(edit sketch, member, offset) }
+    :circle => return circle(edit sketch, @enclosed(sketch))
+    :tie => return tie(edit sketch, @enclosed(sketch))
+    :wire(from) => return wire(edit sketch, from, try box_under(sketch, @end()))
+  }
+
+  none
+}
+
+// The boxes inside the loop. Going round a collapsed service takes in all of its boxes.
+pub fn Gesture.enclosed(self, sketch: Sketch) -> List<BoxId> {
+  sketch.boxes.keys().filter(id => {
+    outline.encloses(@trail, scene.frame_at(sketch, links.end_of(sketch, id)).center)
+  })
+}
+
+pub fn shift(edit sketch: Sketch, id: BoxId, offset: Point) {
+  spot = Point.of(sketch.boxes.get(id)?.spot else return).plus(offset).spot()
+  sketch.place(id, spot)
+}
+
+fn carry_box(edit sketch: Sketch, id: BoxId, offset: Point) {
+  start = Point.of(sketch.boxes.get(id)?.spot else return)
+  home = home_at(sketch, sketch.home(id), start.plus(offset))
+  shift(edit sketch, id, offset)
+  sketch.assign([id], home)
+}
+
+// The service that a box belongs to once it's dropped, by the boundaries as they were at the start.
+fn home_at(sketch: Sketch, home: ServiceId, point: Point) -> ServiceId {
+  if home != monolith and covers(sketch, home, point, 0.0) { return home }
+  if sketch.services.keys().last_where(id => covers(sketch, id, point, 0.0)) is some(id) {
+    return id
+  }
+
+  if home == monolith or sketch.members(home).size == 1 { return home }
+  if covers(sketch, home, point, stretch) { home } else { monolith }
+}
+
+fn covers(sketch: Sketch, service: ServiceId, point: Point, slack: F64) -> Bool {
+  members = sketch.members(service)
+  if members.is_empty() { return false }
+  if links.is_collapsed(sketch, service) {
+    return scene.frame_at(sketch, :service(service)).contains(point)
+  }
+
+  Outline.around(scene.frames_of(sketch, members)).contains(point, slack: slack)
+}
+
+// Makes these boxes one service. If they include the whole of a service, that one grows.
+pub fn circle(edit sketch: Sketch, ids: [BoxId]) -> Subject? {
+  homes = Set.of(ids.map(id => sketch.home(id))).keys()
+  whole = homes.filter(home => home != monolith and sketch.members(home).all(id => ids.has(id)))
+  if copy whole.max_by(home => sketch.members(home).size) is some(largest) {
+    sketch.assign(ids, largest)
+    return :service(largest)
+  }
+
+  if ids.all(id => sketch.is_pinned(id)) { return none }
+  :service(try sketch.add_service(naming.for_service(sketch, ids), naming.rarest_hue(sketch), ids))
+}
+
+fn tie(edit sketch: Sketch, ids: [BoxId]) -> Subject? {
+  if ids.size < 2 { return none }
+  :operation(
+    sketch.add_operation(naming.unused("New operation", naming.operation_names(sketch)), ids)
+  )
+}
+
+fn box_under(sketch: Sketch, point: Point) -> BoxId? {
+  sketch.boxes.keys().last_where(id => {
+    links.end_of(sketch, id) == :box(id)
+      and scene.frame_at(sketch, :box(id)).grown(8.0).contains(point)
+  })
+}
+
+// The wire follows the data, so one that's drawn from a table to a module is a read.
+fn wire(edit sketch: Sketch, from: BoxId, to: BoxId) -> Subject? {
+  routes = [
+    Route { from, to, kind: :call },
+    Route { from, to, kind: :write },
+    Route { from: to, to: from, kind: :read },
+  ]
+  route = copy try routes.first_where(it => can_wire(sketch.boxes, it))
+  if not sketch.wires.any(it => it.route == route) { sketch.set_wire(route, first_rate) }
+  Subject.of(sketch, route)
+}

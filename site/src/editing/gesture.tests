@@ -1,0 +1,61 @@
+import ../rules/samples { add }
+
+// Boxes 1 to 4 stand in a row, 200 apart from x = 0, and the first two are in Shop, which is 5.
+fn row() -> Sketch {
+  var sketch = Sketch()
+  for name in ["Cart", "Tax", "Mail"] { _ = add(edit sketch, name) }
+  _ = add(edit sketch, "letters", kind: :table)
+  _ = samples.circle(edit sketch, "Shop", [1, 2])
+  sketch
+}
+
+fn after(take sketch: Sketch, intent: Intent, trail: [(Int, Int)]) -> Sketch {
+  points = trail.map(((x, y)) => Point { x: F64(x), y: F64(y) })
+  _ = Gesture { intent, trail: points }.apply(edit sketch)
+  sketch
+}
+
+fn loop_between(left: Int, right: Int) -> List<(Int, Int)> {
+  [(left, -50), (right, -50), (right, 50), (left, 50)]
+}
+
+test "a box joins the service that it's dropped in, and breaks away if it's pulled far" {
+  expect after(row(), :carry_box(3), [(400, 0), (100, 10)]).home(3) == 5
+  expect after(row(), :carry_box(2), [(200, 0), (200, 150)]).home(2) == 5
+  expect after(row(), :carry_box(2), [(200, 0), (200, 250)]).home(2) == monolith
+}
+
+test "a pinned box can be carried about, but keeps its service" {
+  var sketch = row()
+  sketch.pin(2, true)
+  moved = after(sketch, :carry_box(2), [(200, 0), (200, 900)])
+  expect moved.home(2) == 5 and moved.boxes[2].spot.y == 900
+}
+
+test "a loop makes a service, or grows one that it goes all the way round" {
+  fresh = after(row(), :circle, loop_between(300, 700))
+  expect fresh.members(6) == [3, 4] and fresh.service_name(6) == "Mail"
+  expect fresh.services[6].hue != fresh.services[5].hue
+  expect after(row(), :circle, loop_between(-100, 500)).members(5) == [1, 2, 3]
+  expect after(row(), :circle, loop_between(100, 500)).members(6) == [2, 3]
+  expect after(row(), :circle, loop_between(900, 990)) == row()
+}
+
+test "a collapsed service is circled whole or not at all" {
+  var sketch = row()
+  sketch.collapse(5, true)
+  expect after(sketch, :circle, loop_between(150, 500)).members(6) == [3]
+  expect after(sketch, :circle, loop_between(50, 500)).members(5) == [1, 2, 3]
+}
+
+test "a wire's kind follows its ends" {
+  expect after(row(), :wire(1), [(400, 0)]).wires[0].route == Route { from: 1, to: 3, kind: :call }
+  expect after(row(), :wire(1), [(600, 0)]).wires[0].route == Route { from: 1, to: 4, kind: :write }
+  expect after(row(), :wire(4), [(0, 0)]).wires[0].route == Route { from: 1, to: 4, kind: :read }
+  expect after(row(), :wire(1), [(0, 0)]) == row() and after(row(), :wire(1), [(0, 90)]) == row()
+}
+
+test "an operation needs two boxes" {
+  expect after(row(), :tie, loop_between(300, 500)) == row()
+  expect after(row(), :tie, loop_between(300, 700)).operations[6].members.keys() == [3, 4]
+}

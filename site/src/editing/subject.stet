@@ -1,0 +1,23 @@
+// Something in a sketch that can be pressed or selected.
+import ../rules/links { End }
+import ../rules/sketch { BoxId, OperationId, Route, ServiceId, Sketch }
+
+pub type Subject =
+  | box(BoxId)
+  | service(ServiceId)
+  | arrow(from: End, to: End)
+  | operation(OperationId)
+
+// The arrow that a wire is drawn as a part of.
+pub fn Subject.of(sketch: Sketch, route: Route) -> Subject {
+  :arrow(links.end_of(sketch, route.from), links.end_of(sketch, route.to))
+}
+
+pub fn Subject.is_in(self, sketch: Sketch) -> Bool {
+  match self {
+    :box(id) => sketch.boxes.has(id)
+    :service(id) => sketch.services.has(id)
+    :arrow(from, to) => sketch.wires.any(wire => links.runs_between(sketch, wire, from, to))
+    :operation(id) => sketch.operations.has(id)
+  }
+}
