@@ -1,10 +1,10 @@
 // A page on which engineers draw service boundaries round the modules and tables of one large
 // application, and see what each boundary would cut.
 import extra/panes { Pane, Panes }
+import widgets/toasts
 import widgets/tooltips
-import ./canvas/canvas { Canvas }
+import ./canvas/board { Board }
 import ./panel/panel { Panel }
-import ./state/document
 import ./top_bar { TopBar }
 
 const side_by_side = [
@@ -33,10 +33,11 @@ view Page() {
         key={@is_narrow}
       >
         view pane(index) {
-          if index == 0 { <Canvas sketch={document.current}/> } else { <Panel/> }
+          if index == 0 { <Board/> } else { <Panel/> }
         }
       </Panes>
     </main>
+    <toasts.ToastList/>
     <tooltips.Tooltips/>
   </div>
 }

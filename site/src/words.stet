@@ -1,4 +1,6 @@
 // How figures and names are written on the page.
+import ./editing/gesture { Intent }
+import ./editing/subject { Subject }
 import ./rules/cuts
 import ./rules/plan { Stage }
 import ./rules/score { Score }
@@ -82,4 +84,18 @@ test "a move that costs traffic says so" {
     Effect { text: "Makes 2 operations whole", is_gain: true },
     Effect { text: "1,500/min more over the network", is_gain: false },
   ]
+}
+
+// Says why a gesture did less than someone may have expected.
+pub fn gesture_notice(sketch: Sketch, intent: Intent, enclosed: [BoxId], made: Subject?) -> Text? {
+  match (intent, made) {
+    (:circle, _) if enclosed.is_empty() => "There was no box inside that loop."
+    (:circle, _) => {
+      stayed = enclosed.filter(id => made != some(:service(sketch.home(id))))
+      if stayed.is_empty() { none } else { "A pin kept {box_names(sketch, stayed)} from moving." }
+    }
+    (:tie, none) => "An operation needs at least two boxes inside the loop."
+    (:wire(_), none) => "A wire joins a module to another module or to a table."
+    else => none
+  }
 }

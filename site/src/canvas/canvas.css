@@ -1,8 +1,7 @@
-#canvas {
-  display: block;
-  width: 100%;
-  height: 100%;
-  background: radial-gradient(var(--border) 1px, transparent 1.3px) 0 0 / 22px 22px, var(--canvas);
-  touch-action: none;
-  user-select: none;
-}
+/* What's panned past the edge still shows, under the toolbar and the legend. */
+#canvas { display: block; width: 100%; height: 100%; min-height: 0; overflow: visible; cursor: grab; touch-action: none; user-select: none }
+#canvas:active { cursor: grabbing }
+#canvas:not(.tool-move) { cursor: crosshair }
+
+.trail { fill: none; stroke: var(--ring); stroke-width: 2.5; stroke-dasharray: 2 7; stroke-linecap: round; stroke-linejoin: round; pointer-events: none }
+.trail.loop { fill: var(--ring); fill-opacity: 0.07 }

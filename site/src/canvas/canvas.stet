@@ -1,28 +1,79 @@
-// The canvas, which draws the sketch in layers.
+// The canvas, which draws the sketch in layers, and hands the pointer's events on.
+import extra/gestures
+import ../drawing/geometry { Point }
 import ../drawing/scene { Scene }
-import ../rules/sketch { Sketch }
+import ../editing/gesture { Gesture }
+import ../state/camera
+import ../state/document
+import ../state/pointer
 import ./shapes { ArrowShape, CardShape, Moat, RateLabel, RegionLabel, RegionShape, TileShape }
 
-pub view Canvas(sketch: Sketch) {
-  live drawn = Scene.of(sketch)
-  live frame = scene.whole_view(sketch)
+live drawn = Scene.of(pointer.preview)
 
+pub view Canvas() {
   <svg
     id="canvas"
-    viewBox="{@frame.left()} {@frame.top()} {@frame.width} {@frame.height}"
+    class="tool-{pointer.tool.name}"
+    viewBox="{camera.frame.left()} {camera.frame.top()} {camera.frame.width} {camera.frame.height}"
     role="group"
     aria-label="Sketch"
+    on.pointerdown={pointer.press(event)}
+    on.pointermove={pointer.drag(event)}
+    on.pointerup={pointer.lift(event)}
+    on.pointercancel={pointer.abandon()}
+    on.wheel.prevent={if pointer.underway is none { camera.follow(gestures.wheel(event), event) }}
   >
-    for region in @drawn.regions { <RegionShape region={region}/> }
-    for tile in @drawn.tiles {
-      if tile.is_enclave { <Moat tile={tile}/> }
-    }
-    for arrow in @drawn.arrows key (arrow.from, arrow.to) { <ArrowShape arrow={arrow}/> }
-    for tile in @drawn.tiles { <TileShape tile={tile}/> }
-    for card in @drawn.cards { <CardShape card={card}/> }
-    for arrow in @drawn.arrows key (arrow.from, arrow.to) {
-      if arrow.is_cut { <RateLabel arrow={arrow}/> }
-    }
-    for region in @drawn.regions { <RegionLabel region={region}/> }
+    <Regions/>
+    <Arrows/>
+    <Boxes/>
+    <Labels/>
+    if pointer.underway is some(gesture) { <Trail gesture={gesture}/> }
   </svg>
+}
+
+view Regions() {
+  for region in @drawn.regions {
+    <RegionShape region={region} on.pointerdown={pointer.aim(:service(region.id))}/>
+  }
+  for tile in @drawn.tiles {
+    if tile.is_enclave { <Moat tile={tile}/> }
+  }
+}
+
+view Arrows() {
+  for arrow in @drawn.arrows key (arrow.from, arrow.to) { <ArrowShape arrow={arrow}/> }
+}
+
+view Boxes() {
+  for card in @drawn.cards {
+    <CardShape card={card} on.pointerdown={pointer.aim(:service(card.id))}/>
+  }
+  for tile in @drawn.tiles {
+    <TileShape tile={tile} on.pointerdown={pointer.aim(:box(tile.id))}/>
+  }
+}
+
+view Labels() {
+  for arrow in @drawn.arrows key (arrow.from, arrow.to) {
+    if arrow.is_cut { <RateLabel arrow={arrow}/> }
+  }
+  for region in @drawn.regions {
+    <RegionLabel region={region} on.pointerdown={pointer.aim(:service(region.id))}/>
+  }
+}
+
+// The line that the pointer draws.
+view Trail(gesture: Gesture) {
+  match gesture.intent {
+    :circle | :tie => <path
+      class="trail loop"
+      d="M{gesture.trail.map(point => point.svg()).join("L")}"
+    />
+    :wire(from) => {
+      start = Point.of(document.current.boxes.get(from)?.spot else return)
+      edge = scene.box_frame(start).edge_toward(gesture.end())
+      <path class="trail" d="M{edge.svg()}L{gesture.end().svg()}"/>
+    }
+    :carry_box(_) | :carry_service(_) => {}
+  }
 }

@@ -1,8 +1,7 @@
 import test_tabs { BrowserTab, css, open_tab, role }
+import ../driving { figures }
 
 with test_tabs
-
-fn figures(tab: BrowserTab) -> List<Text> { tab.texts(css(".scoreboard strong")) }
 
 fn open_moves() -> BrowserTab {
   tab = open_tab("/")

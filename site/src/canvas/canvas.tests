@@ -1,0 +1,79 @@
+import test_tabs { css, open_tab }
+import ../driving { drag_over, figures, services, shipping_loop, trace_over }
+
+with test_tabs
+
+test "a loop shows its cost as it's drawn, and makes a service when it's let go" {
+  tab = open_tab("/")
+  tab.click("Circle")
+  trace_over(tab, shipping_loop)
+
+  // Shipping now calls Emails in the monolith, over the network.
+  expect figures(tab) == ["7,233", "1", "1", "2"]
+  expect tab.texts(css(".scoreboard .badge")) == ["+45"] and tab.is_disabled("Undo")
+
+  tab.pointer_up()
+  expect services(tab) == ["Catalog", "Ordering", "Billing", "Shipping"]
+  expect figures(tab) == ["7,233", "1", "1", "2"] and tab.count(css(".scoreboard .badge")) == 0
+  expect tab.attribute("Move", "aria-pressed") == "true"
+}
+
+test "a loop that's empty, or holds only a pinned box, says so" {
+  tab = open_tab("/")
+  tab.click("Circle")
+  drag_over(tab, [(800, 20), (900, 20), (900, 90)])
+  expect tab.is_visible("There was no box inside that loop.")
+  drag_over(tab, [(990, 400), (1090, 400), (1090, 480), (990, 480)])
+  expect tab.is_visible("A pin kept ledger from moving.") and tab.is_disabled("Undo")
+}
+
+test "dragging a box into another service is one step" {
+  tab = open_tab("/")
+  drag_over(tab, [(450, 350), (350, 330), (230, 300)])
+  expect figures(tab) == ["4,688", "1", "1", "2"]
+  tab.click("Undo")
+  expect figures(tab) == ["7,188", "1", "1", "2"] and tab.is_disabled("Undo")
+}
+
+test "a drag that's interrupted, or joined by a second finger, changes nothing" {
+  tab = open_tab("/")
+  tab.finger_down(css("#canvas"), 450.0, 350.0)
+  tab.finger_move(css("#canvas"), 230.0, 300.0)
+  expect figures(tab)[0] == "4,688"
+  tab.cancel_touch()
+  expect figures(tab)[0] == "7,188"
+
+  tab.finger_down(css("#canvas"), 450.0, 350.0)
+  tab.finger_move(css("#canvas"), 230.0, 300.0)
+  tab.finger_down(css("#canvas"), 800.0, 80.0, finger: 2)
+  tab.finger_up()
+  tab.finger_up(finger: 2)
+  expect figures(tab)[0] == "7,188" and tab.is_disabled("Undo")
+}
+
+test "a drawn wire and a tied operation are counted" {
+  tab = open_tab("/")
+  tab.click("Wire")
+  drag_over(tab, [(930, 340), (500, 100), (70, 30)])
+  expect figures(tab) == ["7,288", "1", "2", "3"]
+  drag_over(tab, [(70, 30), (190, 400)])
+  expect tab.is_visible("A wire joins a module to another module or to a table.")
+
+  tab.click("Tie")
+  drag_over(tab, [(860, 490), (1000, 490), (900, 740), (730, 740)])
+  expect figures(tab) == ["7,288", "2", "2", "3"]
+}
+
+test "a drag still finds its box after the view has been panned and zoomed" {
+  tab = open_tab("/")
+  whole = tab.attribute(css("#canvas"), "viewBox")
+  drag_over(tab, [(800, 80), (900, 120)])
+  tab.click("Zoom in")
+  expect tab.attribute(css("#canvas"), "viewBox") != whole and tab.is_disabled("Undo")
+
+  drag_over(tab, [(450, 350), (230, 300)])
+  expect figures(tab)[0] == "4,688"
+  expect tab.attribute(css(".tile", showing: "Pricing"), "transform") == "translate(230 300)"
+  tab.click("Show everything")
+  expect tab.attribute(css("#canvas"), "viewBox") == whole
+}

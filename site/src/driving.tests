@@ -1,0 +1,23 @@
+// Steps and questions that the page's tests share.
+import test_tabs { BrowserTab, css }
+
+// The traffic, and the counts of split operations, shared tables and services in a circle.
+pub fn figures(tab: BrowserTab) -> List<Text> { tab.texts(css(".scoreboard strong")) }
+
+pub fn services(tab: BrowserTab) -> List<Text> { tab.texts(css(".region-label")) }
+
+// Presses at the first point of the sketch, and drags through the rest without letting go.
+pub fn trace_over(tab: BrowserTab, points: [(Int, Int)]) {
+  for at, (x, y) in points {
+    tab.point_at(css("#canvas"), F64(x), F64(y))
+    if at == 0 { tab.pointer_down() }
+  }
+}
+
+pub fn drag_over(tab: BrowserTab, points: [(Int, Int)]) {
+  trace_over(tab, points)
+  tab.pointer_up()
+}
+
+// In the example, this goes round Shipping and shipments.
+pub const shipping_loop: List<(Int, Int)> = [(250, 640), (670, 640), (670, 740), (250, 740)]
