@@ -5,3 +5,9 @@
 
 .trail { fill: none; stroke: var(--ring); stroke-width: 2.5; stroke-dasharray: 2 7; stroke-linecap: round; stroke-linejoin: round; pointer-events: none }
 .trail.loop { fill: var(--ring); fill-opacity: 0.07 }
+
+.handle { outline: none }
+.handle:hover :global(.body) { stroke-width: 2.5 }
+.handle:is([aria-pressed=true], :focus-visible) :global(.body) { stroke: var(--foreground); stroke-width: 3 }
+.handle:focus-visible :global(.body) { stroke-dasharray: 6 3 }
+#canvas .selected { fill-opacity: 0.17; stroke-opacity: 1; stroke-width: 2.5 }

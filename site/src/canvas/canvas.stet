@@ -3,6 +3,8 @@ import extra/gestures
 import ../drawing/geometry { Point }
 import ../drawing/scene { Scene }
 import ../editing/gesture { Gesture }
+import ../editing/subject { Subject }
+import ../state/attention
 import ../state/camera
 import ../state/document
 import ../state/pointer
@@ -33,7 +35,11 @@ pub view Canvas() {
 
 view Regions() {
   for region in @drawn.regions {
-    <RegionShape region={region} on.pointerdown={pointer.aim(:service(region.id))}/>
+    <RegionShape
+      region={region}
+      class.selected={attention.selected == :service(region.id)}
+      on.pointerdown={pointer.aim(:service(region.id))}
+    />
   }
   for tile in @drawn.tiles {
     if tile.is_enclave { <Moat tile={tile}/> }
@@ -46,11 +52,31 @@ view Arrows() {
 
 view Boxes() {
   for card in @drawn.cards {
-    <CardShape card={card} on.pointerdown={pointer.aim(:service(card.id))}/>
+    <Handle subject={:service(card.id)} label="{card.service.name} service">
+      <CardShape card={card}/>
+    </Handle>
   }
   for tile in @drawn.tiles {
-    <TileShape tile={tile} on.pointerdown={pointer.aim(:box(tile.id))}/>
+    <Handle subject={:box(tile.id)} label="{tile.box.name} {tile.box.kind.name}">
+      <TileShape tile={tile}/>
+    </Handle>
   }
+}
+
+// Makes a shape something that can be selected, by the pointer or the keyboard.
+view Handle(subject: Subject, label: Str, children: view()) {
+  <g
+    class="handle"
+    role="button"
+    tabindex="0"
+    aria-label={label}
+    aria-pressed={attention.selected == subject}
+    on.pointerdown={pointer.aim(subject)}
+    on.keydown.enter={attention.select(subject)}
+    on.keydown.space.prevent={attention.select(subject)}
+  >
+    children()
+  </g>
 }
 
 view Labels() {
@@ -58,7 +84,9 @@ view Labels() {
     if arrow.is_cut { <RateLabel arrow={arrow}/> }
   }
   for region in @drawn.regions {
-    <RegionLabel region={region} on.pointerdown={pointer.aim(:service(region.id))}/>
+    <Handle subject={:service(region.id)} label="{region.service.name} service">
+      <RegionLabel region={region}/>
+    </Handle>
   }
 }
 

@@ -21,3 +21,15 @@ pub fn Subject.is_in(self, sketch: Sketch) -> Bool {
     :operation(id) => sketch.operations.has(id)
   }
 }
+
+// Removing a service keeps its boxes, and removing an arrow takes every wire that it stands for.
+pub fn Subject.remove_from(self, edit sketch: Sketch) {
+  match self {
+    :box(id) => sketch.remove_box(id)
+    :service(id) => sketch.dissolve(id)
+    :arrow(from, to) => for wire in links.wires_between(sketch, from, to) {
+      sketch.remove_wire(wire.route)
+    }
+    :operation(id) => sketch.remove_operation(id)
+  }
+}

@@ -1,21 +1,28 @@
-// The Cuts tab, which lists what the boundaries would cut.
+// Lists of what the boundaries would cut, either all of them or just one service's.
 import ../rules/cuts
 import ../rules/order
-import ../rules/sketch { Wire }
+import ../rules/sketch { OperationId, ServiceId, Wire }
 import ../state/document
 import ../words
 import ./parts { Listing, Row, ServiceTag }
 
-pub view Findings() {
-  <Operations/>
-  <SharedTables/>
-  <Circles/>
-  <CrossingWires/>
+pub view Findings(about: ServiceId? = none) {
+  <Operations about={about}/>
+  <SharedTables about={about}/>
+  <Circles about={about}/>
+  <CrossingWires about={about}/>
 }
 
-view Operations() {
-  live split = cuts.split_operations(document.current)
-  live ids = document.current.operations.keys().sorted_by(id => not @split.has(id))
+fn concerns(about: ServiceId?, services: [ServiceId]) -> Bool {
+  services.has(about else return true)
+}
+
+fn services_of(id: OperationId) -> List<ServiceId> {
+  cuts.services_of(document.current, document.current.operations.get(id) else return []).keys()
+}
+
+view Operations(about: ServiceId?) {
+  live ids = document.current.operations.keys().filter(id => concerns(about, services_of(id)))
 
   <Listing
     id="operations"
@@ -23,34 +30,36 @@ view Operations() {
     size={@ids.size}
     empty="No operations are marked."
   >
-    for id in @ids {
-      operation = document.current.operations[id]
-      services =
-        words.service_names(document.current, cuts.services_of(document.current, operation).keys())
-      <Row>
-        <span>
-          {operation.name}
-          if @split.has(id) { <small>"Needs a transaction across {services}"</small> }
-        </span>
-        if @split.has(id) {
-          <span class="badge danger">"Split"</span>
-        } else {
-          <span class="badge success">"Whole"</span>
-        }
-      </Row>
-    }
+    for id in @ids.sorted_by(id => services_of(id).size <= 1) { <OperationRow id={id}/> }
   </Listing>
 }
 
-view SharedTables() {
-  live shared = cuts.shared_tables(document.current)
+pub view OperationRow(id: OperationId) {
+  operation = document.current.operations.get(id) else return
+  services = services_of(id)
 
-  <Listing
-    id="shared"
-    title="Tables with several writers"
-    size={@shared.size}
-    empty="No table is written by two services."
-  >
+  <Row>
+    if services.size > 1 {
+      <span>
+        {operation.name}
+        <small>
+          "Needs a transaction across {words.service_names(document.current, services)}"
+        </small>
+      </span>
+      <span class="badge danger">"Split"</span>
+    } else {
+      <span>{operation.name}</span>
+      <span class="badge success">"Whole"</span>
+    }
+  </Row>
+}
+
+view SharedTables(about: ServiceId?) {
+  live shared = cuts.shared_tables(document.current).filter((id, writers) => {
+    concerns(about, writers.keys() + [document.current.home(id)])
+  })
+
+  <Listing id="shared" title="Tables with several writers" size={@shared.size} empty="None.">
     for id, writers in @shared {
       <Row>
         <span>
@@ -63,15 +72,11 @@ view SharedTables() {
   </Listing>
 }
 
-view Circles() {
-  live circles = order.circles(order.extraction_order(document.current))
+view Circles(about: ServiceId?) {
+  live circles =
+    order.circles(order.extraction_order(document.current)).filter(it => concerns(about, it))
 
-  <Listing
-    id="circles"
-    title="Dependency circles"
-    size={@circles.size}
-    empty="No services depend on each other in a circle."
-  >
+  <Listing id="circles" title="Dependency circles" size={@circles.size} empty="None.">
     for at, circle in @circles key at {
       <Row>
         <span class="tags">
@@ -83,16 +88,14 @@ view Circles() {
   </Listing>
 }
 
-view CrossingWires() {
-  live wires = cuts.crossing_wires(document.current)
+view CrossingWires(about: ServiceId?) {
+  live wires = cuts.crossing_wires(document.current).filter(wire => {
+    concerns(about, [document.current.home(wire.route.from), document.current.home(wire.route.to)])
+  })
+
   live busiest = max(@wires.first()?.rate else 0, 1)
 
-  <Listing
-    id="crossing"
-    title="Wires over the network"
-    size={@wires.size}
-    empty="No wire crosses a boundary."
-  >
+  <Listing id="crossing" title="Wires over the network" size={@wires.size} empty="None.">
     for wire in @wires key wire.route { <CrossingWire wire={wire} busiest={@busiest}/> }
   </Listing>
 }

@@ -123,3 +123,7 @@ pub fn name_at(sketch: Sketch, end: End) -> Text {
     :service(id) => sketch.service_name(id)
   }
 }
+
+pub fn wires_between(sketch: Sketch, from: End, to: End) -> List<Wire> {
+  sketch.wires.filter(wire => runs_between(sketch, wire, from, to))
+}

@@ -6,8 +6,11 @@ import ../rules/sketch { Sketch }
 
 var history = undo.History<Sketch>.new(max_steps: 200)
 
+// What the latest step was a burst of, such as typing in one field, if it can still be added to.
+var burst: Text? = none
+
 // Undo would erase another tab's work, so a change from there ends the history.
-live slot = storage.slot("sketch", example.shop(), on.outside_change: @history.clear())
+live slot = storage.slot("sketch", example.shop(), on.outside_change: forget_history())
 
 pub live current = @slot.value
 pub live can_undo = @history.can_undo()
@@ -24,15 +27,36 @@ pub fn change<R: Owned>(make_change: fn(edit Sketch) -> R) -> R {
 pub fn set(sketch: Sketch) {
   if sketch == @current { return }
   @history.record(@current)
+  save(sketch)
+}
+
+// Makes a change that shares a step with those just before it that had the same label.
+pub fn change_in_burst(label: Str, make_change: fn(edit Sketch)) {
+  var changed = copy @current
+  make_change(edit changed)
+  if changed == @current { return }
+  if @burst == label { save(changed) } else { set(changed) }
+  @burst = label
+}
+
+pub fn end_burst() { @burst = none }
+
+fn save(sketch: Sketch) {
   @slot.set(sketch)
+  end_burst()
+}
+
+fn forget_history() {
+  @history.clear()
+  end_burst()
 }
 
 pub fn step_back() {
   var sketch = copy @current
-  if @history.undo(edit sketch) { @slot.set(sketch) }
+  if @history.undo(edit sketch) { save(sketch) }
 }
 
 pub fn step_forward() {
   var sketch = copy @current
-  if @history.redo(edit sketch) { @slot.set(sketch) }
+  if @history.redo(edit sketch) { save(sketch) }
 }

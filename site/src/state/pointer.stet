@@ -1,11 +1,13 @@
 // The chosen tool, and the gesture that's under way on the canvas.
-import extra/gestures { Pointers }
+import extra/gestures { Pointers, Taps }
 import widgets/toasts
 import ../drawing/geometry { Point }
 import ../editing/gesture { Gesture, Intent }
 import ../editing/subject { Subject }
+import ../rules/links
 import ../rules/sketch { Sketch }
 import ../words
+import ./attention
 import ./camera
 import ./document
 
@@ -23,6 +25,7 @@ pub var tool = Tool.move
 pub var underway: Gesture? = none
 
 var pointers = Pointers.new()
+var taps = Taps.new()
 var aimed_at: Subject? = none
 var pressed: Press? = none
 
@@ -84,9 +87,16 @@ fn intent_for(subject: Subject?) -> Intent? {
 }
 
 pub fn lift(event: PointerEvent) {
-  @pointers.lift(event)
-  @pressed = none
+  is_tap = @pointers.lift(event)
+  if @pressed.take() is some(start) and is_tap { tap(start.subject, @taps.is_double(event)) }
   if @underway.take() is some(gesture) { finish(gesture) }
+}
+
+fn tap(subject: Subject?, is_double: Bool) {
+  attention.select(subject)
+  if is_double and subject is some(:service(id)) {
+    document.change((edit it) => it.collapse(id, not links.is_collapsed(it, id)))
+  }
 }
 
 // Drops the gesture, and leaves the sketch as it was.
@@ -101,5 +111,7 @@ fn finish(gesture: Gesture) {
     toasts.show(notice)
   }
 
-  if made is not none and @tool != :wire { @tool = :move }
+  if made is none { return }
+  attention.select(made, is_fresh: @tool != :circle)
+  if @tool != :wire { @tool = :move }
 }

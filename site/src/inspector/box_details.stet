@@ -1,0 +1,57 @@
+// The inspector for a module or a table.
+import icons { Icon }
+import ../drawing/placing
+import ../editing/gesture
+import ../editing/naming
+import ../rules/sketch { Box, BoxId, ServiceId, monolith }
+import ../state/attention
+import ../state/document
+import ./fields { NameField }
+
+pub view BoxDetails(id: BoxId) {
+  box = document.current.boxes.get(id) else return
+
+  <NameField
+    saved={box.name}
+    taken={naming.box_names(document.current, box.kind).filter(name => name != box.name)}
+    on.rename={document.change_in_burst("name of {id}", (edit it) => it.rename_box(id, value))}
+  />
+  <HomeField id={id} box={box}/>
+  <label>
+    <input
+      type="checkbox"
+      role="switch"
+      checked={box.is_pinned}
+      on.change={document.change((edit it) => it.pin(id, checked))}
+    />
+    "Pin it to this service"
+  </label>
+}
+
+view HomeField(id: BoxId, box: Box) {
+  fn send_to(service: ServiceId) {
+    document.change((edit it) => {
+      it.assign([id], service)
+      it.place(id, placing.spot_at_home(it, id))
+    })
+  }
+
+  <div class="beside">
+    <label>
+      "Service"
+      <select value={box.home} disabled={box.is_pinned} on.change={send_to(value)}>
+        <option value={monolith}>"Monolith"</option>
+        for service_id, service in document.current.services {
+          <option value={service_id}>{service.name}</option>
+        }
+      </select>
+    </label>
+    <button
+      disabled={box.is_pinned}
+      on.click={attention.select(document.change((edit it) => gesture.circle(edit it, [id])))}
+    >
+      <Icon name={icons.lasso}/>
+      "Circle it alone"
+    </button>
+  </div>
+}

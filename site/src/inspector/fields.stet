@@ -1,0 +1,46 @@
+// Fields that change the sketch as they're typed in, so that nothing is lost however they're left.
+// While one is blank or holds a mistake, the sketch has the value from before the typing began.
+import unicode
+import ../editing/naming
+import ../rules/sketch { Name }
+import ../state/attention
+import ../state/document
+
+// The field of something new starts out empty, so that its first name needn't be deleted.
+pub view NameField(saved: Name, taken: [Text], on.rename: Name) {
+  var typed: Text? = if attention.is_fresh { "" } else { none }
+  var before = saved
+  live problem = problem_with(unicode.trim(@typed else ""), taken)
+
+  fn enter(text: Str) {
+    if @typed is none { @before = saved }
+    @typed = text
+    on.rename(if @problem is none { Name.of(unicode.trim(text)) else @before } else { @before })
+  }
+
+  fn leave() {
+    @typed = none
+    document.end_burst()
+  }
+
+  <label>
+    "Name"
+    <input
+      value={@typed else saved}
+      placeholder={saved}
+      autocomplete="off"
+      autofocus={attention.is_fresh}
+      aria-invalid={@problem is not none}
+      on.input={enter(value)}
+      on.blur={leave()}
+      on.keydown.enter={Window.focus("inspector")}
+    />
+  </label>
+  if @problem is some(message) { <small class="danger" role="alert">{message}</small> }
+}
+
+fn problem_with(name: Str, taken: [Text]) -> Text? {
+  if name.is_empty() { return none }
+  if Name.of(name) is none { return "That name is too long." }
+  if naming.is_taken(name, taken) { "That name is taken." } else { none }
+}

@@ -1,0 +1,49 @@
+// The details of what's selected, which take the place of the panel's tabs.
+import icons { Icon }
+import ../editing/subject { Subject }
+import ../rules/sketch { Sketch }
+import ../state/attention
+import ../state/document
+import ./box_details { BoxDetails }
+import ./service_details { ServiceDetails }
+
+pub view Inspector(subject: Subject) {
+  <section id="inspector" aria-label="Details" tabindex="-1">
+    <header>
+      <button
+        class="ghost icon"
+        aria-label="Back"
+        data-tip="Back"
+        on.click={attention.select(none)}
+      >
+        <Icon name={icons.arrow_left}/>
+      </button>
+      <h2>{heading(document.current, subject)}</h2>
+      <button
+        class="ghost small danger"
+        on.click={document.change((edit it) => subject.remove_from(edit it))}
+      >
+        <Icon name={icons.trash_2}/>
+        if subject is :service(_) { "Remove boundary" } else { "Delete" }
+      </button>
+    </header>
+    <div class="panel-body"><Details subject={subject}/></div>
+  </section>
+}
+
+view Details(subject: Subject) {
+  match subject {
+    :box(id) => <BoxDetails id={id}/>
+    :service(id) => <ServiceDetails id={id}/>
+    :arrow(_, _) | :operation(_) => {}
+  }
+}
+
+fn heading(sketch: Sketch, subject: Subject) -> Text {
+  match subject {
+    :box(id) => if sketch.boxes.get(id)?.kind == :table { "Table" } else { "Module" }
+    :service(_) => "Service"
+    :arrow(_, _) => "Wires"
+    :operation(_) => "Operation"
+  }
+}

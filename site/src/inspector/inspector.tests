@@ -1,0 +1,83 @@
+import test_tabs { css, open_tab, role }
+import ../driving { figures, services }
+
+with test_tabs
+
+test "a collapsed service shows the totals of its members' crossing wires" {
+  tab = open_tab("/")
+  tab.press_in("Ordering service", "enter")
+  tab.click("Collapse it into one box")
+
+  // In come 1,100 + 90 + 8, and out go 3,200 + 260 + 130.
+  expect tab.texts(css(".service-card text")) == ["Ordering", "1,198/min in", "3,590/min out"]
+  expect tab.count(css(".tile")) == 14 and figures(tab) == ["7,188", "1", "1", "2"]
+
+  tab.press_in("Catalog service", "enter")
+  tab.click("Collapse it into one box")
+  expect tab.texts(css(".rate")) == ["2,400", "1,100", "3,460", "130", "8", "90"]
+}
+
+test "a double click collapses a service, and another opens it" {
+  tab = open_tab("/")
+  tab.double_click("Billing service")
+  expect tab.texts(css(".service-card text")) == ["Billing", "130/min in", "8/min out"]
+  tab.double_click("Billing service")
+  expect services(tab) == ["Catalog", "Ordering", "Billing"]
+}
+
+test "a service lists only what its own boundary cuts, and removing it keeps its boxes" {
+  tab = open_tab("/")
+  tab.press_in("Catalog service", "enter")
+  expect tab.texts(css("#crossing strong")) == ["3,200/min", "2,400/min", "260/min"]
+  expect tab.texts(css("#operations .badge")) == ["Split"]
+  expect tab.count(css("#shared li")) == 0 and tab.count(css("#circles li")) == 0
+
+  tab.click("Remove boundary")
+  expect figures(tab) == ["4,788", "1", "1", "3"] and tab.count(css(".tile")) == 20
+  expect tab.is_visible(role(:tab, "Cuts"))
+}
+
+test "a name is kept as it's typed, as one step, unless it's taken, blank or too long" {
+  tab = open_tab("/")
+  tab.press_in("Cart module", "enter")
+  for (name, problem) in [
+    ("search", "That name is taken."),
+    ("x".repeat(121), "That name is too long."),
+  ] {
+    tab.type("Name", name)
+    expect tab.is_visible(problem) and tab.is_visible("Cart module")
+  }
+
+  tab.type("Name", " ")
+  expect tab.is_visible("Cart module")
+  tab.type("Name", " Basket ")
+  tab.click("Back")
+  expect tab.is_visible("Basket module")
+  tab.click("Undo")
+  expect tab.is_visible("Cart module") and tab.is_disabled("Undo")
+}
+
+test "a pinned box can't change service, and gets no suggestion" {
+  tab = open_tab("/")
+  tab.press_in("stock table", "enter")
+  tab.type("Service", "Ordering")
+  expect figures(tab) == ["7,528", "0", "1", "3"]
+  tab.click("Undo")
+
+  tab.press_in("Pricing module", "enter")
+  tab.click("Pin it to this service")
+  expect tab.is_disabled("Service") and tab.is_disabled("Circle it alone")
+  tab.click("Back")
+  tab.click(role(:tab, "Moves"))
+  expect tab.texts(css(".move h3")) == ["Move Inventory", "Move Refunds"]
+}
+
+test "a box can be circled alone, and deleting it takes its service and its wires" {
+  tab = open_tab("/")
+  tab.press_in("Emails module", "enter")
+  tab.click("Circle it alone")
+  expect figures(tab)[0] == "7,233" and tab.value("Name") == "Emails"
+  tab.press_in("Emails module", "enter")
+  tab.click("Delete")
+  expect figures(tab)[0] == "7,188" and services(tab) == ["Catalog", "Ordering", "Billing"]
+}
