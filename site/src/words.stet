@@ -4,7 +4,7 @@ import ./editing/subject { Subject }
 import ./rules/cuts
 import ./rules/plan { Stage }
 import ./rules/score { Score }
-import ./rules/sketch { BoxId, Route, ServiceId, Sketch, monolith }
+import ./rules/sketch { BoxId, Rate, Route, ServiceId, Sketch, monolith }
 
 pub fn per_minute(rate: Int) -> Text { "{rate.with_commas()}/min" }
 
@@ -99,3 +99,15 @@ pub fn gesture_notice(sketch: Sketch, intent: Intent, enclosed: [BoxId], made: S
     else => none
   }
 }
+
+pub const rate_advice = "A rate is a whole number from 0 to 1,000,000,000."
+
+// Commas are taken only between thousands, since in "1,5" one may be meant as a decimal point.
+pub fn read_rate(text: Str) -> Rate? {
+  written = text.trim()
+  number = try written.replace(",", "").to_int()
+  if written.has(',') and written != number.with_commas() { none } else { Rate.of(number) }
+}
+
+expect read_rate(" 1,200 ") == 1200 and read_rate("0") == 0
+expect ["1,5", "-1", "2.5", "lots", "1000000001"].all(text => read_rate(text) is none)

@@ -10,4 +10,3 @@
 .handle:hover :global(.body) { stroke-width: 2.5 }
 .handle:is([aria-pressed=true], :focus-visible) :global(.body) { stroke: var(--foreground); stroke-width: 3 }
 .handle:focus-visible :global(.body) { stroke-dasharray: 6 3 }
-#canvas .selected { fill-opacity: 0.17; stroke-opacity: 1; stroke-width: 2.5 }

@@ -1,7 +1,7 @@
 // The canvas, which draws the sketch in layers, and hands the pointer's events on.
 import extra/gestures
 import ../drawing/geometry { Point }
-import ../drawing/scene { Scene }
+import ../drawing/scene { Arrow, Scene }
 import ../editing/gesture { Gesture }
 import ../editing/subject { Subject }
 import ../state/attention
@@ -37,7 +37,7 @@ view Regions() {
   for region in @drawn.regions {
     <RegionShape
       region={region}
-      class.selected={attention.selected == :service(region.id)}
+      is_selected={attention.selected == :service(region.id)}
       on.pointerdown={pointer.aim(:service(region.id))}
     />
   }
@@ -47,7 +47,13 @@ view Regions() {
 }
 
 view Arrows() {
-  for arrow in @drawn.arrows key (arrow.from, arrow.to) { <ArrowShape arrow={arrow}/> }
+  for arrow in @drawn.arrows key (arrow.from, arrow.to) {
+    <ArrowShape
+      arrow={arrow}
+      is_selected={attention.selected == :arrow(arrow.from, arrow.to)}
+      on.pointerdown={pointer.aim(:arrow(arrow.from, arrow.to))}
+    />
+  }
 }
 
 view Boxes() {
@@ -81,12 +87,23 @@ view Handle(subject: Subject, label: Str, children: view()) {
 
 view Labels() {
   for arrow in @drawn.arrows key (arrow.from, arrow.to) {
-    if arrow.is_cut { <RateLabel arrow={arrow}/> }
+    if shows_rate(arrow) {
+      <RateLabel arrow={arrow} on.pointerdown={pointer.aim(:arrow(arrow.from, arrow.to))}/>
+    }
   }
   for region in @drawn.regions {
     <Handle subject={:service(region.id)} label="{region.service.name} service">
       <RegionLabel region={region}/>
     </Handle>
+  }
+}
+
+// A rate on every arrow would bury the ones that matter.
+fn shows_rate(arrow: Arrow) -> Bool {
+  arrow.is_cut or match attention.selected {
+    some(:box(id)) => arrow.from == :box(id) or arrow.to == :box(id)
+    some(:arrow(from, to)) => arrow.from == from and arrow.to == to
+    else => false
   }
 }
 

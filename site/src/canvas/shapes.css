@@ -20,6 +20,7 @@ text { text-anchor: middle; dominant-baseline: central; fill: var(--foreground);
 .mark:is(.split, .circle) circle { fill: var(--destructive-fill); stroke: var(--canvas) }
 
 .region { fill: var(--strong); fill-opacity: 0.1; stroke: var(--strong); stroke-opacity: 0.6; stroke-width: 1.5 }
+.region.selected { fill-opacity: 0.17; stroke-opacity: 1; stroke-width: 2.5 }
 .region-label .body, .service-card .body { fill: var(--strong) }
 .region-label text, .service-card text { fill: var(--background); font-size: 15px; font-weight: 700 }
 .service-card .behind { fill: var(--strong); opacity: 0.35 }
@@ -29,6 +30,7 @@ text { text-anchor: middle; dominant-baseline: central; fill: var(--foreground);
 .arrow { color: var(--wire) }
 .arrow.cut { color: var(--cut) }
 .arrow .reach { fill: none; stroke: transparent; stroke-width: 14 }
+.arrow:is(:hover, .selected) .reach { stroke: currentColor; stroke-opacity: 0.2 }
 .arrow .line { fill: none; stroke: currentColor }
 .arrow.reads .line { stroke-dasharray: 7 5 }
 .arrow .head { fill: currentColor }

@@ -56,8 +56,14 @@ pub view Moat(tile: Tile) {
   </g>
 }
 
-pub view RegionShape(region: Region, ...path) {
-  <path class="region tinted" style.--hue={region.service.hue} d={region.outline.path()} .../>
+pub view RegionShape(region: Region, is_selected: Bool, ...path) {
+  <path
+    class="region tinted"
+    class.selected={is_selected}
+    style.--hue={region.service.hue}
+    d={region.outline.path()}
+    ...
+  />
 }
 
 pub view RegionLabel(region: Region, ...g) {
@@ -98,8 +104,14 @@ pub view CardShape(card: Card, ...g) {
   </g>
 }
 
-pub view ArrowShape(arrow: Arrow, ...g) {
-  <g class="arrow" class.cut={arrow.is_cut} class.reads={arrow.only_reads} ...>
+pub view ArrowShape(arrow: Arrow, is_selected: Bool, ...g) {
+  <g
+    class="arrow"
+    class.selected={is_selected}
+    class.cut={arrow.is_cut}
+    class.reads={arrow.only_reads}
+    ...
+  >
     <path class="reach" d={arrow.curve.line()}/>
     <path class="line" d={arrow.curve.line()} stroke-width={thickness(arrow.rate)}/>
     <path class="head" d={arrow.curve.head()}/>

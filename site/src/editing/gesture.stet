@@ -11,7 +11,7 @@ import ./subject { Subject }
 // How far a box can stretch its service's boundary before it breaks away.
 const stretch = 150.0
 
-const first_rate = 100
+pub const first_rate = 100
 
 pub type Intent = carry_box(BoxId) | carry_service(ServiceId) | circle | tie | wire(from: BoxId)
 

@@ -7,6 +7,7 @@ import ../rules/sketch { Box, BoxId, ServiceId, monolith }
 import ../state/attention
 import ../state/document
 import ./fields { NameField }
+import ./wire_list { WireAdder, WireList }
 
 pub view BoxDetails(id: BoxId) {
   box = document.current.boxes.get(id) else return
@@ -26,6 +27,10 @@ pub view BoxDetails(id: BoxId) {
     />
     "Pin it to this service"
   </label>
+  <WireList
+    wires={document.current.wires.filter(wire => wire.route.from == id or wire.route.to == id)}
+  />
+  <WireAdder id={id}/>
 }
 
 view HomeField(id: BoxId, box: Box) {

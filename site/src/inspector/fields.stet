@@ -2,9 +2,10 @@
 // While one is blank or holds a mistake, the sketch has the value from before the typing began.
 import unicode
 import ../editing/naming
-import ../rules/sketch { Name }
+import ../rules/sketch { Name, Rate }
 import ../state/attention
 import ../state/document
+import ../words
 
 // The field of something new starts out empty, so that its first name needn't be deleted.
 pub view NameField(saved: Name, taken: [Text], on.rename: Name) {
@@ -43,4 +44,37 @@ fn problem_with(name: Str, taken: [Text]) -> Text? {
   if name.is_empty() { return none }
   if Name.of(name) is none { return "That name is too long." }
   if naming.is_taken(name, taken) { "That name is taken." } else { none }
+}
+
+pub view RateField(label: Str, saved: Rate, is_first: Bool, on.rate: Rate) {
+  var typed: Text? = if is_first and attention.is_fresh { "" } else { none }
+  var before = saved
+  live is_wrong = @typed is some(text) and not text.is_blank() and words.read_rate(text) is none
+
+  fn enter(text: Str) {
+    if @typed is none { @before = saved }
+    @typed = text
+    on.rate(words.read_rate(text) else @before)
+  }
+
+  fn leave() {
+    @typed = none
+    document.end_burst()
+  }
+
+  <input
+    inputmode="numeric"
+    value={@typed else saved.with_commas()}
+    placeholder={saved.with_commas()}
+    autocomplete="off"
+    autofocus={is_first and attention.is_fresh}
+    aria-label={label}
+    aria-invalid={@is_wrong}
+    on.input={enter(value)}
+    on.blur={leave()}
+    on.keydown.enter={Window.focus("inspector")}
+  />
+  if @is_wrong {
+    <small class="danger" role="alert">{words.rate_advice}</small>
+  }
 }

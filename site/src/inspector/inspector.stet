@@ -4,6 +4,7 @@ import ../editing/subject { Subject }
 import ../rules/sketch { Sketch }
 import ../state/attention
 import ../state/document
+import ./arrow_details { ArrowDetails }
 import ./box_details { BoxDetails }
 import ./service_details { ServiceDetails }
 
@@ -35,7 +36,8 @@ view Details(subject: Subject) {
   match subject {
     :box(id) => <BoxDetails id={id}/>
     :service(id) => <ServiceDetails id={id}/>
-    :arrow(_, _) | :operation(_) => {}
+    :arrow(from, to) => <ArrowDetails from={from} to={to}/>
+    :operation(_) => {}
   }
 }
 
