@@ -32,6 +32,7 @@
 .listing li { margin: 0 }
 
 .finding { display: flex; align-items: center; justify-content: space-between; gap: 12px; width: 100%; padding: 5px 8px; border-radius: var(--radius); text-align: start }
+.finding:hover { background-color: var(--secondary) }
 .finding small { display: block; color: var(--muted-foreground) }
 .finding > :last-child:not(:first-child) { flex: none; font-variant-numeric: tabular-nums }
 .finding.metered { padding-bottom: 9px; background: linear-gradient(90deg, var(--cut) max(var(--share), 2px), var(--secondary) 0) 8px calc(100% - 3px) / calc(100% - 16px) 3px no-repeat }

@@ -86,13 +86,17 @@ test "a move that costs traffic says so" {
   ]
 }
 
+pub fn pin_notice(sketch: Sketch, ids: [BoxId]) -> Text {
+  "A pin kept {box_names(sketch, ids)} from moving."
+}
+
 // Says why a gesture did less than someone may have expected.
 pub fn gesture_notice(sketch: Sketch, intent: Intent, enclosed: [BoxId], made: Subject?) -> Text? {
   match (intent, made) {
     (:circle, _) if enclosed.is_empty() => "There was no box inside that loop."
     (:circle, _) => {
       stayed = enclosed.filter(id => made != some(:service(sketch.home(id))))
-      if stayed.is_empty() { none } else { "A pin kept {box_names(sketch, stayed)} from moving." }
+      if stayed.is_empty() { none } else { pin_notice(sketch, stayed) }
     }
     (:tie, none) => "An operation needs at least two boxes inside the loop."
     (:wire(_), none) => "A wire joins a module to another module or to a table."

@@ -1,6 +1,8 @@
 // The canvas, with the tools above it and the legend below.
 import icons { Icon }
+import ../state/actions
 import ../state/camera
+import ../state/document
 import ../state/pointer { Tool }
 import ./canvas { Canvas }
 
@@ -18,6 +20,9 @@ pub view Board() {
       <p class="hint">{pointer.tool.hint}</p>
     </header>
     <Canvas/>
+    if document.current.boxes.is_empty() {
+      <p class="blank">"Nothing here yet. Add a module and a table, and wire them together."</p>
+    }
     <footer><Legend/><ZoomButtons/></footer>
   </section>
 }
@@ -30,11 +35,21 @@ view Toolbar() {
         {tool.label}
       </button>
     }
+    <hr/>
+    <button class="ghost" aria-label="Add a module" on.click={actions.add_box(:module)}>
+      <Icon name={icons.square_plus}/>
+      "Module"
+    </button>
+    <button class="ghost" aria-label="Add a table" on.click={actions.add_box(:table)}>
+      <Icon name={icons.database}/>
+      "Table"
+    </button>
   </div>
 }
 
 view Legend() {
   <ul class="legend" aria-label="Legend">
+    <li><b></b>"Still in the monolith"</li>
     <li><i class="cut"></i>"Over the network, a minute"</li>
     <li><i></i>"Call or write"</li>
     <li><i class="read"></i>"Read"</li>

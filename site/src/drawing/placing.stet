@@ -42,7 +42,7 @@ pub fn spot_near(sketch: Sketch, point: Point) -> Spot {
 }
 
 // A spot beside the other boxes of its service, from which the boundary takes in few strangers.
-pub fn spot_at_home(sketch: Sketch, id: BoxId) -> Spot {
+fn spot_at_home(sketch: Sketch, id: BoxId) -> Spot {
   box = sketch.boxes[id]
   fellows = scene.frames_of(sketch, sketch.members(box.home).filter(other => other != id))
   middle = Frame.around(fellows.map(frame => frame.center))?.center else return box.spot

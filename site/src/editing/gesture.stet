@@ -26,7 +26,7 @@ pub fn Gesture.apply(self, edit sketch: Sketch) -> Subject? {
     :carry_box(id) => carry_box(edit sketch, id, offset)
     :carry_service(id) => for member in sketch.members(id) { shift(edit sketch, member, offset) }
     :circle => return circle(edit sketch, @enclosed(sketch))
-    :tie => return tie(edit sketch, @enclosed(sketch))
+    :tie => if @enclosed(sketch).size > 1 { return tie(edit sketch, @enclosed(sketch)) }
     :wire(from) => return wire(edit sketch, from, try box_under(sketch, @end()))
   }
 
@@ -86,8 +86,7 @@ pub fn circle(edit sketch: Sketch, ids: [BoxId]) -> Subject? {
   :service(try sketch.add_service(naming.for_service(sketch, ids), naming.rarest_hue(sketch), ids))
 }
 
-fn tie(edit sketch: Sketch, ids: [BoxId]) -> Subject? {
-  if ids.size < 2 { return none }
+pub fn tie(edit sketch: Sketch, ids: [BoxId]) -> Subject {
   :operation(
     sketch.add_operation(naming.unused("New operation", naming.operation_names(sketch)), ids)
   )

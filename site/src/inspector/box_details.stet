@@ -3,7 +3,10 @@ import icons { Icon }
 import ../drawing/placing
 import ../editing/gesture
 import ../editing/naming
-import ../rules/sketch { Box, BoxId, ServiceId, monolith }
+import ../panel/findings { OperationRow }
+import ../panel/parts { Listing }
+import ../rules/moves { Move }
+import ../rules/sketch { Box, BoxId, monolith }
 import ../state/attention
 import ../state/document
 import ./fields { NameField }
@@ -31,20 +34,38 @@ pub view BoxDetails(id: BoxId) {
     wires={document.current.wires.filter(wire => wire.route.from == id or wire.route.to == id)}
   />
   <WireAdder id={id}/>
+  <Operations id={id}/>
+}
+
+view Operations(id: BoxId) {
+  live ids = document.current.operations.filter((_, it) => it.members.has(id)).keys()
+
+  <Listing title="Must succeed together" size={@ids.size} empty="It's in no operation.">
+    for operation in @ids { <OperationRow id={operation}/> }
+  </Listing>
+  <button
+    on.click={attention.select(
+      document.change((edit it) => gesture.tie(edit it, [id])),
+      is_fresh: true,
+    )}
+  >
+    <Icon name={icons.link}/>
+    "Start an operation"
+  </button>
 }
 
 view HomeField(id: BoxId, box: Box) {
-  fn send_to(service: ServiceId) {
-    document.change((edit it) => {
-      it.assign([id], service)
-      it.place(id, placing.spot_at_home(it, id))
-    })
-  }
-
   <div class="beside">
     <label>
       "Service"
-      <select value={box.home} disabled={box.is_pinned} on.change={send_to(value)}>
+      <select
+        value={box.home}
+        disabled={box.is_pinned}
+        on.change={document.set(placing.carried_out(document.current, Move {
+          boxes: [id],
+          to: value,
+        }))}
+      >
         <option value={monolith}>"Monolith"</option>
         for service_id, service in document.current.services {
           <option value={service_id}>{service.name}</option>

@@ -22,6 +22,7 @@ pub view NameField(saved: Name, taken: [Text], on.rename: Name) {
   fn leave() {
     @typed = none
     document.end_burst()
+    attention.settle()
   }
 
   <label>
@@ -60,6 +61,7 @@ pub view RateField(label: Str, saved: Rate, is_first: Bool, on.rate: Rate) {
   fn leave() {
     @typed = none
     document.end_burst()
+    attention.settle()
   }
 
   <input

@@ -6,6 +6,7 @@ import ../state/attention
 import ../state/document
 import ./arrow_details { ArrowDetails }
 import ./box_details { BoxDetails }
+import ./operation_details { OperationDetails }
 import ./service_details { ServiceDetails }
 
 pub view Inspector(subject: Subject) {
@@ -37,7 +38,7 @@ view Details(subject: Subject) {
     :box(id) => <BoxDetails id={id}/>
     :service(id) => <ServiceDetails id={id}/>
     :arrow(from, to) => <ArrowDetails from={from} to={to}/>
-    :operation(_) => {}
+    :operation(id) => <OperationDetails id={id}/>
   }
 }
 

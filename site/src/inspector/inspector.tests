@@ -81,3 +81,46 @@ test "a box can be circled alone, and deleting it takes its service and its wire
   tab.click("Delete")
   expect figures(tab)[0] == "7,188" and services(tab) == ["Catalog", "Ordering", "Billing"]
 }
+
+test "a new module asks for its name, and is drawn in the monolith" {
+  tab = open_tab("/")
+  tab.click("Add a module")
+  expect tab.is_focused("Name") and tab.is_visible("New module module")
+  tab.type("Name", "Reviews")
+  expect tab.is_visible("Reviews module") and tab.count(css(".tile:not(.tinted)")) == 7
+}
+
+test "an operation can be started from a box, and says whether it's split" {
+  tab = open_tab("/")
+  tab.press_in("Shipping module", "enter")
+  tab.click("Start an operation")
+  tab.type("Name", "Ship")
+  tab.type("Boxes", "shipm")
+  tab.click(role(:option, "shipments"))
+  expect tab.is_visible("This is all inside the monolith. No suggested move will split it.")
+  tab.type("Boxes", "ord")
+  tab.click(role(:option, "orders"))
+  expect tab.is_visible(
+    "This is split across the monolith and Ordering, so one transaction can't cover it."
+  )
+  expect figures(tab)[1] == "2"
+}
+
+test "a row of the cuts opens what it's about" {
+  tab = open_tab("/")
+  tab.click(css("#operations button", showing: "Reserve stock"))
+  expect tab.value("Name") == "Reserve stock"
+  tab.click("Delete")
+  expect figures(tab)[1] == "0"
+}
+
+test "a service's boxes can be picked by name, unless they're pinned" {
+  tab = open_tab("/")
+  tab.press_in("Catalog service", "enter")
+  tab.type("Boxes", "pric")
+  tab.click(role(:option, "Pricing"))
+  expect figures(tab)[0] == "4,688"
+  tab.type("Boxes", "ledg")
+  tab.click(role(:option, "ledger"))
+  expect tab.is_visible("A pin kept ledger from moving.") and figures(tab)[0] == "4,688"
+}

@@ -1,8 +1,13 @@
 // The inspector for a service, which also lists what its boundary cuts.
+import widgets/toasts
+import ../drawing/placing
 import ../editing/naming
 import ../panel/findings { Findings }
-import ../rules/sketch { ServiceId }
+import ../rules/moves { Move }
+import ../rules/sketch { BoxId, ServiceId, monolith }
 import ../state/document
+import ../words
+import ./box_picker { BoxPicker }
 import ./fields { NameField }
 
 pub view ServiceDetails(id: ServiceId) {
@@ -22,5 +27,19 @@ pub view ServiceDetails(id: ServiceId) {
     />
     "Collapse it into one box"
   </label>
+  <BoxPicker chosen={document.current.members(id)} on.choose={set_members(id, value)}/>
   <Findings about={id}/>
+}
+
+fn set_members(service: ServiceId, chosen: [BoxId]) {
+  members = document.current.members(service)
+  (joining, leaving) =
+    (chosen.filter(id => not members.has(id)), members.filter(id => not chosen.has(id)))
+  pinned = (joining + leaving).filter(id => document.current.is_pinned(id))
+  if not pinned.is_empty() { toasts.show(words.pin_notice(document.current, pinned)) }
+
+  document.change((edit it) => {
+    it = placing.carried_out(it, Move { boxes: joining, to: service })
+    it = placing.carried_out(it, Move { boxes: leaving, to: monolith })
+  })
 }

@@ -1,7 +1,8 @@
 // Lists of what the boundaries would cut, either all of them or just one service's.
+import ../editing/subject { Subject }
 import ../rules/cuts
 import ../rules/order
-import ../rules/sketch { OperationId, ServiceId, Wire }
+import ../rules/sketch { OperationId, ServiceId, Wire, monolith }
 import ../state/document
 import ../words
 import ./parts { Listing, Row, ServiceTag }
@@ -38,7 +39,7 @@ pub view OperationRow(id: OperationId) {
   operation = document.current.operations.get(id) else return
   services = services_of(id)
 
-  <Row>
+  <Row subject={:operation(id)}>
     if services.size > 1 {
       <span>
         {operation.name}
@@ -61,7 +62,7 @@ view SharedTables(about: ServiceId?) {
 
   <Listing id="shared" title="Tables with several writers" size={@shared.size} empty="None.">
     for id, writers in @shared {
-      <Row>
+      <Row subject={:box(id)}>
         <span>
           {document.current.box_name(id)}
           <small>"Written by {words.service_names(document.current, writers.keys())}"</small>
@@ -78,7 +79,7 @@ view Circles(about: ServiceId?) {
 
   <Listing id="circles" title="Dependency circles" size={@circles.size} empty="None.">
     for at, circle in @circles key at {
-      <Row>
+      <Row subject={:service(circle.first_where(id => id != monolith) else monolith)}>
         <span class="tags">
           for id in circle { <ServiceTag id={id}/> }
         </span>
@@ -103,7 +104,11 @@ view CrossingWires(about: ServiceId?) {
 view CrossingWire(wire: Wire, busiest: Int) {
   (from, to) = (document.current.home(wire.route.from), document.current.home(wire.route.to))
 
-  <Row class="metered" style.--share="{wire.rate * 100 / busiest}%">
+  <Row
+    subject={Subject.of(document.current, wire.route)}
+    class="metered"
+    style.--share="{wire.rate * 100 / busiest}%"
+  >
     <span>
       {words.route_text(document.current, wire.route)}
       <small>"{document.current.service_name(from)} → {document.current.service_name(to)}"</small>

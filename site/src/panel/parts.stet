@@ -1,5 +1,7 @@
 // Small pieces that the panel's tabs share.
+import ../editing/subject { Subject }
 import ../rules/sketch { ServiceId }
+import ../state/attention
 import ../state/document
 
 // A service's name, in its color.
@@ -19,4 +21,9 @@ pub view Listing(title: Str, size: Int, empty: Str, children: view(), ...section
   </section>
 }
 
-pub view Row(children: view(), ...div) {<li><div class="finding" ...>children()</div></li>}
+// A row that selects what it's about.
+pub view Row(subject: Subject, children: view(), ...button) {
+  <li>
+    <button class="plain finding" on.click={attention.select(subject)} ...>children()</button>
+  </li>
+}

@@ -39,7 +39,7 @@ view Offer(suggestion: Suggestion, now: Score) {
   <li class="move">
     <h3>"Move {names}"</h3>
     <div class="tags">
-      <ServiceTag id={move.from}/>
+      <ServiceTag id={suggestion.from}/>
       <Icon name={icons.arrow_right} aria-label="to"/>
       <ServiceTag id={move.to}/>
     </div>

@@ -3,8 +3,8 @@
 import ./score { Score }
 import ./sketch { BoxId, Operation, ServiceId, Sketch, monolith }
 
-pub data Move { boxes: List<BoxId>, from: ServiceId, to: ServiceId }
-pub data Suggestion { move: Move, score: Score }
+pub data Move { boxes: List<BoxId>, to: ServiceId }
+pub data Suggestion { move: Move, from: ServiceId, score: Score }
 
 // The sketch once a move has been made.
 pub fn after(sketch: Sketch, move: Move) -> Sketch {
@@ -76,10 +76,10 @@ fn best_move(sketch: Sketch, group: [BoxId], from: ServiceId, now: Score) -> Sug
   for to in neighbors(sketch, group) {
     // The job is to take the monolith apart, so nothing is sent back to it.
     if to == from or to == monolith { continue }
-    move = Move { boxes: group.list(), from, to }
+    move = Move { boxes: group.list(), to }
     score = Score.of(after(sketch, move))
     if score.improves_on(now) and score.rank() < (best?.score else now).rank() {
-      best = Suggestion { move, score }
+      best = Suggestion { move, from, score }
     }
   }
 

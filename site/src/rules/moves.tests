@@ -48,9 +48,7 @@ test "following the moves does what they say, does no harm, and comes to an end"
   while suggest(sketch).first() is some(best) {
     next = after(sketch, best.move)
     expect best.score == Score.of(next) and best.score.improves_on(Score.of(sketch))
-    expect best.move.boxes.all(
-      id => sketch.home(id) == best.move.from and next.home(id) == best.move.to
-    )
+    expect best.move.boxes.all(id => sketch.home(id) == best.from and next.home(id) == best.move.to)
     expect cuts.split_operations(next).all(id => cuts.split_operations(sketch).has(id))
     expect next.services.size == sketch.services.size
     sketch = next

@@ -13,6 +13,8 @@ pub fn select(subject: Subject?, is_fresh: Bool = false) {
   (@chosen, @is_fresh) = (subject, is_fresh)
 }
 
+pub fn settle() { @is_fresh = false }
+
 // Undo frees ids to be used again, so a selection mustn't outlive its subject.
 task forget_what_has_gone {
   restart on @selected

@@ -1,0 +1,32 @@
+// A field for choosing several boxes by name.
+import unicode
+import widgets/combobox { MultiSelect, Option }
+import ../rules/sketch { BoxId }
+import ../state/document
+
+pub view BoxPicker(chosen: [BoxId], on.choose: List<BoxId>) {
+  var query = ""
+  live matches = document.current.boxes.keys().filter(id => {
+    unicode.lower(document.current.box_name(id)).contains(unicode.name_key(@query))
+  })
+
+  <div class="stack" style.--gap="6px">
+    <label for="boxes">"Boxes"</label>
+    <MultiSelect
+      id="boxes"
+      placeholder="Add a box"
+      chosen={chosen.map(id => option_for(id))}
+      options={@matches.map(id => option_for(id))}
+      on.search={@query = value}
+      on.change={on.choose(value.filter_map(option => option.value.to_int()))}
+    />
+  </div>
+}
+
+// A table says that it's one only if a module has the very same name.
+fn option_for(id: BoxId) -> Option {
+  name = document.current.box_name(id)
+  is_unclear = document.current.boxes.get(id)?.kind == :table
+    and document.current.boxes.count((_, box) => box.name == name) > 1
+  Option { value: "{id}", label: if is_unclear { "{name} (table)" } else { name } }
+}

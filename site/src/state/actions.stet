@@ -1,0 +1,15 @@
+// Changes that can be asked for from more than one place.
+import ../drawing/placing
+import ../editing/naming
+import ../rules/sketch { BoxKind }
+import ./attention
+import ./camera
+import ./document
+
+// Adds a box near the middle of the view, and asks for its name.
+pub fn add_box(kind: BoxKind) {
+  name = naming.unused("New {kind.name}", naming.box_names(document.current, kind))
+  spot = placing.spot_near(document.current, camera.frame.center)
+  id = document.change((edit it) => it.add_box(name, kind, spot))
+  attention.select(:box(id), is_fresh: true)
+}
