@@ -1,5 +1,6 @@
 // The bar along the top of the page.
 import icons { Icon }
+import ./state/actions
 import ./state/document
 
 pub view TopBar() {
@@ -10,7 +11,7 @@ pub view TopBar() {
       aria-label="Undo"
       data-tip="Undo"
       disabled={not document.can_undo}
-      on.click={document.step_back()}
+      on.click={actions.undo()}
     >
       <Icon name={icons.undo_2}/>
     </button>
@@ -19,7 +20,7 @@ pub view TopBar() {
       aria-label="Redo"
       data-tip="Redo"
       disabled={not document.can_redo}
-      on.click={document.step_forward()}
+      on.click={actions.redo()}
     >
       <Icon name={icons.redo_2}/>
     </button>

@@ -3,10 +3,9 @@
 #canvas:active { cursor: grabbing }
 #canvas:not(.tool-move) { cursor: crosshair }
 
-.trail { fill: none; stroke: var(--ring); stroke-width: 2.5; stroke-dasharray: 2 7; stroke-linecap: round; stroke-linejoin: round; pointer-events: none }
-.trail.loop { fill: var(--ring); fill-opacity: 0.07 }
-
 .handle { outline: none }
 .handle:hover :global(.body) { stroke-width: 2.5 }
 .handle:is([aria-pressed=true], :focus-visible) :global(.body) { stroke: var(--foreground); stroke-width: 3 }
 .handle:focus-visible :global(.body) { stroke-dasharray: 6 3 }
+
+.dim { opacity: 0.22; transition: opacity 150ms }

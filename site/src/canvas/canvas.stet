@@ -1,16 +1,23 @@
 // The canvas, which draws the sketch in layers, and hands the pointer's events on.
 import extra/gestures
-import ../drawing/geometry { Point }
 import ../drawing/scene { Arrow, Scene }
-import ../editing/gesture { Gesture }
 import ../editing/subject { Subject }
+import ../rules/links { End }
 import ../state/attention
 import ../state/camera
 import ../state/document
+import ../state/glide
 import ../state/pointer
+import ../state/spotlight
+import ./overlays { Ghosts, Trail }
 import ./shapes { ArrowShape, CardShape, Moat, RateLabel, RegionLabel, RegionShape, TileShape }
 
-live drawn = Scene.of(pointer.preview)
+live drawn = Scene.of(glide.shown)
+live lit_ends = Set.of(spotlight.lit.map(id => links.end_of(document.current, id)))
+
+fn is_dim(ends: [End]) -> Bool {
+  not @lit_ends.is_empty() and not ends.all(end => @lit_ends.has(end))
+}
 
 pub view Canvas() {
   <svg
@@ -29,6 +36,7 @@ pub view Canvas() {
     <Arrows/>
     <Boxes/>
     <Labels/>
+    if spotlight.pointed_move is some(move) { <Ghosts move={move}/> }
     if pointer.underway is some(gesture) { <Trail gesture={gesture}/> }
   </svg>
 }
@@ -50,6 +58,7 @@ view Arrows() {
   for arrow in @drawn.arrows key (arrow.from, arrow.to) {
     <ArrowShape
       arrow={arrow}
+      class.dim={is_dim([arrow.from, arrow.to])}
       is_selected={attention.selected == :arrow(arrow.from, arrow.to)}
       on.pointerdown={pointer.aim(:arrow(arrow.from, arrow.to))}
     />
@@ -59,12 +68,12 @@ view Arrows() {
 view Boxes() {
   for card in @drawn.cards {
     <Handle subject={:service(card.id)} label="{card.service.name} service">
-      <CardShape card={card}/>
+      <CardShape card={card} class.dim={is_dim([:service(card.id)])}/>
     </Handle>
   }
   for tile in @drawn.tiles {
     <Handle subject={:box(tile.id)} label="{tile.box.name} {tile.box.kind.name}">
-      <TileShape tile={tile}/>
+      <TileShape tile={tile} class.dim={is_dim([:box(tile.id)])}/>
     </Handle>
   }
 }
@@ -88,7 +97,11 @@ view Handle(subject: Subject, label: Str, children: view()) {
 view Labels() {
   for arrow in @drawn.arrows key (arrow.from, arrow.to) {
     if shows_rate(arrow) {
-      <RateLabel arrow={arrow} on.pointerdown={pointer.aim(:arrow(arrow.from, arrow.to))}/>
+      <RateLabel
+        arrow={arrow}
+        class.dim={is_dim([arrow.from, arrow.to])}
+        on.pointerdown={pointer.aim(:arrow(arrow.from, arrow.to))}
+      />
     }
   }
   for region in @drawn.regions {
@@ -104,21 +117,5 @@ fn shows_rate(arrow: Arrow) -> Bool {
     some(:box(id)) => arrow.from == :box(id) or arrow.to == :box(id)
     some(:arrow(from, to)) => arrow.from == from and arrow.to == to
     else => false
-  }
-}
-
-// The line that the pointer draws.
-view Trail(gesture: Gesture) {
-  match gesture.intent {
-    :circle | :tie => <path
-      class="trail loop"
-      d="M{gesture.trail.map(point => point.svg()).join("L")}"
-    />
-    :wire(from) => {
-      start = Point.of(document.current.boxes.get(from)?.spot else return)
-      edge = scene.box_frame(start).edge_toward(gesture.end())
-      <path class="trail" d="M{edge.svg()}L{gesture.end().svg()}"/>
-    }
-    :carry_box(_) | :carry_service(_) => {}
   }
 }

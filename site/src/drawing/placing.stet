@@ -16,7 +16,8 @@ fn nth_spot(middle: Point, number: Int) -> Point {
 }
 
 // The first few free spots round a point, nearest first.
-fn free_spots(middle: Point, taken: [Frame], count: Int) -> List<Point> {
+fn free_spots(sketch: Sketch, middle: Point, count: Int) -> List<Point> {
+  taken = scene.frames_of(sketch, sketch.boxes.keys())
   var found = List<Point>(), number = 0
   while found.size < count {
     point = nth_spot(middle, number)
@@ -28,15 +29,11 @@ fn free_spots(middle: Point, taken: [Frame], count: Int) -> List<Point> {
   found
 }
 
-fn frames_except(sketch: Sketch, id: BoxId) -> List<Frame> {
-  scene.frames_of(sketch, sketch.boxes.keys().filter(other => other != id))
-}
-
 // A free spot near a point. It's outside every service if there's such a spot close by.
 pub fn spot_near(sketch: Sketch, point: Point) -> Spot {
   outlines =
     sketch.services.keys().map(id => Outline.around(scene.frames_of(sketch, sketch.members(id))))
-  spots = free_spots(point, scene.frames_of(sketch, sketch.boxes.keys()), 60)
+  spots = free_spots(sketch, point, 60)
   outside = spots.first_where(spot => not outlines.any(it => it.contains(spot, slack: 50.0)))
   (outside else spots[0]).spot()
 }
@@ -49,7 +46,7 @@ fn spot_at_home(sketch: Sketch, id: BoxId) -> Spot {
   if box.home == monolith { return spot_near(sketch, Point.of(box.spot)) }
 
   strangers = sketch.boxes.values().filter(it => it.home != box.home).map(it => Point.of(it.spot))
-  best = free_spots(middle, frames_except(sketch, id), 120).min_by(spot => {
+  best = free_spots(sketch, middle, 120).min_by(spot => {
     outline = Outline.around(fellows + [scene.box_frame(spot)])
     crowding = strangers.count(stranger => outline.contains(stranger, slack: 70.0))
     spot.distance_to(middle) + 0.9 * spot.distance_to(Point.of(box.spot)) + 300.0 * F64(crowding)

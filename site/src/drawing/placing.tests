@@ -1,6 +1,10 @@
 import ../rules/samples { Recipe }
 import ../rules/score { Score }
 
+fn frames_except(sketch: Sketch, id: BoxId) -> List<Frame> {
+  scene.frames_of(sketch, sketch.boxes.keys().filter(other => other != id))
+}
+
 test "a move's boxes land on free spots, and no other box changes" (recipe: Recipe) {
   sketch = recipe.build()
   for suggestion in moves.suggest(sketch).first_items(2) {

@@ -1,12 +1,12 @@
 // The inspector for a module or a table.
 import icons { Icon }
-import ../drawing/placing
 import ../editing/gesture
 import ../editing/naming
 import ../panel/findings { OperationRow }
 import ../panel/parts { Listing }
 import ../rules/moves { Move }
 import ../rules/sketch { Box, BoxId, monolith }
+import ../state/actions
 import ../state/attention
 import ../state/document
 import ./fields { NameField }
@@ -61,10 +61,7 @@ view HomeField(id: BoxId, box: Box) {
       <select
         value={box.home}
         disabled={box.is_pinned}
-        on.change={document.set(placing.carried_out(document.current, Move {
-          boxes: [id],
-          to: value,
-        }))}
+        on.change={actions.make_move(Move { boxes: [id], to: value })}
       >
         <option value={monolith}>"Monolith"</option>
         for service_id, service in document.current.services {

@@ -6,6 +6,7 @@ import ../panel/findings { Findings }
 import ../rules/moves { Move }
 import ../rules/sketch { BoxId, ServiceId, monolith }
 import ../state/document
+import ../state/glide
 import ../words
 import ./box_picker { BoxPicker }
 import ./fields { NameField }
@@ -38,6 +39,7 @@ fn set_members(service: ServiceId, chosen: [BoxId]) {
   pinned = (joining + leaving).filter(id => document.current.is_pinned(id))
   if not pinned.is_empty() { toasts.show(words.pin_notice(document.current, pinned)) }
 
+  glide.begin()
   document.change((edit it) => {
     it = placing.carried_out(it, Move { boxes: joining, to: service })
     it = placing.carried_out(it, Move { boxes: leaving, to: monolith })

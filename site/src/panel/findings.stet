@@ -39,7 +39,7 @@ pub view OperationRow(id: OperationId) {
   operation = document.current.operations.get(id) else return
   services = services_of(id)
 
-  <Row subject={:operation(id)}>
+  <Row subject={:operation(id)} boxes={operation.members.keys()}>
     if services.size > 1 {
       <span>
         {operation.name}
@@ -62,7 +62,9 @@ view SharedTables(about: ServiceId?) {
 
   <Listing id="shared" title="Tables with several writers" size={@shared.size} empty="None.">
     for id, writers in @shared {
-      <Row subject={:box(id)}>
+      writes =
+        document.current.wires.filter(wire => wire.route.to == id and wire.route.kind == :write)
+      <Row subject={:box(id)} boxes={writes.map(wire => wire.route.from) + [id]}>
         <span>
           {document.current.box_name(id)}
           <small>"Written by {words.service_names(document.current, writers.keys())}"</small>
@@ -79,7 +81,10 @@ view Circles(about: ServiceId?) {
 
   <Listing id="circles" title="Dependency circles" size={@circles.size} empty="None.">
     for at, circle in @circles key at {
-      <Row subject={:service(circle.first_where(id => id != monolith) else monolith)}>
+      <Row
+        subject={:service(circle.first_where(id => id != monolith) else monolith)}
+        boxes={circle.flat_map(id => document.current.members(id))}
+      >
         <span class="tags">
           for id in circle { <ServiceTag id={id}/> }
         </span>
@@ -106,6 +111,7 @@ view CrossingWire(wire: Wire, busiest: Int) {
 
   <Row
     subject={Subject.of(document.current, wire.route)}
+    boxes={[wire.route.from, wire.route.to]}
     class="metered"
     style.--share="{wire.rate * 100 / busiest}%"
   >

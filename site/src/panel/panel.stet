@@ -2,6 +2,7 @@
 import widgets/tabs
 import ../inspector/inspector { Inspector }
 import ../state/attention
+import ../state/spotlight
 import ./findings { Findings }
 import ./scoreboard { Scoreboard }
 import ./steps { Steps }
@@ -32,7 +33,10 @@ view Analysis() {
     aria-label="Analysis"
     items={Tab.all}
     selected={@open_tab}
-    on.select={@open_tab = value}
+    on.select={
+      @open_tab = value
+      spotlight.turn_off()
+    }
   >
     view label(tab) {
       {tab.label}

@@ -1,8 +1,9 @@
 // Small pieces that the panel's tabs share.
 import ../editing/subject { Subject }
-import ../rules/sketch { ServiceId }
+import ../rules/sketch { BoxId, ServiceId }
 import ../state/attention
 import ../state/document
+import ../state/spotlight
 
 // A service's name, in its color.
 pub view ServiceTag(id: ServiceId) {
@@ -21,9 +22,19 @@ pub view Listing(title: Str, size: Int, empty: Str, children: view(), ...section
   </section>
 }
 
-// A row that selects what it's about.
-pub view Row(subject: Subject, children: view(), ...button) {
+// A row that picks out some boxes while it's pointed at, and selects its subject when it's pressed.
+pub view Row(subject: Subject, boxes: [BoxId], children: view(), ...button) {
   <li>
-    <button class="plain finding" on.click={attention.select(subject)} ...>children()</button>
+    <button
+      class="plain finding"
+      on.click={attention.select(subject)}
+      on.pointerenter={spotlight.shine_on(boxes)}
+      on.pointerleave={spotlight.turn_off()}
+      on.focus={spotlight.shine_on(boxes)}
+      on.blur={spotlight.turn_off()}
+      ...
+    >
+      children()
+    </button>
   </li>
 }

@@ -1,6 +1,7 @@
 // The Order tab, which lists the steps of the extraction.
 import ../rules/plan { Stage }
 import ../state/document
+import ../state/spotlight
 import ../words
 import ./parts { ServiceTag }
 
@@ -22,7 +23,12 @@ pub view Steps() {
 }
 
 view Step(stage: Stage) {
-  <li class.circle={stage.services.size > 1}>
+  <li
+    on.pointerenter={spotlight.shine_on(
+      stage.services.flat_map(id => document.current.members(id))
+    )}
+    on.pointerleave={spotlight.turn_off()}
+  >
     <div class="tags">
       for id in stage.services { <ServiceTag id={id}/> }
     </div>

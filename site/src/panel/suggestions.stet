@@ -1,9 +1,10 @@
 // The Moves tab, which offers single moves that would help.
 import icons { Icon }
-import ../drawing/placing
 import ../rules/moves { Suggestion }
 import ../rules/score { Score }
+import ../state/actions
 import ../state/document
+import ../state/spotlight
 import ../words
 import ./parts { ServiceTag }
 
@@ -36,7 +37,13 @@ view Offer(suggestion: Suggestion, now: Score) {
   move = suggestion.move
   names = words.box_names(document.current, move.boxes)
 
-  <li class="move">
+  <li
+    class="move"
+    on.pointerenter={spotlight.show_move(move)}
+    on.pointerleave={spotlight.turn_off()}
+    on.focusin={spotlight.show_move(move)}
+    on.focusout={spotlight.turn_off()}
+  >
     <h3>"Move {names}"</h3>
     <div class="tags">
       <ServiceTag id={suggestion.from}/>
@@ -50,11 +57,6 @@ view Offer(suggestion: Suggestion, now: Score) {
         </li>
       }
     </ul>
-    <button
-      aria-label="Apply: move {names}"
-      on.click={document.set(placing.carried_out(document.current, move))}
-    >
-      "Apply"
-    </button>
+    <button aria-label="Apply: move {names}" on.click={actions.make_move(move)}>"Apply"</button>
   </li>
 }

@@ -1,10 +1,12 @@
 // Changes that can be asked for from more than one place.
 import ../drawing/placing
 import ../editing/naming
+import ../rules/moves { Move }
 import ../rules/sketch { BoxKind }
 import ./attention
 import ./camera
 import ./document
+import ./glide
 
 // Adds a box near the middle of the view, and asks for its name.
 pub fn add_box(kind: BoxKind) {
@@ -12,4 +14,19 @@ pub fn add_box(kind: BoxKind) {
   spot = placing.spot_near(document.current, camera.frame.center)
   id = document.change((edit it) => it.add_box(name, kind, spot))
   attention.select(:box(id), is_fresh: true)
+}
+
+pub fn make_move(move: Move) {
+  glide.begin()
+  document.set(placing.carried_out(document.current, move))
+}
+
+pub fn undo() {
+  glide.begin()
+  document.step_back()
+}
+
+pub fn redo() {
+  glide.begin()
+  document.step_forward()
 }
