@@ -40,3 +40,5 @@
 .tags { display: flex; flex-wrap: wrap; align-items: center; gap: 6px }
 .service-tag { padding: 2px 10px; border-radius: 13px; background: var(--accent); font-size: 13px; font-weight: 600 }
 .service-tag.tinted { background: var(--strong); color: var(--background) }
+
+dialog.roomy { width: min(52rem, 100vw - 2rem); max-width: none }

@@ -4,7 +4,9 @@ import extra/panes { Pane, Panes }
 import widgets/toasts
 import widgets/tooltips
 import ./canvas/board { Board }
+import ./dialogs/popups { Popups }
 import ./panel/panel { Panel }
+import ./state/commands
 import ./top_bar { TopBar }
 
 const side_by_side = [
@@ -24,7 +26,7 @@ task watch_width {
 }
 
 view Page() {
-  <div class="app">
+  <div class="app" on.keydown={commands.press(event)}>
     <TopBar/>
     <main>
       <Panes
@@ -37,6 +39,7 @@ view Page() {
         }
       </Panes>
     </main>
+    <Popups/>
     <toasts.ToastList/>
     <tooltips.Tooltips/>
   </div>

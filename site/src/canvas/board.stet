@@ -1,7 +1,7 @@
 // The canvas, with the tools above it and the legend below.
 import icons { Icon }
-import ../state/actions
-import ../state/camera
+import ../icon_button { IconButton }
+import ../state/commands
 import ../state/document
 import ../state/pointer { Tool }
 import ./canvas { Canvas }
@@ -36,11 +36,11 @@ view Toolbar() {
       </button>
     }
     <hr/>
-    <button class="ghost" aria-label="Add a module" on.click={actions.add_box(:module)}>
+    <button class="ghost" aria-label="Add a module" on.click={commands.run(:add(:module))}>
       <Icon name={icons.square_plus}/>
       "Module"
     </button>
-    <button class="ghost" aria-label="Add a table" on.click={actions.add_box(:table)}>
+    <button class="ghost" aria-label="Add a table" on.click={commands.run(:add(:table))}>
       <Icon name={icons.database}/>
       "Table"
     </button>
@@ -60,29 +60,8 @@ view Legend() {
 
 view ZoomButtons() {
   <div class="tray" role="group" aria-label="Zoom">
-    <button
-      class="ghost icon small"
-      aria-label="Zoom out"
-      data-tip="Zoom out"
-      on.click={camera.zoom(0.8)}
-    >
-      <Icon name={icons.minus}/>
-    </button>
-    <button
-      class="ghost icon small"
-      aria-label="Zoom in"
-      data-tip="Zoom in"
-      on.click={camera.zoom(1.25)}
-    >
-      <Icon name={icons.plus}/>
-    </button>
-    <button
-      class="ghost icon small"
-      aria-label="Show everything"
-      data-tip="Show everything"
-      on.click={camera.fit()}
-    >
-      <Icon name={icons.maximize}/>
-    </button>
+    <IconButton label="Zoom out" icon={icons.minus} on.click={commands.run(:zoom_out)}/>
+    <IconButton label="Zoom in" icon={icons.plus} on.click={commands.run(:zoom_in)}/>
+    <IconButton label="Show everything" icon={icons.maximize} on.click={commands.run(:fit)}/>
   </div>
 }

@@ -1,7 +1,9 @@
 // The details of what's selected, which take the place of the panel's tabs.
 import icons { Icon }
 import ../editing/subject { Subject }
+import ../icon_button { IconButton }
 import ../rules/sketch { Sketch }
+import ../state/actions
 import ../state/attention
 import ../state/document
 import ./arrow_details { ArrowDetails }
@@ -12,19 +14,9 @@ import ./service_details { ServiceDetails }
 pub view Inspector(subject: Subject) {
   <section id="inspector" aria-label="Details" tabindex="-1">
     <header>
-      <button
-        class="ghost icon"
-        aria-label="Back"
-        data-tip="Back"
-        on.click={attention.select(none)}
-      >
-        <Icon name={icons.arrow_left}/>
-      </button>
+      <IconButton label="Back" icon={icons.arrow_left} on.click={attention.select(none)}/>
       <h2>{heading(document.current, subject)}</h2>
-      <button
-        class="ghost small danger"
-        on.click={document.change((edit it) => subject.remove_from(edit it))}
-      >
+      <button class="ghost small danger" on.click={actions.remove(subject)}>
         <Icon name={icons.trash_2}/>
         if subject is :service(_) { "Remove boundary" } else { "Delete" }
       </button>

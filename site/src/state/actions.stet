@@ -1,6 +1,7 @@
 // Changes that can be asked for from more than one place.
 import ../drawing/placing
 import ../editing/naming
+import ../editing/subject { Subject }
 import ../rules/moves { Move }
 import ../rules/sketch { BoxKind }
 import ./attention
@@ -15,6 +16,8 @@ pub fn add_box(kind: BoxKind) {
   id = document.change((edit it) => it.add_box(name, kind, spot))
   attention.select(:box(id), is_fresh: true)
 }
+
+pub fn remove(subject: Subject) { document.change((edit it) => subject.remove_from(edit it)) }
 
 pub fn make_move(move: Move) {
   glide.begin()

@@ -1,0 +1,21 @@
+// Whichever dialog is open.
+import widgets/shortcuts
+import ../state/commands { Order }
+import ./help { Help }
+
+pub view Popups() {
+  fn run(order: Order) {
+    commands.close_popup()
+    commands.run(order)
+  }
+
+  match commands.popup {
+    some(:palette) => <shortcuts.Palette
+      commands={commands.all}
+      on.run={run(value)}
+      on.close={commands.close_popup()}
+    />
+    some(:help) => <Help on.close={commands.close_popup()}/>
+    none => {}
+  }
+}

@@ -1,0 +1,55 @@
+import test_tabs { css, open_tab, role }
+import ../driving { figures, services, shipping_loop, trace_over }
+
+with test_tabs
+
+test "Escape drops a loop that's half drawn" {
+  tab = open_tab("/")
+  tab.press("c")
+  trace_over(tab, shipping_loop)
+  expect services(tab).size == 4
+  tab.press("escape")
+  tab.pointer_up()
+  expect services(tab).size == 3 and tab.is_disabled("Undo")
+}
+
+test "the selection can be nudged, pinned and deleted by keys, and brought back" {
+  tab = open_tab("/")
+  tab.press_in("Pricing module", "enter")
+  for key in ["right", "right", "down"] { tab.press(key) }
+  expect tab.attribute(css(".tile", showing: "Pricing"), "transform") == "translate(490 370)"
+  tab.press("p")
+  expect tab.is_checked("Pin it to this service")
+  tab.press("delete")
+  expect figures(tab)[0] == "3,988"
+
+  for _ in 0..3 { tab.press("ctrl+z") }
+  expect figures(tab)[0] == "7,188" and tab.is_disabled("Undo")
+}
+
+test "keys that are typed in a field aren't shortcuts" {
+  tab = open_tab("/")
+  tab.press("m")
+  for key in ["t", "c", "m", "backspace"] { tab.press(key) }
+  expect tab.is_visible("tc module") and tab.count(css(".tile")) == 21
+}
+
+test "a selection that Undo removes doesn't come back as something else" {
+  tab = open_tab("/")
+  tab.click("Add a module")
+  tab.click("Undo")
+  expect tab.is_visible(role(:tab, "Cuts"))
+  tab.click("Redo")
+  expect tab.is_visible(role(:tab, "Cuts"))
+}
+
+test "the palette runs a command, and the help closes" {
+  tab = open_tab("/")
+  tab.press("ctrl+k")
+  tab.click(css("[role=option]", showing: "Add a table"))
+  expect tab.is_visible("New table table")
+  tab.click("Help")
+  expect tab.is_visible("How to use it")
+  tab.click("Close")
+  expect not tab.is_visible("How to use it")
+}
