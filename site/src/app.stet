@@ -7,14 +7,15 @@ import ./canvas/board { Board }
 import ./dialogs/popups { Popups }
 import ./panel/panel { Panel }
 import ./state/commands
+import ./state/document
 import ./top_bar { TopBar }
 
 const side_by_side = [
-  Pane { label: "Sketch", least: 320 },
+  Pane { label: "Board", least: 320 },
   Pane { label: "Analysis", size: 370, least: 330, most: 640, collapses: true },
 ]
 
-const stacked = [Pane { label: "Sketch", least: 200 }, Pane { label: "Analysis", least: 100 }]
+const stacked = [Pane { label: "Board", least: 200 }, Pane { label: "Analysis", least: 100 }]
 
 var is_narrow = false
 
@@ -28,6 +29,11 @@ task watch_width {
 view Page() {
   <div class="app" on.keydown={commands.press(event)}>
     <TopBar/>
+    if document.is_unreadable {
+      <p class="alert warning" role="alert">
+        "The sketch that was saved here can't be read, so this is the example."
+      </p>
+    }
     <main>
       <Panes
         panes={if @is_narrow { stacked } else { side_by_side }}

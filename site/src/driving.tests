@@ -21,3 +21,8 @@ pub fn drag_over(tab: BrowserTab, points: [(Int, Int)]) {
 
 // In the example, this goes round Shipping and shipments.
 pub const shipping_loop: List<(Int, Int)> = [(250, 640), (670, 640), (670, 740), (250, 740)]
+
+pub fn pick_from_menu(tab: BrowserTab, item: Str) {
+  tab.click("Sketch")
+  tab.click(item)
+}

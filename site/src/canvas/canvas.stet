@@ -25,7 +25,7 @@ pub view Canvas() {
     class="tool-{pointer.tool.name}"
     viewBox="{camera.frame.left()} {camera.frame.top()} {camera.frame.width} {camera.frame.height}"
     role="group"
-    aria-label="Sketch"
+    aria-label="Canvas"
     on.pointerdown={pointer.press(event)}
     on.pointermove={pointer.drag(event)}
     on.pointerup={pointer.lift(event)}

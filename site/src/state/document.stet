@@ -13,6 +13,7 @@ var burst: Text? = none
 live slot = storage.slot("sketch", example.shop(), on.outside_change: forget_history())
 
 pub live current = @slot.value
+pub live is_unreadable = @slot.is_unreadable
 pub live can_undo = @history.can_undo()
 pub live can_redo = @history.can_redo()
 

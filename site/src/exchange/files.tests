@@ -1,0 +1,72 @@
+import test_tabs { BrowserTab, css, open_tab, role }
+import ../driving { figures, pick_from_menu }
+
+with test_tabs
+
+fn downloaded(tab: BrowserTab) -> Text {
+  (tab.downloads().last() else panic("nothing was downloaded")).text()
+}
+
+fn open_text(tab: BrowserTab, text: Str) {
+  tab.add_file("chosen.json", "application/json", text.bytes)
+  tab.type("Open", "chosen.json")
+}
+
+test "a blank sketch says what to do on every tab, and can be undone" {
+  tab = open_tab("/")
+  pick_from_menu(tab, "Start a blank sketch")
+  expect figures(tab) == ["0", "0", "0", "0"] and tab.is_visible(css(".blank"))
+  for name in ["Moves", "Order"] {
+    tab.click(role(:tab, name))
+    expect tab.has_text(role(:tabpanel), "Circle some boxes into a service")
+  }
+
+  tab.click("Undo")
+  expect figures(tab) == ["7,188", "1", "1", "2"]
+}
+
+test "a saved file opens again, and a damaged or foreign one changes nothing" {
+  tab = open_tab("/")
+  pick_from_menu(tab, "Save to a file")
+  saved = downloaded(tab)
+  pick_from_menu(tab, "Start a blank sketch")
+  open_text(tab, saved)
+  expect figures(tab) == ["7,188", "1", "1", "2"]
+
+  for text in ["", `{"name": "left-pad"}`, saved.replace(`"to": 2,`, `"to": 99,`)] {
+    open_text(tab, text)
+    expect tab.has_text(css(".toast[data-kind=error]"), "That file isn't a sketch")
+    expect figures(tab) == ["7,188", "1", "1", "2"]
+    tab.reload()
+  }
+}
+
+test "the plan has the order and the cuts" {
+  tab = open_tab("/")
+  pick_from_menu(tab, "Download the plan as Markdown")
+  lines = downloaded(tab).lines().map(line => "{line}")
+  expect lines.has("- **Billing**: payments, Payments, ledger and Refunds")
+  expect lines.has("1. **Catalog**: Cuts 3 wires, 5,860/min.")
+  expect lines.any(
+    line => line.starts_with("2. **Billing + Ordering**: These depend on each other")
+  )
+  expect lines.has("- Reserve stock, across Ordering and Catalog")
+  expect lines.has("- orders, written by Ordering and Billing")
+  expect lines.has("- Pricing reads products, 3,200/min")
+}
+
+test "the page says so if what was saved can't be read" {
+  tab = open_tab("/")
+  tab.store(:local, "sketch", "not a sketch")
+  tab.reload()
+  expect tab.has_text(role(:alert), "can't be read")
+}
+
+test "the page says so if it can't save, and keeps working" {
+  tab = open_tab("/")
+  tab.set_storage_full(true)
+  tab.click("Add a table")
+  expect tab.has_text(css("#notices"), "save")
+  tab.click("Add a table")
+  expect tab.count(css(".tile")) == 22
+}
