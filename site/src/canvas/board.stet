@@ -23,7 +23,7 @@ pub view Board() {
     if document.current.boxes.is_empty() {
       <p class="blank">"Nothing here yet. Add a module and a table, and wire them together."</p>
     }
-    <footer><Legend/><ZoomButtons/></footer>
+    <footer><Legend/><ViewButtons/></footer>
   </section>
 }
 
@@ -58,8 +58,9 @@ view Legend() {
   </ul>
 }
 
-view ZoomButtons() {
-  <div class="tray" role="group" aria-label="Zoom">
+view ViewButtons() {
+  <div class="tray" role="group" aria-label="View">
+    <IconButton label="Tidy the layout" icon={icons.wand_sparkles} on.click={commands.run(:tidy)}/>
     <IconButton label="Zoom out" icon={icons.minus} on.click={commands.run(:zoom_out)}/>
     <IconButton label="Zoom in" icon={icons.plus} on.click={commands.run(:zoom_in)}/>
     <IconButton label="Show everything" icon={icons.maximize} on.click={commands.run(:fit)}/>

@@ -10,23 +10,26 @@ const elbow_room = 44.0
 
 // The spots that are tried, on a sunflower's spiral, which covers the canvas evenly from its
 // middle.
-fn nth_spot(middle: Point, number: Int) -> Point {
+pub fn spiral(middle: Point, number: Int) -> Point {
   (radius, angle) = (20.0 * F64(number).sqrt(), 2.39996 * F64(number))
   middle.plus(Point { x: radius * angle.cos(), y: radius * angle.sin() })
 }
 
 // The first few free spots round a point, nearest first.
-fn free_spots(sketch: Sketch, middle: Point, count: Int) -> List<Point> {
-  taken = scene.frames_of(sketch, sketch.boxes.keys())
+pub fn clear_points(taken: [Frame], middle: Point, count: Int) -> List<Point> {
   var found = List<Point>(), number = 0
   while found.size < count {
-    point = nth_spot(middle, number)
+    point = spiral(middle, number)
     room = scene.box_frame(point).grown(elbow_room)
     if not taken.any(frame => frame.overlaps(room)) { found.push(point) }
     number += 1
   }
 
   found
+}
+
+fn free_spots(sketch: Sketch, middle: Point, count: Int) -> List<Point> {
+  clear_points(scene.frames_of(sketch, sketch.boxes.keys()), middle, count)
 }
 
 // A free spot near a point. It's outside every service if there's such a spot close by.

@@ -1,4 +1,5 @@
 // Changes that can be asked for from more than one place.
+import ../drawing/layout
 import ../drawing/placing
 import ../editing/naming
 import ../editing/subject { Subject }
@@ -22,6 +23,12 @@ pub fn remove(subject: Subject) { document.change((edit it) => subject.remove_fr
 pub fn make_move(move: Move) {
   glide.begin()
   document.set(placing.carried_out(document.current, move))
+}
+
+pub fn tidy() {
+  glide.begin()
+  document.change((edit it) => layout.arrange(edit it, it.boxes.keys().filter(id => not it.is_pinned(id))))
+  camera.fit()
 }
 
 pub fn undo() {

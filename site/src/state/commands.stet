@@ -27,6 +27,7 @@ pub type Order =
   | zoom_in
   | zoom_out
   | fit
+  | tidy
   | open(Popup)
 
 pub const all: List<Command<Order>> = [
@@ -44,6 +45,7 @@ pub const all: List<Command<Order>> = [
   Command { id: :zoom_in, label: "Zoom in", keys: "plus" },
   Command { id: :zoom_out, label: "Zoom out", keys: "-" },
   Command { id: :fit, label: "Show everything", keys: "0" },
+  Command { id: :tidy, label: "Tidy the layout", keys: "l" },
   Command { id: :open(:palette), label: "Find a command", keys: "mod+k" },
   Command { id: :open(:help), label: "Help", keys: "?" },
 ]
@@ -84,6 +86,7 @@ pub fn run(order: Order) {
     :redo => actions.redo()
     :zoom_in => camera.zoom(1.25)
     :zoom_out => camera.zoom(0.8)
+    :tidy => actions.tidy()
     :fit => camera.fit()
     :open(which) => @popup = which
   }
