@@ -45,6 +45,8 @@ view SketchMenu() {
     <MenuItem on.click={files.start_blank()}>"Start a blank sketch"</MenuItem>
     <MenuItem on.click={files.open_example()}>"Open the example shop"</MenuItem>
     <hr/>
+    <MenuItem on.click={commands.run(:open(:paste))}>"Paste wires…"</MenuItem>
+    <hr/>
     <MenuItem on.click={files.save()}>"Save to a file"</MenuItem>
     <MenuItem on.click={files.save_plan()}>"Download the plan as Markdown"</MenuItem>
   </Menu>

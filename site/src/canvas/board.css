@@ -16,7 +16,7 @@ footer { justify-content: flex-end; padding: 0 12px 12px }
 .tray hr { width: 1px; margin: 4px; border: 0; background: var(--border) }
 .tray [aria-pressed=true] { background: var(--primary); color: var(--primary-foreground) }
 
-.blank { position: absolute; inset: 45% 24px auto; color: var(--muted-foreground); font-size: 16px; text-align: center; pointer-events: none }
+.blank { position: absolute; inset: 42% 24px auto; display: grid; justify-items: center; gap: 12px; color: var(--muted-foreground); font-size: 16px; text-align: center }
 
 .hint, .legend { margin: 0; padding: 2px 8px; border-radius: 6px; background: var(--canvas); color: var(--muted-foreground); font-size: 13px }
 .hint { text-align: center }

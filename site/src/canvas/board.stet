@@ -21,7 +21,10 @@ pub view Board() {
     </header>
     <Canvas/>
     if document.current.boxes.is_empty() {
-      <p class="blank">"Nothing here yet. Add a module and a table, and wire them together."</p>
+      <div class="blank">
+        <p>"Nothing here yet. Add modules and tables from the bar above, or start from a list."</p>
+        <button on.click={commands.run(:open(:paste))}>"Paste a list of wires"</button>
+      </div>
     }
     <footer><Legend/><ViewButtons/></footer>
   </section>

@@ -2,6 +2,7 @@
 import widgets/shortcuts
 import ../state/commands { Order }
 import ./help { Help }
+import ./paste { PasteWires }
 
 pub view Popups() {
   fn run(order: Order) {
@@ -16,6 +17,7 @@ pub view Popups() {
       on.close={commands.close_popup()}
     />
     some(:help) => <Help on.close={commands.close_popup()}/>
+    some(:paste) => <PasteWires on.close={commands.close_popup()}/>
     none => {}
   }
 }

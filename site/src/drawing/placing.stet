@@ -50,7 +50,7 @@ fn spot_at_home(sketch: Sketch, id: BoxId) -> Spot {
 
   strangers = sketch.boxes.values().filter(it => it.home != box.home).map(it => Point.of(it.spot))
   best = free_spots(sketch, middle, 120).min_by(spot => {
-    outline = Outline.around([scene.box_frame(spot)] + fellows)
+    outline = Outline.around(copy fellows + [scene.box_frame(spot)])
     crowding = strangers.count(stranger => outline.contains(stranger, slack: 70.0))
     spot.distance_to(middle) + 0.9 * spot.distance_to(Point.of(box.spot)) + 300.0 * F64(crowding)
   })
