@@ -59,15 +59,19 @@ fn step(edit bodies: List<Body>, springs: [Spring], longest: F64) {
   middle = center_of(bodies)
   homes =
     Map.of_pairs(bodies.group_by(it => it.home).map((home, group) => (home, center_of(group))))
+
+  // In a large sketch there's more pushing, so a service has to hold on harder.
+  tightness = 1.0 + F64(bodies.size) / 50.0
   var forces = bodies.map(it => {
     gravity = middle.minus(it.point).times(1.2)
-    cohesion = homes[it.home].minus(it.point).times(if it.home == monolith { 0.0 } else { 1.2 })
+    cohesion =
+      homes[it.home].minus(it.point).times(if it.home == monolith { 0.0 } else { tightness })
     gravity.plus(cohesion).plus(repulsion(it, bodies))
   })
 
   for spring in springs {
     offset = bodies[spring.to].point.minus(bodies[spring.from].point)
-    pull = offset.times(spring.strength * offset.length() / spacing)
+    pull = offset.times(spring.strength * min(offset.length() / spacing, 3.0))
     forces[spring.from] = forces[spring.from].plus(pull)
     forces[spring.to] = forces[spring.to].minus(pull)
   }

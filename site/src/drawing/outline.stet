@@ -5,11 +5,14 @@ import ./geometry { Frame, Point }
 const clearance = 26.0
 
 // A rubber band round some frames. Its corners go clockwise.
-pub type Outline { corners: List<Point> }
+pub type Outline { corners: List<Point>, bounds: Frame? }
 
 pub fn Outline.around(frames: [Frame]) -> Outline {
   points = frames.flat_map(frame => frame.corners()).sorted_by(point => (point.x, point.y))
-  Outline { corners: half_hull(points) + half_hull(points.reversed()) }
+  Outline {
+    corners: half_hull(points) + half_hull(points.reversed()),
+    bounds: Frame.around(points),
+  }
 }
 
 // One side of a convex hull, without its last corner, by Andrew's monotone chain.
@@ -46,6 +49,7 @@ pub fn encloses(corners: [Point], point: Point) -> Bool {
 
 // Whether a point is inside the boundary as it's drawn, or no further outside than `slack`.
 pub fn Outline.contains(self, point: Point, slack: F64 = 0.0) -> Bool {
+  if not (@bounds else return false).grown(clearance + slack).contains(point) { return false }
   encloses(@corners, point)
     or sides(@corners).any(((from, to)) => distance_to_side(point, from, to) <= clearance + slack)
 }

@@ -97,7 +97,8 @@ fn easiest_first(sketch: Sketch) -> List<ServiceId> {
   claim every _, box in sketch.boxes { result.has(box.home) }
 
   homes = Set.of(sketch.boxes.values().map(box => box.home)).keys()
-  homes.sorted_by(id => (id == monolith, cuts.total_rate(cuts.boundary_wires(sketch, id))))
+  traffic = Map.of(homes, id => (id, cuts.total_rate(cuts.boundary_wires(sketch, id))))
+  homes.sorted_by(id => (id == monolith, traffic[id]))
 }
 
 pub fn extraction_order(sketch: Sketch) -> List<Step> {

@@ -1,0 +1,49 @@
+// The page with a sketch about as large as anyone could read.
+import json
+import random
+import test_tabs { css, open_blank_tab, role }
+import ./drawing/layout
+import ./driving { figures }
+import ./rules/moves
+import ./rules/sketch { Route, Sketch, Spot, WireKind }
+
+// Twelve services of twelve boxes, where one wire in eight may go anywhere.
+fn large_sketch() -> Sketch {
+  var sketch = Sketch(), rng = random.new(7)
+  ids = List.filled_by(
+    144,
+    at => sketch.add_box("Box {at}", if at % 3 == 2 { :table } else { :module }, Spot {
+      x: 0,
+      y: 0,
+    }),
+  )
+  for group in ids.chunks(12) {
+    _ = sketch.add_service("Service {group[0]}", 30 * group[0] / 12, group)
+  }
+
+  while sketch.wires.size < 400 {
+    from = rng.below(144)
+    to = if rng.below(8) == 0 { rng.below(144) } else { from / 12 * 12 + rng.below(12) }
+    sketch.set_wire(
+      Route { from: ids[from], to: ids[to], kind: WireKind.all[rng.below(3)] },
+      rng.below(900),
+    )
+  }
+
+  layout.arrange(edit sketch, ids)
+  sketch
+}
+
+test "a large sketch opens, and its best move does what it says" with test_tabs {
+  set_time_limit(120s)
+  sketch = large_sketch()
+  best = moves.suggest(sketch)[0]
+  tab = open_blank_tab()
+  tab.store(:local, "sketch", json.encode(sketch))
+  tab.visit("/")
+  expect tab.count(css(".tile")) == 144
+
+  tab.click(role(:tab, "Moves"))
+  tab.click(css(".move:first-child button"))
+  expect figures(tab)[0] == best.score.traffic.with_commas()
+}
