@@ -15,7 +15,10 @@ const side_by_side = [
   Pane { label: "Analysis", size: 370, least: 330, most: 640, collapses: true },
 ]
 
-const stacked = [Pane { label: "Board", least: 200 }, Pane { label: "Analysis", least: 100 }]
+const stacked = [
+  Pane { label: "Board", least: 200 },
+  Pane { label: "Analysis", size: 310, least: 100 },
+]
 
 var is_narrow = false
 

@@ -1,4 +1,4 @@
-import test_tabs { css, open_tab }
+import test_tabs { css, open_tab, role }
 
 with test_tabs
 
@@ -10,4 +10,15 @@ test "the first visit draws the example, with a rate on each wire that crosses a
   expect tab.texts(css(".tile:has(.writers) text")) == ["orders", "2 writers"]
   expect tab.texts(css(".tile:has(.split) .name")) == ["stock", "Inventory"]
   expect tab.texts(css(".region-label:has(.circle)")) == ["Ordering", "Billing"]
+}
+
+test "the page fits a phone" {
+  tab = open_tab("/")
+  tab.resize(360, 740)
+  expect not tab.overflows_horizontally(css("html"))
+  tools = tab.bounding_box(role(:group, "Tools"))
+  expect tools.x >= 0.0 and tools.x + tools.width <= 360.0
+
+  tab.tap("Checkout module")
+  expect tab.value("Name") == "Checkout" and not tab.overflows_horizontally(css(".panel-body"))
 }

@@ -53,10 +53,12 @@ pub fn stage_text(sketch: Sketch, stage: Stage) -> Text {
 
   wires = stage.newly_cut.size.with_noun("wire", "wires")
   cut = "Cuts {wires}, {per_minute(cuts.total_rate(stage.newly_cut))}.{needs}"
-  if stage.services.size == 1 {
-    cut
-  } else {
-    "These depend on each other in a circle, so they go together. {cut}"
+  match (stage.services.size, stage.services.has(monolith)) {
+    (1, _) => cut
+    (2, true) => "It's in a circle with the monolith, so each will go on needing the other. {cut}"
+    (_, true) =>
+      "These are in a circle with the monolith, so they go together, and will still need it. {cut}"
+    (_, false) => "These depend on each other in a circle, so they go together. {cut}"
   }
 }
 

@@ -26,3 +26,12 @@ footer { justify-content: flex-end; padding: 0 12px 12px }
 .legend i { width: 20px; border-top: 2px solid var(--wire) }
 .legend i.cut { border-color: var(--cut) }
 .legend i.read { border-top-style: dashed }
+
+@container (width < 560px) {
+  header { gap: 2px; padding-top: 6px }
+  header button { flex-direction: column; gap: 1px; height: auto; padding: 4px 10px; font-size: 11px }
+  footer { position: absolute; inset: auto 0 0 auto; padding: 6px }
+  footer .tray { padding: 0 }
+  .hint { font-size: 12px }
+  .legend { display: none }
+}

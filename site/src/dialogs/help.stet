@@ -7,7 +7,7 @@ import ../state/commands
 pub view Help(on.close) {
   <Dialog aria-label="Help" class="roomy" on.close={on.close()}>
     <h2>"How to use it"</h2>
-    <div class="columns">
+    <div class="stack">
       <ol>
         <li>
           <Icon name={icons.spline}/>

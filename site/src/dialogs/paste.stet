@@ -28,18 +28,18 @@ pub view PasteWires(on.close) {
     on.close()
   }
 
-  <Dialog aria-label="Paste wires" class="roomy" on.close={on.close()}>
+  <Dialog
+    aria-label="Paste wires"
+    class="roomy"
+    style.--code-min-height="14rem"
+    style.--code-max-height="50vh"
+    on.close={on.close()}
+  >
     <h2>"Paste wires"</h2>
     <p class="muted">
       "Put each wire on a line, with how many times a minute it's used. Boxes that aren't in the sketch are added, and a wire that's there already gets the new rate."
     </p>
-    <CodeField
-      aria-label="Wires"
-      placeholder={sample}
-      value={edit @text}
-      autofocus={true}
-      style.--code-min-height="14rem"
-    />
+    <CodeField aria-label="Wires" placeholder={sample} value={edit @text} autofocus={true}/>
     if @mistake is some(it) {
       <p class="alert danger" role="alert">"Line {it.line_number}: {it.advice}"</p>
     }

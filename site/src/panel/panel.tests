@@ -34,3 +34,14 @@ test "the order lists the services of a circle together" {
   ]
   expect tab.texts(css(".strands li")) == ["Billing → Ordering 8/min", "Ordering → Billing 130/min"]
 }
+
+test "a circle that runs through the monolith is one step, and says so" {
+  tab = open_tab("/")
+  tab.press_in("Accounts module", "enter")
+  tab.click("Circle it alone")
+  tab.click("Back")
+  tab.click("Order")
+  expect tab.texts(css(".steps .tags")) == ["Catalog", "Billing Ordering", "Accounts Monolith"]
+  expect tab.has_text(css(".steps > :last-child"), "It's in a circle with the monolith")
+  expect tab.has_text(css(".steps > :last-child"), "Cuts 2 wires, 940/min.")
+}

@@ -16,3 +16,12 @@ strong { font-size: 22px; line-height: 1.2 }
 :is(.split, .circle) strong { color: var(--destructive) }
 .shared strong { color: var(--warning) }
 .clear strong { color: var(--success) }
+
+@media (width < 760px) {
+  .scoreboard { grid-template-columns: auto repeat(3, minmax(0, 1fr)); gap: 10px; padding: 8px 16px }
+  .scoreboard > div { display: grid; align-content: space-between }
+  dt { max-width: 6.5rem; font-size: 11px; line-height: 1.25 }
+  dd { flex-wrap: wrap; gap: 0 4px }
+  .traffic { grid-column: auto }
+  .traffic strong { font-size: 22px }
+}
