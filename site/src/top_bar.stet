@@ -46,6 +46,7 @@ view SketchMenu() {
     <MenuItem on.click={files.open_example()}>"Open the example shop"</MenuItem>
     <hr/>
     <MenuItem on.click={commands.run(:open(:paste))}>"Paste wires…"</MenuItem>
+    <MenuItem on.click={commands.run(:open(:wires))}>"List all wires…"</MenuItem>
     <hr/>
     <MenuItem on.click={files.save()}>"Save to a file"</MenuItem>
     <MenuItem on.click={files.save_plan()}>"Download the plan as Markdown"</MenuItem>

@@ -3,6 +3,7 @@ import widgets/shortcuts
 import ../state/commands { Order }
 import ./help { Help }
 import ./paste { PasteWires }
+import ./wire_table { WireTable }
 
 pub view Popups() {
   fn run(order: Order) {
@@ -18,6 +19,7 @@ pub view Popups() {
     />
     some(:help) => <Help on.close={commands.close_popup()}/>
     some(:paste) => <PasteWires on.close={commands.close_popup()}/>
+    some(:wires) => <WireTable on.close={commands.close_popup()}/>
     none => {}
   }
 }

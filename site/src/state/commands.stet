@@ -13,7 +13,7 @@ import ./pointer { Tool }
 
 const nudge_distance = 20.0
 
-pub type Popup = palette | help | paste
+pub type Popup = palette | help | paste | wires
 
 pub type Order =
   | choose(Tool)
@@ -47,6 +47,7 @@ pub const all: List<Command<Order>> = [
   Command { id: :fit, label: "Show everything", keys: "0" },
   Command { id: :tidy, label: "Tidy the layout", keys: "l" },
   Command { id: :open(:paste), label: "Paste wires", keys: "i" },
+  Command { id: :open(:wires), label: "List all wires", keys: "a" },
   Command { id: :open(:palette), label: "Find a command", keys: "mod+k" },
   Command { id: :open(:help), label: "Help", keys: "?" },
 ]
