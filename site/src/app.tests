@@ -22,3 +22,10 @@ test "the page fits a phone" {
   tab.tap("Checkout module")
   expect tab.value("Name") == "Checkout" and not tab.overflows_horizontally(css(".panel-body"))
 }
+
+test "no run of random steps breaks the page" {
+  set_time_limit(180s)
+  tab = open_tab("/")
+  tab.run_random_steps(80)
+  expect tab.is_visible(css(".scoreboard")) or tab.is_visible(role(:dialog))
+}

@@ -1,5 +1,5 @@
 /* What's panned past the edge still shows, under the toolbar and the legend. */
-#canvas { display: block; width: 100%; height: 100%; min-height: 0; overflow: visible; cursor: grab; touch-action: none; user-select: none }
+#canvas { display: block; width: 100%; height: 100%; min-height: 0; overflow: visible; outline: none; cursor: grab; touch-action: none; user-select: none }
 #canvas:active { cursor: grabbing }
 #canvas:not(.tool-move) { cursor: crosshair }
 

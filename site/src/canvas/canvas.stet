@@ -5,6 +5,7 @@ import ../editing/subject { Subject }
 import ../rules/links { End }
 import ../state/attention
 import ../state/camera
+import ../state/commands
 import ../state/document
 import ../state/glide
 import ../state/pointer
@@ -26,12 +27,15 @@ pub view Canvas() {
     viewBox="{camera.frame.left()} {camera.frame.top()} {camera.frame.width} {camera.frame.height}"
     role="group"
     aria-label="Canvas"
+    tabindex="-1"
+    on.keydown={commands.press_on_canvas(event)}
     on.pointerdown={pointer.press(event)}
     on.pointermove={pointer.drag(event)}
     on.pointerup={pointer.lift(event)}
     on.pointercancel={pointer.abandon()}
     on.wheel.prevent={if pointer.underway is none { camera.follow(gestures.wheel(event), event) }}
   >
+    <Backdrop/>
     <Regions/>
     <Arrows/>
     <Boxes/>
@@ -39,6 +43,13 @@ pub view Canvas() {
     if spotlight.pointed_move is some(move) { <Ghosts move={move}/> }
     if pointer.underway is some(gesture) { <Trail gesture={gesture}/> }
   </svg>
+}
+
+// This reaches past the canvas's edges, so that a drag can also start beside the toolbar.
+view Backdrop() {
+  area = camera.frame.grown(10.0 * max(camera.frame.width, camera.frame.height))
+
+  <rect x={area.left()} y={area.top()} width={area.width} height={area.height} fill="transparent"/>
 }
 
 view Regions() {

@@ -77,3 +77,18 @@ test "a drag still finds its box after the view has been panned and zoomed" {
   tab.click("Show everything")
   expect tab.attribute(css("#canvas"), "viewBox") == whole
 }
+
+test "a box that's added outside the view is brought into it" {
+  tab = open_tab("/")
+  for _ in 0..6 { tab.press("+") }
+  tab.click("Add a module")
+  expect tab.bounding_box("New module module").overlaps(tab.bounding_box(css("#canvas")))
+}
+
+test "dragging a service moves all of its boxes, and cuts nothing new" {
+  tab = open_tab("/")
+  drag_over(tab, [(50, 400), (50, 450)])
+  expect tab.attribute(css(".tile", showing: "Search"), "transform") == "translate(210 250)"
+  expect tab.attribute(css(".tile", showing: "stock"), "transform") == "translate(120 570)"
+  expect figures(tab) == ["7,188", "1", "1", "2"]
+}

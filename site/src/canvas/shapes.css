@@ -4,8 +4,8 @@ text { text-anchor: middle; dominant-baseline: central; fill: var(--foreground);
 .tile .lid { fill: none; stroke: var(--input); stroke-width: 1.5 }
 .tile.tinted .body { fill: var(--soft) }
 .tile.tinted :is(.body, .lid) { stroke: var(--strong) }
-.tile .name { font-size: 15px; font-weight: 600 }
-.tile .name.table { font: 14px ui-monospace, "Liberation Mono", monospace }
+.tile .name { font-weight: 600 }
+.tile .name.table { font-family: ui-monospace, "Liberation Mono", monospace; font-weight: 400 }
 .moat { fill: var(--canvas); stroke: var(--border) }
 
 .writers rect { fill: var(--warning-soft); stroke: var(--warning-mark) }

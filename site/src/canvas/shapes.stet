@@ -25,13 +25,7 @@ pub view TileShape(tile: Tile, ...g) {
     } else {
       <Plate width={box_width} height={box_height} radius={9.0} class="body"/>
     }
-    <text
-      class="name"
-      class.table={tile.box.kind == :table}
-      y={if tile.box.kind == :table { 7 } else { 0 }}
-    >
-      {words.shortened(tile.box.name, 14)}
-    </text>
+    <BoxName name={tile.box.name} is_table={tile.box.kind == :table}/>
     if tile.box.is_pinned {
       <Mark icon={icons.pin} x={-60.0} y={-20.0} class="pinned"/>
     }
@@ -47,6 +41,21 @@ pub view TileShape(tile: Tile, ...g) {
       </g>
     }
   </g>
+}
+
+// A long name is set smaller, and only then cut short.
+view BoxName(name: Str, is_table: Bool) {
+  short = words.shortened(name, 20)
+  size = min(if is_table { 14.0 } else { 15.0 }, 195.0 / F64(short.char_count()))
+
+  <text
+    class="name"
+    class.table={is_table}
+    y={if is_table { 7 } else { 0 }}
+    style.font-size="{size}px"
+  >
+    {short}
+  </text>
 }
 
 // A patch of bare canvas, which shows that a box isn't part of the service all round it.

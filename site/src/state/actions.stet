@@ -16,6 +16,7 @@ pub fn add_box(kind: BoxKind) {
   spot = placing.spot_near(document.current, camera.frame.center)
   id = document.change((edit it) => it.add_box(name, kind, spot))
   attention.select(:box(id), is_fresh: true)
+  camera.bring_into_view([id])
 }
 
 pub fn remove(subject: Subject) { document.change((edit it) => subject.remove_from(edit it)) }
@@ -23,6 +24,7 @@ pub fn remove(subject: Subject) { document.change((edit it) => subject.remove_fr
 pub fn make_move(move: Move) {
   glide.begin()
   document.set(placing.carried_out(document.current, move))
+  camera.bring_into_view(move.boxes)
 }
 
 pub fn tidy() {

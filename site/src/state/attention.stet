@@ -11,6 +11,7 @@ pub live selected = if @chosen is some(it) and it.is_in(document.current) { @cho
 
 pub fn select(subject: Subject?, is_fresh: Bool = false) {
   (@chosen, @is_fresh) = (subject, is_fresh)
+  document.end_burst()
 }
 
 pub fn settle() { @is_fresh = false }

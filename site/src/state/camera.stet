@@ -3,6 +3,7 @@
 import extra/gestures { Motion, Placement }
 import ../drawing/geometry { Frame, Point }
 import ../drawing/scene
+import ../rules/sketch { BoxId }
 import ./document
 
 const narrowest = 200.0
@@ -17,6 +18,12 @@ pub fn fit() { @chosen = none }
 
 // Stops the view from following the sketch, so that a box stays where it's dropped.
 pub fn hold() { @chosen = @frame }
+
+// Shows everything if any of these boxes is out of view.
+pub fn bring_into_view(ids: [BoxId]) {
+  spots = ids.filter_map(id => document.current.boxes.get(id)?.spot)
+  if not spots.all(spot => @frame.grown(-40.0).contains(Point.of(spot))) { fit() }
+}
 
 pub fn zoom(factor: F64) {
   limited = factor.clamp(min(@frame.width / widest, 1.0), max(@frame.width / narrowest, 1.0))

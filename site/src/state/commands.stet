@@ -52,8 +52,9 @@ pub const all: List<Command<Order>> = [
   Command { id: :open(:help), label: "Help", keys: "?" },
 ]
 
-// These work only on a box or a service that's selected, and would crowd the lists.
-const unlisted: List<Command<Order>> = [
+// These work only while the focus is on the canvas, since the panel's controls use the same keys.
+const canvas_keys: List<Command<Order>> = [
+  Command { id: :remove, label: "Delete the selection", keys: "delete" },
   Command { id: :remove, label: "Delete the selection", keys: "backspace" },
   Command { id: :nudge(-1, 0), label: "Nudge left", keys: "left" },
   Command { id: :nudge(1, 0), label: "Nudge right", keys: "right" },
@@ -66,8 +67,11 @@ pub var popup: Popup? = none
 var listener = shortcuts.Listener()
 
 pub fn press(key: KeyEvent) {
-  offered = if attention.selected is none { all } else { all + unlisted }
-  if @listener.press(key, offered) is some(order) { run(order) }
+  if @listener.press(key, all.filter(it => it.id != :remove)) is some(order) { run(order) }
+}
+
+pub fn press_on_canvas(key: KeyEvent) {
+  if @listener.press(key, canvas_keys) is some(order) { run(order) }
 }
 
 pub fn close_popup() { @popup = none }

@@ -53,3 +53,15 @@ test "the palette runs a command, and the help closes" {
   tab.click("Close")
   expect not tab.is_visible("How to use it")
 }
+
+test "keys that the panel's controls use don't delete or deselect what's being edited" {
+  tab = open_tab("/")
+  tab.click(css("#operations button", showing: "Place an order"))
+  tab.press_in("Boxes", "left")
+  tab.press("backspace")
+  expect tab.count(css(".chip")) == 2
+
+  tab.type("Boxes", "ca")
+  tab.press("escape")
+  expect tab.value("Name") == "Place an order"
+}
