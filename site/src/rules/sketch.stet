@@ -82,7 +82,12 @@ pub fn can_wire(boxes: Map<BoxId, Box>, route: Route) -> Bool {
   route.from != route.to and from.kind == :module and to.kind == route.kind.target
 }
 
-pub fn Sketch.home(self, id: BoxId) -> ServiceId { @boxes.get(id)?.home else monolith }
+pub fn Sketch.home(self, id: BoxId) -> ServiceId {
+  // The other rules' claims are written in terms of this, so it has one of its own.
+  claim if @boxes.has(id) { result == @boxes[id].home }
+
+  @boxes.get(id)?.home else monolith
+}
 
 pub fn Sketch.is_pinned(self, id: BoxId) -> Bool { @boxes.get(id)?.is_pinned else false }
 
