@@ -156,8 +156,6 @@ proof fn circle_is_level(sketch: Sketch, numbers: Map<ServiceId, Int>, circle: [
     numbers.has(circle[at]) and numbers[circle[at]] == numbers[circle[0]]
   }
 
-  prove every at in 0..circle.size { numbers.has(circle[at]) }
-  prove every at in 1..circle.size { numbers[circle[at]] <= numbers[circle[at - 1]] }
   prove every at in 0..circle.size {
     every earlier in 0..=at { numbers[circle[at]] <= numbers[circle[earlier]] }
   }
