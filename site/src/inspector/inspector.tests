@@ -124,3 +124,12 @@ test "a service's boxes can be picked by name, unless they're pinned" {
   tab.click(role(:option, "ledger"))
   expect tab.is_visible("A pin kept ledger from moving.") and figures(tab)[0] == "4,688"
 }
+
+test "a box that's taken off a service's list goes back to the monolith" {
+  tab = open_tab("/")
+  tab.press_in("Billing service", "enter")
+  tab.click(css(".chip:has([aria-label*=Refunds]) .chip-remove"))
+
+  // Refunds now calls Payments over the network, and its write of orders is the monolith's.
+  expect figures(tab) == ["7,194", "1", "1", "0"]
+}

@@ -54,3 +54,9 @@ test "following the moves does what they say, does no harm, and comes to an end"
     sketch = next
   }
 }
+
+test "nothing is sent back to the monolith, even where that would save traffic" {
+  var case = misplaced_tax()
+  case.sketch.dissolve(case.books)
+  expect suggest(case.sketch).map(it => it.move.boxes) == [[case.ledger]]
+}

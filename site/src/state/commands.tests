@@ -1,4 +1,4 @@
-import test_tabs { css, open_tab, role }
+import test_tabs { css, open_tab, role, wait }
 import ../driving { figures, services, shipping_loop, trace_over }
 
 with test_tabs
@@ -64,4 +64,13 @@ test "keys that the panel's controls use don't delete or deselect what's being e
   tab.type("Boxes", "ca")
   tab.press("escape")
   expect tab.value("Name") == "Place an order"
+}
+
+test "tidying moves the boxes, apart from a pinned one, and changes no figure" {
+  tab = open_tab("/")
+  tab.click("Tidy the layout")
+  wait(1s)
+  expect tab.attribute(css(".tile", showing: "Pricing"), "transform") != "translate(450 350)"
+  expect tab.attribute(css(".tile", showing: "ledger"), "transform") == "translate(1040 440)"
+  expect figures(tab) == ["7,188", "1", "1", "2"]
 }
