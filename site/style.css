@@ -42,3 +42,6 @@
 .service-tag.tinted { background: var(--strong); color: var(--background) }
 
 dialog.roomy { width: min(52rem, 100vw - 2rem); max-width: none }
+
+/* In their usual corner, toasts would cover the panel's buttons. */
+.toasts { --toasts-inset: auto auto 3.5rem 0.75rem }

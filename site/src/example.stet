@@ -17,9 +17,9 @@ const boxes: List<(Name, BoxKind, Int, Int)> = [
   ("Inventory", :module, 480, 510),
   ("orders", :table, 680, 510),
   ("payments", :table, 940, 200),
-  ("Payments", :module, 930, 340),
+  ("Payments", :module, 930, 335),
   ("ledger", :table, 1040, 440),
-  ("Refunds", :module, 940, 540),
+  ("Refunds", :module, 1030, 560),
   ("shipments", :table, 340, 690),
   ("Shipping", :module, 580, 690),
   ("Emails", :module, 820, 690),

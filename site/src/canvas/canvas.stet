@@ -1,5 +1,6 @@
 // The canvas, which draws the sketch in layers, and hands the pointer's events on.
 import extra/gestures
+import ../drawing/geometry { Point }
 import ../drawing/scene { Arrow, Scene }
 import ../editing/subject { Subject }
 import ../rules/links { End }
@@ -39,8 +40,8 @@ pub view Canvas() {
     <Regions/>
     <Arrows/>
     <Boxes/>
-    <Labels/>
     if spotlight.pointed_move is some(move) { <Ghosts move={move}/> }
+    <Labels/>
     if pointer.underway is some(gesture) { <Trail gesture={gesture}/> }
   </svg>
 }
@@ -106,10 +107,14 @@ view Handle(subject: Subject, label: Str, children: view()) {
 }
 
 view Labels() {
+  live frames = @drawn.tiles.map(tile => scene.box_frame(Point.of(tile.box.spot)))
+    + @drawn.cards.map(card => card.frame)
+
   for arrow in @drawn.arrows key (arrow.from, arrow.to) {
     if shows_rate(arrow) {
       <RateLabel
         arrow={arrow}
+        point={arrow.curve.label_point(@frames)}
         class.dim={is_dim([arrow.from, arrow.to])}
         on.pointerdown={pointer.aim(:arrow(arrow.from, arrow.to))}
       />

@@ -60,7 +60,7 @@ test "a drawn wire and a tied operation are counted" {
   expect tab.is_visible("A wire joins a module to another module or to a table.")
 
   tab.click("Tie")
-  drag_over(tab, [(860, 490), (1000, 490), (900, 740), (730, 740)])
+  drag_over(tab, [(950, 500), (1100, 500), (900, 740), (730, 740)])
   expect figures(tab) == ["7,288", "2", "2", "3"]
 }
 

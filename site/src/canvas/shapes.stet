@@ -132,10 +132,10 @@ fn thickness(rate: Int) -> F64 {
   (F64(rate + 1).log10() * 1.1 - 0.4).clamp(1.2, 5.0).round_to(1)
 }
 
-pub view RateLabel(arrow: Arrow, ...g) {
+pub view RateLabel(arrow: Arrow, point: Point, ...g) {
   figure = arrow.rate.with_commas()
 
-  <g class="rate" class.cut={arrow.is_cut} transform="translate({arrow.curve.middle().svg()})" ...>
+  <g class="rate" class.cut={arrow.is_cut} transform="translate({point.svg()})" ...>
     <Plate width={14.0 + 7.6 * F64(figure.size)} height={21.0} radius={10.5}/>
     <text>{figure}</text>
   </g>

@@ -41,7 +41,8 @@ pub fn spot_near(sketch: Sketch, point: Point) -> Spot {
   (outside else spots[0]).spot()
 }
 
-// A spot beside the other boxes of its service, from which the boundary takes in few strangers.
+// A spot beside the other boxes of its service. The best is near both them and where the box was,
+// covers no wire, and doesn't stretch the boundary over a stranger.
 fn spot_at_home(sketch: Sketch, id: BoxId) -> Spot {
   box = sketch.boxes[id]
   fellows = scene.frames_of(sketch, sketch.members(box.home).filter(other => other != id))
@@ -49,13 +50,24 @@ fn spot_at_home(sketch: Sketch, id: BoxId) -> Spot {
   if box.home == monolith { return spot_near(sketch, Point.of(box.spot)) }
 
   strangers = sketch.boxes.values().filter(it => it.home != box.home).map(it => Point.of(it.spot))
-  best = free_spots(sketch, middle, 120).min_by(spot => {
-    outline = Outline.around(copy fellows + [scene.box_frame(spot)])
-    crowding = strangers.count(stranger => outline.contains(stranger, slack: 70.0))
-    spot.distance_to(middle) + 0.9 * spot.distance_to(Point.of(box.spot)) + 300.0 * F64(crowding)
+  wire_middles = middles_of_other_wires(sketch, id)
+  best = free_spots(sketch, middle, 200).min_by(spot => {
+    frame = scene.box_frame(spot)
+    outline = Outline.around(copy fellows + [frame])
+    crowded = strangers.count(stranger => outline.contains(stranger, slack: 45.0))
+    covered = wire_middles.count(point => frame.grown(24.0).contains(point))
+    distance = spot.distance_to(middle) + 0.9 * spot.distance_to(Point.of(box.spot))
+    distance + 300.0 * F64(crowded) + 150.0 * F64(covered)
   })
 
   (best else panic("there's always a free spot")).spot()
+}
+
+fn middles_of_other_wires(sketch: Sketch, id: BoxId) -> List<Point> {
+  routes = sketch.wires.map(wire => wire.route).filter(it => it.from != id and it.to != id)
+  routes.map(
+    it => Point.of(sketch.boxes[it.from].spot).toward(Point.of(sketch.boxes[it.to].spot), 0.5)
+  )
 }
 
 // Makes a move, and carries its boxes over to their new service. This is what Apply does.
