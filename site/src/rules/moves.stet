@@ -1,5 +1,6 @@
 // Single moves that would improve a sketch. A move takes one box to another service, along with any
 // boxes beside it that an operation ties it to.
+import ./prospects { Prospects }
 import ./score { Score }
 import ./sketch { BoxId, Operation, ServiceId, Sketch, monolith }
 
@@ -72,15 +73,16 @@ pub fn suggest(sketch: Sketch) -> List<Suggestion> {
 fn best_move(sketch: Sketch, group: [BoxId], from: ServiceId, now: Score) -> Suggestion? {
   claim if result is some(best) { best.move.boxes == group }
 
+  prospects = Prospects.of(sketch, group, now)
   var best: Suggestion? = none
-  for to in neighbors(sketch, group) {
-    // The job is to take the monolith apart, so nothing is sent back to it.
-    if to == from or to == monolith { continue }
+
+  // The job is to take the monolith apart, so nothing is sent back to it.
+  for to in sketch.services.keys() {
+    to_beat = (best?.score else now).rank()
+    if to == from or prospects.at_best(sketch, to).rank() >= to_beat { continue }
     move = Move { boxes: group.list(), to }
     score = Score.of(after(sketch, move))
-    if score.improves_on(now) and score.rank() < (best?.score else now).rank() {
-      best = Suggestion { move, from, score }
-    }
+    if score.improves_on(now) and score.rank() < to_beat { best = Suggestion { move, from, score } }
   }
 
   best
@@ -112,27 +114,13 @@ fn left_behind(sketch: Sketch, group: [BoxId]) -> BoxId? {
   none
 }
 
-// One big service would cut nothing, so a move has to leave a module in the service that it's from.
+// One big service would cut nothing, so a move never takes a service's last module or its last box.
 fn can_spare(sketch: Sketch, service: ServiceId, group: [BoxId]) -> Bool {
+  takes_module = group.any(id => sketch.boxes[id].kind == :module)
   service == monolith
     or sketch.boxes.any(
-      (id, box) => box.home == service and box.kind == :module and not group.has(id)
+      (id, box) => box.home == service
+        and not group.has(id)
+        and (box.kind == :module or not takes_module)
     )
-}
-
-// The services that a wire or an operation joins these boxes to.
-fn neighbors(sketch: Sketch, group: [BoxId]) -> Set<ServiceId> {
-  var found = Set<ServiceId>()
-  for wire in sketch.wires {
-    if group.has(wire.route.from) { found.add(sketch.home(wire.route.to)) }
-    if group.has(wire.route.to) { found.add(sketch.home(wire.route.from)) }
-  }
-
-  for _, operation in sketch.operations {
-    if operation.members.any(id => group.has(id)) {
-      found.extend(operation.members.map(id => sketch.home(id)))
-    }
-  }
-
-  found
 }

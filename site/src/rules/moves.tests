@@ -1,4 +1,5 @@
 import ./cuts
+import ./model
 import ./samples { Recipe, add, circle, wire }
 
 // Tax is in Shop, but it only ever talks to Ledger, which is in Books.
@@ -59,4 +60,68 @@ test "nothing is sent back to the monolith, even where that would save traffic" 
   var case = misplaced_tax()
   case.sketch.dissolve(case.books)
   expect suggest(case.sketch).map(it => it.move.boxes) == [[case.ledger]]
+}
+
+fn offers(sketch: Sketch) -> List<Text> {
+  suggest(sketch).map(it => {
+    "{it.move.boxes.map(id => sketch.box_name(id)).join(" and ")} to {sketch.service_name(it.move.to)}"
+  })
+}
+
+test "a table's writers are brought together, though no wire joins their services" {
+  var sketch = Sketch()
+  ids = ["Cart", "Checkout", "Refunds", "Payments"].map(name => add(edit sketch, name))
+  audit = add(edit sketch, "audit", kind: :table)
+  _ = circle(edit sketch, "Ordering", ids[..2])
+  _ = circle(edit sketch, "Billing", ids[2..])
+  sketch.pin(audit, true)
+  wire(edit sketch, ids[1], :write, audit, 10)
+  wire(edit sketch, ids[2], :write, audit, 10)
+  expect offers(sketch) == ["Checkout to Billing", "Refunds to Ordering"]
+  expect suggest(sketch).all(it => it.score.shared_tables == 0 and it.score.traffic == 20)
+}
+
+test "a circle is broken by sending a box to a service that it has nothing to do with" {
+  var sketch = Sketch()
+  ids = ["Web", "Cart", "Mail", "Search"].map(name => add(edit sketch, name))
+  _ = circle(edit sketch, "Shop", ids[1..3])
+  _ = circle(edit sketch, "Catalog", ids[3..])
+  sketch.pin(ids[0], true)
+  wire(edit sketch, ids[0], :call, ids[1], 10)
+  wire(edit sketch, ids[2], :call, ids[0], 10)
+  expect offers(sketch) == ["Cart to Catalog", "Mail to Catalog"]
+  expect suggest(sketch).all(it => it.score.in_circles == 0)
+}
+
+test "a service that has only tables can give one up, but not its last" {
+  var sketch = Sketch()
+  cart = add(edit sketch, "Cart")
+  tables = ["carts", "users"].map(name => add(edit sketch, name, kind: :table))
+  _ = circle(edit sketch, "Shop", [cart])
+  _ = circle(edit sketch, "Data", tables)
+  wire(edit sketch, cart, :write, tables[0], 10)
+  expect offers(sketch) == ["carts to Shop"]
+  sketch.remove_box(tables[1])
+  expect offers(sketch).is_empty()
+}
+
+test "each box that has a helpful move is offered its best, and the best comes first" (
+  recipe: Recipe,
+  wires: samples.WireCount,
+) {
+  sketch = recipe.build(wires: wires)
+  (helpful, offered) = (
+    model.helpful_moves(sketch),
+    suggest(sketch).map(it => model.Outcome {
+      boxes: it.move.boxes.sorted(),
+      to: it.move.to,
+      figures: it.score.rank(),
+    }),
+  )
+  expect offered.all(it => helpful.has(it))
+  for move in helpful {
+    expect offered.filter(it => it.boxes == move.boxes) is [only] and only.figures <= move.figures
+  }
+
+  expect offered.map(it => it.figures) == offered.map(it => it.figures).sorted()
 }

@@ -16,6 +16,9 @@ pub fn circle(edit sketch: Sketch, name: Name, members: [BoxId]) -> Int {
 pub type Pick = Int where 0 <= it < 12
 pub type Home = Int where 0 <= it < 5
 
+// With all twenty wires, most services are joined to most others, so some tests take fewer.
+pub type WireCount = Int where 0 <= it <= 20
+
 pub data BoxRecipe { is_table: Bool, home: Home, pin: Home }
 pub data WireRecipe { from: Pick, to: Pick, is_write: Bool, rate: u8 }
 
@@ -27,7 +30,7 @@ pub data Recipe {
   collapsed: [Bool; 5],
 }
 
-pub fn Recipe.build(self) -> Sketch {
+pub fn Recipe.build(self, wires: WireCount = 20) -> Sketch {
   var sketch = Sketch()
   ids = @boxes.map(
     box => add(edit sketch, "Box", kind: if box.is_table { :table } else { :module })
@@ -43,7 +46,7 @@ pub fn Recipe.build(self) -> Sketch {
     _ = sketch.add_operation("Operation", operation.map(at => ids[at]))
   }
 
-  for it in @wires {
+  for it in @wires[..wires] {
     access: WireKind = if it.is_write { :write } else { :read }
     kind: WireKind = if @boxes[it.to].is_table { access } else { :call }
     wire(edit sketch, ids[it.from], kind, ids[it.to], it.rate)

@@ -1,7 +1,7 @@
 // The four figures by which one set of boundaries is compared with another.
 import graph
 import ./cuts
-import ./order
+import ./order { Dependency }
 import ./sketch { Sketch }
 
 pub data Score { split_operations: Int, in_circles: Int, shared_tables: Int, traffic: Int }
@@ -9,7 +9,7 @@ pub data Score { split_operations: Int, in_circles: Int, shared_tables: Int, tra
 pub fn Score.of(sketch: Sketch) -> Score {
   Score {
     split_operations: cuts.split_operations(sketch).size,
-    in_circles: count_in_circles(sketch),
+    in_circles: count_in_circles(order.dependencies(sketch)),
     shared_tables: cuts.shared_tables(sketch).size,
     traffic: sketch.wires.sum(wire => if cuts.crosses(sketch, wire) { Int(wire.rate) } else { 0 }),
   }
@@ -18,8 +18,8 @@ pub fn Score.of(sketch: Sketch) -> Score {
 // This counts services and not circles, or joining two circles into one would look like progress.
 // Every possible move is scored, so it uses the library's search, which is quicker than the
 // order's.
-fn count_in_circles(sketch: Sketch) -> Int {
-  edges = order.dependencies(sketch).map(edge => (edge.from, edge.to))
+pub fn count_in_circles(dependencies: [Dependency]) -> Int {
+  edges = dependencies.map(edge => (edge.from, edge.to))
   services = Set.of(edges.flat_map(((from, to)) => [from, to])).keys()
   groups = graph.strongly_connected_components(services, edges)
   groups.sum(group => if group.size > 1 { group.size } else { 0 })

@@ -1,0 +1,89 @@
+// The figures and the moves, worked out slowly from README.md's words. It reads only a sketch's
+// fields, so that it shares no mistake with the rules that it checks.
+import ./sketch { BoxId, ServiceId, Sketch, monolith }
+
+pub type Homes = Map<BoxId, ServiceId>
+
+// Split operations, services in circles, shared tables and traffic, as they rank.
+pub type Figures = (Int, Int, Int, Int)
+
+pub data Outcome { boxes: List<BoxId>, to: ServiceId, figures: Figures }
+
+pub fn homes_in(sketch: Sketch) -> Homes {
+  Map.of_pairs(sketch.boxes.map((id, box) => (id, box.home)))
+}
+
+// Every pair of services such that a chain of wires leads from the first to the second.
+pub fn chains(sketch: Sketch, homes: Homes) -> Set<(ServiceId, ServiceId)> {
+  var pairs = Set.of(sketch.wires.map(wire => (homes[wire.route.from], homes[wire.route.to])))
+  services = Set.of(homes.values())
+  for through in services {
+    for from in services {
+      for to in services {
+        if pairs.has((from, through)) and pairs.has((through, to)) { pairs.add((from, to)) }
+      }
+    }
+  }
+
+  pairs
+}
+
+pub fn writers(sketch: Sketch, homes: Homes, id: BoxId) -> Set<ServiceId> {
+  writes = sketch.wires.filter(wire => wire.route.to == id and wire.route.kind == :write)
+  Set.of(writes.map(wire => homes[wire.route.from]))
+}
+
+pub fn figures(sketch: Sketch, homes: Homes) -> Figures {
+  (services, pairs) = (Set.of(homes.values()), chains(sketch, homes))
+  crossing = sketch.wires.filter(wire => homes[wire.route.from] != homes[wire.route.to])
+  (
+    sketch.operations.count((_, it) => Set.of(it.members.map(id => homes[id])).size > 1),
+    services.count(a => services.any(b => a != b and pairs.has((a, b)) and pairs.has((b, a)))),
+    sketch.boxes.count((id, _) => writers(sketch, homes, id).size > 1),
+    crossing.sum(wire => Int(wire.rate)),
+  )
+}
+
+// A box and all that moves with it, in order of their ids.
+fn group_of(sketch: Sketch, id: BoxId) -> List<BoxId> {
+  var group = Set.of([id])
+  for _ in 0..sketch.operations.size {
+    for _, operation in sketch.operations {
+      beside = operation.members.filter(it => sketch.boxes[it].home == sketch.boxes[id].home)
+      if beside.has_any(group) { group.add_all(beside) }
+    }
+  }
+
+  group.keys().sorted()
+}
+
+fn may_leave(sketch: Sketch, group: [BoxId]) -> Bool {
+  home = sketch.boxes[group[0]].home
+  (going, staying) = (
+    sketch.boxes.filter((id, _) => group.has(id)).values(),
+    sketch.boxes.filter((id, box) => box.home == home and not group.has(id)).values(),
+  )
+  takes_last_module = going.any(it => it.kind == :module) and staying.all(it => it.kind == :table)
+  not going.any(it => it.is_pinned)
+    and (home == monolith or not (staying.is_empty() or takes_last_module))
+}
+
+// Tries every box in every service.
+pub fn helpful_moves(sketch: Sketch) -> List<Outcome> {
+  now = figures(sketch, homes_in(sketch))
+  var found = List<Outcome>()
+  for id, _ in sketch.boxes {
+    boxes = group_of(sketch, id)
+    if boxes[0] != id or not may_leave(sketch, boxes) { continue }
+    for to, _ in sketch.services {
+      var homes = homes_in(sketch)
+      for moved in boxes { homes[moved] = to }
+      next = figures(sketch, homes)
+      raises_none = next.0 <= now.0 and next.1 <= now.1 and next.2 <= now.2
+      lowers_one = next.0 < now.0 or next.1 < now.1 or next.2 < now.2 or next.3 < now.3
+      if raises_none and lowers_one { found.push(Outcome { boxes, to, figures: next }) }
+    }
+  }
+
+  found
+}
