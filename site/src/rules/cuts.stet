@@ -7,7 +7,10 @@ pub fn crosses(sketch: Sketch, wire: Wire) -> Bool {
 
 // The wires that would go over the network, with the busiest first.
 pub fn crossing_wires(sketch: Sketch) -> List<Wire> {
-  claim is_permutation(result, sketch.wires.filter(wire => crosses(sketch, wire)))
+  claim is_permutation(
+    result,
+    sketch.wires.filter(wire => sketch.home(wire.route.from) != sketch.home(wire.route.to)),
+  )
   claim every at in 1..result.size { result[at - 1].rate >= result[at].rate }
 
   sketch.wires.filter(wire => crosses(sketch, wire)).sorted_by(wire => -wire.rate)
@@ -22,24 +25,83 @@ pub fn boundary_wires(sketch: Sketch, service: ServiceId) -> List<Wire> {
   })
 }
 
+pub spec fn writes(sketch: Sketch, service: ServiceId, id: BoxId) -> Bool {
+  any wire in sketch.wires {
+    wire.route.kind == :write and wire.route.to == id and sketch.home(wire.route.from) == service
+  }
+}
+
+// Two modules that are in different services write this table.
+pub spec fn is_shared(sketch: Sketch, id: BoxId) -> Bool {
+  any a in sketch.wires {
+    any b in sketch.wires {
+      a.route.kind == :write
+        and a.route.to == id
+        and b.route.kind == :write
+        and b.route.to == id
+        and sketch.home(a.route.from) != sketch.home(b.route.from)
+    }
+  }
+}
+
 // The tables that more than one service writes, each with those services. Two modules of one
 // service count as one writer, since they can still share a transaction.
 pub fn shared_tables(sketch: Sketch) -> Map<BoxId, Set<ServiceId>> {
+  claim every id: BoxId { result.has(id) == is_shared(sketch, id) }
+  claim every id, services in result {
+    every service: ServiceId { services.has(service) == writes(sketch, service, id) }
+  }
+
   var writers = Map<BoxId, Set<ServiceId>>()
-  for wire in sketch.wires {
+  for done, wire in sketch.wires {
+    invariant every it in sketch.wires[..done] {
+      if it.route.kind == :write {
+        writers.has(it.route.to) and writers[it.route.to].has(sketch.home(it.route.from))
+      }
+    }
+
+    invariant every id, services in writers {
+      every service in services { writes(sketch, service, id) }
+    }
+
     if wire.route.kind == :write {
       writers.get_or_insert(wire.route.to, Set()).add(sketch.home(wire.route.from))
     }
   }
 
+  prove every id, services in writers { (services.size > 1) == is_shared(sketch, id) } by {
+    has_two(services)
+  }
+
   writers.filter((_, services) => services.size > 1)
 }
 
+// Two of the operation's boxes are in different services.
+pub spec fn is_split(sketch: Sketch, operation: Operation) -> Bool {
+  any a in operation.members {
+    any b in operation.members { sketch.home(a) != sketch.home(b) }
+  }
+}
+
 pub fn services_of(sketch: Sketch, operation: Operation) -> Set<ServiceId> {
+  claim every service: ServiceId {
+    result.has(service) == any id in operation.members { sketch.home(id) == service }
+  }
+
+  claim (result.size > 1) == is_split(sketch, operation)
+
   Set.of(operation.members.map(id => sketch.home(id)))
 }
 
 // The operations that would need a transaction across services.
 pub fn split_operations(sketch: Sketch) -> List<OperationId> {
+  claim result == sketch.operations.keys().filter(id => is_split(sketch, sketch.operations[id]))
+
   sketch.operations.keys().filter(id => services_of(sketch, sketch.operations[id]).size > 1)
+}
+
+proof fn has_two(services: Set<ServiceId>) {
+  claim (services.size > 1) == any a in services {
+    any b in services { a != b }
+  }
 }

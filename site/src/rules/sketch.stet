@@ -89,9 +89,17 @@ pub fn Sketch.home(self, id: BoxId) -> ServiceId {
   @boxes.get(id)?.home else monolith
 }
 
-pub fn Sketch.is_pinned(self, id: BoxId) -> Bool { @boxes.get(id)?.is_pinned else false }
+pub fn Sketch.is_pinned(self, id: BoxId) -> Bool {
+  claim result == (@boxes.has(id) and @boxes[id].is_pinned)
+
+  @boxes.get(id)?.is_pinned else false
+}
 
 pub fn Sketch.members(self, service: ServiceId) -> List<BoxId> {
+  claim every id: BoxId {
+    result.has(id) == (@boxes.has(id) and @boxes[id].home == service)
+  }
+
   @boxes.keys().filter(id => @home(id) == service)
 }
 
