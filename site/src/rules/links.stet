@@ -11,8 +11,31 @@ pub fn is_collapsed(sketch: Sketch, service: ServiceId) -> Bool {
   sketch.services.get(service)?.is_collapsed else false
 }
 
+// A collapsed service stands for each of its members, and any other box stands for itself.
+// The claims say this in their own words, so that a slip in the code can't change them too.
+pub spec fn stands_for(sketch: Sketch, end: End, id: BoxId) -> Bool {
+  match end {
+    :box(shown) => shown == id and not is_hidden(sketch, id)
+    :service(shown) => shown == sketch.home(id) and is_hidden(sketch, id)
+  }
+}
+
+pub spec fn is_hidden(sketch: Sketch, id: BoxId) -> Bool {
+  sketch.services.has(sketch.home(id)) and sketch.services[sketch.home(id)].is_collapsed
+}
+
+pub spec fn joins(sketch: Sketch, wire: Wire, from: End, to: End) -> Bool {
+  stands_for(sketch, from, wire.route.from) and stands_for(sketch, to, wire.route.to)
+}
+
+pub spec fn is_inside_card(sketch: Sketch, wire: Wire) -> Bool {
+  sketch.home(wire.route.from) == sketch.home(wire.route.to) and is_hidden(sketch, wire.route.from)
+}
+
 // What is drawn for a box, which is either the box or the collapsed service that hides it.
 pub fn end_of(sketch: Sketch, id: BoxId) -> End {
+  claim stands_for(sketch, result, id)
+
   home = sketch.home(id)
   if is_collapsed(sketch, home) { :service(home) } else { :box(id) }
 }
@@ -22,22 +45,22 @@ pub fn runs_between(sketch: Sketch, wire: Wire, from: End, to: End) -> Bool {
 }
 
 // The traffic on the wires that go from the members of a service to any box outside it.
-spec fn leaving(sketch: Sketch, wires: [Wire], id: ServiceId) -> Int {
+pub spec fn leaving(sketch: Sketch, wires: [Wire], id: ServiceId) -> Int {
   wires.sum(wire => {
     (from, to) = (sketch.home(wire.route.from), sketch.home(wire.route.to))
     if from == id and to != id { wire.rate } else { 0 }
   })
 }
 
-spec fn entering(sketch: Sketch, wires: [Wire], id: ServiceId) -> Int {
+pub spec fn entering(sketch: Sketch, wires: [Wire], id: ServiceId) -> Int {
   wires.sum(wire => {
     (from, to) = (sketch.home(wire.route.from), sketch.home(wire.route.to))
     if from != id and to == id { wire.rate } else { 0 }
   })
 }
 
-spec fn between(sketch: Sketch, wires: [Wire], from: End, to: End) -> Int {
-  wires.sum(wire => if runs_between(sketch, wire, from, to) { wire.rate } else { 0 })
+pub spec fn between(sketch: Sketch, wires: [Wire], from: End, to: End) -> Int {
+  wires.sum(wire => if joins(sketch, wire, from, to) { wire.rate } else { 0 })
 }
 
 pub fn sent(arrows: [Link], end: End) -> Int {
@@ -52,20 +75,28 @@ pub fn links(sketch: Sketch) -> List<Link> {
   // A collapsed service's arrows total exactly the crossing wires of its members, each way.
   claim every id, service in sketch.services {
     if service.is_collapsed {
-      sent(result, :service(id)) == leaving(sketch, sketch.wires, id)
-        and received(result, :service(id)) == entering(sketch, sketch.wires, id)
+      result.sum(link => if link.from == :service(id) { link.rate } else { 0 })
+          == leaving(sketch, sketch.wires, id)
+        and result.sum(link => if link.to == :service(id) { link.rate } else { 0 })
+          == entering(sketch, sketch.wires, id)
     }
   }
 
-  // No traffic is shown on the wrong arrow, and no crossing wire is hidden, even if its rate is 0.
+  // No traffic is shown on the wrong arrow. Only a wire inside a collapsed service has no arrow.
   claim every link in result {
     link.rate == between(sketch, sketch.wires, link.from, link.to)
   }
 
   claim every wire in sketch.wires {
-    sketch.home(wire.route.from) == sketch.home(wire.route.to)
-      or any link in result { runs_between(sketch, wire, link.from, link.to) }
+    is_inside_card(sketch, wire) or any link in result { joins(sketch, wire, link.from, link.to) }
   }
+
+  // Each arrow has a wire behind it, and is drawn once.
+  claim every link in result {
+    link.from != link.to and any wire in sketch.wires { joins(sketch, wire, link.from, link.to) }
+  }
+
+  claim result.all_distinct(link => (link.from, link.to))
 
   var found = List<Link>()
   for done, wire in sketch.wires {
@@ -88,6 +119,10 @@ pub fn links(sketch: Sketch) -> List<Link> {
         and link.rate == between(sketch, sketch.wires[..done], link.from, link.to)
     }
 
+    invariant every link in found {
+      any other in sketch.wires { joins(sketch, other, link.from, link.to) }
+    }
+
     invariant every later in 0..found.size {
       every earlier in 0..later {
         found[earlier].from != found[later].from or found[earlier].to != found[later].to
@@ -96,7 +131,7 @@ pub fn links(sketch: Sketch) -> List<Link> {
 
     invariant every other in sketch.wires[..done] {
       end_of(sketch, other.route.from) == end_of(sketch, other.route.to)
-        or any link in found { runs_between(sketch, other, link.from, link.to) }
+        or any link in found { joins(sketch, other, link.from, link.to) }
     }
 
     (from, to) = (end_of(sketch, wire.route.from), end_of(sketch, wire.route.to))
@@ -125,5 +160,7 @@ pub fn name_at(sketch: Sketch, end: End) -> Text {
 }
 
 pub fn wires_between(sketch: Sketch, from: End, to: End) -> List<Wire> {
+  claim result == sketch.wires.filter(wire => joins(sketch, wire, from, to))
+
   sketch.wires.filter(wire => runs_between(sketch, wire, from, to))
 }
