@@ -1,48 +1,40 @@
 // The order in which to extract the services. Each comes after those that it depends on, so
 // services that depend on each other in a circle have to share a step.
 import ./cuts
+import ./reach { Dependency }
 import ./sketch { ServiceId, Sketch, monolith }
-
-// A service depends on another if it calls one of its modules, or uses one of its tables.
-pub data Dependency { from: ServiceId, to: ServiceId }
 
 pub type Step = List<ServiceId>
 
-pub fn dependencies(sketch: Sketch) -> List<Dependency> {
-  claim every wire in sketch.wires {
-    spec (from, to) = (sketch.home(wire.route.from), sketch.home(wire.route.to))
-    from == to or result.has(Dependency { from, to })
-  }
-
-  var found = List<Dependency>()
-  for wire in sketch.wires {
-    (from, to) = (sketch.home(wire.route.from), sketch.home(wire.route.to))
-    if from != to and not found.has(Dependency { from, to }) { found.push(Dependency { from, to }) }
-  }
-
-  found
-}
-
-// A service and all that it depends on, however indirectly.
-fn needs(start: ServiceId, edges: [Dependency]) -> Set<ServiceId> {
-  claim result.has(start)
-  claim every edge in edges {
-    if result.has(edge.from) { result.has(edge.to) }
-  }
-
-  var found = Set.of([start])
-  while edges.first_where(it => found.has(it.from) and not found.has(it.to)) is some(edge) {
-    found.add(edge.to)
-  }
-
-  found
-}
-
 // Numbers the services' steps from 0. Where there's a choice, the earlier in `services` goes first.
 fn number_steps(services: [ServiceId], edges: [Dependency]) -> Map<ServiceId, Int> {
+  proved require every edge in edges { services.has(edge.from) and services.has(edge.to) }
   claim every service in services { result.has(service) and result[service] >= 0 }
-  claim every edge in edges {
-    if result.has(edge.from) { result.has(edge.to) and result[edge.to] <= result[edge.from] }
+  claim every edge in edges { result[edge.to] <= result[edge.from] }
+  claim every a in services {
+    every b in services {
+      if result[a] == result[b] { reach.reaches(edges, a, b) }
+    }
+  }
+
+  claim every service in services {
+    every number in 0..result[service] {
+      any other in services { result[other] == number }
+    }
+  }
+
+  needs = Map.of(services, id => (id, reach.needs(id, edges)))
+  prove every a in services {
+    needs.has(a) and every b: ServiceId { needs[a].has(b) == reach.reaches(edges, a, b) }
+  }
+
+  prove every a in services { needs[a].has(a) and reach.needs_no_other(edges, needs[a]) }
+  prove every a in services {
+    every b in services {
+      if needs[a].has(b) {
+        every c in needs[b] { needs[a].has(c) }
+      }
+    }
   }
 
   var numbers = Map<ServiceId, Int>(), number = 0
@@ -54,27 +46,67 @@ fn number_steps(services: [ServiceId], edges: [Dependency]) -> Map<ServiceId, In
       }
     }
 
-    waiting = services.filter(id => not numbers.has(id))
+    invariant every a, first in numbers {
+      every b, second in numbers {
+        if first == second { reach.reaches(edges, a, b) }
+      }
+    }
 
-    // A service that's waiting for the fewest others is waiting only for those in its own circle.
-    next =
-      waiting.min_by(id => needs(id, edges).count(it => not numbers.has(it))) else return numbers
+    invariant every earlier in 0..number {
+      any id in services { numbers.get(id) == earlier }
+    }
+
+    waiting = services.filter(id => not numbers.has(id))
+    group = first_group(waiting, needs)
+    if group.is_empty() { return numbers }
     spec before = numbers
-    group = needs(next, edges).keys()
     for done, id in group {
       invariant every other: ServiceId {
         numbers.get(other)
-          == if not before.has(other) and group[..done].has(other) {
-            some(number)
-          } else {
-            before.get(other)
-          }
+          == if group[..done].has(other) { some(number) } else { before.get(other) }
       }
 
-      if not numbers.has(id) { numbers[id] = number }
+      numbers[id] = number
     }
 
+    prove services.has(group[0]) and numbers.get(group[0]) == number
     number += 1
+  }
+}
+
+// The services that can go next. One that's waiting for the fewest others is waiting only for those
+// in its own circle.
+fn first_group(waiting: [ServiceId], needs: Map<ServiceId, Set<ServiceId>>) -> List<ServiceId> {
+  proved require every a in waiting { needs.has(a) and needs[a].has(a) }
+  proved require every a in waiting {
+    every b in waiting {
+      if needs[a].has(b) {
+        every c in needs[b] { needs[a].has(c) }
+      }
+    }
+  }
+
+  claim result.is_empty() == waiting.is_empty()
+  claim every id in result { waiting.has(id) }
+  claim every a in result {
+    every b in waiting { needs[a].has(b) == result.has(b) }
+  }
+
+  next = waiting.min_by(id => waiting.count(it => needs[id].has(it))) else return []
+  prove every id in waiting {
+    if needs[next].has(id) { needs[id].has(next) }
+  } by {
+    fewer_if_one_is_missing(waiting, needs[id], needs[next])
+  }
+
+  waiting.filter(id => needs[next].has(id))
+}
+
+proof fn fewer_if_one_is_missing(ids: [ServiceId], part: Set<ServiceId>, whole: Set<ServiceId>) {
+  require every id in part { whole.has(id) }
+  claim ids.count(id => part.has(id)) <= ids.count(id => whole.has(id))
+  claim if any id in ids { whole.has(id) and not part.has(id) } {
+    ids.count(id => part.has(id)) < ids.count(id => whole.has(id))
   }
 }
 
@@ -95,42 +127,77 @@ pub spec fn depends_on(sketch: Sketch, from: ServiceId, to: ServiceId) -> Bool {
 // last.
 fn easiest_first(sketch: Sketch) -> List<ServiceId> {
   claim every _, box in sketch.boxes { result.has(box.home) }
+  claim result.all_distinct(id => id)
+  claim every id in result {
+    any _, box in sketch.boxes { box.home == id }
+  }
 
   homes = Set.of(sketch.boxes.values().map(box => box.home)).keys()
   traffic = Map.of(homes, id => (id, cuts.total_rate(cuts.boundary_wires(sketch, id))))
   homes.sorted_by(id => (id == monolith, traffic[id]))
 }
 
-pub fn extraction_order(sketch: Sketch) -> List<Step> {
-  // Services in a dependency circle are always listed together.
-  claim every circle: List<ServiceId> {
+// Services in a dependency circle are always listed together.
+pub spec fn keeps_circles_together(sketch: Sketch, steps: [Step]) -> Bool {
+  every circle: List<ServiceId> {
     if is_circle(sketch, circle) {
-      every step in result {
+      every step in steps {
         every at in 0..circle.size { step.has(circle[at]) == step.has(circle[0]) }
       }
     }
   }
+}
 
-  // Every service that holds a box is listed, and none comes before one that it depends on.
-  claim every _, box in sketch.boxes {
-    any step in result { step.has(box.home) }
+// Services share a step only if each of them depends on all the others.
+pub spec fn groups_only_circles(sketch: Sketch, steps: [Step]) -> Bool {
+  every step in steps {
+    every a in step {
+      every b in step { reach.reaches(reach.wiring(sketch), a, b) }
+    }
   }
+}
 
-  claim every wire in sketch.wires {
-    every later in 0..result.size {
+// Every service that holds a box is listed once, nothing else is, and no step is empty.
+pub spec fn lists_each_once(sketch: Sketch, steps: [Step]) -> Bool {
+  (every _, box in sketch.boxes {
+    any step in steps { step.has(box.home) }
+  })
+    and (every step in steps {
+      every id in step {
+        any _, box in sketch.boxes { box.home == id }
+      }
+    })
+    and (every step in steps { not step.is_empty() and step.all_distinct(id => id) })
+    and every later in 0..steps.size {
       every earlier in 0..later {
-        not (result[earlier].has(sketch.home(wire.route.from))
-          and result[later].has(sketch.home(wire.route.to)))
+        every id in steps[earlier] { not steps[later].has(id) }
+      }
+    }
+}
+
+// No service comes before one that it depends on.
+pub spec fn puts_needs_first(sketch: Sketch, steps: [Step]) -> Bool {
+  every wire in sketch.wires {
+    every later in 0..steps.size {
+      every earlier in 0..later {
+        not (steps[earlier].has(sketch.home(wire.route.from))
+          and steps[later].has(sketch.home(wire.route.to)))
       }
     }
   }
+}
+
+pub fn extraction_order(sketch: Sketch) -> List<Step> {
+  claim keeps_circles_together(sketch, result)
+  claim groups_only_circles(sketch, result)
+  claim lists_each_once(sketch, result)
+  claim puts_needs_first(sketch, result)
 
   services = easiest_first(sketch)
-  numbers = number_steps(services, dependencies(sketch))
-  count = (services.map(id => numbers[id]).max() else -1) + 1
-  steps = List.filled_by(count, number => services.filter(id => numbers[id] == number))
+  edges = reach.dependencies(sketch)
+  numbers = number_steps(services, edges)
+  steps = by_number(services, numbers)
 
-  prove every id in services { numbers[id] < count and steps[numbers[id]].has(id) }
   prove every circle: List<ServiceId> {
     if is_circle(sketch, circle) {
       every at in 0..circle.size {
@@ -141,7 +208,36 @@ pub fn extraction_order(sketch: Sketch) -> List<Step> {
     circle_is_level(sketch, numbers, circle)
   }
 
+  prove every a in services {
+    every b in services {
+      if numbers[a] == numbers[b] { reach.reaches(reach.wiring(sketch), a, b) }
+    }
+  } by {
+    reach.reaches_with_more(edges, reach.wiring(sketch), a, b)
+  }
+
+  prove every number in 0..steps.size {
+    any id in services { numbers[id] == number }
+  }
+
+  prove every number in 0..steps.size { not steps[number].is_empty() }
   steps
+}
+
+fn by_number(services: [ServiceId], numbers: Map<ServiceId, Int>) -> List<Step> {
+  proved require every id in services { numbers.has(id) and numbers[id] >= 0 }
+  claim every id in services { numbers[id] < result.size and result[numbers[id]].has(id) }
+  claim every number, step in result {
+    every id in step { services.has(id) and numbers[id] == number }
+  }
+
+  claim result.is_empty() or any id in services { numbers[id] == result.size - 1 }
+  claim if services.all_distinct(id => id) {
+    every step in result { step.all_distinct(id => id) }
+  }
+
+  count = (services.map(id => numbers[id]).max() else -1) + 1
+  List.filled_by(count, number => services.filter(id => numbers[id] == number))
 }
 
 // The numbers never rise on the way round a circle, and end where they began, so they're all equal.

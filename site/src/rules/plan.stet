@@ -1,6 +1,7 @@
 // The extraction order, with what a team would want to know about each of its steps.
 import ./cuts
-import ./order { Dependency }
+import ./order
+import ./reach { Dependency }
 import ./sketch { ServiceId, Sketch, Wire, monolith }
 
 pub data Strand { dependency: Dependency, rate: Int }
@@ -13,7 +14,7 @@ pub data Stage {
 }
 
 pub fn stages(sketch: Sketch) -> List<Stage> {
-  edges = order.dependencies(sketch)
+  edges = reach.dependencies(sketch)
   var uncut = cuts.crossing_wires(sketch), found = List<Stage>()
   for services in order.extraction_order(sketch) {
     outgoing = edges.filter(edge => services.has(edge.from))

@@ -1,7 +1,7 @@
 // The most that moving some boxes could achieve. Scoring every box in every service would be too
 // slow, so a move is scored only if it could beat the best so far.
 import ./cuts
-import ./order { Dependency }
+import ./reach { Dependency }
 import ./score { Score }
 import ./sketch { BoxId, ServiceId, Sketch, Wire }
 

@@ -1,7 +1,7 @@
 // The four figures by which one set of boundaries is compared with another.
 import graph
 import ./cuts
-import ./order { Dependency }
+import ./reach { Dependency }
 import ./sketch { Sketch }
 
 pub data Score { split_operations: Int, in_circles: Int, shared_tables: Int, traffic: Int }
@@ -9,7 +9,7 @@ pub data Score { split_operations: Int, in_circles: Int, shared_tables: Int, tra
 pub fn Score.of(sketch: Sketch) -> Score {
   Score {
     split_operations: cuts.split_operations(sketch).size,
-    in_circles: count_in_circles(order.dependencies(sketch)),
+    in_circles: count_in_circles(reach.dependencies(sketch)),
     shared_tables: cuts.shared_tables(sketch).size,
     traffic: sketch.wires.sum(wire => if cuts.crosses(sketch, wire) { Int(wire.rate) } else { 0 }),
   }

@@ -1,4 +1,5 @@
 import ./samples { Recipe }
+import ./order
 
 test "the score agrees with the lists that explain it" (recipe: Recipe) {
   sketch = recipe.build()
