@@ -6,14 +6,51 @@ import ./sketch { ServiceId, Sketch, monolith }
 
 pub type Step = List<ServiceId>
 
+// For each service, itself and all that it depends on, however indirectly.
+type Needs = Map<ServiceId, Set<ServiceId>>
+
+spec fn are_complete(needs: Needs, services: [ServiceId]) -> Bool {
+  (every a in services { needs.has(a) and needs[a].has(a) }) and every a in services {
+    every b in services {
+      if needs[a].has(b) {
+        every c in needs[b] { needs[a].has(c) }
+      }
+    }
+  }
+}
+
+fn needs_of(services: [ServiceId], edges: [Dependency]) -> Needs {
+  claim are_complete(result, services)
+  claim every edge in edges {
+    if services.has(edge.from) { result[edge.from].has(edge.to) }
+  }
+
+  claim every a in services {
+    every b in result[a] { reach.reaches(edges, a, b) }
+  }
+
+  network = reach.Network.of(edges)
+  var needs = Needs()
+  for id in services {
+    invariant every a, all in needs {
+      all.has(a)
+        and reach.needs_no_other(edges, all.keys())
+        and every b: ServiceId { all.has(b) == reach.reaches(edges, a, b) }
+    }
+
+    needs[id] = network.needs(id)
+  }
+
+  needs
+}
+
 // Numbers the services' steps from 0. Where there's a choice, the earlier in `services` goes first.
-fn number_steps(services: [ServiceId], edges: [Dependency]) -> Map<ServiceId, Int> {
-  proved require every edge in edges { services.has(edge.from) and services.has(edge.to) }
+fn number_steps(services: [ServiceId], needs: Needs) -> Map<ServiceId, Int> {
+  proved require are_complete(needs, services)
   claim every service in services { result.has(service) and result[service] >= 0 }
-  claim every edge in edges { result[edge.to] <= result[edge.from] }
   claim every a in services {
     every b in services {
-      if result[a] == result[b] { reach.reaches(edges, a, b) }
+      if needs[a].has(b) { result[b] <= result[a] } else { result[b] != result[a] }
     }
   }
 
@@ -23,32 +60,18 @@ fn number_steps(services: [ServiceId], edges: [Dependency]) -> Map<ServiceId, In
     }
   }
 
-  needs = Map.of(services, id => (id, reach.needs(id, edges)))
-  prove every a in services {
-    needs.has(a) and every b: ServiceId { needs[a].has(b) == reach.reaches(edges, a, b) }
-  }
-
-  prove every a in services { needs[a].has(a) and reach.needs_no_other(edges, needs[a]) }
-  prove every a in services {
-    every b in services {
-      if needs[a].has(b) {
-        every c in needs[b] { needs[a].has(c) }
-      }
-    }
-  }
-
   var numbers = Map<ServiceId, Int>(), number = 0
   loop {
     invariant every _, earlier in numbers { 0 <= earlier < number }
-    invariant every edge in edges {
-      if numbers.has(edge.from) {
-        numbers.has(edge.to) and numbers[edge.to] <= numbers[edge.from]
-      }
-    }
-
-    invariant every a, first in numbers {
-      every b, second in numbers {
-        if first == second { reach.reaches(edges, a, b) }
+    invariant every a in services {
+      every b in services {
+        if numbers.has(a) {
+          if needs[a].has(b) {
+            numbers.has(b) and numbers[b] <= numbers[a]
+          } else {
+            numbers.get(b) != numbers[a]
+          }
+        }
       }
     }
 
@@ -76,16 +99,8 @@ fn number_steps(services: [ServiceId], edges: [Dependency]) -> Map<ServiceId, In
 
 // The services that can go next. One that's waiting for the fewest others is waiting only for those
 // in its own circle.
-fn first_group(waiting: [ServiceId], needs: Map<ServiceId, Set<ServiceId>>) -> List<ServiceId> {
-  proved require every a in waiting { needs.has(a) and needs[a].has(a) }
-  proved require every a in waiting {
-    every b in waiting {
-      if needs[a].has(b) {
-        every c in needs[b] { needs[a].has(c) }
-      }
-    }
-  }
-
+fn first_group(waiting: [ServiceId], needs: Needs) -> List<ServiceId> {
+  proved require are_complete(needs, waiting)
   claim result.is_empty() == waiting.is_empty()
   claim every id in result { waiting.has(id) }
   claim every a in result {
@@ -195,7 +210,7 @@ pub fn extraction_order(sketch: Sketch) -> List<Step> {
 
   services = easiest_first(sketch)
   edges = reach.dependencies(sketch)
-  numbers = number_steps(services, edges)
+  numbers = number_steps(services, needs_of(services, edges))
   steps = by_number(services, numbers)
 
   prove every circle: List<ServiceId> {

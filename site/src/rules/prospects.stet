@@ -32,7 +32,7 @@ pub fn Prospects.at_best(self, sketch: Sketch, to: ServiceId) -> Score {
   Score {
     split_operations: if @partners.has(to) { 0 } else { @now.split_operations },
     in_circles: match @lasting {
-      some(edges) => score.count_in_circles(edges + @wires.map(it => moved(sketch, it, @group, to)))
+      some(edges) => reach.in_circles(edges + @wires.map(it => moved(sketch, it, @group, to))).size
       none => @now.in_circles
     },
     shared_tables: if @co_writers.has(to) { 0 } else { @now.shared_tables },
@@ -63,7 +63,7 @@ fn lasting_dependencies(sketch: Sketch, group: [BoxId], now: Score) -> List<Depe
   others = sketch.wires.filter(wire => not touches(wire, group) and cuts.crosses(sketch, wire))
   edges =
     others.map(it => Dependency { from: sketch.home(it.route.from), to: sketch.home(it.route.to) })
-  if score.count_in_circles(edges) < now.in_circles { edges } else { none }
+  if reach.in_circles(edges).size < now.in_circles { edges } else { none }
 }
 
 // The services that a wire would join once the boxes had moved.

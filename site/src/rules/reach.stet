@@ -17,14 +17,21 @@ pub spec fn wiring(sketch: Sketch) -> [Dependency] {
 pub spec fn reaches(edges: [Dependency], from: ServiceId, to: ServiceId) -> Bool {
   opaque
 
-  every group: Set<ServiceId> {
+  every group: List<ServiceId> {
     if group.has(from) and needs_no_other(edges, group) { group.has(to) }
   }
 }
 
-pub spec fn needs_no_other(edges: [Dependency], group: Set<ServiceId>) -> Bool {
+pub spec fn needs_no_other(edges: [Dependency], group: [ServiceId]) -> Bool {
   every edge in edges {
     if group.has(edge.from) { group.has(edge.to) }
+  }
+}
+
+// The service depends on another that depends on it.
+pub spec fn is_in_circle(edges: [Dependency], id: ServiceId) -> Bool {
+  any other: ServiceId {
+    other != id and reaches(edges, id, other) and reaches(edges, other, id)
   }
 }
 
@@ -50,24 +57,144 @@ pub fn dependencies(sketch: Sketch) -> List<Dependency> {
   found
 }
 
-// A service and all that it depends on, however indirectly.
-pub fn needs(start: ServiceId, edges: [Dependency]) -> Set<ServiceId> {
-  claim result.has(start) and needs_no_other(edges, result)
-  claim every id: ServiceId { result.has(id) == reaches(edges, start, id) }
+// Dependencies that can be looked up by the service that has them.
+pub type Network { pub readonly edges: List<Dependency>, targets: Map<ServiceId, List<ServiceId>> }
+  claim every edge in @edges { @targets.has(edge.from) and @targets[edge.from].has(edge.to) }
+  claim every from, ids in @targets {
+    every to in ids { @edges.has(Dependency { from, to }) }
+  }
 
-  var found = Set.of([start])
-  loop {
-    invariant found.has(start) and every id in found { reaches(edges, start, id) }
+pub fn Network.of(take edges: List<Dependency>) -> Network {
+  claim result.edges == edges
 
-    var has_grown = false
-    for done, edge in edges {
-      invariant found.has(start) and every id in found { reaches(edges, start, id) }
-      invariant has_grown or needs_no_other(edges[..done], found)
-
-      if found.has(edge.from) and found.add(edge.to) { has_grown = true }
+  var targets = Map<ServiceId, List<ServiceId>>()
+  for done, edge in edges {
+    invariant every it in edges[..done] { targets.has(it.from) and targets[it.from].has(it.to) }
+    invariant every from, ids in targets {
+      every to in ids { edges.has(Dependency { from, to }) }
     }
 
-    if not has_grown { return found }
+    targets.get_or_insert(edge.from, []).push(edge.to)
+  }
+
+  Network { edges, targets }
+}
+
+// A service and all that it depends on, however indirectly.
+pub fn Network.needs(self, start: ServiceId) -> Set<ServiceId> {
+  claim result.has(start) and needs_no_other(@edges, result.keys())
+  claim every id: ServiceId { result.has(id) == reaches(@edges, start, id) }
+
+  var found = Set.of([start]), searched = 0
+  while searched < found.size {
+    invariant found.has(start) and every id in found { reaches(@edges, start, id) }
+    invariant 0 <= searched <= found.size
+    invariant every edge in @edges {
+      if found.keys()[..searched].has(edge.from) { found.has(edge.to) }
+    }
+
+    spec before = found.keys()
+    if @targets.get(found.key_at(searched)) is some(ids) { found.extend(ids) }
+    prove found.keys()[..before.size] == before
+    searched += 1
+  }
+
+  found
+}
+
+// The services that are in any circle.
+pub fn in_circles(edges: [Dependency]) -> Set<ServiceId> {
+  claim every id: ServiceId { result.has(id) == is_in_circle(edges, id) }
+
+  forward = Network.of(edges)
+  backward = Network.of(edges.map(edge => Dependency { from: edge.to, to: edge.from }))
+  var found = Set<ServiceId>()
+  starts = forward.targets.keys()
+  for done, start in starts {
+    invariant every id in found { is_in_circle(edges, id) }
+    invariant every id in starts[..done] { found.has(id) or not is_in_circle(edges, id) }
+
+    if found.has(start) { continue }
+    circle = circle_through(start, forward, backward)
+    if circle.any(id => id != start) { found.add_all(circle) }
+  }
+
+  prove every id: ServiceId {
+    if is_in_circle(edges, id) { found.has(id) }
+  } by {
+    depends_on_another(edges, id)
+  }
+
+  found
+}
+
+// A service, and those that it needs and that need it.
+fn circle_through(start: ServiceId, forward: Network, backward: Network) -> Set<ServiceId> {
+  proved require are_opposite(forward.edges, backward.edges)
+  claim every id: ServiceId {
+    result.has(id) == (reaches(forward.edges, start, id) and reaches(forward.edges, id, start))
+  }
+
+  (ahead, behind) = (forward.needs(start), backward.needs(start))
+  prove every id in ahead { behind.has(id) == reaches(forward.edges, id, start) } by {
+    reaches_back(forward.edges, backward.edges, ahead.keys(), id, start)
+    reaches_back(backward.edges, forward.edges, behind.keys(), start, id)
+  }
+
+  ahead.intersection(behind)
+}
+
+spec fn are_opposite(these: [Dependency], those: [Dependency]) -> Bool {
+  these.size == those.size and every at in 0..these.size {
+    these[at].from == those[at].to and these[at].to == those[at].from
+  }
+}
+
+proof fn reaches_back(
+  these: List<Dependency>,
+  those: List<Dependency>,
+  ahead: List<ServiceId>,
+  from: ServiceId,
+  to: ServiceId,
+) {
+  require are_opposite(these, those), ahead.has(from), needs_no_other(these, ahead)
+  claim if reaches(these, from, to) { reaches(those, to, from) }
+
+  prove every group: List<ServiceId> {
+    if group.has(to) and needs_no_other(those, group) and not group.has(from) {
+      not reaches(these, from, to)
+    }
+  } by {
+    stays_within(these, ahead.filter(id => not group.has(id)))
+  }
+}
+
+pub proof fn depends_on_another(edges: [Dependency], id: ServiceId) {
+  require is_in_circle(edges, id)
+  claim any edge in edges { edge.from == id }
+
+  if every edge in edges { edge.from != id } { stays_within(edges, [id]) }
+}
+
+proof fn stays_within(edges: [Dependency], group: List<ServiceId>) {
+  require needs_no_other(edges, group)
+  claim every from in group {
+    every to: ServiceId {
+      if reaches(edges, from, to) { group.has(to) }
+    }
+  }
+}
+
+pub proof fn stays_in_circle(these: [Dependency], those: [Dependency], id: ServiceId) {
+  require are_among(these, those), is_in_circle(these, id)
+  claim is_in_circle(those, id)
+
+  prove every a: ServiceId {
+    every b: ServiceId {
+      if reaches(these, a, b) { reaches(those, a, b) }
+    }
+  } by {
+    reaches_with_more(these, those, a, b)
   }
 }
 

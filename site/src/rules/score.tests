@@ -1,4 +1,5 @@
 import ./samples { Recipe }
+import ./model
 import ./order
 
 test "the score agrees with the lists that explain it" (recipe: Recipe) {
@@ -6,6 +7,11 @@ test "the score agrees with the lists that explain it" (recipe: Recipe) {
   score = Score.of(sketch)
   expect score.in_circles == order.circles(order.extraction_order(sketch)).flatten().size
   expect score.traffic == cuts.total_rate(cuts.crossing_wires(sketch))
+}
+
+test "the score agrees with the plain model" (recipe: Recipe, wires: samples.WireCount) {
+  sketch = recipe.build(wires: wires)
+  expect Score.of(sketch).rank() == model.figures(sketch, model.homes_in(sketch))
 }
 
 test "traffic can pay for removing a problem, but no problem can pay for another" {
