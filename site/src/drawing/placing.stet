@@ -1,6 +1,6 @@
 // Finds room on the canvas for a box that's new, or that a move has taken to another service.
 import ../rules/moves { Move }
-import ../rules/sketch { BoxId, Sketch, Spot, monolith }
+import ../rules/sketch { Box, BoxId, Sketch, Spot, monolith }
 import ./geometry { Frame, Point }
 import ./outline { Outline }
 import ./scene
@@ -72,6 +72,15 @@ fn middles_of_other_wires(sketch: Sketch, id: BoxId) -> List<Point> {
 
 // Makes a move, and carries its boxes over to their new service. This is what Apply does.
 pub fn carried_out(sketch: Sketch, move: Move) -> Sketch {
+  claim moves.is_outcome(sketch, move.boxes, move.to, result)
+  claim moves.keeps_services(sketch, result)
+
+  // A box that changes service gets a new spot, and nothing else about any box changes.
+  claim every id, box in sketch.boxes {
+    spec now = result.boxes[id]
+    now == if now.home == box.home { box } else { Box { ..box, home: now.home, spot: now.spot } }
+  }
+
   claim moves.shifts_no_pin(sketch, result)
   claim if moves.is_safe(sketch, move) { moves.splits_nothing(sketch, result) }
 

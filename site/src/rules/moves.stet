@@ -2,19 +2,39 @@
 // boxes beside it that an operation ties it to.
 import ./prospects { Prospects }
 import ./score { Score }
-import ./sketch { BoxId, Operation, ServiceId, Sketch, monolith }
+import ./sketch { Box, BoxId, Operation, ServiceId, Sketch, monolith }
 
 pub data Move { boxes: List<BoxId>, to: ServiceId }
 pub data Suggestion { move: Move, from: ServiceId, score: Score }
 
 // The sketch once a move has been made.
 pub fn after(sketch: Sketch, move: Move) -> Sketch {
+  claim is_outcome(sketch, move.boxes, move.to, result)
+  claim every id, box in sketch.boxes { result.boxes[id] == Box { ..box, home: result.home(id) } }
+  claim keeps_services(sketch, result)
   claim shifts_no_pin(sketch, result)
   claim if is_safe(sketch, move) { splits_nothing(sketch, result) }
 
   var moved = copy sketch
   moved.assign(move.boxes, move.to)
   moved
+}
+
+// The boxes are in the service that they were sent to, unless they're pinned or it isn't there.
+// Every other box is in the service that it was in, and the wires and operations are the same.
+pub spec fn is_outcome(before: Sketch, boxes: [BoxId], to: ServiceId, now: Sketch) -> Bool {
+  is_there = to == monolith or before.services.has(to)
+  identical(now.wires, before.wires)
+    and identical(now.operations, before.operations)
+    and now.boxes.keys() == before.boxes.keys()
+    and every id, box in before.boxes {
+      now.home(id) == if boxes.has(id) and not box.is_pinned and is_there { to } else { box.home }
+    }
+}
+
+// No service is added or changed. One that's left with no box may go.
+pub spec fn keeps_services(before: Sketch, now: Sketch) -> Bool {
+  every id, service in now.services { before.services.get(id) == service }
 }
 
 // Any two boxes of an operation that were in one service still are.

@@ -176,7 +176,8 @@ pub fn Sketch.add_service(edit self, name: Name, hue: Int, members: [BoxId]) -> 
 // Puts boxes in a service. A pinned box stays where it is, and a service that's left empty goes.
 pub fn Sketch.assign(edit self, ids: [BoxId], to: ServiceId) {
   claim identical(@wires, old @wires) and identical(@operations, old @operations)
-  claim every id: BoxId { @boxes.has(id) == (old @boxes).has(id) }
+  claim @boxes.keys() == (old @boxes).keys()
+  claim every id, service in @services { (old @services).get(id) == service }
   claim every id, box in old @boxes {
     spec moves = ids.has(id) and not box.is_pinned and (to == monolith or (old @services).has(to))
     @boxes.get(id) == if moves { Box { ..box, home: to } } else { box }
