@@ -72,53 +72,195 @@ spec fn holds_together(sketch: Sketch, operation: Operation, group: [BoxId]) -> 
   }
 }
 
+// One box, and all that a chain of operations ties to it within its service, but no others.
+pub spec fn is_group(sketch: Sketch, boxes: [BoxId]) -> Bool {
+  boxes.size > 0 and has_its_ties(sketch, boxes) and is_chain(sketch, boxes)
+}
+
+spec fn is_chain(sketch: Sketch, boxes: [BoxId]) -> Bool {
+  (every id in boxes {
+    sketch.boxes.has(id) and sketch.home(id) == sketch.home(boxes[0])
+  })
+    and every at in 1..boxes.size {
+      any earlier in 0..at { share_operation(sketch, boxes[earlier], boxes[at]) }
+    }
+}
+
+spec fn share_operation(sketch: Sketch, a: BoxId, b: BoxId) -> Bool {
+  any _, operation in sketch.operations { operation.members.has(a) and operation.members.has(b) }
+}
+
+// One big service would cut nothing, so a move never takes a service's last module or its last box.
+spec fn can_leave(sketch: Sketch, boxes: [BoxId], from: ServiceId) -> Bool {
+  spec stays = any id, box in sketch.boxes { box.home == from and not boxes.has(id) }
+  spec module_goes = any id, box in sketch.boxes { box.kind == :module and boxes.has(id) }
+  spec module_stays = any id, box in sketch.boxes {
+    box.kind == :module and box.home == from and not boxes.has(id)
+  }
+
+  (every id in boxes { not sketch.is_pinned(id) })
+    and (from == monolith or (stays and (module_stays or not module_goes)))
+}
+
+// A group goes to another service. The job is to take the monolith apart, so none goes back to it.
+pub spec fn is_single_move(sketch: Sketch, move: Move) -> Bool {
+  is_group(sketch, move.boxes)
+    and can_leave(sketch, move.boxes, sketch.home(move.boxes[0]))
+    and sketch.services.has(move.to)
+    and move.to != sketch.home(move.boxes[0])
+}
+
+// The move helps, and leaves just the figures that it says.
+pub spec fn keeps_its_word(sketch: Sketch, suggestion: Suggestion) -> Bool {
+  every next: Sketch {
+    if is_outcome(sketch, suggestion.move.boxes, suggestion.move.to, next) {
+      score.is_score_of(suggestion.score, next) and score.helps(sketch, next)
+    }
+  }
+}
+
+// If any single move of this box would help, then one that's at least as good is suggested for it.
+pub spec fn misses_nothing(sketch: Sketch, id: BoxId, suggestions: [Suggestion]) -> Bool {
+  every move: Move {
+    every next: Sketch {
+      if is_single_move(sketch, move)
+          and move.boxes.has(id)
+          and is_outcome(sketch, move.boxes, move.to, next)
+          and score.helps(sketch, next) {
+        any it in suggestions { it.move.boxes.has(id) and score.is_as_good(it.score, next) }
+      }
+    }
+  }
+}
+
 // The best move for each box that has a helpful one, with the most helpful first.
 pub fn suggest(sketch: Sketch) -> List<Suggestion> {
   claim every it in result { is_safe(sketch, it.move) }
+  claim every it in result {
+    is_single_move(sketch, it.move) and it.from == sketch.home(it.move.boxes[0])
+  }
+
+  claim every it in result { keeps_its_word(sketch, it) }
+  claim every id, _ in sketch.boxes { misses_nothing(sketch, id, result) }
+  claim every at in 1..result.size {
+    score.ranks(result[at - 1].score) <= score.ranks(result[at].score)
+  }
 
   now = Score.of(sketch)
   var found = List<Suggestion>(), tried = Set<BoxId>()
-  for id, box in sketch.boxes {
+  ids = sketch.boxes.keys()
+  for done, id in ids {
+    invariant every it in found { is_sound(sketch, it) }
+    invariant every earlier in ids[..done] { tried.has(earlier) }
+    invariant every other in tried { misses_nothing(sketch, other, found) }
+
     if tried.has(id) { continue }
     group = tied_to(sketch, id)
     tried.extend(group)
-    if group.any(it => sketch.is_pinned(it)) or not can_spare(sketch, box.home, group) { continue }
-    best = best_move(sketch, group, box.home, now) else continue
-    found.push(best)
+    best = best_move(sketch, group, now)
+    spec before = found
+    if best is some(it) { found.push(it) }
+    prove every other in tried { misses_nothing(sketch, other, found) } by {
+      if group.has(other) {
+        covers_group(sketch, group, best, found, other)
+      } else {
+        covers_with_more(sketch, other, before, found)
+      }
+    }
   }
 
-  found.sorted_by(it => it.score.rank())
+  spec unranked = found
+  ranked = found.sorted_by(it => it.score.rank())
+  prove every id in ids { misses_nothing(sketch, id, ranked) } by {
+    covers_with_more(sketch, id, unranked, ranked)
+  }
+
+  ranked
 }
 
-fn best_move(sketch: Sketch, group: [BoxId], from: ServiceId, now: Score) -> Suggestion? {
-  claim if result is some(best) { best.move.boxes == group }
+spec fn is_sound(sketch: Sketch, it: Suggestion) -> Bool {
+  is_single_move(sketch, it.move)
+    and it.from == sketch.home(it.move.boxes[0])
+    and keeps_its_word(sketch, it)
+}
 
+spec fn is_best(sketch: Sketch, group: [BoxId], to: ServiceId, best: Suggestion?) -> Bool {
+  every next: Sketch {
+    if is_outcome(sketch, group, to, next) and score.helps(sketch, next) {
+      best is some(it) and score.is_as_good(it.score, next)
+    }
+  }
+}
+
+fn best_move(sketch: Sketch, group: List<BoxId>, now: Score) -> Suggestion? {
+  proved require is_group(sketch, group), score.is_score_of(now, sketch)
+  claim if result is some(best) { best.move.boxes == group and is_sound(sketch, best) }
+  claim if can_leave(sketch, group, sketch.home(group[0])) {
+    every to, _ in sketch.services {
+      to == sketch.home(group[0]) or is_best(sketch, group, to, result)
+    }
+  }
+
+  from = sketch.home(group[0])
+  if not may_leave(sketch, group, from) { return none }
   prospects = Prospects.of(sketch, group, now)
   var best: Suggestion? = none
+  services = sketch.services.keys()
+  for done, to in services {
+    invariant if best is some(it) { it.move.boxes == group and is_sound(sketch, it) }
+    invariant every earlier in services[..done] {
+      earlier == from or is_best(sketch, group, earlier, best)
+    }
 
-  // The job is to take the monolith apart, so nothing is sent back to it.
-  for to in sketch.services.keys() {
     to_beat = (best?.score else now).rank()
-    if to == from or prospects.at_best(sketch, to).rank() >= to_beat { continue }
-    move = Move { boxes: group.list(), to }
-    score = Score.of(after(sketch, move))
-    if score.improves_on(now) and score.rank() < to_beat { best = Suggestion { move, from, score } }
+    if to == from or prospects.at_best(sketch, group, to).rank() >= to_beat { continue }
+    move = Move { boxes: group, to }
+    next = score_after(sketch, move)
+    if next.improves_on(now) and next.rank() < to_beat {
+      best = Suggestion { move, from, score: next }
+    }
   }
 
   best
 }
 
+fn score_after(sketch: Sketch, move: Move) -> Score {
+  claim every next: Sketch {
+    if is_outcome(sketch, move.boxes, move.to, next) { score.is_score_of(result, next) }
+  }
+
+  moved = after(sketch, move)
+  prove every next: Sketch {
+    if is_outcome(sketch, move.boxes, move.to, next) { score.figures(moved) == score.figures(next) }
+  } by {
+    score.figures_follow_homes(moved, next)
+  }
+
+  Score.of(moved)
+}
+
 // A box, and the boxes in its service that a chain of operations ties it to.
 fn tied_to(sketch: Sketch, id: BoxId) -> List<BoxId> {
-  claim has_its_ties(sketch, result)
+  proved require sketch.boxes.has(id)
+  claim is_group(sketch, result) and result[0] == id
 
   var group: List<BoxId> = [id]
-  while left_behind(sketch, group) is some(other) { group.push(other) }
+  while left_behind(sketch, group) is some(other) {
+    invariant group.size > 0 and group[0] == id and is_chain(sketch, group)
+
+    group.push(other)
+  }
+
   group
 }
 
 fn left_behind(sketch: Sketch, group: [BoxId]) -> BoxId? {
   claim if result is none { has_its_ties(sketch, group) }
+  claim if result is some(id) {
+    sketch.boxes.has(id) and any tied in group {
+      sketch.home(tied) == sketch.home(id) and share_operation(sketch, tied, id)
+    }
+  }
 
   operations = sketch.operations.values()
   for done, operation in operations {
@@ -127,6 +269,8 @@ fn left_behind(sketch: Sketch, group: [BoxId]) -> BoxId? {
     members = operation.members.keys()
     homes = members.filter(id => group.has(id)).map(id => sketch.home(id))
     if members.first_where(id => homes.has(sketch.home(id)) and not group.has(id)) is some(id) {
+      prove any tied in members { group.has(tied) and sketch.home(tied) == sketch.home(id) }
+      prove every tied in members { share_operation(sketch, tied, id) }
       return id
     }
   }
@@ -134,13 +278,67 @@ fn left_behind(sketch: Sketch, group: [BoxId]) -> BoxId? {
   none
 }
 
-// One big service would cut nothing, so a move never takes a service's last module or its last box.
-fn can_spare(sketch: Sketch, service: ServiceId, group: [BoxId]) -> Bool {
+fn may_leave(sketch: Sketch, group: [BoxId], from: ServiceId) -> Bool {
+  proved require every id in group { sketch.boxes.has(id) }
+  claim result == can_leave(sketch, group, from)
+
+  if group.any(id => sketch.is_pinned(id)) { return false }
   takes_module = group.any(id => sketch.boxes[id].kind == :module)
-  service == monolith
+  from == monolith
     or sketch.boxes.any(
-      (id, box) => box.home == service
+      (id, box) => box.home == from
         and not group.has(id)
         and (box.kind == :module or not takes_module)
     )
+}
+
+// Two groups that share a box have all the same boxes.
+proof fn groups_agree(sketch: Sketch, these: [BoxId], those: [BoxId], shared: BoxId) {
+  require is_group(sketch, these), has_its_ties(sketch, those), these.has(shared), those.has(shared)
+  claim every id in these { those.has(id) }
+
+  prove every at in 0..these.size {
+    every earlier in 0..=at { those.has(these[earlier]) == those.has(these[0]) }
+  }
+}
+
+proof fn covers_group(
+  sketch: Sketch,
+  group: [BoxId],
+  best: Suggestion?,
+  found: [Suggestion],
+  id: BoxId,
+) {
+  require is_group(sketch, group), group.has(id)
+  require if best is some(it) { it.move.boxes == group and found.has(it) }
+  require if can_leave(sketch, group, sketch.home(group[0])) {
+    every to, _ in sketch.services {
+      to == sketch.home(group[0]) or is_best(sketch, group, to, best)
+    }
+  }
+
+  claim misses_nothing(sketch, id, found)
+
+  prove every move: Move {
+    every next: Sketch {
+      if is_single_move(sketch, move)
+          and move.boxes.has(id)
+          and is_outcome(sketch, move.boxes, move.to, next)
+          and score.helps(sketch, next) {
+        best is some(it) and score.is_as_good(it.score, next)
+      }
+    }
+  } by {
+    groups_agree(sketch, group, move.boxes, id)
+    groups_agree(sketch, move.boxes, group, id)
+    prove sketch.home(group[0]) == sketch.home(move.boxes[0])
+    prove can_leave(sketch, group, sketch.home(group[0]))
+    prove is_outcome(sketch, group, move.to, next)
+    prove is_best(sketch, group, move.to, best)
+  }
+}
+
+proof fn covers_with_more(sketch: Sketch, id: BoxId, some_found: [Suggestion], all: [Suggestion]) {
+  require misses_nothing(sketch, id, some_found), every it in some_found { all.has(it) }
+  claim misses_nothing(sketch, id, all)
 }

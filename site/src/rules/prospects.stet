@@ -1,69 +1,264 @@
 // The most that moving some boxes could achieve. Scoring every box in every service would be too
 // slow, so a move is scored only if it could beat the best so far.
 import ./cuts
+import ./moves
 import ./reach { Dependency }
 import ./score { Score }
 import ./sketch { BoxId, ServiceId, Sketch, Wire }
 
 pub type Prospects {
   now: Score,
-  group: List<BoxId>,
   wires: List<Wire>,  // Those that touch the boxes.
   partners: List<ServiceId>,
   co_writers: List<ServiceId>,
   lasting: List<Dependency>?,
 }
 
+// The boxes are all in one service, and none is pinned.
+pub spec fn can_go_together(sketch: Sketch, group: [BoxId]) -> Bool {
+  every a in group {
+    sketch.boxes.has(a)
+      and not sketch.is_pinned(a)
+      and every b in group { sketch.home(a) == sketch.home(b) }
+  }
+}
+
+pub spec fn Prospects.are_for(self, sketch: Sketch, group: [BoxId]) -> Bool {
+  score.is_score_of(@now, sketch)
+    and @wires == sketch.wires.filter(wire => touches(wire, group))
+    and has_partners(sketch, group, @partners)
+    and has_co_writers(sketch, group, @co_writers)
+    and match @lasting {
+      some(edges) => are_lasting(sketch, group, edges)
+      none => frees_none(sketch, group)
+    }
+}
+
 pub fn Prospects.of(sketch: Sketch, group: [BoxId], now: Score) -> Prospects {
-  wires = sketch.wires.filter(wire => touches(wire, group))
-  may_free_some = now.in_circles > 0 and wires.any(wire => cuts.crosses(sketch, wire))
+  proved require score.is_score_of(now, sketch)
+  claim result.are_for(sketch, group)
+
   Prospects {
     now,
-    group,
+    wires: sketch.wires.filter(wire => touches(wire, group)),
     partners: partners_of(sketch, group),
     co_writers: co_writers_of(sketch, group),
-    lasting: if may_free_some { lasting_dependencies(sketch, group, now) } else { none },
-    wires,
+    lasting: lasting_dependencies(sketch, group, now.in_circles),
   }
 }
 
 // No figure would be lower than this, if the boxes were moved to that service.
-pub fn Prospects.at_best(self, sketch: Sketch, to: ServiceId) -> Score {
-  Score {
+pub fn Prospects.at_best(self, sketch: Sketch, group: [BoxId], to: ServiceId) -> Score {
+  proved require @are_for(sketch, group), can_go_together(sketch, group), sketch.services.has(to)
+  claim every next: Sketch {
+    if moves.is_outcome(sketch, group, to, next) { is_at_most(result, next) }
+  }
+
+  floor = Score {
     split_operations: if @partners.has(to) { 0 } else { @now.split_operations },
     in_circles: match @lasting {
-      some(edges) => reach.in_circles(edges + @wires.map(it => moved(sketch, it, @group, to))).size
+      some(edges) => in_circles_after(sketch, group, to, edges, @wires)
       none => @now.in_circles
     },
     shared_tables: if @co_writers.has(to) { 0 } else { @now.shared_tables },
-    traffic: @now.traffic + @wires.sum(wire => added_traffic(sketch, wire, @group, to)),
+    traffic: @now.traffic + @wires.sum(wire => added_traffic(sketch, wire, group, to)),
   }
+
+  prove every next: Sketch {
+    if moves.is_outcome(sketch, group, to, next) { is_at_most(floor, next) }
+  } by {
+    mends_none(sketch, group, to, next, @partners)
+    unshares_none(sketch, group, to, next, @co_writers)
+    adds_traffic(sketch, group, to, next)
+  }
+
+  floor
+}
+
+pub spec fn is_at_most(floor: Score, sketch: Sketch) -> Bool {
+  floor.split_operations <= score.split_count(sketch)
+    and floor.in_circles <= score.circle_count(sketch)
+    and floor.shared_tables <= score.shared_count(sketch)
+    and floor.traffic <= score.traffic(sketch)
 }
 
 fn touches(wire: Wire, group: [BoxId]) -> Bool {
   group.has(wire.route.from) or group.has(wire.route.to)
 }
 
+spec fn has_partners(sketch: Sketch, group: [BoxId], services: [ServiceId]) -> Bool {
+  every _, operation in sketch.operations {
+    every a in operation.members {
+      every b in operation.members {
+        if group.has(a) { services.has(sketch.home(b)) }
+      }
+    }
+  }
+}
+
 // The services that share an operation with these boxes.
 fn partners_of(sketch: Sketch, group: [BoxId]) -> List<ServiceId> {
+  claim has_partners(sketch, group, result)
+
   operations = sketch.operations.values().filter(it => it.members.any(id => group.has(id)))
   operations.flat_map(it => it.members.map(id => sketch.home(id)))
 }
 
+proof fn mends_none(
+  sketch: Sketch,
+  group: [BoxId],
+  to: ServiceId,
+  next: Sketch,
+  partners: [ServiceId],
+) {
+  require can_go_together(sketch, group),
+    sketch.services.has(to),
+    moves.is_outcome(sketch, group, to, next)
+  require has_partners(sketch, group, partners)
+  claim partners.has(to) or score.split_count(sketch) <= score.split_count(next)
+
+  if not partners.has(to) {
+    prove every _, operation in sketch.operations {
+      if cuts.is_split(sketch, operation) { cuts.is_split(next, operation) }
+    }
+  }
+}
+
+spec fn has_co_writers(sketch: Sketch, group: [BoxId], services: [ServiceId]) -> Bool {
+  every a in sketch.wires {
+    every b in sketch.wires {
+      if a.route.kind == :write
+          and b.route.kind == :write
+          and a.route.to == b.route.to
+          and group.has(a.route.from) {
+        services.has(sketch.home(b.route.from))
+      }
+    }
+  }
+}
+
 // The services that write a table that these boxes write.
 fn co_writers_of(sketch: Sketch, group: [BoxId]) -> List<ServiceId> {
+  claim has_co_writers(sketch, group, result)
+
   own = sketch.wires.filter(wire => group.has(wire.route.from) and wire.route.kind == :write)
   tables = own.map(wire => wire.route.to)
   writes = sketch.wires.filter(wire => tables.has(wire.route.to) and wire.route.kind == :write)
   writes.map(wire => sketch.home(wire.route.from))
 }
 
+proof fn unshares_none(
+  sketch: Sketch,
+  group: [BoxId],
+  to: ServiceId,
+  next: Sketch,
+  co_writers: [ServiceId],
+) {
+  require can_go_together(sketch, group),
+    sketch.services.has(to),
+    moves.is_outcome(sketch, group, to, next)
+  require has_co_writers(sketch, group, co_writers)
+  claim co_writers.has(to) or score.shared_count(sketch) <= score.shared_count(next)
+
+  if not co_writers.has(to) {
+    prove every id: BoxId {
+      if cuts.is_shared(sketch, id) { cuts.is_shared(next, id) }
+    }
+  }
+}
+
+// Each of these comes from a wire that doesn't touch the boxes.
+spec fn are_lasting(sketch: Sketch, group: [BoxId], edges: [Dependency]) -> Bool {
+  every edge in edges {
+    any wire in sketch.wires {
+      not touches(wire, group)
+        and edge.from == sketch.home(wire.route.from)
+        and edge.to == sketch.home(wire.route.to)
+    }
+  }
+}
+
+// Wherever the boxes go, as many services will be in circles.
+spec fn frees_none(sketch: Sketch, group: [BoxId]) -> Bool {
+  every to: ServiceId {
+    every next: Sketch {
+      if moves.is_outcome(sketch, group, to, next) {
+        score.circle_count(sketch) <= score.circle_count(next)
+      }
+    }
+  }
+}
+
 // The dependencies that stay wherever these boxes go. It's none if they keep every circle alive.
-fn lasting_dependencies(sketch: Sketch, group: [BoxId], now: Score) -> List<Dependency>? {
+fn lasting_dependencies(sketch: Sketch, group: [BoxId], in_circles: Int) -> List<Dependency>? {
+  proved require in_circles == score.circle_count(sketch)
+  claim match result {
+    some(edges) => are_lasting(sketch, group, edges)
+    none => frees_none(sketch, group)
+  }
+
+  if in_circles == 0 { return none }
+  if not sketch.wires.any(wire => touches(wire, group) and cuts.crosses(sketch, wire)) {
+    prove every to: ServiceId {
+      every next: Sketch {
+        if moves.is_outcome(sketch, group, to, next) {
+          score.circle_count(sketch) <= score.circle_count(next)
+        }
+      }
+    } by {
+      score.keeps_circles(sketch, next)
+    }
+
+    return none
+  }
+
   others = sketch.wires.filter(wire => not touches(wire, group) and cuts.crosses(sketch, wire))
   edges =
     others.map(it => Dependency { from: sketch.home(it.route.from), to: sketch.home(it.route.to) })
-  if reach.in_circles(edges).size < now.in_circles { edges } else { none }
+  prove are_lasting(sketch, group, edges)
+  found = reach.in_circles(edges)
+  if found.size < in_circles { return edges }
+  prove every to: ServiceId {
+    every next: Sketch {
+      if moves.is_outcome(sketch, group, to, next) { found.size <= score.circle_count(next) }
+    }
+  } by {
+    lasts(sketch, group, to, next, edges)
+    score.counts_circles(next, edges, found)
+  }
+
+  none
+}
+
+proof fn lasts(sketch: Sketch, group: [BoxId], to: ServiceId, next: Sketch, edges: [Dependency]) {
+  require moves.is_outcome(sketch, group, to, next), are_lasting(sketch, group, edges)
+  claim reach.are_among(edges, reach.wiring(next))
+}
+
+fn in_circles_after(
+  sketch: Sketch,
+  group: [BoxId],
+  to: ServiceId,
+  lasting: [Dependency],
+  wires: [Wire],
+) -> Int {
+  proved require can_go_together(sketch, group), sketch.services.has(to)
+  proved require are_lasting(sketch, group, lasting), every wire in wires { sketch.wires.has(wire) }
+  claim every next: Sketch {
+    if moves.is_outcome(sketch, group, to, next) { result <= score.circle_count(next) }
+  }
+
+  edges = lasting + wires.map(wire => moved(sketch, wire, group, to))
+  found = reach.in_circles(edges)
+  prove every next: Sketch {
+    if moves.is_outcome(sketch, group, to, next) { found.size <= score.circle_count(next) }
+  } by {
+    lasts(sketch, group, to, next, lasting)
+    prove every wire in wires { reach.wiring(next).has(moved(sketch, wire, group, to)) }
+    score.counts_circles(next, edges, found)
+  }
+
+  found.size
 }
 
 // The services that a wire would join once the boxes had moved.
@@ -81,4 +276,14 @@ fn added_traffic(sketch: Sketch, wire: Wire, group: [BoxId], to: ServiceId) -> I
     (true, false) => -wire.rate
     else => 0
   }
+}
+
+proof fn adds_traffic(sketch: Sketch, group: [BoxId], to: ServiceId, next: Sketch) {
+  require can_go_together(sketch, group),
+    sketch.services.has(to),
+    moves.is_outcome(sketch, group, to, next)
+  claim score.traffic(next)
+    == score.traffic(sketch) + sketch.wires
+      .filter(wire => touches(wire, group))
+      .sum(wire => added_traffic(sketch, wire, group, to))
 }
