@@ -1,6 +1,6 @@
 // Everything that the canvas draws for a sketch, worked out as plain values.
 import ../rules/cuts
-import ../rules/links { End }
+import ../rules/links { End, Link }
 import ../rules/order
 import ../rules/sketch { Box, BoxId, Service, ServiceId, Sketch }
 import ./curve { Curve }
@@ -45,11 +45,73 @@ pub fn frames_of(sketch: Sketch, ids: [BoxId]) -> List<Frame> {
   ids.map(id => box_frame(Point.of(sketch.boxes[id].spot)))
 }
 
+spec fn has_true_totals(sketch: Sketch, card: Card) -> Bool {
+  sketch.services.get(card.id) == card.service
+    and card.service.is_collapsed
+    and card.sent == links.leaving(sketch, sketch.wires, card.id)
+    and card.received == links.entering(sketch, sketch.wires, card.id)
+}
+
+spec fn as_links(arrows: [Arrow]) -> [Link] {
+  arrows.map(arrow => Link { from: arrow.from, to: arrow.to, rate: arrow.rate })
+}
+
+spec fn is_marked_truly(sketch: Sketch, arrow: Arrow) -> Bool {
+  every wire in sketch.wires {
+    if links.joins(sketch, wire, arrow.from, arrow.to) {
+      arrow.is_cut == (sketch.home(wire.route.from) != sketch.home(wire.route.to))
+    }
+  }
+}
+
+spec fn shows_its_box(sketch: Sketch, tile: Tile) -> Bool {
+  sketch.boxes.get(tile.id) == tile.box
+    and not links.is_hidden(sketch, tile.id)
+    and (tile.writers > 0) == cuts.is_shared(sketch, tile.id)
+    and (tile.tie == :split) == is_in_split_operation(sketch, tile.id)
+}
+
+spec fn is_in_split_operation(sketch: Sketch, id: BoxId) -> Bool {
+  any _, operation in sketch.operations {
+    operation.members.has(id) and cuts.is_split(sketch, operation)
+  }
+}
+
 pub fn Scene.of(sketch: Sketch) -> Scene {
+  // Each collapsed service has a card, which totals exactly the crossing wires of its members.
+  claim every id, box in sketch.boxes {
+    if links.is_hidden(sketch, id) {
+      any card in result.cards { card.id == box.home }
+    }
+  }
+
+  claim every card in result.cards { has_true_totals(sketch, card) }
+
+  // Its arrows add up to the same, and every arrow totals the wires that it stands for.
+  claim links.total_the_boundaries(sketch, as_links(result.arrows))
+  claim links.match_the_wires(sketch, as_links(result.arrows))
+
+  // An arrow is marked as cut, and so shows its rate, just when its wires cross a boundary.
+  claim every arrow in result.arrows { is_marked_truly(sketch, arrow) }
+
+  // Every other box has a tile, which is marked if it's a shared table or in a split operation.
+  claim every id, _ in sketch.boxes {
+    links.is_hidden(sketch, id) or any tile in result.tiles { tile.id == id }
+  }
+
+  claim every tile in result.tiles { shows_its_box(sketch, tile) }
+
   all_links = links.links(sketch)
   in_circles = order.circles(order.extraction_order(sketch)).flatten()
   var regions = List<Region>(), cards = List<Card>()
   for id, service in sketch.services {
+    invariant every card in cards { has_true_totals(sketch, card) }
+    invariant every member, box in sketch.boxes {
+      if links.is_hidden(sketch, member) and not _rest.has(box.home) {
+        any card in cards { card.id == box.home }
+      }
+    }
+
     members = frames_of(sketch, sketch.members(id))
     if members.is_empty() { continue }
     is_in_circle = in_circles.has(id)
@@ -57,6 +119,8 @@ pub fn Scene.of(sketch: Sketch) -> Scene {
       frame = frame_at(sketch, :service(id))
       (sent, received) =
         (links.sent(all_links, :service(id)), links.received(all_links, :service(id)))
+      prove sent == links.leaving(sketch, sketch.wires, id)
+      prove received == links.entering(sketch, sketch.wires, id)
       cards.push(Card { id, service, frame, sent, received, is_in_circle })
     } else {
       regions.push(Region { id, service, outline: Outline.around(members), is_in_circle })
@@ -67,6 +131,12 @@ pub fn Scene.of(sketch: Sketch) -> Scene {
 }
 
 fn tiles(sketch: Sketch, regions: [Region]) -> List<Tile> {
+  claim every id, _ in sketch.boxes {
+    links.is_hidden(sketch, id) or any tile in result { tile.id == id }
+  }
+
+  claim every tile in result { shows_its_box(sketch, tile) }
+
   shared = cuts.shared_tables(sketch)
   ties = ties_of(sketch)
   sketch.boxes.filter_map((id, box) => {
@@ -83,10 +153,28 @@ fn tiles(sketch: Sketch, regions: [Region]) -> List<Tile> {
 }
 
 fn ties_of(sketch: Sketch) -> Map<BoxId, Tie> {
+  claim every id: BoxId {
+    (result.get(id) == :split) == is_in_split_operation(sketch, id)
+  }
+
   split = cuts.split_operations(sketch)
   var ties = Map<BoxId, Tie>()
-  for id, operation in sketch.operations {
-    for member in operation.members {
+  ids = sketch.operations.keys()
+  for done, id in ids {
+    invariant every box: BoxId {
+      (ties.get(box) == :split) == any earlier in ids[..done] {
+        split.has(earlier) and sketch.operations[earlier].members.has(box)
+      }
+    }
+
+    spec before = ties
+    members = sketch.operations[id].members.keys()
+    for at, member in members {
+      invariant every box: BoxId {
+        (ties.get(box) == :split)
+          == (before.get(box) == :split or (split.has(id) and members[..at].has(box)))
+      }
+
       if split.has(id) {
         ties[member] = :split
       } else if not ties.has(member) {
@@ -98,7 +186,10 @@ fn ties_of(sketch: Sketch) -> Map<BoxId, Tie> {
   ties
 }
 
-fn arrows(sketch: Sketch, all_links: [links.Link]) -> List<Arrow> {
+fn arrows(sketch: Sketch, all_links: [Link]) -> List<Arrow> {
+  claim as_links(result) == all_links
+  claim every arrow in result { is_marked_truly(sketch, arrow) }
+
   do_more_than_read = Set.of(sketch.wires.filter(wire => wire.route.kind != :read).map(wire => {
     (links.end_of(sketch, wire.route.from), links.end_of(sketch, wire.route.to))
   }))

@@ -28,7 +28,7 @@ pub spec fn joins(sketch: Sketch, wire: Wire, from: End, to: End) -> Bool {
   stands_for(sketch, from, wire.route.from) and stands_for(sketch, to, wire.route.to)
 }
 
-pub spec fn is_inside_card(sketch: Sketch, wire: Wire) -> Bool {
+spec fn is_inside_card(sketch: Sketch, wire: Wire) -> Bool {
   sketch.home(wire.route.from) == sketch.home(wire.route.to) and is_hidden(sketch, wire.route.from)
 }
 
@@ -59,7 +59,7 @@ pub spec fn entering(sketch: Sketch, wires: [Wire], id: ServiceId) -> Int {
   })
 }
 
-pub spec fn between(sketch: Sketch, wires: [Wire], from: End, to: End) -> Int {
+spec fn between(sketch: Sketch, wires: [Wire], from: End, to: End) -> Int {
   wires.sum(wire => if joins(sketch, wire, from, to) { wire.rate } else { 0 })
 }
 
@@ -71,32 +71,35 @@ pub fn received(arrows: [Link], end: End) -> Int {
   arrows.sum(link => if link.to == end { link.rate } else { 0 })
 }
 
-pub fn links(sketch: Sketch) -> List<Link> {
-  // A collapsed service's arrows total exactly the crossing wires of its members, each way.
-  claim every id, service in sketch.services {
+// A collapsed service's arrows total exactly the crossing wires of its members, each way.
+pub spec fn total_the_boundaries(sketch: Sketch, arrows: [Link]) -> Bool {
+  every id, service in sketch.services {
     if service.is_collapsed {
-      result.sum(link => if link.from == :service(id) { link.rate } else { 0 })
+      arrows.sum(link => if link.from == :service(id) { link.rate } else { 0 })
           == leaving(sketch, sketch.wires, id)
-        and result.sum(link => if link.to == :service(id) { link.rate } else { 0 })
+        and arrows.sum(link => if link.to == :service(id) { link.rate } else { 0 })
           == entering(sketch, sketch.wires, id)
     }
   }
+}
 
-  // No traffic is shown on the wrong arrow. Only a wire inside a collapsed service has no arrow.
-  claim every link in result {
-    link.rate == between(sketch, sketch.wires, link.from, link.to)
-  }
+// Each arrow has wires behind it, shows their total, and is drawn once. Only a wire inside a
+// collapsed service has no arrow.
+pub spec fn match_the_wires(sketch: Sketch, arrows: [Link]) -> Bool {
+  arrows.all_distinct(link => (link.from, link.to))
+    and (every link in arrows {
+      link.from != link.to
+        and link.rate == between(sketch, sketch.wires, link.from, link.to)
+        and any wire in sketch.wires { joins(sketch, wire, link.from, link.to) }
+    })
+    and every wire in sketch.wires {
+      is_inside_card(sketch, wire) or any link in arrows { joins(sketch, wire, link.from, link.to) }
+    }
+}
 
-  claim every wire in sketch.wires {
-    is_inside_card(sketch, wire) or any link in result { joins(sketch, wire, link.from, link.to) }
-  }
-
-  // Each arrow has a wire behind it, and is drawn once.
-  claim every link in result {
-    link.from != link.to and any wire in sketch.wires { joins(sketch, wire, link.from, link.to) }
-  }
-
-  claim result.all_distinct(link => (link.from, link.to))
+pub fn links(sketch: Sketch) -> List<Link> {
+  claim total_the_boundaries(sketch, result)
+  claim match_the_wires(sketch, result)
 
   var found = List<Link>()
   for done, wire in sketch.wires {

@@ -13,13 +13,70 @@ pub data Stage {
   strands: List<Strand>,   // The dependencies that make it a circle, with the lightest first.
 }
 
+pub spec fn steps_of(stages: [Stage]) -> [order.Step] { stages.map(stage => stage.services) }
+
+// The wire crosses a boundary, and a service at one of its ends leaves the monolith at this stage.
+spec fn is_cut_by(sketch: Sketch, stage: Stage, wire: Wire) -> Bool {
+  (from, to) = (sketch.home(wire.route.from), sketch.home(wire.route.to))
+  sketch.wires.has(wire)
+    and from != to
+    and ((from != monolith and stage.services.has(from))
+      or (to != monolith and stage.services.has(to)))
+}
+
+spec fn are_needs_of(sketch: Sketch, services: [ServiceId], needs: [ServiceId]) -> Bool {
+  every id: ServiceId {
+    needs.has(id)
+      == (not services.has(id) and any wire in sketch.wires {
+        services.has(sketch.home(wire.route.from)) and sketch.home(wire.route.to) == id
+      })
+  }
+}
+
+// This is what the Order tab and the Markdown plan show.
 pub fn stages(sketch: Sketch) -> List<Stage> {
+  claim order.keeps_circles_together(sketch, steps_of(result))
+  claim order.groups_only_circles(sketch, steps_of(result))
+  claim order.lists_each_once(sketch, steps_of(result))
+  claim order.puts_needs_first(sketch, steps_of(result))
+
+  // A crossing wire is cut at the first stage in which one of its ends leaves, and at no other.
+  claim every at, stage in result {
+    every wire: Wire {
+      stage.newly_cut.has(wire)
+        == (is_cut_by(sketch, stage, wire)
+          and every earlier in result[..at] { not is_cut_by(sketch, earlier, wire) })
+    }
+  }
+
+  // A stage says that it depends on just the services outside it that it has a wire to.
+  claim every stage in result { are_needs_of(sketch, stage.services, stage.needs) }
+
   edges = reach.dependencies(sketch)
   var uncut = cuts.crossing_wires(sketch), found = List<Stage>()
-  for services in order.extraction_order(sketch) {
-    outgoing = edges.filter(edge => services.has(edge.from))
-    needs = Set.of(outgoing.map(edge => edge.to).filter(id => not services.has(id))).keys()
-    strands = outgoing.filter(edge => services.has(edge.to)).map(edge => strand(sketch, edge))
+  steps = order.extraction_order(sketch)
+  for done, services in steps {
+    invariant found.size == done and every at in 0..done { found[at].services == steps[at] }
+    invariant every wire: Wire {
+      uncut.has(wire)
+        == (sketch.wires.has(wire)
+          and sketch.home(wire.route.from) != sketch.home(wire.route.to)
+          and every earlier in found { not is_cut_by(sketch, earlier, wire) })
+    }
+
+    invariant every at, stage in found {
+      every wire: Wire {
+        stage.newly_cut.has(wire)
+          == (is_cut_by(sketch, stage, wire)
+            and every earlier in found[..at] { not is_cut_by(sketch, earlier, wire) })
+      }
+    }
+
+    invariant every stage in found { are_needs_of(sketch, stage.services, stage.needs) }
+
+    needs = needs_of(sketch, services)
+    inner = edges.filter(edge => services.has(edge.from) and services.has(edge.to))
+    strands = inner.map(edge => strand(sketch, edge))
 
     // The monolith never leaves, so a wire is cut when a service at either of its ends does.
     leaving = services.filter(id => id != monolith)
@@ -28,7 +85,15 @@ pub fn stages(sketch: Sketch) -> List<Stage> {
     found.push(Stage { services, needs, newly_cut, strands: strands.sorted_by(it => it.rate) })
   }
 
+  prove steps_of(found) == steps
   found
+}
+
+fn needs_of(sketch: Sketch, services: [ServiceId]) -> List<ServiceId> {
+  claim are_needs_of(sketch, services, result)
+
+  outgoing = sketch.wires.filter(wire => services.has(sketch.home(wire.route.from)))
+  Set.of(outgoing.map(wire => sketch.home(wire.route.to)).filter(id => not services.has(id))).keys()
 }
 
 fn touches(sketch: Sketch, wire: Wire, services: [ServiceId]) -> Bool {
