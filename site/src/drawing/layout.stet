@@ -1,7 +1,8 @@
 // Arranges boxes by letting them push and pull on each other. Wires and services draw boxes
 // together, so the clusters that would make good services come out where they can be circled.
 import ../rules/cuts
-import ../rules/sketch { BoxId, ServiceId, Sketch, Wire, monolith }
+import ../rules/moves
+import ../rules/sketch { Box, BoxId, ServiceId, Sketch, Wire, monolith }
 import ./geometry { Point }
 import ./placing
 import ./scene
@@ -15,8 +16,27 @@ const stretch = 1.5
 data Body { point: Point, home: ServiceId, is_free: Bool }
 data Spring { from: Int, to: Int, strength: F64 }
 
+// Arranges every box that isn't pinned. This is what Tidy does.
+pub fn tidy(edit sketch: Sketch) {
+  claim moves.shifts_no_pin(old sketch, sketch)
+  claim only_spots_differ(old sketch, sketch)
+
+  arrange(edit sketch, sketch.boxes.keys().filter(id => not sketch.is_pinned(id)))
+}
+
+pub spec fn only_spots_differ(before: Sketch, now: Sketch) -> Bool {
+  identical(now.wires, before.wires)
+    and identical(now.operations, before.operations)
+    and identical(now.services, before.services)
+    and now.boxes.keys() == before.boxes.keys()
+    and every id, box in before.boxes { now.boxes[id] == Box { ..box, spot: now.boxes[id].spot } }
+}
+
 // Gives these boxes new spots, and leaves the others where they are.
 pub fn arrange(edit sketch: Sketch, free: [BoxId]) {
+  claim only_spots_differ(old sketch, sketch)
+  claim every id, box in old sketch.boxes { free.has(id) or sketch.boxes[id] == box }
+
   ids = sketch.boxes.keys()
   var bodies = List.filled_by(ids.size, at => body(sketch, at, free.has(ids[at])))
   springs = sketch.wires.map(wire => Spring {
@@ -32,7 +52,7 @@ pub fn arrange(edit sketch: Sketch, free: [BoxId]) {
   // The forces leave a few boxes too close, so each takes the nearest spot that's still clear.
   var taken = scene.frames_of(sketch, ids.filter(id => not free.has(id)))
   for at, it in bodies {
-    if not it.is_free { continue }
+    if not free.has(ids[at]) { continue }
     point = placing.clear_points(taken, Point { x: it.point.x * stretch, y: it.point.y }, 1)[0]
     taken.push(scene.box_frame(point))
     sketch.place(ids[at], point.spot())

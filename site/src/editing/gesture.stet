@@ -19,8 +19,17 @@ pub data Gesture { intent: Intent, trail: List<Point> } where trail.size > 0
 
 pub fn Gesture.end(self) -> Point { @trail[@trail.size - 1] }
 
+// Each pinned box is still pinned, and in the service that it was in.
+spec fn keeps_pins(before: Sketch, now: Sketch) -> Bool {
+  every id, box in before.boxes {
+    if box.is_pinned { now.is_pinned(id) and now.home(id) == box.home }
+  }
+}
+
 // Returns what the gesture has made, if anything.
 pub fn Gesture.apply(self, edit sketch: Sketch) -> Subject? {
+  claim keeps_pins(old sketch, sketch)
+
   offset = @end().minus(@trail[0])
   match @intent {
     :carry_box(id) => carry_box(edit sketch, id, offset)
@@ -75,6 +84,8 @@ fn covers(sketch: Sketch, service: ServiceId, point: Point, slack: F64) -> Bool 
 
 // Makes these boxes one service. If they include the whole of a service, that one grows.
 pub fn circle(edit sketch: Sketch, ids: [BoxId]) -> Subject? {
+  claim keeps_pins(old sketch, sketch)
+
   homes = Set.of(ids.map(id => sketch.home(id))).keys()
   whole = homes.filter(home => home != monolith and sketch.members(home).all(id => ids.has(id)))
   if copy whole.max_by(home => sketch.members(home).size) is some(largest) {

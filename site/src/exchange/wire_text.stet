@@ -60,12 +60,19 @@ fn find_verb(parts: [Text]) -> (Int, WireKind)? {
 
 // Sets each wire's rate, and adds and arranges any boxes that the sketch hasn't got.
 pub fn add_to(edit sketch: Sketch, lines: [Line]) {
+  // No box that was there is moved or changed, whether or not it's pinned.
+  claim every id, box in old sketch.boxes { sketch.boxes.get(id) == box }
+
   before = sketch.boxes.keys()
   middle = scene.whole_view(sketch).center.spot()
   var known =
     Map.of_pairs(sketch.boxes.map((id, box) => ((box.kind, unicode.name_key(box.name)), id)))
   for line in lines {
+    invariant every id, box in old sketch.boxes { sketch.boxes.get(id) == box }
+
     ids = [(BoxKind.module, line.from), (line.kind.target, line.to)].map(((kind, name)) => {
+      invariant every id, box in old sketch.boxes { sketch.boxes.get(id) == box }
+
       known.get_or_insert_by(
         (kind, unicode.name_key(name)),
         () => sketch.add_box(name, kind, middle),

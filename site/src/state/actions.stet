@@ -29,9 +29,7 @@ pub fn make_move(move: Move) {
 
 pub fn tidy() {
   glide.begin()
-  document.change(
-    (edit it) => layout.arrange(edit it, it.boxes.keys().filter(id => not it.is_pinned(id)))
-  )
+  document.change((edit it) => layout.tidy(edit it))
   camera.fit()
 }
 
