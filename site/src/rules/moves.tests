@@ -105,11 +105,7 @@ test "a service that has only tables can give one up, but not its last" {
   expect offers(sketch).is_empty()
 }
 
-test "each box that has a helpful move is offered its best, and the best comes first" (
-  recipe: Recipe,
-  wires: samples.WireCount,
-) {
-  sketch = recipe.build(wires: wires)
+fn expect_the_best_moves(sketch: Sketch) {
   (helpful, offered) = (
     model.helpful_moves(sketch),
     suggest(sketch).map(it => model.Outcome {
@@ -124,4 +120,13 @@ test "each box that has a helpful move is offered its best, and the best comes f
   }
 
   expect offered.map(it => it.figures) == offered.map(it => it.figures).sorted()
+}
+
+test "each box that has a helpful move is offered its best, and the best comes first" (
+  recipe: Recipe,
+  wires: samples.WireCount,
+  seed: u16,
+) {
+  expect_the_best_moves(recipe.build(wires: wires))
+  expect_the_best_moves(samples.scattered(seed))
 }

@@ -1,4 +1,5 @@
 // Small sketches for the rules' tests, written by hand or generated.
+import random
 import ./sketch { BoxId, BoxKind, Name, Rate, Route, Sketch, Spot, WireKind }
 
 pub fn add(edit sketch: Sketch, name: Name, kind: BoxKind = :module) -> BoxId {
@@ -50,6 +51,30 @@ pub fn Recipe.build(self, wires: WireCount = 20) -> Sketch {
     access: WireKind = if it.is_write { :write } else { :read }
     kind: WireKind = if @boxes[it.to].is_table { access } else { :call }
     wire(edit sketch, ids[it.from], kind, ids[it.to], it.rate)
+  }
+
+  sketch
+}
+
+// Fourteen boxes in the monolith and up to five services, each with a name of its own. Its choices
+// are even, where a recipe's lean toward the first box and the monolith.
+pub fn scattered(seed: Int) -> Sketch {
+  var sketch = Sketch(), rng = random.new(seed)
+  ids = List.filled_by(14, at => add(edit sketch, "B{at}", kind: if at % 3 == 2 { :table } else { :module }))
+  homes = ids.map(_ => rng.below(6))
+  for home in 1..6 {
+    service = sketch.add_service("S{home}", 0, ids.filter(id => homes[id - 1] == home)) else continue
+    sketch.collapse(service, rng.below(2) == 0)
+  }
+
+  for id in ids { sketch.pin(id, rng.below(6) == 0) }
+  for at in 0..rng.below(4) {
+    _ = sketch.add_operation("O{at}", List.filled_by(2 + rng.below(2), _ => ids[rng.below(14)]))
+  }
+
+  count = 4 + rng.below(20)
+  while sketch.wires.size < count {
+    wire(edit sketch, ids[rng.below(14)], WireKind.all[rng.below(3)], ids[rng.below(14)], 300 * rng.below(6))
   }
 
   sketch

@@ -1,0 +1,159 @@
+// The proofs stop at the values that the views are given. These tests open many sketches, and read
+// back what the page shows of each, against the plain model.
+import json
+import test_tabs { BrowserTab, css, open_blank_tab, role, wait }
+import ./driving { figures, pick_from_menu }
+import ./rules/model
+import ./rules/samples
+import ./rules/sketch { BoxId, ServiceId, Sketch }
+
+with test_tabs
+
+const sketch_count = 16
+
+fn open_with(sketch: Sketch) -> BrowserTab {
+  tab = open_blank_tab()
+  tab.store(:local, "sketch", json.encode(sketch))
+  tab.visit("/")
+  tab
+}
+
+fn name_of(sketch: Sketch, id: ServiceId) -> Text { sketch.services.get(id)?.name else "Monolith" }
+
+// The words in a row that name a service, in order of their names.
+fn services_in(row: Str) -> List<Text> {
+  words = row.replace("the monolith", "Monolith").replace(",", "").replace("*", " ").words()
+  words
+    .map(word => "{word}")
+    .filter(word => word == "Monolith" or (word.size == 2 and word[0] == 'S'))
+    .sorted()
+}
+
+fn figures_for(sketch: Sketch) -> List<Text> {
+  (split, in_circles, shared, traffic) = model.figures(sketch, model.homes_in(sketch))
+  [traffic, split, shared, in_circles].map(figure => figure.with_commas())
+}
+
+fn expect_true_totals(tab: BrowserTab, sketch: Sketch) {
+  homes = model.homes_in(sketch)
+  crossing = sketch.wires.filter(wire => homes[wire.route.from] != homes[wire.route.to])
+  collapsed = sketch.services.filter((_, service) => service.is_collapsed)
+  cards = collapsed.map((id, service) => {
+    sent = crossing.filter(wire => homes[wire.route.from] == id).sum(wire => Int(wire.rate))
+    received = crossing.filter(wire => homes[wire.route.to] == id).sum(wire => Int(wire.rate))
+    [service.name, "{received.with_commas()}/min in", "{sent.with_commas()}/min out"].list()
+  })
+
+  expect tab.texts(css(".service-card text")) == cards.flatten()
+
+  // No box has a service's id, so one number can stand for either.
+  ends = Map.of_pairs(homes.map((id, home) => (id, if collapsed.has(home) { home } else { id })))
+  var arrows = Map<(Int, Int), Int>()
+  for wire in crossing {
+    arrows.get_or_insert((ends[wire.route.from], ends[wire.route.to]), 0) += wire.rate
+  }
+
+  expect tab.texts(css(".rate")) == arrows.values().map(rate => rate.with_commas())
+  expect tab.count(css(".arrow.cut")) == arrows.size
+  expect figures(tab) == figures_for(sketch)
+}
+
+test "each card and each cut arrow shows the total of the wires that it stands for" {
+  sketch = samples.scattered(each(0..sketch_count))
+  expect_true_totals(open_with(sketch), sketch)
+}
+
+test "the Cuts tab lists just the shared tables and the split operations" {
+  sketch = samples.scattered(each(0..sketch_count))
+  (tab, homes) = (open_with(sketch), model.homes_in(sketch))
+  shared = sketch.boxes.filter_map((id, box) => {
+    writers = model.writers(sketch, homes, id).map(it => name_of(sketch, it)).sorted()
+    if writers.size > 1 { ("{box.name}", writers) } else { none }
+  })
+
+  split = sketch.operations.filter_map((_, operation) => {
+    services = Set.of(operation.members.map(id => name_of(sketch, homes[id]))).keys().sorted()
+    if services.size > 1 { ("{operation.name}", services) } else { none }
+  })
+
+  expect findings(tab.texts(css("#shared li"))) == shared.sorted()
+  expect findings(tab.texts(css("#operations li:has(.danger)"))) == split.sorted()
+  expect tab.count(css("#operations .success")) == sketch.operations.size - split.size
+
+  plan = downloaded_plan(tab)
+  expect findings(section(plan, "Tables with several writers")) == shared.sorted()
+  expect findings(section(plan, "Split operations")) == split.sorted()
+}
+
+// What each row is about, and the services that it names.
+fn findings(rows: [Text]) -> List<(Text, List<Text>)> {
+  rows.map(row => ("{row.replace(",", "").cut(' ').0}", services_in(row))).sorted()
+}
+
+fn downloaded_plan(tab: BrowserTab) -> Text {
+  pick_from_menu(tab, "Download the plan as Markdown")
+  (tab.downloads().last() else panic("nothing was downloaded")).text()
+}
+
+// The items under a heading, without their bullets or numbers.
+fn section(plan: Str, title: Str) -> List<Text> {
+  rest = plan.cut_text("## {title}\n\n").1 else panic("the plan has no {title}")
+  rest.cut_text("\n\n").0.lines().filter_map(line => line.cut(' ').1.map(item => "{item}"))
+}
+
+test "the Order tab and the plan list each circle together, after all that it depends on" {
+  sketch = samples.scattered(each(0..sketch_count))
+  (tab, homes) = (open_with(sketch), model.homes_in(sketch))
+  circles = tab.texts(css("#circles li")).map(row => services_in(row))
+  tab.click(role(:tab, "Order"))
+  steps = tab.texts(css(".steps .tags")).map(row => services_in(row))
+  expect circles == steps.filter(step => step.size > 1)
+  expect section(downloaded_plan(tab), "Order of extraction")
+      .map(row => services_in(row.cut(':').0))
+    == steps
+
+  (services, chains) = (Set.of(homes.values()), model.chains(sketch, homes))
+  expect steps.flatten().sorted() == services.map(id => name_of(sketch, id)).sorted()
+  step_of = Map.of(
+    services.keys(),
+    id => (id, steps.find_where(it => it.has(name_of(sketch, id))) else panic("it's listed")),
+  )
+  for a in services {
+    for b in services.filter(id => id != a) {
+      expect (step_of[a] == step_of[b]) == (chains.has((a, b)) and chains.has((b, a)))
+      expect step_of[b] <= step_of[a] or not chains.has((a, b))
+    }
+  }
+}
+
+test "every helpful move is offered, and Apply makes it without shifting a pin or splitting anything" {
+  set_time_limit(120s)
+  sketch = samples.scattered(each(0..sketch_count))
+  (tab, helpful) = (open_with(sketch), model.helpful_moves(sketch))
+  tab.click(role(:tab, "Moves"))
+  count = tab.count(css(".move"))
+  expect count == Set.of(helpful.map(it => it.boxes)).size
+  for row in 1..=count {
+    title = tab.texts(css(".move:nth-child({row}) h3"))[0]
+    tags = tab.texts(css(".move:nth-child({row}) .service-tag"))
+    tab.click(css(".move:nth-child({row}) button"))
+    next = json.decode<Sketch>(tab.stored(:local, "sketch") else "")
+    moved = sketch.boxes.filter((id, box) => next.boxes[id] != box).keys()
+    (from, to) = (sketch.boxes[moved[0]].home, next.boxes[moved[0]].home)
+    expect boxes_in(sketch, title) == moved and tags == [name_of(sketch, from), name_of(sketch, to)]
+    expect helpful.has(model.Outcome {
+      boxes: moved,
+      to,
+      figures: model.figures(next, model.homes_in(next)),
+    })
+
+    expect_true_totals(tab, next)
+    tab.click("Undo")
+    wait(1s)
+  }
+}
+
+fn boxes_in(sketch: Sketch, title: Str) -> List<BoxId> {
+  words = title.replace(",", "").words().map(word => "{word}")
+  sketch.boxes.filter((_, box) => words.has(box.name)).keys()
+}
