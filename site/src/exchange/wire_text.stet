@@ -71,8 +71,6 @@ pub fn add_to(edit sketch: Sketch, lines: [Line]) {
     invariant every id, box in old sketch.boxes { sketch.boxes.get(id) == box }
 
     ids = [(BoxKind.module, line.from), (line.kind.target, line.to)].map(((kind, name)) => {
-      invariant every id, box in old sketch.boxes { sketch.boxes.get(id) == box }
-
       known.get_or_insert_by(
         (kind, unicode.name_key(name)),
         () => sketch.add_box(name, kind, middle),

@@ -331,10 +331,8 @@ proof fn covers_group(
   } by {
     groups_agree(sketch, group, move.boxes, id)
     groups_agree(sketch, move.boxes, group, id)
-    prove sketch.home(group[0]) == sketch.home(move.boxes[0])
     prove can_leave(sketch, group, sketch.home(group[0]))
     prove is_outcome(sketch, group, move.to, next)
-    prove is_best(sketch, group, move.to, best)
   }
 }
 

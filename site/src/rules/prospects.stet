@@ -215,7 +215,6 @@ fn lasting_dependencies(sketch: Sketch, group: [BoxId], in_circles: Int) -> List
   others = sketch.wires.filter(wire => not touches(wire, group) and cuts.crosses(sketch, wire))
   edges =
     others.map(it => Dependency { from: sketch.home(it.route.from), to: sketch.home(it.route.to) })
-  prove are_lasting(sketch, group, edges)
   found = reach.in_circles(edges)
   if found.size < in_circles { return edges }
   prove every to: ServiceId {

@@ -136,6 +136,8 @@ fn circle_through(start: ServiceId, forward: Network, backward: Network) -> Set<
   }
 
   (ahead, behind) = (forward.needs(start), backward.needs(start))
+
+  // A chain leads back to the start just when the opposite chain leads out from it.
   prove every id in ahead { behind.has(id) == reaches(forward.edges, id, start) } by {
     reaches_back(forward.edges, backward.edges, ahead.keys(), id, start)
     reaches_back(backward.edges, forward.edges, behind.keys(), start, id)
@@ -188,14 +190,6 @@ proof fn stays_within(edges: [Dependency], group: List<ServiceId>) {
 pub proof fn stays_in_circle(these: [Dependency], those: [Dependency], id: ServiceId) {
   require are_among(these, those), is_in_circle(these, id)
   claim is_in_circle(those, id)
-
-  prove every a: ServiceId {
-    every b: ServiceId {
-      if reaches(these, a, b) { reaches(those, a, b) }
-    }
-  } by {
-    reaches_with_more(these, those, a, b)
-  }
 }
 
 pub proof fn reaches_with_more(

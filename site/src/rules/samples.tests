@@ -60,10 +60,14 @@ pub fn Recipe.build(self, wires: WireCount = 20) -> Sketch {
 // are even, where a recipe's lean toward the first box and the monolith.
 pub fn scattered(seed: Int) -> Sketch {
   var sketch = Sketch(), rng = random.new(seed)
-  ids = List.filled_by(14, at => add(edit sketch, "B{at}", kind: if at % 3 == 2 { :table } else { :module }))
+  ids = List.filled_by(
+    14,
+    at => add(edit sketch, "B{at}", kind: if at % 3 == 2 { :table } else { :module }),
+  )
   homes = ids.map(_ => rng.below(6))
   for home in 1..6 {
-    service = sketch.add_service("S{home}", 0, ids.filter(id => homes[id - 1] == home)) else continue
+    service =
+      sketch.add_service("S{home}", 0, ids.filter(id => homes[id - 1] == home)) else continue
     sketch.collapse(service, rng.below(2) == 0)
   }
 
@@ -74,7 +78,13 @@ pub fn scattered(seed: Int) -> Sketch {
 
   count = 4 + rng.below(20)
   while sketch.wires.size < count {
-    wire(edit sketch, ids[rng.below(14)], WireKind.all[rng.below(3)], ids[rng.below(14)], 300 * rng.below(6))
+    wire(
+      edit sketch,
+      ids[rng.below(14)],
+      WireKind.all[rng.below(3)],
+      ids[rng.below(14)],
+      300 * rng.below(6),
+    )
   }
 
   sketch

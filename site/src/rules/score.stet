@@ -72,10 +72,14 @@ pub spec fn figures(sketch: Sketch) -> (Int, Int, Int, Int) {
 pub spec fn is_as_good(score: Score, sketch: Sketch) -> Bool { ranks(score) <= figures(sketch) }
 
 pub fn Score.of(sketch: Sketch) -> Score {
-  claim is_score_of(result, sketch)
+  claim result.split_operations == split_count(sketch)
+  claim result.in_circles == circle_count(sketch)
+  claim result.shared_tables == shared_count(sketch)
+  claim result.traffic == traffic(sketch)
 
   edges = reach.dependencies(sketch)
   (in_circles, shared) = (reach.in_circles(edges), cuts.shared_tables(sketch))
+  prove reach.are_among(reach.wiring(sketch), edges)
   proof counts_circles(sketch, edges, in_circles)
   proof is_count(shared.keys(), sketch.boxes.keys(), id => cuts.is_shared(sketch, id))
   Score {
@@ -107,6 +111,7 @@ pub proof fn counts_circles(sketch: Sketch, edges: [reach.Dependency], found: Se
       reach.stays_in_circle(wiring, edges, id)
     }
 
+    services_differ(sketch)
     is_count(found.keys(), services, id => reach.is_in_circle(wiring, id))
   }
 }
@@ -125,6 +130,7 @@ pub proof fn keeps_circles(before: Sketch, now: Sketch) {
     is_known(now, id)
   }
 
+  services_differ(before)
   pigeonhole(were, id => id, are)
 }
 
@@ -146,8 +152,11 @@ pub proof fn figures_follow_homes(a: Sketch, b: Sketch) {
 
   prove split_count(a) == split_count(b)
   prove every id: Int { cuts.is_shared(a, id) == cuts.is_shared(b, id) }
-  prove shared_count(a) == shared_count(b)
   prove traffic(a) == traffic(b)
+}
+
+proof fn services_differ(sketch: Sketch) {
+  claim (sketch.services.keys() + [monolith]).all_distinct(id => id)
 }
 
 proof fn is_known(sketch: Sketch, id: Int) {
