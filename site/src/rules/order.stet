@@ -4,6 +4,8 @@ import ./cuts
 import ./reach { Dependency }
 import ./sketch { ServiceId, Sketch, monolith }
 
+part proofs/order
+
 pub type Step = List<ServiceId>
 
 // For each service, itself and all that it depends on, however indirectly.
@@ -115,14 +117,6 @@ fn first_group(waiting: [ServiceId], needs: Needs) -> List<ServiceId> {
   }
 
   waiting.filter(id => needs[next].has(id))
-}
-
-proof fn fewer_if_one_is_missing(ids: [ServiceId], part: Set<ServiceId>, whole: Set<ServiceId>) {
-  require every id in part { whole.has(id) }
-  claim ids.count(id => part.has(id)) <= ids.count(id => whole.has(id))
-  claim if any id in ids { whole.has(id) and not part.has(id) } {
-    ids.count(id => part.has(id)) < ids.count(id => whole.has(id))
-  }
 }
 
 // Each of these services has a wire to the next, and the last has one to the first.
@@ -253,23 +247,6 @@ fn by_number(services: [ServiceId], numbers: Map<ServiceId, Int>) -> List<Step> 
 
   count = (services.map(id => numbers[id]).max() else -1) + 1
   List.filled_by(count, number => services.filter(id => numbers[id] == number))
-}
-
-// The numbers never rise on the way round a circle, and end where they began, so they're all equal.
-proof fn circle_is_level(sketch: Sketch, numbers: Map<ServiceId, Int>, circle: [ServiceId]) {
-  require is_circle(sketch, circle)
-  require every wire in sketch.wires {
-    spec (from, to) = (sketch.home(wire.route.from), sketch.home(wire.route.to))
-    numbers.has(from) and numbers.has(to) and numbers[to] <= numbers[from]
-  }
-
-  claim every at in 0..circle.size {
-    numbers.has(circle[at]) and numbers[circle[at]] == numbers[circle[0]]
-  }
-
-  prove every at in 0..circle.size {
-    every earlier in 0..=at { numbers[circle[at]] <= numbers[circle[earlier]] }
-  }
 }
 
 pub fn circles(order: [Step]) -> List<Step> { order.filter(step => step.size > 1) }

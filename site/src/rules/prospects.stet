@@ -6,6 +6,8 @@ import ./reach { Dependency }
 import ./score { Score }
 import ./sketch { BoxId, ServiceId, Sketch, Wire }
 
+part proofs/prospects
+
 pub type Prospects {
   now: Score,
   wires: List<Wire>,  // Those that touch the boxes.
@@ -104,26 +106,6 @@ fn partners_of(sketch: Sketch, group: [BoxId]) -> List<ServiceId> {
   operations.flat_map(it => it.members.map(id => sketch.home(id)))
 }
 
-proof fn mends_none(
-  sketch: Sketch,
-  group: [BoxId],
-  to: ServiceId,
-  next: Sketch,
-  partners: [ServiceId],
-) {
-  require can_go_together(sketch, group),
-    sketch.services.has(to),
-    moves.is_outcome(sketch, group, to, next)
-  require has_partners(sketch, group, partners)
-  claim partners.has(to) or score.split_count(sketch) <= score.split_count(next)
-
-  if not partners.has(to) {
-    prove every _, operation in sketch.operations {
-      if cuts.is_split(sketch, operation) { cuts.is_split(next, operation) }
-    }
-  }
-}
-
 spec fn has_co_writers(sketch: Sketch, group: [BoxId], services: [ServiceId]) -> Bool {
   every a in sketch.wires {
     every b in sketch.wires {
@@ -145,26 +127,6 @@ fn co_writers_of(sketch: Sketch, group: [BoxId]) -> List<ServiceId> {
   tables = own.map(wire => wire.route.to)
   writes = sketch.wires.filter(wire => tables.has(wire.route.to) and wire.route.kind == :write)
   writes.map(wire => sketch.home(wire.route.from))
-}
-
-proof fn unshares_none(
-  sketch: Sketch,
-  group: [BoxId],
-  to: ServiceId,
-  next: Sketch,
-  co_writers: [ServiceId],
-) {
-  require can_go_together(sketch, group),
-    sketch.services.has(to),
-    moves.is_outcome(sketch, group, to, next)
-  require has_co_writers(sketch, group, co_writers)
-  claim co_writers.has(to) or score.shared_count(sketch) <= score.shared_count(next)
-
-  if not co_writers.has(to) {
-    prove every id: BoxId {
-      if cuts.is_shared(sketch, id) { cuts.is_shared(next, id) }
-    }
-  }
 }
 
 // Each of these comes from a wire that doesn't touch the boxes.
@@ -229,11 +191,6 @@ fn lasting_dependencies(sketch: Sketch, group: [BoxId], in_circles: Int) -> List
   none
 }
 
-proof fn lasts(sketch: Sketch, group: [BoxId], to: ServiceId, next: Sketch, edges: [Dependency]) {
-  require moves.is_outcome(sketch, group, to, next), are_lasting(sketch, group, edges)
-  claim reach.are_among(edges, reach.wiring(next))
-}
-
 fn in_circles_after(
   sketch: Sketch,
   group: [BoxId],
@@ -275,14 +232,4 @@ fn added_traffic(sketch: Sketch, wire: Wire, group: [BoxId], to: ServiceId) -> I
     (true, false) => -wire.rate
     else => 0
   }
-}
-
-proof fn adds_traffic(sketch: Sketch, group: [BoxId], to: ServiceId, next: Sketch) {
-  require can_go_together(sketch, group),
-    sketch.services.has(to),
-    moves.is_outcome(sketch, group, to, next)
-  claim score.traffic(next)
-    == score.traffic(sketch) + sketch.wires
-      .filter(wire => touches(wire, group))
-      .sum(wire => added_traffic(sketch, wire, group, to))
 }
