@@ -63,6 +63,29 @@ test "each card and each cut arrow shows the total of the wires that it stands f
   expect_true_totals(open_with(sketch), sketch)
 }
 
+test "the canvas marks just the services in circles, the shared tables and the split operations" {
+  sketch = samples.scattered(each(0..sketch_count))
+  (tab, homes) = (open_with(sketch), model.homes_in(sketch))
+  chains = model.chains(sketch, homes)
+  circled = sketch.services.filter((a, _) => {
+    homes.any((_, b) => a != b and chains.has((a, b)) and chains.has((b, a)))
+  })
+
+  marked = tab.texts(css(".region-label:has(.circle), .service-card:has(.circle) .name"))
+  expect marked.sorted() == circled.map((_, service) => "{service.name}").sorted()
+
+  shown = sketch.boxes.filter((_, box) => sketch.services.get(box.home)?.is_collapsed != true)
+  badges = shown.filter_map((id, box) => {
+    count = model.writers(sketch, homes, id).size
+    if count > 1 { ["{box.name}", "{count} writers"].list() } else { none }
+  })
+
+  split = sketch.operations.filter((_, it) => Set.of(it.members.map(id => homes[id])).size > 1)
+  torn = shown.filter((id, _) => split.any((_, it) => it.members.has(id)))
+  expect tab.texts(css(".tile:has(.writers) text")) == badges.flatten()
+  expect tab.texts(css(".tile:has(.split) .name")) == torn.map((_, box) => "{box.name}")
+}
+
 test "the Cuts tab lists just the shared tables and the split operations" {
   sketch = samples.scattered(each(0..sketch_count))
   (tab, homes) = (open_with(sketch), model.homes_in(sketch))
@@ -123,6 +146,27 @@ test "the Order tab and the plan list each circle together, after all that it de
       expect (step_of[a] == step_of[b]) == (chains.has((a, b)) and chains.has((b, a)))
       expect step_of[b] <= step_of[a] or not chains.has((a, b))
     }
+  }
+}
+
+test "a circle's step lists the traffic between its services, with the lightest first" {
+  sketch = samples.scattered(each(0..sketch_count))
+  (tab, homes) = (open_with(sketch), model.homes_in(sketch))
+  chains = model.chains(sketch, homes)
+  var strands = Map<Text, Int>()
+  for wire in sketch.wires {
+    (from, to) = (homes[wire.route.from], homes[wire.route.to])
+    if from != to and chains.has((to, from)) {
+      strands.get_or_insert("{name_of(sketch, from)} → {name_of(sketch, to)}", 0) += wire.rate
+    }
+  }
+
+  tab.click(role(:tab, "Order"))
+  expect tab.texts(css(".strands li")).sorted()
+    == strands.map((ends, rate) => "{ends} {rate.with_commas()}/min").sorted()
+  for step in 1..=tab.count(css(".steps > li")) {
+    rates = tab.texts(css(".steps > :nth-child({step}) .strands span")).map(ends => strands[ends])
+    expect rates == rates.sorted()
   }
 }
 
