@@ -77,6 +77,14 @@ pub fn Sketch.new() -> Sketch { Sketch {} }
 
 // A wire starts at a module. A call ends at another module, and a read or a write at a table.
 pub fn can_wire(boxes: Map<BoxId, Box>, route: Route) -> Bool {
+  // A sketch's claim about its wires is written in terms of this, so it has one of its own.
+  claim result
+    == (boxes.has(route.from)
+      and boxes.has(route.to)
+      and route.from != route.to
+      and boxes[route.from].kind == :module
+      and (boxes[route.to].kind == :module) == (route.kind == :call))
+
   from = boxes.get(route.from) else return false
   to = boxes.get(route.to) else return false
   route.from != route.to and from.kind == :module and to.kind == route.kind.target
