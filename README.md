@@ -22,17 +22,21 @@ Click anything to edit it, and press `?` for the shortcuts. The last 200 changes
 
 ## The rules that it keeps
 
-These are proved for every sketch, in site/src/rules/ and site/src/drawing/placing.stet. A proof says nothing about a call that panics or never ends.
+These are proved for every sketch. Each proof stops at the value that a view is given: the canvas's `Scene.of`, the order's `plan.stages`, the Moves tab's `moves.suggest`, the sketch that Apply gets from `placing.carried_out`, the scoreboard's `Score.of`, and the lists in rules/cuts.stet. That the views and the Markdown call these with the current sketch, and print what they get, is only tested. A proof says nothing about a call that panics or never ends.
 
 | Rule | Proved | Only tested |
 |-|-|-|
-| A collapsed service's wires total exactly the crossing wires of its members. | Its arrows add up to those wires, in and out separately. Each arrow's rate is the total of the wires between its two ends, and every crossing wire has an arrow. | That the canvas draws those arrows and totals. |
-| No suggested move splits an operation or shifts a pinned box. | A suggestion names no pinned box. Once it's carried out, any two boxes of an operation that shared a service still do, and every pinned box has the service and the position that it had. | That any move is found, that it helps by as much as it says, and that Apply carries it out. |
-| Services in a dependency circle are listed for extraction together. | The services on any circle of wires, however long, are in the same step. Every service that has a box is listed, and none comes before one that it depends on. | That a service is listed only once, that services share a step only if they're in a circle, and that the Order tab and the Markdown show those steps. |
+| A collapsed service's wires total exactly the crossing wires of its members. | Each collapsed service has a card, whose totals in and out are those wires'. Its arrows add up to the same. Every arrow has wires behind it, shows their total, and is marked as cut just when they cross. Only a wire inside a collapsed service has no arrow. | Where cards and arrows are drawn, and which arrows are dashed. |
+| No suggested move splits an operation or shifts a pinned box. | A suggestion names no pinned box. Once it's carried out, any two boxes of an operation that shared a service still do, and every pinned box has the service and the position that it had. | That the Apply button carries out its own row's move. |
+| Every helpful move is found. | If any single move of a box would help, one that's at least as good is suggested for that box. Each suggestion is a single move, helps, and leaves just the figures that it gives. The best comes first. "Move" and "helps" are defined below. | That no box is offered twice, and the sentences that describe a move. |
+| A move does what it says. | Its boxes end up in the service that it names, and no other box, wire or operation changes. | That the boxes land on free spots. |
+| Services in a dependency circle are listed for extraction together. | The services on any circle of wires, however long, are in the same step, and services share a step only if each depends on the others. Every service that has a box is listed once, and none comes before one that it depends on. A step names just the services that it depends on directly, and the wires that it's the first to cut. | Which of two ready services goes first, the totals that a step prints, and the traffic listed inside a circle. |
+| The cuts are complete. | A wire is listed just when its ends are in different services. A table is listed, with its writers, just when two services write it, and an operation just when its boxes are in two services. The canvas marks just those tables and operations' boxes, unless they're collapsed. The four figures count those, the services in circles and the crossing traffic. | The number on a table's badge, the list and the marks of circles, and narrowing the lists to one service. |
+| A pin holds. | No drag, loop, move or pasted list changes a pinned box's service. Tidy leaves it where it is, and changes nothing but positions. | That drags, loops, lists and Tidy do what they're for. |
 
-It's also proved that no edit leaves a wire or an operation on a box that isn't there, or a box in a service that isn't there. A file or a saved sketch is checked for the same as it's read, and refused if it fails.
+It's also proved that no edit leaves a wire or an operation on a box that isn't there, or a box in a service that isn't there. A file or a saved sketch is checked for the same at run time, as it's read, and refused if it fails.
 
-Everything else is only tested. Shared tables, split operations and circles are compared with plain versions on generated sketches. Page tests read back the figures and lists against answers worked out by hand, and try mistakes, interrupted drags, two tabs, full storage, a phone and random steps. The largest sketch that's tested has 144 boxes and 400 wires.
+Everything else is only tested. rules/model.tests works out the figures and tries every move in a slow, plain way, and the rules are compared with it on generated sketches. read_back.tests opens 16 of those in the page, compares the cards, arrows, marks, lists and Markdown with the model, and applies every move that's offered. Other page tests read back the example against answers worked out by hand, and try mistakes, interrupted drags, two tabs, full storage, a phone and random steps. The largest sketch that's tested has 144 boxes, 400 wires and 12 services.
 
 ## What the brief left open
 
@@ -40,7 +44,7 @@ Everything else is only tested. Shared tables, split operations and circles are 
 - **Reads are wires too.** A service depends on another if it calls its modules, or reads or writes its tables. A rate is a whole number a minute, up to a billion, and a wire at 0 is still a dependency.
 - **A table has several writers** if more than one service writes it. Two modules of one service count as one writer.
 - **A move takes one box,** along with any boxes in its service that an operation ties to it, since otherwise a tied box could never move.
-- **A move helps** if it raises none of the three counts of problems, and lowers one of them or else the traffic. Split operations rank first, then services in circles, shared tables and traffic. One big service would cut nothing, so no move takes a service's last module or its last box, and none goes back to the monolith. The monolith itself can be emptied. A box that could help in several services is offered the best of them.
+- **A move helps** if it raises none of the three counts of problems, and lowers one of them or else the traffic. Split operations rank first, then services in circles, shared tables and traffic. One big service would cut nothing, so no move takes a service's last module or its last box, and none goes back to the monolith. The monolith itself can be emptied. A box that could help in several services is offered the best of them. That may be a service that it has nothing to do with, if leaving its own breaks a circle.
 - **A pin holds against you too.** You can drag a pinned box about, but no drag, loop or list changes its service, and Tidy leaves it where it is. Removing its boundary does return it to the monolith.
 - **Dropping a box** inside a boundary puts it in that service, and pulling it well away from its own returns it to the monolith. A loop round a whole service and more grows that service.
 - **Pasted lines** that name the same wire are added together, and replace the rate that it had.
@@ -49,7 +53,7 @@ Everything else is only tested. Shared tables, split operations and circles are 
 
 | In site/src/ | |
 |-|-|
-| rules/ | The sketch, what it cuts, the moves and the order, with their claims |
+| rules/ | The sketch, what it cuts, the moves and the order, with their claims. The lemmas are in rules/proofs/ |
 | drawing/, editing/ | Shapes, layout, and what each gesture does, as plain functions |
 | state/ | The saved sketch and its history, the selection, the pointer and the shortcuts |
 | canvas/, panel/, inspector/, dialogs/ | The views |
