@@ -53,4 +53,14 @@ proof fn adds_traffic(sketch: Sketch, group: [BoxId], to: ServiceId, next: Sketc
     == score.traffic(sketch) + sketch.wires
       .filter(wire => touches(wire, group))
       .sum(wire => added_traffic(sketch, wire, group, to))
+
+  // It's true of each wire, and so of their sum.
+  prove every wire in sketch.wires {
+    (if next.home(wire.route.from) != next.home(wire.route.to) { Int(wire.rate) } else { 0 })
+      == (if sketch.home(wire.route.from) != sketch.home(wire.route.to) {
+        Int(wire.rate)
+      } else {
+        0
+      }) + (if touches(wire, group) { added_traffic(sketch, wire, group, to) } else { 0 })
+  }
 }
