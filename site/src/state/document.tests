@@ -1,4 +1,7 @@
-import test_tabs { css, open_tab }
+import json
+import test_tabs { BrowserTab, css, open_tab, role }
+import ../driving { pick_from_menu }
+import ../rules/samples
 
 with test_tabs
 
@@ -13,4 +16,66 @@ test "a tab that once failed to save doesn't erase what another has saved since"
   first.click("Add a table")
   expect second.is_visible("Reviews module")
   expect first.count(css(".tile")) == 22 and first.has_text(css("#notices"), "couldn't be saved")
+}
+
+type Edit = add | nudge | tidy | apply | undo | redo
+
+fn make(tab: BrowserTab, change: Edit) {
+  match change {
+    :add => tab.click("Add a module")
+    :nudge => {
+      tab.press_in("Emails module", "enter")
+      tab.press("left")
+      tab.press("escape")
+    }
+    :tidy => tab.click("Tidy the layout")
+    :apply => {
+      tab.click(role(:tab, "Moves"))
+      tab.click("Apply: move Inventory")
+    }
+    :undo => tab.press("ctrl+z")
+    :redo => tab.press("ctrl+shift+z")
+  }
+}
+
+fn stored(tab: BrowserTab) -> Sketch { json.decode<Sketch>(tab.stored(:local, "sketch") else "") }
+
+// The tab has something to undo and something to redo.
+fn open_with_history() -> BrowserTab {
+  tab = open_tab("/")
+  for change in [Edit.nudge, :nudge, :undo] { make(tab, change) }
+  tab
+}
+
+// Saves a new table as another tab would, without this one hearing of it.
+fn save_unheard(tab: BrowserTab) -> Int {
+  var theirs = stored(tab)
+  id = samples.add(edit theirs, "theirs", kind: :table)
+  tab.store(:local, "sketch", json.encode(theirs), is_heard: false)
+  id
+}
+
+test "no edit, and no Undo after it, erases work that this tab hasn't heard of" {
+  tab = open_with_history()
+  if each(false, true) {
+    tab.set_storage_full(true)
+    make(tab, :nudge)
+    make(tab, :undo)
+    tab.set_storage_full(false)
+  }
+
+  id = save_unheard(tab)
+  for change in [Edit.all[each(0..Edit.all.size)], :undo, :undo] {
+    make(tab, change)
+    expect stored(tab).box_name(id) == "theirs"
+  }
+}
+
+test "a sketch that replaces work that this tab hasn't heard of can be undone" {
+  tab = open_with_history()
+  id = save_unheard(tab)
+  pick_from_menu(tab, "Start a blank sketch")
+  expect stored(tab).boxes.is_empty()
+  tab.click("Undo")
+  expect stored(tab).box_name(id) == "theirs"
 }
