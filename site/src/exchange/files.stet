@@ -19,9 +19,8 @@ pub fn start_blank() { replace_with(Sketch(), "Started a blank sketch.") }
 pub fn open_example() { replace_with(example.shop(), "Opened the example.") }
 
 fn replace_with(sketch: Sketch, notice: Str) {
-  is_new = sketch != document.current
   attention.select(none)
-  document.set(sketch)
+  is_new = document.change((edit it) => replace(edit it, sketch) != sketch)
   camera.fit()
   toasts.show(if is_new { "{notice} Undo brings back the one before." } else { notice })
 }

@@ -1,6 +1,7 @@
 // The sketch that's being worked on, which is saved in the browser at every change.
 import storage
 import extra/undo
+import widgets/toasts
 import ../example
 import ../rules/sketch { Sketch }
 
@@ -17,8 +18,9 @@ pub live is_unreadable = @slot.is_unreadable
 pub live can_undo = @history.can_undo()
 pub live can_redo = @history.can_redo()
 
-// Makes a change as one step for Undo.
+// Makes a change to the newest sketch, as one step for Undo.
 pub fn change<R: Owned>(make_change: fn(edit Sketch) -> R) -> R {
+  @slot.read_again()
   var changed = copy @current
   answer = make_change(edit changed)
   set(changed)
@@ -42,9 +44,20 @@ pub fn change_in_burst(label: Str, make_change: fn(edit Sketch)) {
 
 pub fn end_burst() { @burst = none }
 
+// The new sketch was made from the one that's shown, so it may only take that one's place.
 fn save(sketch: Sketch) {
-  @slot.set(sketch)
+  shown = copy @current
+  is_replaced = @slot.change((edit saved) => {
+    if saved != shown { return false }
+    saved = copy sketch
+    true
+  })
+
   end_burst()
+  if not is_replaced {
+    forget_history()
+    toasts.show("Another tab had changed the sketch, so that wasn't done.", kind: :warning)
+  }
 }
 
 fn forget_history() {

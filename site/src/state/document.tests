@@ -22,7 +22,10 @@ type Edit = add | nudge | tidy | apply | undo | redo
 
 fn make(tab: BrowserTab, change: Edit) {
   match change {
-    :add => tab.click("Add a module")
+    :add => {
+      tab.click("Add a module")
+      tab.press("escape")
+    }
     :nudge => {
       tab.press_in("Emails module", "enter")
       tab.press("left")
@@ -78,4 +81,13 @@ test "a sketch that replaces work that this tab hasn't heard of can be undone" {
   expect stored(tab).boxes.is_empty()
   tab.click("Undo")
   expect stored(tab).box_name(id) == "theirs"
+}
+
+test "a move that was offered for an older sketch isn't made, and the page says so" {
+  tab = open_with_history()
+  id = save_unheard(tab)
+  theirs = stored(tab)
+  make(tab, :apply)
+  expect stored(tab) == theirs and tab.is_visible("{theirs.box_name(id)} table")
+  expect tab.is_visible("Another tab had changed the sketch, so that wasn't done.")
 }
