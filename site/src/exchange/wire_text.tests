@@ -1,3 +1,5 @@
+import ../rules/samples
+
 test "names may have spaces, columns may be tabs, and repeats are added up" {
   expect read("Gift cards\tWRITES\tcard balances\t1,200\r\n\ngift cards writes Card Balances 5\n")
     == [Line { from: "Gift cards", kind: :write, to: "card balances", rate: 1205 }]
@@ -29,4 +31,28 @@ test "a module and a table may share a name, and pasting twice adds nothing" {
   once = copy sketch
   add_to(edit sketch, lines)
   expect sketch == once
+}
+
+test "a spreadsheet's columns say where each name ends" {
+  expect read("Meter reads\tcalls\tBilling\t5")
+    == [Line { from: "Meter reads", kind: :call, to: "Billing", rate: 5 }]
+}
+
+test "a line that would have to be guessed at is refused" {
+  for line in [
+    "Meter reads calls Billing 5",
+    "A calls B 1; B calls C 2",
+    "Cart\tcalls\tTax\t1 200",
+    "Cart\tcalls\tTax\t120\t35",
+    "Cart\tcalls\tNew module 2\t",
+  ] {
+    expect read(line) fails Mistake { line_number: 1, .. }
+  }
+}
+
+test "a line finds a box that has two spaces in its name" {
+  var sketch = Sketch()
+  _ = samples.add(edit sketch, "Gift  cards")
+  add_to(edit sketch, read("Gift  cards calls Tax 5"))
+  expect sketch.boxes.size == 2
 }
