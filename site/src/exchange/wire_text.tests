@@ -56,3 +56,55 @@ test "a line finds a box that has two spaces in its name" {
   add_to(edit sketch, read("Gift  cards calls Tax 5"))
   expect sketch.boxes.size == 2
 }
+
+// Words that are easy to mistake for another part of the line.
+table Word | text: Str {
+  plain    | "Meter"
+  other    | "log"
+  verb     | "reads"
+  capital  | "Calls"
+  number   | "2"
+}
+
+table Gap | text: Str {
+  one     | " "
+  two     | "  "
+  firm    | "\u{a0}"
+}
+
+data Phrase { first: Word, rest: List<Word>, gap: Gap } where rest.size <= 2
+
+fn Phrase.words(self) -> List<Word> { [@first].list() + @rest }
+fn Phrase.text(self) -> Text { @words().map(word => "{word.text}").join(@gap.text) }
+
+type Layout = sentence | sentence_and_rate | columns
+
+test "a line sets just the wire that it was written for, or is refused if that's unclear" (
+  from: Phrase,
+  kind: WireKind,
+  to: Phrase,
+  rate: Rate,
+  layout: Layout,
+) {
+  if kind == :call and from.words() == to.words() { return }
+  var sketch = Sketch()
+  route = Route {
+    from: samples.add(edit sketch, from.text()),
+    to: samples.add(edit sketch, to.text(), kind: kind.target),
+    kind,
+  }
+
+  written = match layout {
+    :sentence => "{from.text()} {kind.verb} {to.text()} {rate}"
+    :sentence_and_rate => "{from.text()} {kind.verb} {to.text()}\t{rate}"
+    :columns => "{from.text()}\t{kind.verb}\t{to.text()}\t{rate}"
+  }
+
+  lines = read(written) catch _ {
+    expect layout != :columns and (from.words() + to.words()).any(word => word is :verb | :capital)
+    return
+  }
+
+  add_to(edit sketch, lines)
+  expect sketch.boxes.size == 2 and sketch.wires.map(it => (it.route, it.rate)) == [(route, rate)]
+}
