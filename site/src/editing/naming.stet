@@ -1,4 +1,4 @@
-// First names and colors for new things.
+// How names are compared, and first names and colors for new things.
 import unicode
 import ../rules/cuts
 import ../rules/sketch { BoxId, BoxKind, Name, Sketch, max_name_bytes }
@@ -6,9 +6,12 @@ import ../rules/sketch { BoxId, BoxKind, Name, Sketch, max_name_bytes }
 // These keep clear of orange and red, which mark cuts and problems.
 const hues: List<Int> = [160, 255, 310, 205, 95, 350, 130, 280]
 
+// Names that differ only in case or in spacing are the same name.
+pub fn key(name: Str) -> Text { unicode.name_key(unicode.words(name).join(" ")) }
+
 pub fn is_taken(name: Str, taken: [Text]) -> Bool {
-  wanted = unicode.name_key(name)
-  taken.any(other => unicode.name_key(other) == wanted)
+  wanted = key(name)
+  taken.any(other => key(other) == wanted)
 }
 
 // The stem, with a number after it if it's taken.
