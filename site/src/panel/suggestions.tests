@@ -1,5 +1,8 @@
+import json
 import test_tabs { BrowserTab, css, open_tab, role }
 import ../driving { figures }
+import ../rules/samples { add, circle, wire }
+import ../rules/sketch { Sketch }
 
 with test_tabs
 
@@ -52,4 +55,46 @@ test "two tabs share the sketch, and neither can undo the other's work" {
   first.click("Apply: move Inventory")
   second.click("Apply: move Refunds")
   expect figures(first) == ["7,051", "0", "0", "0"] and first.is_disabled("Undo")
+}
+
+// What the page says of the one move that's offered for this box, once all the others are pinned.
+fn effects_of_moving(take sketch: Sketch, moving: Int) -> List<Text> {
+  for id in sketch.boxes.keys() { sketch.pin(id, id != moving) }
+  tab = open_moves()
+  tab.store(:local, "sketch", json.encode(sketch))
+  tab.texts(css(".effects li"))
+}
+
+test "a move that trades one shared table for another says so" {
+  var sketch = Sketch()
+  ids = ["Cart", "Checkout", "Payments"].map(name => add(edit sketch, name))
+  tables = ["carts", "ledger"].map(name => add(edit sketch, name, kind: :table))
+  _ = circle(edit sketch, "Ordering", ids[..2])
+  _ = circle(edit sketch, "Billing", ids[2..])
+  for (writer, written) in [(0, 0), (1, 0), (1, 1), (2, 1)] {
+    wire(edit sketch, ids[writer], :write, tables[written], 10)
+  }
+
+  wire(edit sketch, ids[1], :call, ids[2], 500)
+  expect effects_of_moving(sketch, ids[1]) == [
+    "Leaves 1 shared table with one writer",
+    "Adds a writer to carts",
+    "500/min less over the network",
+  ]
+}
+
+test "a move that trades one circle for another says so" {
+  var sketch = Sketch()
+  ids = ["Web", "Cart", "Checkout", "Payments"].map(name => add(edit sketch, name))
+  _ = circle(edit sketch, "Ordering", ids[1..3])
+  _ = circle(edit sketch, "Billing", ids[3..])
+  for (from, to, rate) in [(0, 2, 10), (2, 0, 10), (2, 3, 500)] {
+    wire(edit sketch, ids[from], :call, ids[to], rate)
+  }
+
+  expect effects_of_moving(sketch, ids[2]) == [
+    "Frees 1 service from a circle",
+    "Puts Billing and the monolith in one circle",
+    "500/min less over the network",
+  ]
 }
