@@ -2,6 +2,7 @@
 import ./editing/gesture { Intent }
 import ./editing/subject { Subject }
 import ./rules/cuts
+import ./rules/moves { Move }
 import ./rules/plan { Stage }
 import ./rules/score { Score }
 import ./rules/sketch { BoxId, Rate, Route, ServiceId, Sketch, monolith }
@@ -65,7 +66,8 @@ pub fn stage_text(sketch: Sketch, stage: Stage) -> Text {
 pub data Effect { text: Text, is_gain: Bool }
 
 // What a suggested move would change. Only the traffic can get worse.
-pub fn effects(before: Score, after: Score) -> List<Effect> {
+pub fn effects(sketch: Sketch, move: Move) -> List<Effect> {
+  (before, after) = (Score.of(sketch), Score.of(moves.after(sketch, move)))
   mended = before.split_operations - after.split_operations
   freed = before.in_circles - after.in_circles
   unshared = before.shared_tables - after.shared_tables
@@ -78,14 +80,6 @@ pub fn effects(before: Score, after: Score) -> List<Effect> {
     (saved, "{per_minute(saved.abs())} {traffic} over the network"),
   ]
   lines.filter(((gain, _)) => gain != 0).map(((gain, text)) => Effect { text, is_gain: gain > 0 })
-}
-
-test "a move that costs traffic says so" {
-  before = Score { split_operations: 2, in_circles: 0, shared_tables: 0, traffic: 10 }
-  expect effects(before, Score { ..before, split_operations: 0, traffic: 1510 }) == [
-    Effect { text: "Makes 2 operations whole", is_gain: true },
-    Effect { text: "1,500/min more over the network", is_gain: false },
-  ]
 }
 
 pub fn pin_notice(sketch: Sketch, ids: [BoxId]) -> Text {

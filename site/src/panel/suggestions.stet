@@ -1,7 +1,6 @@
 // The Moves tab, which offers single moves that would help.
 import icons { Icon }
 import ../rules/moves { Suggestion }
-import ../rules/score { Score }
 import ../state/actions
 import ../state/document
 import ../state/spotlight
@@ -11,8 +10,6 @@ import ./parts { ServiceTag }
 pub live offered = moves.suggest(document.current)
 
 pub view Suggestions() {
-  live now = Score.of(document.current)
-
   if @offered.is_empty() {
     <p class="muted">
       if document.current.services.is_empty() {
@@ -27,13 +24,13 @@ pub view Suggestions() {
     </p>
     <ul class="moves" tabindex="-1">
       for suggestion in @offered key suggestion.move.boxes {
-        <Offer suggestion={suggestion} now={@now}/>
+        <Offer suggestion={suggestion}/>
       }
     </ul>
   }
 }
 
-view Offer(suggestion: Suggestion, now: Score) {
+view Offer(suggestion: Suggestion) {
   move = suggestion.move
   names = words.box_names(document.current, move.boxes)
 
@@ -51,7 +48,7 @@ view Offer(suggestion: Suggestion, now: Score) {
       <ServiceTag id={move.to}/>
     </div>
     <ul class="effects">
-      for effect in words.effects(now, suggestion.score) key effect.text {
+      for effect in words.effects(document.current, move) key effect.text {
         <li class={if effect.is_gain { "success" } else { "warning" }}>
           {effect.text}
         </li>
