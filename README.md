@@ -45,6 +45,7 @@ Everything else is only tested. rules/model.tests works out the figures and trie
 - **A table has several writers** if more than one service writes it. Two modules of one service count as one writer.
 - **A move takes one box,** along with any boxes in its service that an operation ties to it, since otherwise a tied box could never move.
 - **A move helps** if it raises none of the three counts of problems, and lowers one of them or else the traffic. Split operations rank first, then services in circles, shared tables and traffic. One big service would cut nothing, so no move takes a service's last module or its last box, and none goes back to the monolith. The monolith itself can be emptied. A box that could help in several services is offered the best of them. That may be a service that it has nothing to do with, if leaving its own breaks a circle.
+- **A move may trade one problem for another,** since only the counts are compared. Its row then warns of each table that gains a writer, and each circle that's made or enlarged.
 - **A pin holds against you too.** You can drag a pinned box about, but no drag, loop or list changes its service, and Tidy leaves it where it is. Removing its boundary does return it to the monolith.
 - **Dropping a box** inside a boundary puts it in that service, and pulling it well away from its own returns it to the monolith. A loop round a whole service and more grows that service.
 - **Pasted lines** that name the same wire are added together, and replace the rate that it had. Names are matched without regard to case or spacing. Tabs may set off all four parts of a line, or only its rate. A line that could be read in two ways, such as `Meter reads calls Billing 5`, needs tabs between all four.

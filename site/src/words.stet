@@ -1,10 +1,10 @@
 // How figures and names are written on the page.
 import ./editing/gesture { Intent }
 import ./editing/subject { Subject }
+import ./rules/changes { Changes, Problems }
 import ./rules/cuts
 import ./rules/moves { Move }
 import ./rules/plan { Stage }
-import ./rules/score { Score }
 import ./rules/sketch { BoxId, Rate, Route, ServiceId, Sketch, monolith }
 
 pub fn per_minute(rate: Int) -> Text { "{rate.with_commas()}/min" }
@@ -65,21 +65,34 @@ pub fn stage_text(sketch: Sketch, stage: Stage) -> Text {
 
 pub data Effect { text: Text, is_gain: Bool }
 
-// What a suggested move would change. Only the traffic can get worse.
-pub fn effects(sketch: Sketch, move: Move) -> List<Effect> {
-  (before, after) = (Score.of(sketch), Score.of(moves.after(sketch, move)))
-  mended = before.split_operations - after.split_operations
-  freed = before.in_circles - after.in_circles
-  unshared = before.shared_tables - after.shared_tables
-  saved = before.traffic - after.traffic
-  traffic = if saved > 0 { "less" } else { "more" }
-  lines = [
+// What a suggested move would change, from the problems that the sketch has now.
+pub fn effects(sketch: Sketch, now: Problems, move: Move) -> List<Effect> {
+  change = Changes.between(now, Problems.of(moves.after(sketch, move)))
+  (mended, freed, unshared) = (change.mended.size, change.freed.size, change.unshared.size)
+  gains = [
     (mended, "Makes {mended.with_noun("operation", "operations")} whole"),
     (freed, "Frees {freed.with_noun("service", "services")} from a circle"),
     (unshared, "Leaves {unshared.with_noun("shared table", "shared tables")} with one writer"),
-    (saved, "{per_minute(saved.abs())} {traffic} over the network"),
   ]
-  lines.filter(((gain, _)) => gain != 0).map(((gain, text)) => Effect { text, is_gain: gain > 0 })
+  var lines =
+    gains.filter(((count, _)) => count > 0).map(((_, text)) => Effect { text, is_gain: true })
+  for circle in change.new_circles {
+    names = service_names(sketch, circle.sorted_by(id => (id == monolith, id)))
+    lines.push(Effect { text: "Puts {names} in one circle", is_gain: false })
+  }
+
+  if not change.more_writers.is_empty() {
+    names = box_names(sketch, change.more_writers.sorted())
+    lines.push(Effect { text: "Adds a writer to {names}", is_gain: false })
+  }
+
+  saved = change.traffic_saved
+  if saved != 0 {
+    text = "{per_minute(saved.abs())} {if saved > 0 { "less" } else { "more" }} over the network"
+    lines.push(Effect { text, is_gain: saved > 0 })
+  }
+
+  lines
 }
 
 pub fn pin_notice(sketch: Sketch, ids: [BoxId]) -> Text {

@@ -7,7 +7,7 @@ test "a move that costs traffic says so" {
   books = circle(edit sketch, "Books", ids[2..])
   wire(edit sketch, ids[0], :call, ids[1], 1500)
   for name in ["Post", "Refund"] { _ = sketch.add_operation(name, ids[1..]) }
-  expect effects(sketch, Move { boxes: [ids[1]], to: books }) == [
+  expect effects(sketch, Problems.of(sketch), Move { boxes: [ids[1]], to: books }) == [
     Effect { text: "Makes 2 operations whole", is_gain: true },
     Effect { text: "1,500/min more over the network", is_gain: false },
   ]
@@ -32,7 +32,7 @@ fn expect_the_whole_truth(sketch: Sketch, move: Move) {
 
   freed = was.count((id, circle) => circle.size > 1 and now[id].size == 1)
   unshared = writers.count((_, counts) => counts.0 > 1 and counts.1 == 1)
-  said = effects(sketch, move)
+  said = effects(sketch, Problems.of(sketch), move)
   for (opening, count) in [("Frees", freed), ("Leaves", unshared)] {
     lines = said.filter(it => it.text.starts_with(opening))
     expect lines.size == min(count, 1)

@@ -1,5 +1,6 @@
 // The Moves tab, which offers single moves that would help.
 import icons { Icon }
+import ../rules/changes { Problems }
 import ../rules/moves { Suggestion }
 import ../state/actions
 import ../state/document
@@ -10,6 +11,8 @@ import ./parts { ServiceTag }
 pub live offered = moves.suggest(document.current)
 
 pub view Suggestions() {
+  live now = Problems.of(document.current)
+
   if @offered.is_empty() {
     <p class="muted">
       if document.current.services.is_empty() {
@@ -24,13 +27,13 @@ pub view Suggestions() {
     </p>
     <ul class="moves" tabindex="-1">
       for suggestion in @offered key suggestion.move.boxes {
-        <Offer suggestion={suggestion}/>
+        <Offer suggestion={suggestion} now={@now}/>
       }
     </ul>
   }
 }
 
-view Offer(suggestion: Suggestion) {
+view Offer(suggestion: Suggestion, now: Problems) {
   move = suggestion.move
   names = words.box_names(document.current, move.boxes)
 
@@ -48,7 +51,7 @@ view Offer(suggestion: Suggestion) {
       <ServiceTag id={move.to}/>
     </div>
     <ul class="effects">
-      for effect in words.effects(document.current, move) key effect.text {
+      for at, effect in words.effects(document.current, now, move) key at {
         <li class={if effect.is_gain { "success" } else { "warning" }}>
           {effect.text}
         </li>
