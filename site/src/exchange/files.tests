@@ -70,3 +70,14 @@ test "the page says so if it can't save, and keeps working" {
   tab.click("Add a table")
   expect tab.count(css(".tile")) == 22
 }
+
+test "names that look like Markdown are still there when the plan is shown" {
+  tab = open_tab("/")
+  for (before, after) in [("Pricing module", "__init__"), ("products table", "Cache<Item>")] {
+    tab.press_in(before, "enter")
+    tab.type("Name", after)
+  }
+
+  pick_from_menu(tab, "Download the plan as Markdown")
+  expect downloaded(tab).contains(`- \_\_init\_\_ reads Cache\<Item\>, 3,200/min`)
+}
