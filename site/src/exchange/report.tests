@@ -1,0 +1,60 @@
+import ../example
+import ../rules/sketch { Name }
+
+table Piece | text: Str {
+  word      | "order"
+  number    | "12"
+  phrase    | " x"
+  under     | "_"
+  star      | "*"
+  tag       | "<T>"
+  link      | "[a](b)"
+  code      | "`"
+  slash     | "\\"
+  entity    | "&amp;"
+  tilde     | "~"
+  hash      | "#"
+  dash      | "-"
+  plus      | "+"
+  dot       | "."
+  bracket   | ")"
+}
+
+type Pieces = List<Piece> where 1 <= it.size <= 5
+
+// The plan for the example, with one name on every box, service and operation.
+fn plan_with(name: Name) -> Text {
+  var sketch = example.shop()
+  for id in sketch.boxes.keys() { sketch.rename_box(id, name) }
+  for id in sketch.services.keys() { sketch.rename_service(id, name) }
+  for id in sketch.operations.keys() { sketch.rename_operation(id, name) }
+  markdown(sketch)
+}
+
+fn is_wordy(byte: u8?) -> Bool { byte is some('a'..='z' | 'A'..='Z' | '0'..='9') }
+
+// What's sure to show of a line, which leaves out every mark that Markdown might act on.
+fn shown(line: Str) -> Text {
+  item = line.strip_prefix("- ") else line
+  (first, rest) = item.cut(' ')
+  is_bullet = first is "-" | "+"
+    or (first.strip_suffix(".") else first.strip_suffix(")"))?.parse_digits(10) is not none
+  text = if is_bullet { rest else "" } else { item }
+
+  var kept = List<u8>(), is_escaped = false
+  for at, byte in text.bytes {
+    is_inside_word =
+      at > 0 and is_wordy(text.bytes.get(at - 1)) and is_wordy(text.bytes.get(at + 1))
+    is_mark = "\\`*[]<>&~#".has(byte) or (byte == '_' and not is_inside_word)
+    if is_escaped or not is_mark { kept.push(byte) }
+    is_escaped = byte == '\\' and not is_escaped
+  }
+
+  kept.utf8_lossy()
+}
+
+test "every name shows in the plan as it was typed, wherever it's used" (pieces: Pieces) {
+  name: Text = pieces.map(piece => "{piece.text}").join("").trim()
+  expect plan_with(name).lines().map(line => shown(line))
+    == plan_with("NAME").lines().map(line => shown(line).replace("NAME", name))
+}
