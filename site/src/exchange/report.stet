@@ -1,8 +1,11 @@
 // The plan as Markdown, to put in a design document or a ticket.
+import unicode
 import ../rules/cuts
 import ../rules/plan
 import ../rules/sketch { Sketch, monolith }
 import ../words
+
+const wordy = ascii_set_where(c => c is 'a'..='z' | 'A'..='Z' | '0'..='9')
 
 pub fn markdown(sketch: Sketch) -> Text {
   sections = [
@@ -19,34 +22,63 @@ fn section(title: Str, lines: [Text]) -> Text {
   "## {title}\n\n{if lines.is_empty() { "None." } else { lines.join("\n") }}\n"
 }
 
+// Writes text so that Markdown shows it as it is, even at the start of a list's item.
+fn escaped(text: Str) -> Text {
+  line = unicode.words(text).join(" ")
+  var written = List<u8>()
+  for at, byte in line.bytes {
+    if is_mark(line, at) { written.push('\\') }
+    written.push(byte)
+  }
+
+  written.utf8() else panic("only ASCII is escaped")
+}
+
+fn is_mark(line: [u8], at: Size) -> Bool {
+  match line[at] {
+    '\\' | '`' | '*' | '[' | ']' | '<' | '>' | '&' | '~' | '#' | '$' => true
+    '-' | '+' => at == 0
+    '.' | ')' => line[..at].all(byte => byte.is_digit())
+
+    // One inside a word marks nothing, so order_items stays easy to read.
+    '_' => not (0 < at < line.size - 1 and wordy.has(line[at - 1]) and wordy.has(line[at + 1]))
+    else => false
+  }
+}
+
+fn bullet(text: Str) -> Text { "- {escaped(text)}" }
+
+fn titled(title: Str, text: Str) -> Text { "**{escaped(title)}**: {escaped(text)}" }
+
 fn services(sketch: Sketch) -> List<Text> {
   ids = (sketch.services.keys() + [monolith]).filter(id => not sketch.members(id).is_empty())
-  ids.map(id => "- **{sketch.service_name(id)}**: {words.box_names(sketch, sketch.members(id))}")
+  ids.map(id => "- {titled(sketch.service_name(id), words.box_names(sketch, sketch.members(id)))}")
 }
 
 fn steps(sketch: Sketch) -> List<Text> {
   stages = plan.stages(sketch)
   List.filled_by(stages.size, at => {
     names = stages[at].services.map(id => sketch.service_name(id)).join(" + ")
-    "{at + 1}. **{names}**: {words.stage_text(sketch, stages[at])}"
+    "{at + 1}. {titled(names, words.stage_text(sketch, stages[at]))}"
   })
 }
 
 fn split_operations(sketch: Sketch) -> List<Text> {
   cuts.split_operations(sketch).map(id => {
     operation = sketch.operations[id]
-    "- {operation.name}, across {words.service_names(sketch, cuts.services_of(sketch, operation).keys())}"
+    names = words.service_names(sketch, cuts.services_of(sketch, operation).keys())
+    bullet("{operation.name}, across {names}")
   })
 }
 
 fn shared_tables(sketch: Sketch) -> List<Text> {
   cuts.shared_tables(sketch).map((id, writers) => {
-    "- {sketch.box_name(id)}, written by {words.service_names(sketch, writers.keys())}"
+    bullet("{sketch.box_name(id)}, written by {words.service_names(sketch, writers.keys())}")
   })
 }
 
 fn crossing_wires(sketch: Sketch) -> List<Text> {
   cuts.crossing_wires(sketch).map(wire => {
-    "- {words.route_text(sketch, wire.route)}, {words.per_minute(wire.rate)}"
+    bullet("{words.route_text(sketch, wire.route)}, {words.per_minute(wire.rate)}")
   })
 }
