@@ -74,3 +74,9 @@ test "tidying moves the boxes, apart from a pinned one, and changes no figure" {
   expect tab.attribute(css(".tile", showing: "ledger"), "transform") == "translate(1040 440)"
   expect figures(tab) == ["7,188", "1", "1", "2"]
 }
+
+test "the plus key zooms in, though it's typed with Shift" {
+  tab = open_tab("/")
+  tab.press("+")
+  expect tab.attribute(css("#canvas"), "viewBox") == "70 36 960 648"
+}
