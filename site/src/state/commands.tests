@@ -1,4 +1,4 @@
-import test_tabs { css, open_tab, role, wait }
+import test_tabs { BrowserTab, css, open_tab, role, wait }
 import ../driving { figures, services, shipping_loop, trace_over }
 
 with test_tabs
@@ -79,4 +79,31 @@ test "the plus key zooms in, though it's typed with Shift" {
   tab = open_tab("/")
   tab.press("+")
   expect tab.attribute(css("#canvas"), "viewBox") == "70 36 960 648"
+}
+
+// Leaves the page so that every command has something to do.
+fn open_busy(browser: Str) -> BrowserTab {
+  tab = open_tab("/", browser: browser)
+  tab.click("Zoom out")
+  tab.click("Tie")
+  tab.press_in("Emails module", "enter")
+  for key in ["left", "p", "ctrl+z"] { tab.press(key) }
+  tab
+}
+
+fn outcome(tab: BrowserTab) -> (List<Text>, Text?, Text?) {
+  (
+    tab.texts(css("dialog h2, #inspector h2, .tray [aria-pressed=true]")),
+    tab.attribute(css("#canvas"), "viewBox"),
+    tab.stored(:local, "sketch"),
+  )
+}
+
+test "each key that the help lists does what its command does" {
+  command = all[each(0..all.size)]
+  (by_key, by_name) = (open_busy("keys"), open_busy("palette"))
+  by_key.press(command.keys.replace("mod", "ctrl").replace("plus", "+"))
+  by_name.press("ctrl+k")
+  by_name.click(css("[role=option]", showing: command.label))
+  expect outcome(by_key) == outcome(by_name)
 }
