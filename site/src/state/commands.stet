@@ -52,6 +52,9 @@ pub const all: List<Command<Order>> = [
   Command { id: :open(:help), label: "Help", keys: "?" },
 ]
 
+// Most keyboards need Shift for a plus, and the listener takes that for another shortcut.
+const shifted_plus = Command<Order> { id: :zoom_in, label: "Zoom in", keys: "shift+plus" }
+
 // These work only while the focus is on the canvas, since the panel's controls use the same keys.
 const canvas_keys: List<Command<Order>> = [
   Command { id: :remove, label: "Delete the selection", keys: "delete" },
@@ -67,7 +70,8 @@ pub var popup: Popup? = none
 var listener = shortcuts.Listener()
 
 pub fn press(key: KeyEvent) {
-  if @listener.press(key, all.filter(it => it.id != :remove)) is some(order) { run(order) }
+  anywhere = all.filter(it => it.id != :remove) + [shifted_plus]
+  if @listener.press(key, anywhere) is some(order) { run(order) }
 }
 
 pub fn press_on_canvas(key: KeyEvent) {
