@@ -92,3 +92,12 @@ test "dragging a service moves all of its boxes, and cuts nothing new" {
   expect tab.attribute(css(".tile", showing: "stock"), "transform") == "translate(120 570)"
   expect figures(tab) == ["7,188", "1", "1", "2"]
 }
+
+test "Tab brings a box into view, and keeps the zoom" {
+  tab = open_tab("/")
+  for _ in 0..5 { tab.click("Zoom in") }
+  width = tab.bounding_box("users table").width
+  tab.press_in("Accounts module", "shift+tab")
+  expect tab.bounding_box("users table").overlaps(tab.bounding_box(css("#canvas")))
+  expect tab.bounding_box("users table").width.is_near(width, 2.0)
+}
