@@ -101,3 +101,18 @@ test "Tab brings a box into view, and keeps the zoom" {
   expect tab.bounding_box("users table").overlaps(tab.bounding_box(css("#canvas")))
   expect tab.bounding_box("users table").width.is_near(width, 2.0)
 }
+
+test "whatever Tab reaches on the canvas is in view, at any zoom" {
+  tab = open_tab("/")
+  tab.double_click("Billing service")
+  zooms = each(0, 3, 8)
+  for _ in 0..zooms { tab.press("+") }
+  start = tab.attribute(css("#canvas"), "viewBox")
+  tab.focus("Add a table")
+  for _ in 0..tab.count(css(".handle")) {
+    tab.press("tab")
+    expect tab.bounding_box(css(".handle:focus")).overlaps(tab.bounding_box(css("#canvas")))
+  }
+
+  expect zooms > 0 or tab.attribute(css("#canvas"), "viewBox") == start
+}
