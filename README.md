@@ -18,7 +18,7 @@ It opens on an example shop that has one of each problem. The **Sketch** menu st
 3. **Circle** boxes into a service, or drag a box from one service to another. The figures show the cost before you let go. Double-click a service to collapse it.
 4. **Pin** what has to stay. Then read the **Cuts**, try the **Moves**, and take the **Order**, which can be downloaded as Markdown.
 
-Click anything to edit it, and press `?` for the shortcuts. The last 200 changes can be undone, until the page is reloaded or another tab changes the sketch. The sketch is kept in the browser, and can be saved to a file.
+Click anything to edit it, and press `?` for the shortcuts. Tab goes through the boxes, and pans to each. The last 200 changes can be undone, until the page is reloaded or another tab changes the sketch. The sketch is kept in the browser, and can be saved to a file.
 
 ## The rules that it keeps
 

@@ -79,19 +79,28 @@ view Arrows() {
 
 view Boxes() {
   for card in @drawn.cards {
-    <Handle subject={:service(card.id)} label="{card.service.name} service">
+    <Handle
+      subject={:service(card.id)}
+      label="{card.service.name} service"
+      point={card.frame.center}
+    >
       <CardShape card={card} class.dim={is_dim([:service(card.id)])}/>
     </Handle>
   }
   for tile in @drawn.tiles {
-    <Handle subject={:box(tile.id)} label="{tile.box.name} {tile.box.kind.name}">
+    <Handle
+      subject={:box(tile.id)}
+      label="{tile.box.name} {tile.box.kind.name}"
+      point={Point.of(tile.box.spot)}
+    >
       <TileShape tile={tile} class.dim={is_dim([:box(tile.id)])}/>
     </Handle>
   }
 }
 
-// Makes a shape something that can be selected, by the pointer or the keyboard.
-view Handle(subject: Subject, label: Str, children: view()) {
+// Makes a shape something that can be selected, by the pointer or the keyboard. The view follows
+// Tab and not the focus, which a press also gives, since it mustn't shift under a drag.
+view Handle(subject: Subject, label: Str, point: Point, children: view()) {
   <g
     class="handle"
     role="button"
@@ -99,6 +108,7 @@ view Handle(subject: Subject, label: Str, children: view()) {
     aria-label={label}
     aria-pressed={attention.selected == subject}
     on.pointerdown={pointer.aim(subject)}
+    on.keyup={if event.key == "Tab" { camera.pan_to(point) }}
     on.keydown.enter={attention.select(subject)}
     on.keydown.space.prevent={attention.select(subject)}
   >
@@ -121,7 +131,11 @@ view Labels() {
     }
   }
   for region in @drawn.regions {
-    <Handle subject={:service(region.id)} label="{region.service.name} service">
+    <Handle
+      subject={:service(region.id)}
+      label="{region.service.name} service"
+      point={region.outline.crown()}
+    >
       <RegionLabel region={region}/>
     </Handle>
   }

@@ -25,6 +25,11 @@ pub fn bring_into_view(ids: [BoxId]) {
   if not spots.all(spot => @frame.grown(-40.0).contains(Point.of(spot))) { fit() }
 }
 
+// Pans to a point that's out of view, and keeps the zoom.
+pub fn pan_to(point: Point) {
+  if not @frame.grown(-20.0).contains(point) { @chosen = Frame { ..@frame, center: point } }
+}
+
 pub fn zoom(factor: F64) {
   limited = factor.clamp(min(@frame.width / widest, 1.0), max(@frame.width / narrowest, 1.0))
   @chosen = Frame { ..@frame, width: @frame.width / limited, height: @frame.height / limited }
