@@ -133,3 +133,24 @@ test "a box that's taken off a service's list goes back to the monolith" {
   // Refunds now calls Payments over the network, and its write of orders is the monolith's.
   expect figures(tab) == ["7,194", "1", "1", "0"]
 }
+
+test "a box can be found by typing its name, in any language" {
+  (name, typed) = each(
+    ("Straße", "Straße"),
+    ("Πελάτες", "Πελάτες"),
+    ("ΑΠΟΣΤΟΛΗ", "ΑΠΟΣ"),
+    ("Re\u{301}sume\u{301}s", "Résumés"),
+    ("Gift  cards", "Gift cards"),
+  )
+  tab = open_tab("/")
+  tab.press_in("Emails module", "enter")
+  tab.type("Name", name)
+
+  tab.press_in("Cart module", "enter")
+  tab.type("Add a wire", "Cart calls {typed}")
+  expect tab.count(css("[role=option]")) == 2  // A call either way.
+
+  tab.press_in("Catalog service", "enter")
+  tab.type("Boxes", typed)
+  expect tab.count(css("[role=option]")) == 1
+}
