@@ -1,13 +1,13 @@
 // A field for choosing several boxes by name.
-import unicode
 import widgets/combobox { MultiSelect, Option }
+import ../editing/naming
 import ../rules/sketch { BoxId }
 import ../state/document
 
 pub view BoxPicker(chosen: [BoxId], on.choose: List<BoxId>) {
   var query = ""
   live matches = document.current.boxes.keys().filter(id => {
-    unicode.lower(document.current.box_name(id)).contains(unicode.name_key(@query))
+    naming.key(document.current.box_name(id)).contains(naming.key(@query))
   })
 
   <div class="stack" style.--gap="6px">

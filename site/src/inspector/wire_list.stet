@@ -1,8 +1,8 @@
 // Wires whose rates can be changed, and the field that adds another.
 import icons { Icon }
-import unicode
 import widgets/combobox { Combobox }
 import ../editing/gesture
+import ../editing/naming
 import ../rules/cuts
 import ../rules/sketch { BoxId, Route, Sketch, Wire, WireKind, can_wire }
 import ../state/document
@@ -49,8 +49,8 @@ pub view WireAdder(id: BoxId) {
   var query = ""
   live offered = missing_routes(document.current, id)
     .filter(route => {
-      title = unicode.lower(words.route_text(document.current, route))
-      unicode.lower(@query).words().all(word => title.contains(word))
+      title = naming.key(words.route_text(document.current, route))
+      naming.key(@query).words().all(word => title.contains(word))
     })
     .first_items(most_offered)
     .list()
