@@ -1,3 +1,4 @@
+import ../example
 import ../rules/samples
 
 test "names may have spaces, columns may be tabs, and repeats are added up" {
@@ -107,4 +108,20 @@ test "a line sets just the wire that it was written for, or is refused if that's
 
   add_to(edit sketch, lines)
   expect sketch.boxes.size == 2 and sketch.wires.map(it => (it.route, it.rate)) == [(route, rate)]
+}
+
+test "a new box isn't put on a collapsed service" {
+  var sketch = example.shop()
+  for id in sketch.services.keys() { sketch.collapse(id, true) }
+  add_to(
+    edit sketch,
+    read(
+      "Coupons calls Cart 500\nCoupons calls Inventory 500\nCoupons reads orders 400\nReviews reads products 20\nReviews calls Search 30"
+    ),
+  )
+
+  drawn = scene.Scene.of(sketch)
+  for frame in scene.frames_of(sketch, drawn.tiles.map(tile => tile.id)) {
+    expect not drawn.cards.any(card => card.frame.overlaps(frame))
+  }
 }
