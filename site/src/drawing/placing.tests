@@ -1,5 +1,6 @@
 import ../rules/samples { Recipe }
 import ../rules/score { Score }
+import ./layout
 
 fn frames_except(sketch: Sketch, id: BoxId) -> List<Frame> {
   scene.frames_of(sketch, sketch.boxes.keys().filter(other => other != id))
@@ -28,5 +29,28 @@ test "boxes that are added at one point don't cover each other" {
     id = sketch.add_box("Box", :module, spot_near(sketch, Point { x: 0.0, y: 0.0 }))
     frame = scene.box_frame(Point.of(sketch.boxes[id].spot))
     expect not frames_except(sketch, id).any(it => it.overlaps(frame))
+  }
+}
+
+fn covers_a_card(sketch: Sketch, ids: [BoxId]) -> Bool {
+  drawn = scene.Scene.of(sketch)
+  shown = scene.frames_of(sketch, ids.filter(id => drawn.tiles.any(tile => tile.id == id)))
+  shown.any(frame => drawn.cards.any(card => card.frame.overlaps(frame)))
+}
+
+test "no box that's tidied, added or moved is put on a collapsed service" (seed: u16) {
+  var sketch = samples.scattered(seed)
+  free = sketch.boxes.keys().filter(id => not sketch.is_pinned(id))
+  layout.tidy(edit sketch)
+  expect not covers_a_card(sketch, free)
+
+  for card in scene.Scene.of(sketch).cards {
+    var added = copy sketch
+    id = added.add_box("New", :module, spot_near(sketch, card.frame.center))
+    expect not covers_a_card(added, [id])
+  }
+
+  for it in moves.suggest(sketch) {
+    expect not covers_a_card(carried_out(sketch, it.move), it.move.boxes)
   }
 }
