@@ -1,6 +1,7 @@
 // Arranges boxes by letting them push and pull on each other. Wires and services draw boxes
 // together, so the clusters that would make good services come out where they can be circled.
 import ../rules/cuts
+import ../rules/links
 import ../rules/moves
 import ../rules/sketch { Box, BoxId, ServiceId, Sketch, Wire, monolith }
 import ./geometry { Point }
@@ -50,12 +51,20 @@ pub fn arrange(edit sketch: Sketch, free: [BoxId]) {
   }
 
   // The forces leave a few boxes too close, so each takes the nearest spot that's still clear.
+  // Hidden boxes go first, since they decide where the cards are.
   var taken = scene.frames_of(sketch, ids.filter(id => not free.has(id)))
-  for at, it in bodies {
-    if not free.has(ids[at]) { continue }
-    point = placing.clear_points(taken, Point { x: it.point.x * stretch, y: it.point.y }, 1)[0]
-    taken.push(scene.box_frame(point))
-    sketch.place(ids[at], point.spot())
+  for are_hidden in [true, false] {
+    invariant every id, box in old sketch.boxes { free.has(id) or sketch.boxes.get(id) == box }
+
+    if not are_hidden { taken.extend(scene.card_frames(sketch)) }
+    for at, it in bodies {
+      invariant every id, box in old sketch.boxes { free.has(id) or sketch.boxes.get(id) == box }
+
+      if not free.has(ids[at]) or links.is_collapsed(sketch, it.home) != are_hidden { continue }
+      point = placing.clear_points(taken, Point { x: it.point.x * stretch, y: it.point.y }, 1)[0]
+      taken.push(scene.box_frame(point))
+      sketch.place(ids[at], point.spot())
+    }
   }
 }
 

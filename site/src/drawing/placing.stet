@@ -29,7 +29,8 @@ pub fn clear_points(taken: [Frame], middle: Point, count: Int) -> List<Point> {
 }
 
 fn free_spots(sketch: Sketch, middle: Point, count: Int) -> List<Point> {
-  clear_points(scene.frames_of(sketch, sketch.boxes.keys()), middle, count)
+  taken = scene.frames_of(sketch, sketch.boxes.keys()) + scene.card_frames(sketch)
+  clear_points(taken, middle, count)
 }
 
 // A free spot near a point. It's outside every service if there's such a spot close by.

@@ -45,6 +45,11 @@ pub fn frames_of(sketch: Sketch, ids: [BoxId]) -> List<Frame> {
   ids.map(id => box_frame(Point.of(sketch.boxes[id].spot)))
 }
 
+pub fn card_frames(sketch: Sketch) -> List<Frame> {
+  homes = Set.of(sketch.boxes.values().map(box => box.home)).keys()
+  homes.filter(id => links.is_collapsed(sketch, id)).map(id => frame_at(sketch, :service(id)))
+}
+
 spec fn has_true_totals(sketch: Sketch, card: Card) -> Bool {
   sketch.services.get(card.id) == card.service
     and card.service.is_collapsed
