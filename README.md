@@ -9,6 +9,17 @@ It runs in the browser, with no server. It's written in Stet, whose pages are ex
     stet prove          # proves the claims
     stet release        # writes the site to site/dist
 
+## Questions for the owner
+
+The brief doesn't settle these. Each says what the page does today.
+
+1. **Should a move be offered if it makes a new problem while it mends another?** It is, with a warning, so long as no count of problems rises. Leaving those out would mean fewer moves.
+2. **Is breaking a circle worth any amount of traffic?** It's taken to be. To break a circle of 20 calls a minute, the first move may add a million, and send a box to a service that it has nothing to do with. Its row gives the cost.
+3. **Should a move ever go back to the monolith?** None does. So the page can say "No single move would help" when sending a box back would mend a split operation.
+4. **Should the page ask before it replaces a sketch?** A blank one, the example and a file all replace it at once. Undo brings it back, but not after a reload, or a change in another tab. A saved sketch that can't be read is set aside in the browser's storage, and the page has no way to get it out.
+5. **Should a pin stop its boundary from being removed?** It doesn't, and the box ends up pinned to the monolith with no notice.
+6. **Should the monolith's step come as late as it can?** It comes before a circle that it doesn't depend on, since smaller steps go first. So a plan can begin with "What's left stays where it is."
+
 ## Using it
 
 It opens on an example shop that has one of each problem. The **Sketch** menu starts a blank one.
@@ -18,7 +29,7 @@ It opens on an example shop that has one of each problem. The **Sketch** menu st
 3. **Circle** boxes into a service, or drag a box from one service to another. The figures show the cost before you let go. Double-click a service to collapse it.
 4. **Pin** what has to stay. Then read the **Cuts**, try the **Moves**, and take the **Order**, which can be downloaded as Markdown.
 
-Click anything to edit it, and press `?` for the shortcuts. Tab goes through the boxes, and pans to each. The last 200 changes can be undone, until the page is reloaded or another tab changes the sketch. The sketch is kept in the browser, and can be saved to a file.
+Click anything to edit it, and press `?` for the shortcuts. Tab goes through the boxes, and pans to each. The last 200 changes can be undone, until the page is reloaded or another tab changes the sketch. The sketch is kept in the browser, and can be saved to a file. Tabs share it, and one that has fallen behind doesn't save over newer work.
 
 ## The rules that it keeps
 
@@ -28,10 +39,10 @@ These are proved for every sketch. Each proof stops at the value that a view is 
 |-|-|-|
 | A collapsed service's wires total exactly the crossing wires of its members. | Each collapsed service has a card, whose totals in and out are those wires'. Its arrows add up to the same. Every arrow has wires behind it, shows their total, and is marked as cut just when they cross. Only a wire inside a collapsed service has no arrow. | Where cards and arrows are drawn, and which arrows are dashed. |
 | No suggested move splits an operation or shifts a pinned box. | A suggestion names no pinned box. Once it's carried out, any two boxes of an operation that shared a service still do, and every pinned box has the service and the position that it had. | That the Apply button carries out its own row's move. |
-| Every helpful move is found. | If any single move of a box would help, one that's at least as good is suggested for that box. Each suggestion is a single move, helps, and leaves just the figures that it gives. The best comes first. "Move" and "helps" are defined below. | That no box is offered twice, and the sentences that describe a move. |
-| A suggested move does what it says. | Its boxes end up in the service that it names, and no other box, wire or operation changes. | That the boxes land on free spots. |
+| Every helpful move is found. | If any single move of a box would help, one that's at least as good is suggested for that box. Each suggestion is a single move, helps, and leaves just the figures that it gives. The best comes first. "Move" and "helps" are defined below. | That no box is offered twice, and the sentences that describe a move, with their warnings. |
+| A suggested move does what it says. | Its boxes end up in the service that it names, and no other box, wire or operation changes. | That the boxes land on free spots. A card sits amid its hidden boxes, so it can still end up over something else. |
 | Services in a dependency circle are listed for extraction together. | The services on any circle of wires, however long, are in the same step, and services share a step only if each depends on the others. Every service that has a box is listed once, and none comes before one that it depends on. A step names just the services that it depends on directly, and the wires that it's the first to cut. | Which of two ready services goes first, the totals that a step prints, and the traffic listed inside a circle. |
-| The cuts are complete. | A wire is listed just when its ends are in different services. A table is listed, with its writers, just when two services write it, and an operation just when its boxes are in two services. The canvas marks just those tables and operations' boxes, unless they're collapsed. The four figures count those, the services in circles and the crossing traffic. | The number on a table's badge, the list and the marks of circles, and narrowing the lists to one service. |
+| The cuts are complete. | A wire is listed just when its ends are in different services. A table is listed, with its writers, just when more than one service writes it, and an operation just when its boxes are in more than one. The canvas marks just those tables and operations' boxes, unless they're collapsed. The four figures count those, the services in circles and the crossing traffic. | The number on a table's badge, the list and the marks of circles, and narrowing the lists to one service. |
 | A pin holds. | No drag, loop, move or pasted list changes a pinned box's service. Tidy leaves it where it is, and changes nothing but positions. | That drags, loops, lists and Tidy do what they're for. |
 
 It's also proved that no edit leaves a wire or an operation on a box that isn't there, or a box in a service that isn't there. A file or a saved sketch is checked for the same at run time, as it's read, and refused if it fails.
