@@ -35,6 +35,7 @@ pub fn set(sketch: Sketch) {
 
 // Makes a change that shares a step with those just before it that had the same label.
 pub fn change_in_burst(label: Str, make_change: fn(edit Sketch)) {
+  @slot.read_again()
   var changed = copy @current
   make_change(edit changed)
   if changed == @current { return }

@@ -83,6 +83,16 @@ test "a sketch that replaces work that this tab hasn't heard of can be undone" {
   expect stored(tab).box_name(id) == "theirs"
 }
 
+test "a nudge is made to the newest sketch, and can be undone" {
+  tab = open_with_history()
+  _ = save_unheard(tab)
+  theirs = stored(tab)
+  make(tab, :nudge)
+  expect stored(tab) != theirs
+  make(tab, :undo)
+  expect stored(tab) == theirs
+}
+
 test "a move that was offered for an older sketch isn't made, and the page says so" {
   tab = open_with_history()
   id = save_unheard(tab)
