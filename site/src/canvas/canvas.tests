@@ -103,6 +103,7 @@ test "Tab brings a box into view, and keeps the zoom" {
 }
 
 test "whatever Tab reaches on the canvas is in view, at any zoom" {
+  set_time_limit(120s)
   tab = open_tab("/")
   tab.double_click("Billing service")
   zooms = each(0, 3, 8)

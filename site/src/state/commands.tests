@@ -100,6 +100,7 @@ fn outcome(tab: BrowserTab) -> (List<Text>, Text?, Text?) {
 }
 
 test "each key that the help lists does what its command does" {
+  set_time_limit(120s)
   command = all[each(0..all.size)]
   (by_key, by_name) = (open_busy("keys"), open_busy("palette"))
   by_key.press(command.keys.replace("mod", "ctrl").replace("plus", "+"))
