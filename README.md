@@ -9,17 +9,6 @@ It runs in the browser, with no server. It's written in Stet, whose pages are ex
     stet prove          # proves the claims
     stet release        # writes the site to site/dist
 
-## Questions for the owner
-
-The brief doesn't settle these. Each says what the page does today.
-
-1. **Should a move be offered if it makes a new problem while it mends another?** It is, with a warning, so long as no count of problems rises. Leaving those out would mean fewer moves.
-2. **Is breaking a circle worth any amount of traffic?** It's taken to be. To break a circle of 20 calls a minute, the first move may add a million, and send a box to a service that it has nothing to do with. Its row gives the cost.
-3. **Should a move ever go back to the monolith?** None does. So the page can say "No single move would help" when sending a box back would mend a split operation.
-4. **Should the page ask before it replaces a sketch?** A blank one, the example and a file all replace it at once. Undo brings it back, but not after a reload, or a change in another tab. A saved sketch that can't be read is set aside in the browser's storage, and the page has no way to get it out.
-5. **Should a pin stop its boundary from being removed?** It doesn't, and the box ends up pinned to the monolith with no notice.
-6. **Should the monolith's step come as late as it can?** It comes before a circle that it doesn't depend on, since smaller steps go first. So a plan can begin with "What's left stays where it is."
-
 ## Using it
 
 It opens on an example shop that has one of each problem. The **Sketch** menu starts a blank one.
@@ -51,15 +40,18 @@ Everything else is only tested. rules/model.tests works out the figures and trie
 
 ## What the brief left open
 
-- **The monolith counts as a service.** It holds every box that hasn't been circled. So wires to it cross the network, and a circle can run through it. It has a step in the order, but stays behind.
+- **The monolith counts as a service.** It holds every box that hasn't been circled. So wires to it cross the network, and a circle can run through it. It has a step in the order, but stays behind. That step comes as late as it can: only steps that depend on it, directly or through others, follow it.
 - **Reads are wires too.** A service depends on another if it calls its modules, or reads or writes its tables. A rate is a whole number a minute, up to a billion, and a wire at 0 is still a dependency.
 - **A table has several writers** if more than one service writes it. Two modules of one service count as one writer.
 - **A move takes one box,** along with any boxes in its service that an operation ties to it, since otherwise a tied box could never move.
-- **A move helps** if it raises none of the three counts of problems, and lowers one of them or else the traffic. Split operations rank first, then services in circles, shared tables and traffic. One big service would cut nothing, so no move takes a service's last module or its last box, and none goes back to the monolith. The monolith itself can be emptied. A box that could help in several services is offered the best of them. That may be a service that it has nothing to do with, if leaving its own breaks a circle.
+- **A move helps** if it raises none of the three counts of problems, and lowers one of them or else the traffic. Split operations rank first, then services in circles, shared tables and traffic. A box that could help in several services is offered the best of them.
+- **Breaking a circle ranks above any traffic,** even by a move to a service that the box has nothing to do with, since the row gives the cost.
+- **No move takes a service's last module or its last box,** since one big service would cut nothing. So a service of only tables may give one up, but not its last. The monolith itself can be emptied.
+- **A move may go back to the monolith, but only if it lowers the number of split operations.** It has to help, keeps every other limit on a move, and is ranked like any other. If a service would do just as well, the box is offered that.
 - **A move may trade one problem for another,** since only the counts are compared. Its row then warns of each table that gains a writer, and each circle that's made or enlarged.
-- **A pin holds against you too.** You can drag a pinned box about, but no drag, loop or list changes its service, and Tidy leaves it where it is. Removing its boundary does return it to the monolith.
+- **A pin holds against you too.** You can drag a pinned box about, but no drag, loop or list changes its service, and Tidy leaves it where it is. Its boundary can't be removed, by the button or the keyboard, and a notice names the pinned boxes. A pinned box can still be deleted.
 - **Dropping a box** inside a boundary puts it in that service, and pulling it well away from its own returns it to the monolith. A loop round a whole service and more grows that service.
-- **Pasted lines** that name the same wire are added together, and replace the rate that it had. Names are matched without regard to case or spacing. Tabs may set off all four parts of a line, or only its rate. A line that could be read in two ways, such as `Meter reads calls Billing 5`, needs tabs between all four.
+- **Pasted lines** that name the same wire are added together, and replace the rate that it had. Names are matched without regard to case or spacing. Tabs may set off all four parts of a line, or only its rate. Without tabs, the last word is the rate, so `Cart calls Tax 1 200` names a box "Tax 1". A line that could be read in two ways, such as `Meter reads calls Billing 5`, needs tabs between all four.
 
 ## The code
 
