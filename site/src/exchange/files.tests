@@ -81,3 +81,35 @@ test "names that look like Markdown are still there when the plan is shown" {
   pick_from_menu(tab, "Download the plan as Markdown")
   expect downloaded(tab).contains(`- \_\_init\_\_ reads Cache\<Item\>, 3,200/min`)
 }
+
+// Starts a blank sketch on a first visit, which asks nothing, and gives it Cart and Tax.
+fn open_with_cart_and_tax() -> BrowserTab {
+  tab = open_tab("/")
+  pick_from_menu(tab, "Start a blank sketch")
+  expect not is_asking(tab)
+  pick_from_menu(tab, "Paste wires…")
+  tab.type("Wires", "Cart calls Tax 5")
+  tab.click("Add to the sketch")
+  tab
+}
+
+fn is_asking(tab: BrowserTab) -> Bool { tab.is_visible("Replace this sketch?") }
+
+test "the example doesn't replace my sketch until I agree, and I can save it first" {
+  tab = open_with_cart_and_tax()
+  pick_from_menu(tab, "Open the example shop")
+  expect is_asking(tab)
+  tab.click("Cancel")
+  tab.reload()
+  expect tab.texts(css(".tile .name")) == ["Cart", "Tax"]
+
+  pick_from_menu(tab, "Open the example shop")
+  tab.click("Save to a file first")
+  saved = json.decode<SketchFile>(downloaded(tab)).service_boundary_sketch
+  expect saved.boxes.map((_, box) => "{box.name}") == ["Cart", "Tax"]
+  expect saved.wires.map(wire => (wire.route.from, wire.route.to, wire.rate)) == [(1, 2, 5)]
+  expect figures(tab) == ["7,188", "1", "1", "2"] and not is_asking(tab)
+
+  tab.click("Undo")
+  expect tab.texts(css(".tile .name")) == ["Cart", "Tax"]
+}
