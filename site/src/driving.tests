@@ -1,5 +1,16 @@
 // Steps and questions that the page's tests share.
-import test_tabs { BrowserTab, css }
+import json
+import test_tabs { BrowserTab, css, open_blank_tab }
+import ./rules/sketch { Sketch }
+
+pub fn open_with(sketch: Sketch) -> BrowserTab {
+  tab = open_blank_tab()
+  tab.store(:local, "sketch", json.encode(sketch))
+  tab.visit("/")
+  tab
+}
+
+pub fn stored(tab: BrowserTab) -> Sketch { json.decode<Sketch>(tab.stored(:local, "sketch") else "") }
 
 // The traffic, and the counts of split operations, shared tables and services in a circle.
 pub fn figures(tab: BrowserTab) -> List<Text> { tab.texts(css(".scoreboard strong")) }

@@ -1,8 +1,7 @@
 // The proofs stop at the values that the views are given. These tests open many sketches, and read
 // back what the page shows of each, against the plain model.
-import json
-import test_tabs { BrowserTab, css, open_blank_tab, role, wait }
-import ./driving { figures, pick_from_menu }
+import test_tabs { BrowserTab, css, role, wait }
+import ./driving { figures, open_with, pick_from_menu, stored }
 import ./rules/model
 import ./rules/samples
 import ./rules/sketch { BoxId, ServiceId, Sketch }
@@ -10,13 +9,6 @@ import ./rules/sketch { BoxId, ServiceId, Sketch }
 with test_tabs
 
 const sketch_count = 16
-
-fn open_with(sketch: Sketch) -> BrowserTab {
-  tab = open_blank_tab()
-  tab.store(:local, "sketch", json.encode(sketch))
-  tab.visit("/")
-  tab
-}
 
 fn name_of(sketch: Sketch, id: ServiceId) -> Text { sketch.services.get(id)?.name else "Monolith" }
 
@@ -181,7 +173,7 @@ test "every helpful move is offered, and Apply makes it without shifting a pin o
     title = tab.texts(css(".move:nth-child({row}) h3"))[0]
     tags = tab.texts(css(".move:nth-child({row}) .service-tag"))
     tab.click(css(".move:nth-child({row}) button"))
-    next = json.decode<Sketch>(tab.stored(:local, "sketch") else "")
+    next = stored(tab)
     moved = sketch.boxes.filter((id, box) => next.boxes[id] != box).keys()
     (from, to) = (sketch.boxes[moved[0]].home, next.boxes[moved[0]].home)
     expect boxes_in(sketch, title) == moved and tags == [name_of(sketch, from), name_of(sketch, to)]

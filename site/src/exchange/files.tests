@@ -1,5 +1,6 @@
-import test_tabs { BrowserTab, css, open_tab, role }
-import ../driving { figures, pick_from_menu }
+import test_tabs { BrowserTab, css, open_tab, role, wait }
+import ../driving { figures, open_with, pick_from_menu, stored }
+import ../rules/samples
 
 with test_tabs
 
@@ -112,4 +113,80 @@ test "the example doesn't replace my sketch until I agree, and I can save it fir
 
   tab.click("Undo")
   expect tab.texts(css(".tile .name")) == ["Cart", "Tax"]
+}
+
+type Kind = blank | emptied | shop | changed_shop | mine | theirs
+
+fn sketch_of(kind: Kind) -> Sketch {
+  var sketch = if kind is :shop | :changed_shop { example.shop() } else { Sketch() }
+  match kind {
+    :blank | :shop => {}
+    :emptied => sketch.remove_box(samples.add(edit sketch, "Gone"))
+    :changed_shop => sketch.pin(1, true)
+    :mine | :theirs => _ = samples.add(edit sketch, "{kind.name}")
+  }
+
+  sketch
+}
+
+fn file_of(sketch: Sketch) -> Text { json.encode(SketchFile { service_boundary_sketch: sketch }) }
+
+// Every way to replace a sketch, by what it brings in.
+fn ask_for(tab: BrowserTab, kind: Kind) {
+  match kind {
+    :blank => pick_from_menu(tab, "Start a blank sketch")
+    :shop => pick_from_menu(tab, "Open the example shop")
+    else => open_text(tab, file_of(sketch_of(kind)))
+  }
+}
+
+test "the page asks just when work would be lost, and until then replaces nothing" {
+  (from, to) = (Kind.all[each(0..Kind.all.size)], each(Kind.blank, :shop, :changed_shop, :mine))
+  tab = open_with(sketch_of(from))
+  ask_for(tab, to)
+  is_work = from is :changed_shop | :mine | :theirs and from != to
+  expect is_asking(tab) == is_work
+  expect stored(tab) == sketch_of(if is_work { from } else { to })
+}
+
+test "only agreeing replaces a sketch, and Undo brings it back" {
+  (tab, to) = (open_with(sketch_of(:mine)), each(Kind.blank, :shop, :theirs))
+  answer = each("Replace it", "Save to a file first", "Cancel", "escape", "reload")
+  ask_for(tab, to)
+  match answer {
+    "escape" => tab.press("escape")
+    "reload" => tab.reload()
+    else => tab.click(answer)
+  }
+
+  has_agreed = answer is "Replace it" | "Save to a file first"
+  expect stored(tab) == sketch_of(if has_agreed { to } else { :mine })
+  expect not is_asking(tab) and tab.is_disabled("Undo") == not has_agreed
+  expect tab.downloads().map(file => json.decode<SketchFile>(file.text()).service_boundary_sketch)
+    == if answer == "Save to a file first" { [sketch_of(:mine)] } else { [] }
+
+  tab.press("ctrl+z")
+  expect stored(tab) == sketch_of(:mine)
+}
+
+test "no shortcut changes the sketch behind the question" {
+  tab = open_with(sketch_of(:mine))
+  tab.press_in("mine module", "enter")
+  ask_for(tab, :blank)
+  for key in ["m", "p", "l", "delete", "escape"] { tab.press(key) }
+  expect stored(tab) == sketch_of(:mine) and tab.value("Name") == "mine"
+}
+
+test "work that another tab saves before the question, or during it, is asked about too" {
+  (to, is_heard) = (each(Kind.blank, :shop, :changed_shop), each(false, true))
+  answer = each(none, some("Replace it"), some("Save to a file first"))
+  tab = open_with(sketch_of(if answer is none { :emptied } else { :mine }))
+  if answer is not none { ask_for(tab, to) }
+  tab.store(:local, "sketch", json.encode(sketch_of(:theirs)), is_heard: is_heard)
+  if answer is some(button) { tab.click(button) } else { ask_for(tab, to) }
+  expect is_asking(tab) and stored(tab) == sketch_of(:theirs)
+
+  wait(1s)
+  tab.click("Save to a file first")
+  expect downloaded(tab).contains("theirs") and stored(tab) == sketch_of(to)
 }

@@ -1,6 +1,6 @@
 import json
 import test_tabs { BrowserTab, css, open_tab, role }
-import ../driving { pick_from_menu }
+import ../driving { pick_from_menu, stored }
 import ../rules/samples
 
 with test_tabs
@@ -40,8 +40,6 @@ fn make(tab: BrowserTab, change: Edit) {
     :redo => tab.press("ctrl+shift+z")
   }
 }
-
-fn stored(tab: BrowserTab) -> Sketch { json.decode<Sketch>(tab.stored(:local, "sketch") else "") }
 
 // The tab has something to undo and something to redo.
 fn open_with_history() -> BrowserTab {
