@@ -1,8 +1,10 @@
 // Whichever dialog is open.
 import widgets/shortcuts
+import ../exchange/files
 import ../state/commands { Order }
 import ./help { Help }
 import ./paste { PasteWires }
+import ./replace { AskToReplace }
 import ./wire_table { WireTable }
 
 pub view Popups() {
@@ -22,4 +24,5 @@ pub view Popups() {
     some(:wires) => <WireTable on.close={commands.close_popup()}/>
     none => {}
   }
+  if files.waiting is some(replacement) { <AskToReplace replacement={replacement}/> }
 }

@@ -14,13 +14,53 @@ import ./report
 data SketchFile { service_boundary_sketch: Sketch }
 SketchFile is Json { is_saved = true }
 
-pub fn start_blank() { replace_with(Sketch(), "Started a blank sketch.") }
+// A sketch that could take the current one's place. A sentence calls it by its `name`.
+pub data Replacement { sketch: Sketch, name: Text, notice: Text }
 
-pub fn open_example() { replace_with(example.shop(), "Opened the example.") }
+data Question { about: Sketch, replacement: Replacement }
 
-fn replace_with(sketch: Sketch, notice: Str) {
+var question: Question? = none
+
+// What's waiting for someone to agree to it.
+pub live waiting = @question?.replacement
+
+pub fn start_blank() {
+  offer(Replacement { sketch: Sketch(), name: "A blank sketch", notice: "Started a blank sketch." })
+}
+
+pub fn open_example() {
+  offer(Replacement { sketch: example.shop(), name: "The example", notice: "Opened the example." })
+}
+
+// Undo doesn't outlast a reload, so this asks first if there's any work to lose.
+fn offer(replacement: Replacement) {
+  about = document.newest()
+  if about.boxes.is_empty() or about == example.shop() or about == replacement.sketch {
+    replace_with(replacement)
+  } else {
+    @question = Question { about, replacement }
+  }
+}
+
+// A yes covers only the sketch that was asked about.
+pub fn agree(saves_first: Bool) {
+  Question { about, replacement } = @question.take() else return
+  if document.newest() != about {
+    toasts.show("Another tab had changed the sketch, so look at it again first.", kind: :warning)
+    return offer(replacement)
+  }
+
+  if saves_first { save() }
+  replace_with(replacement)
+}
+
+pub fn decline() { @question = none }
+
+fn replace_with(replacement: Replacement) {
+  Replacement { sketch, notice, .. } = replacement
   attention.select(none)
-  is_new = document.change((edit it) => replace(edit it, sketch) != sketch)
+  is_new = sketch != document.current
+  document.set(sketch)
   camera.fit()
   toasts.show(if is_new { "{notice} Undo brings back the one before." } else { notice })
 }
@@ -43,5 +83,9 @@ pub action open(file: File) {
     return
   }
 
-  replace_with(opened.service_boundary_sketch, "Opened the file.")
+  offer(Replacement {
+    sketch: opened.service_boundary_sketch,
+    name: "The file's sketch",
+    notice: "Opened the file.",
+  })
 }

@@ -18,10 +18,15 @@ pub live is_unreadable = @slot.is_unreadable
 pub live can_undo = @history.can_undo()
 pub live can_redo = @history.can_redo()
 
+// The sketch, with whatever another tab has saved that this one hadn't yet heard of.
+pub fn newest() -> Sketch {
+  @slot.read_again()
+  @current
+}
+
 // Makes a change to the newest sketch, as one step for Undo.
 pub fn change<R: Owned>(make_change: fn(edit Sketch) -> R) -> R {
-  @slot.read_again()
-  var changed = copy @current
+  var changed = newest()
   answer = make_change(edit changed)
   set(changed)
   answer
@@ -35,8 +40,7 @@ pub fn set(sketch: Sketch) {
 
 // Makes a change that shares a step with those just before it that had the same label.
 pub fn change_in_burst(label: Str, make_change: fn(edit Sketch)) {
-  @slot.read_again()
-  var changed = copy @current
+  var changed = newest()
   make_change(edit changed)
   if changed == @current { return }
   if @burst == label { save(changed) } else { set(changed) }

@@ -76,6 +76,7 @@ test "a sketch that replaces work that this tab hasn't heard of can be undone" {
   tab = open_with_history()
   id = save_unheard(tab)
   pick_from_menu(tab, "Start a blank sketch")
+  tab.click("Replace it")
   expect stored(tab).boxes.is_empty()
   tab.click("Undo")
   expect stored(tab).box_name(id) == "theirs"
