@@ -18,7 +18,7 @@ It opens on an example shop that has one of each problem. The **Sketch** menu st
 3. **Circle** boxes into a service, or drag a box from one service to another. The figures show the cost before you let go. Double-click a service to collapse it.
 4. **Pin** what has to stay. Then read the **Cuts**, try the **Moves**, and take the **Order**, which can be downloaded as Markdown.
 
-Click anything to edit it, and press `?` for the shortcuts. Tab goes through the boxes, and pans to each. The last 200 changes can be undone, until the page is reloaded or another tab changes the sketch. The sketch is kept in the browser, and can be saved to a file. Tabs share it, and one that has fallen behind doesn't save over newer work.
+Click anything to edit it, and press `?` for the shortcuts. Tab goes through the boxes, and pans to each. The last 200 changes can be undone, until the page is reloaded or another tab changes the sketch. The sketch is kept in the browser, and can be saved to a file. If what's kept can't be read, the page shows the example, and until your next change a notice lets you download that text. Tabs share the sketch, and one that has fallen behind doesn't save over newer work.
 
 ## The rules that it keeps
 

@@ -14,6 +14,7 @@
 
 .app { display: flex; flex-direction: column; height: 100dvh }
 .app > main { flex: 1; min-height: 0 }
+.app > .alert { align-items: center }
 
 /* A service's colors come from its hue. */
 .tinted {

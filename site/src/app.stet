@@ -5,6 +5,7 @@ import widgets/toasts
 import widgets/tooltips
 import ./canvas/board { Board }
 import ./dialogs/popups { Popups }
+import ./exchange/files
 import ./panel/panel { Panel }
 import ./state/commands
 import ./state/document
@@ -35,6 +36,7 @@ view Page() {
     if document.is_unreadable {
       <p class="alert warning" role="alert">
         "The sketch that was saved here can't be read, so this is the example."
+        <button class="small" on.click={files.save_unreadable()}>"Download its text"</button>
       </p>
     }
     <main>

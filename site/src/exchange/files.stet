@@ -74,6 +74,11 @@ pub fn save_plan() {
   Files.download(File([report.markdown(document.current)], "extraction-plan.md"))
 }
 
+pub fn save_unreadable() {
+  text = document.unreadable_text() else return
+  Files.download(File([text], "unreadable-sketch.txt"))
+}
+
 pub action open(file: File) {
   queue if running
 

@@ -5,13 +5,15 @@ import widgets/toasts
 import ../example
 import ../rules/sketch { Sketch }
 
+const key = "sketch"
+
 var history = undo.History<Sketch>.new(max_steps: 200)
 
 // What the latest step was a burst of, such as typing in one field, if it can still be added to.
 var burst: Text? = none
 
 // Undo would erase another tab's work, so a change from there ends the history.
-live slot = storage.slot("sketch", example.shop(), on.outside_change: forget_history())
+live slot = storage.slot(key, example.shop(), on.outside_change: forget_history())
 
 pub live current = @slot.value
 pub live is_unreadable = @slot.is_unreadable
@@ -22,6 +24,12 @@ pub live can_redo = @history.can_redo()
 pub fn newest() -> Sketch {
   @slot.read_again()
   @current
+}
+
+// The saved text that can't be read. The slot sets it aside when any tab next saves.
+pub fn unreadable_text() -> Text? {
+  @slot.read_again()
+  Storage.get(:local, if @is_unreadable { key } else { "{key}.unread" })
 }
 
 // Makes a change to the newest sketch, as one step for Undo.
