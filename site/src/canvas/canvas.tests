@@ -1,5 +1,6 @@
-import test_tabs { css, open_tab }
-import ../driving { drag_over, figures, services, shipping_loop, trace_over }
+import test_tabs { BrowserTab, css, open_tab }
+import ../driving { drag_over, figures, open_with, services, shipping_loop, stored, trace_over }
+import ../rules/samples
 
 with test_tabs
 
@@ -116,4 +117,37 @@ test "whatever Tab reaches on the canvas is in view, at any zoom" {
   }
 
   expect zooms > 0 or tab.attribute(css("#canvas"), "viewBox") == start
+}
+
+// This goes by what the browser draws, so it takes in the marks and the badges.
+fn expect_clear_cards(tab: BrowserTab) {
+  cards = tab.texts(css(".service-card .name")).map(name => tab.bounding_box("{name} service"))
+  tiles = tab.texts(css(".tile .name")).map(name => {
+    tab.bounding_box(css(`.handle[aria-label^="` + name + ` "] .tile`))
+  })
+
+  for card in cards {
+    expect cards.count(other => other.overlaps(card)) == 1
+    expect not tiles.any(tile => tile.overlaps(card))
+  }
+}
+
+test "two cards and a box that have the same middle can each be read and clicked" {
+  sketch = samples.crossed(are_collapsed: false)
+  tab = open_with(sketch)
+  for name in ["Identity", "Ordering"] {
+    tab.press_in("{name} service", "enter")
+    tab.click("Collapse it into one box")
+  }
+
+  expect_clear_cards(tab)
+  expect tab.texts(css(".service-card text"))
+    == ["Identity", "40/min in", "0/min out", "Ordering", "30/min in", "0/min out"]
+  for name in ["Identity", "Ordering"] {
+    tab.click("{name} service")
+    expect tab.value("Name") == name
+  }
+
+  for name in ["Identity", "Ordering"] { tab.double_click("{name} service") }
+  expect tab.count(css(".tile")) == 5 and stored(tab) == sketch
 }

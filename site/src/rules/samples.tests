@@ -14,6 +14,22 @@ pub fn circle(edit sketch: Sketch, name: Name, members: [BoxId]) -> Int {
   sketch.add_service(name, 0, members) else panic("every box is pinned")
 }
 
+// Identity and Ordering have their middles at (300, 200), which is where Web stands. The boxes are
+// 1 to 5, and the services are 6 and 7.
+pub fn crossed(are_collapsed: Bool) -> Sketch {
+  var sketch = Sketch()
+  auth = sketch.add_box("Auth", :module, Spot { x: 0, y: 0 })
+  users = sketch.add_box("users", :table, Spot { x: 600, y: 400 })
+  cart = sketch.add_box("Cart", :module, Spot { x: 600, y: 0 })
+  orders = sketch.add_box("orders", :table, Spot { x: 0, y: 400 })
+  web = sketch.add_box("Web", :module, Spot { x: 300, y: 200 })
+  wire(edit sketch, web, :call, auth, 40)
+  wire(edit sketch, web, :call, cart, 30)
+  sketch.collapse(circle(edit sketch, "Identity", [auth, users]), are_collapsed)
+  sketch.collapse(circle(edit sketch, "Ordering", [cart, orders]), are_collapsed)
+  sketch
+}
+
 pub type Pick = Int where 0 <= it < 12
 pub type Home = Int where 0 <= it < 5
 
