@@ -151,3 +151,8 @@ test "two cards and a box that have the same middle can each be read and clicked
   for name in ["Identity", "Ordering"] { tab.double_click("{name} service") }
   expect tab.count(css(".tile")) == 5 and stored(tab) == sketch
 }
+
+test "as the browser draws them, no card touches another card or a box" {
+  set_time_limit(120s)
+  expect_clear_cards(open_with(samples.crowded(each(0..12))))
+}

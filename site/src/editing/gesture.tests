@@ -59,3 +59,31 @@ test "an operation needs two boxes" {
   expect after(row(), :tie, loop_between(300, 500)) == row()
   expect after(row(), :tie, loop_between(300, 700)).operations[6].members.keys() == [3, 4]
 }
+
+test "a drop or a loop finds a card where it's drawn, even inside another boundary" (seed: u16) {
+  sketch = samples.crowded(seed)
+  drawn = scene.Scene.of(sketch)
+  for card in drawn.cards {
+    around = Gesture { intent: :circle, trail: card.frame.corners() }
+    expect around.enclosed(sketch) == sketch.members(card.id)
+
+    for tile in drawn.tiles.filter(tile => not tile.box.is_pinned) {
+      var dropped = copy sketch
+      trail = [Point.of(tile.box.spot), card.frame.center].list()
+      _ = Gesture { intent: :carry_box(tile.id), trail }.apply(edit dropped)
+      expect dropped.home(tile.id) == card.id
+    }
+  }
+}
+
+test "a card that's dragged to a free spot stays where it's dropped" (seed: u16) {
+  sketch = samples.crowded(seed)
+  free = Point { x: 5000.0, y: -3000.0 }
+  for at, card in scene.Scene.of(sketch).cards {
+    var dragged = copy sketch
+    _ = Gesture { intent: :carry_service(card.id), trail: [card.frame.center, free] }.apply(
+      edit dragged
+    )
+    expect scene.Scene.of(dragged).cards[at].frame.center.distance_to(free) < 1.0
+  }
+}

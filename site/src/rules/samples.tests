@@ -105,3 +105,14 @@ pub fn scattered(seed: Int) -> Sketch {
 
   sketch
 }
+
+// The same, with the boxes anywhere in a small space, so that most cards have something in the way.
+pub fn crowded(seed: Int) -> Sketch {
+  var sketch = scattered(seed), rng = random.new(seed + 1)
+  reach = 1 + 400 * rng.below(4)
+  for id in sketch.boxes.keys() {
+    sketch.place(id, Spot { x: rng.below(reach), y: rng.below(reach) })
+  }
+
+  sketch
+}
