@@ -29,7 +29,7 @@ These are proved for every sketch. Each proof stops at the value that a view is 
 | A collapsed service's wires total exactly the crossing wires of its members. | Each collapsed service has a card, whose totals in and out are those wires'. Its arrows add up to the same. Every arrow has wires behind it, shows their total, and is marked as cut just when they cross. Only a wire inside a collapsed service has no arrow. | Where cards and arrows are drawn, and which arrows are dashed. |
 | No suggested move splits an operation or shifts a pinned box. | A suggestion names no pinned box. Once it's carried out, any two boxes of an operation that shared a service still do, and every pinned box has the service and the position that it had. | That the Apply button carries out its own row's move. |
 | Every helpful move is found. | If any single move of a box would help, one that's at least as good is suggested for that box. Each suggestion is a single move, helps, and leaves just the figures that it gives. The best comes first. "Move" and "helps" are defined below. | That no box is offered twice, and the sentences that describe a move, with their warnings. |
-| A suggested move does what it says. | Its boxes end up in the service that it names, and no other box, wire or operation changes. | That the boxes land on free spots. A card sits amid its hidden boxes, so it can still end up over something else. |
+| A suggested move does what it says. | Its boxes end up in the service that it names, and no other box, wire or operation changes. | That the boxes land on free spots. |
 | Services in a dependency circle are listed for extraction together. | The services on any circle of wires, however long, are in the same step, and services share a step only if each depends on the others. Every service that has a box is listed once, and none comes before one that it depends on. A step names just the services that it depends on directly, and the wires that it's the first to cut. | Which of two ready services goes first, the totals that a step prints, and the traffic listed inside a circle. |
 | The cuts are complete. | A wire is listed just when its ends are in different services. A table is listed, with its writers, just when more than one service writes it, and an operation just when its boxes are in more than one. The canvas marks just those tables and operations' boxes, unless they're collapsed. The four figures count those, the services in circles and the crossing traffic. | The number on a table's badge, the list and the marks of circles, and narrowing the lists to one service. |
 | A pin holds. | No drag, loop, move or pasted list changes a pinned box's service. Tidy leaves it where it is, and changes nothing but positions. | That drags, loops, lists and Tidy do what they're for. |
@@ -50,7 +50,8 @@ Everything else is only tested. rules/model.tests works out the figures and trie
 - **A move may go back to the monolith, but only if it lowers the number of split operations.** It has to help, keeps every other limit on a move, and is ranked like any other. If a service would do just as well, the box is offered that.
 - **A move may trade one problem for another,** since only the counts are compared. Its row then warns of each table that gains a writer, and each circle that's made or enlarged.
 - **A pin holds against you too.** You can drag a pinned box about, but no drag, loop or list changes its service, and Tidy leaves it where it is. Its boundary can't be removed, by the button or the keyboard, and a notice names the pinned boxes. A pinned box can still be deleted.
-- **Dropping a box** inside a boundary puts it in that service, and pulling it well away from its own returns it to the monolith. A loop round a whole service and more grows that service.
+- **A card overlaps no other card and no box that's shown,** except during a drag. Its usual place is the middle of the boxes that it hides. It stays there if that's free, counting marks and badges, and otherwise it's drawn on a free spot nearby. Of two cards that want one place, the older service's keeps it. Collapsing and expanding move no box. Arrows, clicks, drops, loops, Tab and fitting the view go by where the card is drawn. During a drag the other cards hold still, and a card that's dragged brings its boxes to where it's dropped.
+- **Dropping a box** on a card or inside a boundary puts it in that service, and pulling it well away from its own returns it to the monolith. A loop round a whole service and more grows that service.
 - **The page asks before a blank sketch, the example or a file replaces yours.** You can replace it, save it to a file first and then replace it, or cancel, as Escape does. Undo still brings it back. It doesn't ask if the sketch has no boxes, is the unchanged example or equals the new one, or if the file is refused. If another tab changes the sketch while it's asking, it asks again.
 - **Pasted lines** that name the same wire are added together, and replace the rate that it had. Names are matched without regard to case or spacing. Tabs may set off all four parts of a line, or only its rate. Without tabs, the last word is the rate, so `Cart calls Tax 1 200` names a box "Tax 1". A line that could be read in two ways, such as `Meter reads calls Billing 5`, needs tabs between all four.
 

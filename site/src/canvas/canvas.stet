@@ -14,7 +14,9 @@ import ../state/spotlight
 import ./overlays { Ghosts, Trail }
 import ./shapes { ArrowShape, CardShape, Moat, RateLabel, RegionLabel, RegionShape, TileShape }
 
-live drawn = Scene.of(glide.shown)
+live drawn =
+  Scene.of(glide.shown, held: pointer.underway.map(it => it.held_cards(document.current)))
+
 live lit_ends = Set.of(spotlight.lit.map(id => links.end_of(document.current, id)))
 
 fn is_dim(ends: [End]) -> Bool {

@@ -156,3 +156,38 @@ test "as the browser draws them, no card touches another card or a box" {
   set_time_limit(120s)
   expect_clear_cards(open_with(samples.crowded(each(0..12))))
 }
+
+fn card_spots(tab: BrowserTab) -> List<Text?> {
+  ["Identity", "Ordering"].map(
+    name => tab.attribute(css(".service-card", showing: name), "transform")
+  )
+}
+
+test "cards hold still while a box is dragged, so that it can be dropped on one" {
+  tab = open_with(samples.crossed(are_collapsed: true))
+  before = card_spots(tab)
+  expect before == ["translate(300 312)", "translate(300 88)"]
+  trace_over(tab, [(300, 200), (300, 170), (300, 145)])
+  expect card_spots(tab) == before and tab.is_visible("Web module")
+
+  tab.point_at(css("#canvas"), 300.0, 88.0)
+  tab.pointer_up()
+  expect stored(tab).service_name(stored(tab).home(5)) == "Ordering"
+  expect_clear_cards(tab)
+}
+
+test "a card follows the pointer over other things, and is clear of them once it's let go" {
+  tab = open_with(samples.crossed(are_collapsed: true))
+  trace_over(tab, [(300, 312), (300, 250), (310, 200)])
+  expect card_spots(tab) == ["translate(310 200)", "translate(300 88)"]
+  tab.pointer_up()
+  expect_clear_cards(tab)
+}
+
+test "Tab pans to where a card is drawn" {
+  tab = open_with(samples.crossed(are_collapsed: true))
+  for _ in 0..7 { tab.press("+") }
+  tab.press_in("Web module", "shift+tab")
+  (card, canvas) = (tab.bounding_box("Ordering service"), tab.bounding_box(css("#canvas")))
+  expect canvas.y <= card.y and card.y + card.height <= canvas.y + canvas.height
+}

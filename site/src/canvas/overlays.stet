@@ -39,8 +39,7 @@ pub view Ghosts(move: Move) {
 }
 
 view Ghost(id: BoxId, moved: Sketch) {
-  from = scene.frame_at(document.current, links.end_of(document.current, id))
-  to = scene.frame_at(moved, links.end_of(moved, id))
+  (from, to) = (scene.frame_for(document.current, id), scene.frame_for(moved, id))
 
   <g class="ghost-box">
     <path class="trail" d={Curve.between(from, to).line()}/>

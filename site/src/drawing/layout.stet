@@ -4,6 +4,7 @@ import ../rules/cuts
 import ../rules/links
 import ../rules/moves
 import ../rules/sketch { Box, BoxId, ServiceId, Sketch, Wire, monolith }
+import ./card_places
 import ./geometry { Point }
 import ./placing
 import ./scene
@@ -52,11 +53,15 @@ pub fn arrange(edit sketch: Sketch, free: [BoxId]) {
 
   // The forces leave a few boxes too close, so each takes the nearest spot that's still clear.
   // Hidden boxes go first, since they decide where the cards are.
-  var taken = scene.frames_of(sketch, ids.filter(id => not free.has(id)))
+  fixed = ids.filter(id => not free.has(id))
+  var taken = scene.frames_of(sketch, fixed)
   for are_hidden in [true, false] {
     invariant every id, box in old sketch.boxes { free.has(id) or sketch.boxes.get(id) == box }
 
-    if not are_hidden { taken.extend(scene.card_frames(sketch)) }
+    if not are_hidden {
+      taken.extend(card_places.among(sketch, fixed).values().map(scene.card_frame))
+    }
+
     for at, it in bodies {
       invariant every id, box in old sketch.boxes { free.has(id) or sketch.boxes.get(id) == box }
 

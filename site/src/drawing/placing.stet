@@ -1,6 +1,7 @@
 // Finds room on the canvas for a box that's new, or that a move has taken to another service.
 import ../rules/moves { Move }
 import ../rules/sketch { Box, BoxId, Sketch, Spot, monolith }
+import ./card_places
 import ./geometry { Frame, Point }
 import ./outline { Outline }
 import ./scene
@@ -29,7 +30,8 @@ pub fn clear_points(taken: [Frame], middle: Point, count: Int) -> List<Point> {
 }
 
 fn free_spots(sketch: Sketch, middle: Point, count: Int) -> List<Point> {
-  taken = scene.frames_of(sketch, sketch.boxes.keys()) + scene.card_frames(sketch)
+  taken = scene.frames_of(sketch, sketch.boxes.keys())
+    + card_places.of(sketch).values().map(scene.card_frame)
   clear_points(taken, middle, count)
 }
 

@@ -54,3 +54,17 @@ test "no box that's tidied, added or moved is put on a collapsed service" (seed:
     expect not covers_a_card(carried_out(sketch, it.move), it.move.boxes)
   }
 }
+
+test "no card has to give way to a box that's added or pasted" (seed: u16) {
+  sketch = samples.crowded(seed)
+  before = card_places.of(sketch)
+  for _, place in before {
+    var added = copy sketch
+    _ = added.add_box("New", :module, spot_near(sketch, place))
+    expect card_places.of(added) == before
+
+    var pasted = copy sketch
+    layout.arrange(edit pasted, [pasted.add_box("New", :module, place.spot())])
+    expect card_places.of(pasted) == before
+  }
+}

@@ -3,6 +3,7 @@ import ../rules/cuts
 import ../rules/links { End, Link }
 import ../rules/order
 import ../rules/sketch { Box, BoxId, Service, ServiceId, Sketch }
+import ./card_places { Places }
 import ./curve { Curve }
 import ./geometry { Frame, Point }
 import ./outline { Outline }
@@ -41,13 +42,12 @@ pub data Scene { regions: List<Region>, arrows: List<Arrow>, tiles: List<Tile>, 
 
 pub fn box_frame(center: Point) -> Frame { Frame { center, width: box_width, height: box_height } }
 
-pub fn frames_of(sketch: Sketch, ids: [BoxId]) -> List<Frame> {
-  ids.map(id => box_frame(Point.of(sketch.boxes[id].spot)))
+pub fn card_frame(center: Point) -> Frame {
+  Frame { center, width: card_width, height: card_height }
 }
 
-pub fn card_frames(sketch: Sketch) -> List<Frame> {
-  homes = Set.of(sketch.boxes.values().map(box => box.home)).keys()
-  homes.filter(id => links.is_collapsed(sketch, id)).map(id => frame_at(sketch, :service(id)))
+pub fn frames_of(sketch: Sketch, ids: [BoxId]) -> List<Frame> {
+  ids.map(id => box_frame(Point.of(sketch.boxes[id].spot)))
 }
 
 spec fn has_true_totals(sketch: Sketch, card: Card) -> Bool {
@@ -82,7 +82,8 @@ spec fn is_in_split_operation(sketch: Sketch, id: BoxId) -> Bool {
   }
 }
 
-pub fn Scene.of(sketch: Sketch) -> Scene {
+// During a drag, the cards are `held` in given places, and so may overlap.
+pub fn Scene.of(sketch: Sketch, held: Places? = none) -> Scene {
   // Each collapsed service has a card, which totals exactly the crossing wires of its members.
   claim every id, box in sketch.boxes {
     if links.is_hidden(sketch, id) {
@@ -107,6 +108,7 @@ pub fn Scene.of(sketch: Sketch) -> Scene {
   claim every tile in result.tiles { shows_its_box(sketch, tile) }
 
   all_links = links.links(sketch)
+  places = held else card_places.of(sketch)
   in_circles = order.circles(order.extraction_order(sketch)).flatten()
   var regions = List<Region>(), cards = List<Card>()
   for id, service in sketch.services {
@@ -121,7 +123,7 @@ pub fn Scene.of(sketch: Sketch) -> Scene {
     if members.is_empty() { continue }
     is_in_circle = in_circles.has(id)
     if service.is_collapsed {
-      frame = frame_at(sketch, :service(id))
+      frame = frame_at(sketch, places, :service(id))
       (sent, received) =
         (links.sent(all_links, :service(id)), links.received(all_links, :service(id)))
       prove sent == links.leaving(sketch, sketch.wires, id)
@@ -132,7 +134,7 @@ pub fn Scene.of(sketch: Sketch) -> Scene {
     }
   }
 
-  Scene { arrows: arrows(sketch, all_links), tiles: tiles(sketch, regions), regions, cards }
+  Scene { arrows: arrows(sketch, places, all_links), tiles: tiles(sketch, regions), regions, cards }
 }
 
 fn tiles(sketch: Sketch, regions: [Region]) -> List<Tile> {
@@ -191,7 +193,7 @@ fn ties_of(sketch: Sketch) -> Map<BoxId, Tie> {
   ties
 }
 
-fn arrows(sketch: Sketch, all_links: [Link]) -> List<Arrow> {
+fn arrows(sketch: Sketch, places: Places, all_links: [Link]) -> List<Arrow> {
   claim as_links(result) == all_links
   claim every arrow in result { is_marked_truly(sketch, arrow) }
 
@@ -203,27 +205,28 @@ fn arrows(sketch: Sketch, all_links: [Link]) -> List<Arrow> {
     from: link.from,
     to: link.to,
     rate: link.rate,
-    curve: Curve.between(frame_at(sketch, link.from), frame_at(sketch, link.to)),
+    curve: Curve.between(frame_at(sketch, places, link.from), frame_at(sketch, places, link.to)),
     is_cut: links.service_at(sketch, link.from) != links.service_at(sketch, link.to),
     only_reads: not do_more_than_read.has((link.from, link.to)),
   })
 }
 
-// Where an arrow's end is drawn. A collapsed service sits in the middle of the boxes that it hides.
-pub fn frame_at(sketch: Sketch, end: End) -> Frame {
+// Where a box or a card is drawn.
+pub fn frame_at(sketch: Sketch, places: Places, end: End) -> Frame {
   match end {
     :box(id) => box_frame(Point.of(sketch.boxes[id].spot))
-    :service(id) => {
-      centers = sketch.members(id).map(member => Point.of(sketch.boxes[member].spot))
-      bounds = Frame.around(centers) else panic("only a service that has boxes is drawn")
-      Frame { ..bounds, width: card_width, height: card_height }
-    }
+    :service(id) => card_frame(places[id])
   }
+}
+
+// Where one box is drawn at rest, or else the card that hides it.
+pub fn frame_for(sketch: Sketch, id: BoxId) -> Frame {
+  frame_at(sketch, card_places.of(sketch), links.end_of(sketch, id))
 }
 
 // The part of the canvas that shows the whole sketch. A small one isn't blown up to fill it.
 pub fn whole_view(sketch: Sketch) -> Frame {
-  centers = sketch.boxes.values().map(box => Point.of(box.spot))
+  centers = sketch.boxes.values().map(box => Point.of(box.spot)) + card_places.of(sketch).values()
   bounds = Frame.around(centers)
     else Frame { center: Point { x: 0.0, y: 0.0 }, width: 0.0, height: 0.0 }
   Frame {

@@ -4,9 +4,10 @@ test "each arrow points at its target, and is dashed only if all its wires are r
   recipe: Recipe,
 ) {
   sketch = recipe.build()
+  places = card_places.of(sketch)
   for arrow in Scene.of(sketch).arrows {
-    expect frame_at(sketch, arrow.from).grown(0.1).contains(arrow.curve.start)
-    expect frame_at(sketch, arrow.to).grown(2.1).contains(arrow.curve.tip)
+    expect frame_at(sketch, places, arrow.from).grown(0.1).contains(arrow.curve.start)
+    expect frame_at(sketch, places, arrow.to).grown(2.1).contains(arrow.curve.tip)
 
     wires = links.wires_between(sketch, arrow.from, arrow.to)
     expect arrow.only_reads == wires.all(wire => wire.route.kind == :read)

@@ -1,5 +1,6 @@
 // What a drag across the canvas does to a sketch. The page applies a gesture to a copy while it's
 // under way, and to the sketch itself when it ends, so what's previewed is what happens.
+import ../drawing/card_places { Places }
 import ../drawing/geometry { Point }
 import ../drawing/outline { Outline }
 import ../drawing/scene
@@ -19,6 +20,16 @@ pub data Gesture { intent: Intent, trail: List<Point> } where trail.size > 0
 
 pub fn Gesture.end(self) -> Point { @trail[@trail.size - 1] }
 
+fn Gesture.offset(self) -> Point { @end().minus(@trail[0]) }
+
+// Where the cards are drawn while the gesture is under way. Only one that's being carried moves,
+// since a card that gave way to a box couldn't have the box dropped on it.
+pub fn Gesture.held_cards(self, sketch: Sketch) -> Places {
+  var places = card_places.of(sketch)
+  if @intent is :carry_service(id) and places.has(id) { places[id] = places[id].plus(@offset()) }
+  places
+}
+
 // Each pinned box is still pinned, and in the service that it was in.
 spec fn keeps_pins(before: Sketch, now: Sketch) -> Bool {
   every id, box in before.boxes {
@@ -30,10 +41,9 @@ spec fn keeps_pins(before: Sketch, now: Sketch) -> Bool {
 pub fn Gesture.apply(self, edit sketch: Sketch) -> Subject? {
   claim keeps_pins(old sketch, sketch)
 
-  offset = @end().minus(@trail[0])
   match @intent {
-    :carry_box(id) => carry_box(edit sketch, id, offset)
-    :carry_service(id) => for member in sketch.members(id) { shift(edit sketch, member, offset) }
+    :carry_box(id) => carry_box(edit sketch, id, @offset())
+    :carry_service(id) => carry_service(edit sketch, id, @offset())
     :circle => return circle(edit sketch, @enclosed(sketch))
     :tie => if @enclosed(sketch).size > 1 { return tie(edit sketch, @enclosed(sketch)) }
     :wire(from) => return wire(edit sketch, from, try box_under(sketch, @end()))
@@ -44,8 +54,9 @@ pub fn Gesture.apply(self, edit sketch: Sketch) -> Subject? {
 
 // The boxes inside the loop. Going round a collapsed service takes in all of its boxes.
 pub fn Gesture.enclosed(self, sketch: Sketch) -> List<BoxId> {
+  places = card_places.of(sketch)
   sketch.boxes.keys().filter(id => {
-    outline.encloses(@trail, scene.frame_at(sketch, links.end_of(sketch, id)).center)
+    outline.encloses(@trail, scene.frame_at(sketch, places, links.end_of(sketch, id)).center)
   })
 }
 
@@ -61,8 +72,23 @@ fn carry_box(edit sketch: Sketch, id: BoxId, offset: Point) {
   sketch.assign([id], home)
 }
 
-// The service that a box belongs to once it's dropped, by the boundaries as they were at the start.
+// A card that had given way takes its boxes with it, so that its usual place is where it's dropped.
+fn carry_service(edit sketch: Sketch, id: ServiceId, offset: Point) {
+  lead = match card_places.of(sketch).get(id) {
+    some(place) => place.minus(card_places.usual(sketch, id))
+    none => Point { x: 0.0, y: 0.0 }
+  }
+
+  for member in sketch.members(id) { shift(edit sketch, member, lead.plus(offset)) }
+}
+
+// The service that a box belongs to once it's dropped, by the cards and the boundaries as they were
+// at the start. A card is drawn over the boundaries, so it comes first.
 fn home_at(sketch: Sketch, home: ServiceId, point: Point) -> ServiceId {
+  for id, place in card_places.of(sketch) {
+    if scene.card_frame(place).contains(point) { return id }
+  }
+
   if home != monolith and covers(sketch, home, point, 0.0) { return home }
   if sketch.services.keys().last_where(id => covers(sketch, id, point, 0.0)) is some(id) {
     return id
@@ -74,11 +100,7 @@ fn home_at(sketch: Sketch, home: ServiceId, point: Point) -> ServiceId {
 
 fn covers(sketch: Sketch, service: ServiceId, point: Point, slack: F64) -> Bool {
   members = sketch.members(service)
-  if members.is_empty() { return false }
-  if links.is_collapsed(sketch, service) {
-    return scene.frame_at(sketch, :service(service)).contains(point)
-  }
-
+  if members.is_empty() or links.is_collapsed(sketch, service) { return false }
   Outline.around(scene.frames_of(sketch, members)).contains(point, slack: slack)
 }
 
@@ -106,7 +128,7 @@ pub fn tie(edit sketch: Sketch, ids: [BoxId]) -> Subject {
 fn box_under(sketch: Sketch, point: Point) -> BoxId? {
   sketch.boxes.keys().last_where(id => {
     links.end_of(sketch, id) == :box(id)
-      and scene.frame_at(sketch, :box(id)).grown(8.0).contains(point)
+      and scene.box_frame(Point.of(sketch.boxes[id].spot)).grown(8.0).contains(point)
   })
 }
 

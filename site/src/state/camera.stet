@@ -21,8 +21,8 @@ pub fn hold() { @chosen = @frame }
 
 // Shows everything if any of these boxes is out of view.
 pub fn bring_into_view(ids: [BoxId]) {
-  spots = ids.filter_map(id => document.current.boxes.get(id)?.spot)
-  if not spots.all(spot => @frame.grown(-40.0).contains(Point.of(spot))) { fit() }
+  frames = ids.filter(id => document.current.boxes.has(id)).map(id => scene.frame_for(document.current, id))
+  if not frames.all(it => @frame.grown(-40.0).contains(it.center)) { fit() }
 }
 
 // Pans to a point that's out of view, and keeps the zoom.
