@@ -209,3 +209,25 @@ test "work that another tab saves before the question, or during it, is asked ab
   tab.click("Save to a file first")
   expect downloaded(tab).contains("theirs") and stored(tab) == sketch_of(to)
 }
+
+fn expect_refusal(tab: BrowserTab, text: Str, naming: Str) {
+  before = stored(tab)
+  open_text(tab, text)
+  expect tab.has_text(css(".toast[data-kind=error]"), naming)
+  expect not is_asking(tab) and stored(tab) == before and tab.is_disabled("Undo")
+}
+
+test "a file with a misspelled key, or with no ids left, is refused and nothing is asked" {
+  first = open_tab("/", browser: "first")
+  pick_from_menu(first, "Save to a file")
+  (sound, damaged, key) = each(
+    (`"wires"`, `"wirez"`, "wires"),
+    (`"next_id": 27`, `"next_id": 9223372036854775807`, "next_id"),
+  )
+  expect downloaded(first).contains(sound)
+  expect_refusal(
+    open_with(sketch_of(:mine)),
+    downloaded(first).replace(sound, damaged),
+    naming: key,
+  )
+}
