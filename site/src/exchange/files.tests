@@ -231,3 +231,61 @@ test "a file with a misspelled key, or with no ids left, is refused and nothing 
     naming: key,
   )
 }
+
+fn wrapped(sketch: Str) -> Text { `{"service_boundary_sketch":` + sketch + "}" }
+
+// The keys come from what the page writes, so that one that's added later is tried too.
+test "a sketch that has lost any of its keys is refused, from a file or from the browser" {
+  set_time_limit(120s)
+  var tree =
+    json.parse(json.encode(if each(true, false) { example.shop() } else { Sketch() })).tree()
+  keys = tree.root().entries().list().map(member => "{member.name}")
+  key = keys[each(0..keys.size)]
+  value = tree.remove(key) else panic("it's one of the keys")
+  match each("misspelled", "null") {
+    "misspelled" => _ = tree.put(key.upper_ascii(), value)
+    else => _ = tree.put(key, :null)
+  }
+
+  tab = open_with(sketch_of(:mine))
+  expect_refusal(tab, wrapped(tree.json()), naming: key)
+
+  tab.store(:local, "sketch", tree.json())
+  tab.click("Download its text")
+  expect downloaded(tab) == tree.json()
+}
+
+fn with_next_id(next_id: Int) -> Text {
+  json.encode(sketch_of(:mine)).replace(`"next_id":2`, `"next_id":` + "{next_id}")
+}
+
+// Takes an id for a box, a service and an operation, and finds them all after a reload.
+fn expect_room_to_work(tab: BrowserTab) {
+  for button in ["Add a table", "Circle it alone", "Add a module"] { tab.click(button) }
+  tab.type("Service", "New table")
+  tab.click("Start an operation")
+  tab.reload()
+  expect tab.count(css(".tile.tinted")) == 2 and tab.count(css("#operations li")) == 1
+  expect not tab.is_visible("Download its text")
+}
+
+test "a file opens just if its next_id is within the limit, and then leaves room to work" {
+  limit = 9_000_000_000_000_000_000
+  next_id = each(2, 1 << 31, 1 << 53, limit, limit + 1, Int.max_value() - 1, Int.max_value())
+  tab = open_with(Sketch())
+  if next_id > limit {
+    return expect_refusal(tab, wrapped(with_next_id(next_id)), naming: "next_id")
+  }
+
+  open_text(tab, wrapped(with_next_id(next_id)))
+  expect tab.is_visible("mine module")
+  expect_room_to_work(tab)
+}
+
+test "a sketch that the browser has kept with no ids left is treated as one that can't be read" {
+  tab = open_tab("/")
+  tab.store(:local, "sketch", with_next_id(Int.max_value() - each(0, 1, 1_000_000)))
+  expect tab.is_visible("Download its text")
+  tab.click("Add a table")
+  expect tab.count(css(".tile")) == 21
+}
