@@ -7,10 +7,10 @@ import ../rules/sketch { Sketch }
 import ../state/attention
 import ../state/camera
 import ../state/document
+import ./damage
 import ./report
 
-// Every field of a sketch has a default, so without this wrapper any JSON would open as a blank
-// one.
+// The wrapper says what kind of file this is.
 data SketchFile { service_boundary_sketch: Sketch }
 SketchFile is Json { is_saved = true }
 
@@ -83,14 +83,15 @@ pub action open(file: File) {
   queue if running
 
   text = await Files.read_text(file) else ""
-  opened = json.decode<SketchFile>(text) catch problem {
+  sketch = sketch_in(text) catch problem {
     toasts.show("That file isn't a sketch that this page can read: {problem}", kind: :error)
     return
   }
 
-  offer(Replacement {
-    sketch: opened.service_boundary_sketch,
-    name: "The file's sketch",
-    notice: "Opened the file.",
-  })
+  offer(Replacement { sketch, name: "The file's sketch", notice: "Opened the file." })
+}
+
+fn sketch_in(text: Str) -> Sketch {
+  damage.check_file(json.parse(text).at("service_boundary_sketch"))
+  json.decode<SketchFile>(text).service_boundary_sketch
 }

@@ -3,6 +3,7 @@ import storage
 import extra/undo
 import widgets/toasts
 import ../example
+import ../exchange/damage
 import ../rules/sketch { Sketch }
 
 const key = "sketch"
@@ -13,7 +14,7 @@ var history = undo.History<Sketch>.new(max_steps: 200)
 var burst: Text? = none
 
 // Undo would erase another tab's work, so a change from there ends the history.
-live slot = storage.slot(key, example.shop(), on.outside_change: forget_history())
+live slot = storage.slot(key, example.shop(), from_text: damage.read_kept, on.outside_change: forget_history())
 
 pub live current = @slot.value
 pub live is_unreadable = @slot.is_unreadable
