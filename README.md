@@ -32,7 +32,7 @@ These are proved for every sketch. Each proof stops at the value that a view is 
 | A suggested move does what it says. | Its boxes end up in the service that it names, and no other box, wire or operation changes. | That the boxes land on free spots. |
 | Services in a dependency circle are listed for extraction together. | The services on any circle of wires, however long, are in the same step, and services share a step only if each depends on the others. Every service that has a box is listed once, and none comes before one that it depends on. A step names just the services that it depends on directly, and the wires that it's the first to cut. | Which of two ready services goes first, the totals that a step prints, and the traffic listed inside a circle. |
 | The cuts are complete. | A wire is listed just when its ends are in different services. A table is listed, with its writers, just when more than one service writes it, and an operation just when its boxes are in more than one. The canvas marks just those tables and operations' boxes, unless they're collapsed. The four figures count those, the services in circles and the crossing traffic. | The number on a table's badge, the list and the marks of circles, and narrowing the lists to one service. |
-| A pin holds. | No drag, loop, move or pasted list changes a pinned box's service. Tidy leaves it where it is, and changes nothing but positions. | That drags, loops, lists and Tidy do what they're for. |
+| A pin holds. | No drag, loop, move or pasted list changes a pinned box's service, and nor does removing anything else. Removing a boundary changes nothing if it holds a pinned box, and otherwise returns its boxes to the monolith. Tidy leaves it where it is, and changes nothing but positions. | That drags, loops, lists and Tidy do what they're for, and the notices. |
 
 It's also proved that no edit leaves a wire or an operation on a box that isn't there, or a box in a service that isn't there. A file or a saved sketch is checked for the same at run time, as it's read, and refused if it fails.
 

@@ -99,6 +99,12 @@ pub fn pin_notice(sketch: Sketch, ids: [BoxId]) -> Text {
   "A pin kept {box_names(sketch, ids)} from moving."
 }
 
+// Says why a boundary can't be removed, if it can't.
+pub fn boundary_notice(sketch: Sketch, id: ServiceId) -> Text? {
+  pinned = sketch.pinned_in(id)
+  if pinned.is_empty() { none } else { "Unpin {box_names(sketch, pinned)} to remove this boundary." }
+}
+
 // Says why a gesture did less than someone may have expected.
 pub fn gesture_notice(sketch: Sketch, intent: Intent, enclosed: [BoxId], made: Subject?) -> Text? {
   match (intent, made) {

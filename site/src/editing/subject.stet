@@ -24,6 +24,11 @@ pub fn Subject.is_in(self, sketch: Sketch) -> Bool {
 
 // Removing a service keeps its boxes, and removing an arrow takes every wire that it stands for.
 pub fn Subject.remove_from(self, edit sketch: Sketch) {
+  // A pinned box is left just as it was, unless it's what is being deleted.
+  claim every id, box in old sketch.boxes {
+    if box.is_pinned and self != :box(id) { sketch.boxes.get(id) == box }
+  }
+
   match self {
     :box(id) => sketch.remove_box(id)
     :service(id) => sketch.dissolve(id)

@@ -1,5 +1,7 @@
-import test_tabs { css, open_tab, role }
-import ../driving { figures, services }
+import test_tabs { BrowserTab, css, open_tab, role }
+import ../driving { figures, open_with, services, stored }
+import ../rules/samples
+import ../rules/sketch { monolith }
 
 with test_tabs
 
@@ -35,6 +37,41 @@ test "a service lists only what its own boundary cuts, and removing it keeps its
   tab.click("Remove boundary")
   expect figures(tab) == ["4,788", "1", "1", "3"] and tab.count(css(".tile")) == 20
   expect tab.is_visible(role(:tab, "Cuts"))
+}
+
+fn remove_billing(tab: BrowserTab, way: Str) {
+  tab.press_in("Billing service", "enter")
+  if way == "Remove boundary" { tab.click(way) } else { tab.press(way) }
+}
+
+test "a pin stops its boundary from being removed, by the button or the keyboard" {
+  var sketch = Sketch()
+  ids = [samples.add(edit sketch, "Pay"), samples.add(edit sketch, "ledger", kind: :table)]
+  _ = samples.circle(edit sketch, "Billing", ids)
+  sketch.pin(ids[0], true)
+  (tab, way) = (open_with(sketch), each("Remove boundary", "delete", "backspace"))
+  remove_billing(tab, way)
+  expect tab.is_visible("Unpin Pay to remove this boundary.")
+  expect stored(tab) == sketch and tab.is_disabled("Undo")
+
+  tab.press_in("Pay module", "enter")
+  tab.click("Pin it to this service")
+  remove_billing(tab, way)
+  expect stored(tab).members(monolith) == ids and services(tab).is_empty()
+}
+
+test "the notice names each pinned box in the boundary, and a pinned box can be deleted" {
+  tab = open_tab("/")
+  for name in ["Refunds module", "Cart module"] {
+    tab.press_in(name, "enter")
+    tab.press("p")
+  }
+
+  remove_billing(tab, "Remove boundary")
+  expect tab.is_visible("Unpin ledger and Refunds to remove this boundary.")
+  tab.press_in("ledger table", "enter")
+  tab.click("Delete")
+  expect tab.count(css(".tile")) == 19 and not tab.is_visible("ledger table")
 }
 
 test "a name is kept as it's typed, as one step, unless it's taken, blank or too long" {

@@ -207,8 +207,19 @@ pub fn Sketch.collapse(edit self, id: ServiceId, is_collapsed: Bool) {
   if edit @services.get(id) is some(service) { service.is_collapsed = is_collapsed }
 }
 
-// Rubs out a boundary, so that all of its boxes are back in the monolith.
+pub fn Sketch.pinned_in(self, service: ServiceId) -> List<BoxId> {
+  @members(service).filter(id => @is_pinned(id))
+}
+
+// Rubs out a boundary, so that all of its boxes are back in the monolith, unless one is pinned.
 pub fn Sketch.dissolve(edit self, id: ServiceId) {
+  spec has_pin = any _, box in old @boxes { box.home == id and box.is_pinned }
+  claim if has_pin { identical(self, old self) } else { not @services.has(id) }
+  claim every member, box in old @boxes {
+    @boxes.get(member) == if box.home == id and not has_pin { Box { ..box, home: monolith } } else { box }
+  }
+
+  if not @pinned_in(id).is_empty() { return }
   for _, edit box in @boxes {
     if box.home == id { box.home = monolith }
   }

@@ -1,10 +1,12 @@
 // Changes that can be asked for from more than one place.
+import widgets/toasts
 import ../drawing/layout
 import ../drawing/placing
 import ../editing/naming
 import ../editing/subject { Subject }
 import ../rules/moves { Move }
 import ../rules/sketch { BoxKind }
+import ../words
 import ./attention
 import ./camera
 import ./document
@@ -19,7 +21,12 @@ pub fn add_box(kind: BoxKind) {
   camera.bring_into_view([id])
 }
 
-pub fn remove(subject: Subject) { document.change((edit it) => subject.remove_from(edit it)) }
+pub fn remove(subject: Subject) {
+  document.change((edit it) => subject.remove_from(edit it))
+  if subject is :service(id) and words.boundary_notice(document.current, id) is some(notice) {
+    toasts.show(notice)
+  }
+}
 
 pub fn make_move(move: Move) {
   glide.begin()
