@@ -102,7 +102,11 @@ pub fn pin_notice(sketch: Sketch, ids: [BoxId]) -> Text {
 // Says why a boundary can't be removed, if it can't.
 pub fn boundary_notice(sketch: Sketch, id: ServiceId) -> Text? {
   pinned = sketch.pinned_in(id)
-  if pinned.is_empty() { none } else { "Unpin {box_names(sketch, pinned)} to remove this boundary." }
+  if pinned.is_empty() {
+    none
+  } else {
+    "Unpin {box_names(sketch, pinned)} to remove this boundary."
+  }
 }
 
 // Says why a gesture did less than someone may have expected.

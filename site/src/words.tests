@@ -56,7 +56,7 @@ fn expect_the_whole_truth(sketch: Sketch, move: Move) {
 test "a move is said to mend just what it mends, and warns of all that it makes worse" (seed: u16) {
   sketch = samples.scattered(seed)
   for id, _ in sketch.boxes {
-    for to, _ in sketch.services {
+    for to in sketch.services.keys() + [monolith] {
       if not sketch.is_pinned(id) { expect_the_whole_truth(sketch, Move { boxes: [id], to }) }
     }
   }

@@ -7,7 +7,7 @@ import ../drawing/scene
 import ../editing/gesture { Gesture }
 import ../rules/links
 import ../rules/moves { Move }
-import ../rules/sketch { BoxId, Sketch }
+import ../rules/sketch { BoxId, Sketch, monolith }
 import ../state/document
 import ../words
 
@@ -27,12 +27,12 @@ pub view Trail(gesture: Gesture) {
   }
 }
 
-// Where a suggested move would put its boxes, and the boundary that would then go round them.
+// Where a suggested move would put its boxes, and any boundary that would then go round them.
 pub view Ghosts(move: Move) {
   live moved = placing.carried_out(document.current, move)
   live boundary = Outline.around(scene.frames_of(@moved, @moved.members(move.to)))
 
-  if not links.is_collapsed(@moved, move.to) { <path class="trail loop" d={@boundary.path()}/> }
+  if move.to != monolith and not links.is_collapsed(@moved, move.to) { <path class="trail loop" d={@boundary.path()}/> }
   for id in move.boxes {
     if @moved.boxes.has(id) { <Ghost id={id} moved={@moved}/> }
   }

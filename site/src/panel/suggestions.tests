@@ -1,6 +1,6 @@
 import json
 import test_tabs { BrowserTab, css, open_tab, role }
-import ../driving { figures }
+import ../driving { figures, open_with }
 import ../rules/samples { add, circle, wire }
 import ../rules/sketch { Sketch }
 
@@ -97,4 +97,31 @@ test "a move that trades one circle for another says so" {
     "Puts Billing and the monolith in one circle",
     "500/min less over the network",
   ]
+}
+
+test "a table is offered to the monolith if that makes an operation whole, and otherwise isn't" {
+  var sketch = Sketch()
+  (checkout, pay) = (add(edit sketch, "Checkout"), add(edit sketch, "Pay"))
+  (ledger, orders) =
+    (add(edit sketch, "ledger", kind: :table), add(edit sketch, "orders", kind: :table))
+  _ = circle(edit sketch, "Billing", [pay, ledger, orders])
+  sketch.pin(checkout, true)
+  wire(edit sketch, checkout, :write, orders, 50)
+  wire(edit sketch, pay, :write, ledger, 20)
+  tab = open_with(sketch)
+  tab.click(role(:tab, "Moves"))
+  expect tab.count(css(".move")) == 0 and tab.has_text(role(:tabpanel), "No single move would help")
+
+  _ = sketch.add_operation("Place an order", [checkout, orders])
+  tab.store(:local, "sketch", json.encode(sketch))
+  expect tab.texts(css(".move h3")) == ["Move orders"]
+  expect tab.texts(css(".move .service-tag")) == ["Billing", "Monolith"]
+  expect tab.texts(css(".effects li"))
+    == ["Makes 1 operation whole", "50/min less over the network"]
+
+  // The monolith has no boundary to preview.
+  tab.hover(css(".move"))
+  expect tab.texts(css(".ghost-box text")) == ["orders"] and tab.count(css(".trail.loop")) == 0
+  tab.click("Apply: move orders")
+  expect figures(tab) == ["0", "0", "0", "0"]
 }

@@ -68,19 +68,20 @@ fn may_leave(sketch: Sketch, group: [BoxId]) -> Bool {
     and (home == monolith or not (staying.is_empty() or takes_last_module))
 }
 
-// Tries every box in every service.
+// Tries every box in every service, and in the monolith.
 pub fn helpful_moves(sketch: Sketch) -> List<Outcome> {
   now = figures(sketch, homes_in(sketch))
   var found = List<Outcome>()
   for id, _ in sketch.boxes {
     boxes = group_of(sketch, id)
     if boxes[0] != id or not may_leave(sketch, boxes) { continue }
-    for to, _ in sketch.services {
+    for to in [monolith] + sketch.services.keys() {
       var homes = homes_in(sketch)
       for moved in boxes { homes[moved] = to }
       next = figures(sketch, homes)
       raises_none = next.0 <= now.0 and next.1 <= now.1 and next.2 <= now.2
       lowers_one = next.0 < now.0 or next.1 < now.1 or next.2 < now.2 or next.3 < now.3
+      if to == monolith and next.0 >= now.0 { continue }
       if raises_none and lowers_one { found.push(Outcome { boxes, to, figures: next }) }
     }
   }

@@ -104,31 +104,44 @@ spec fn can_leave(sketch: Sketch, boxes: [BoxId], from: ServiceId) -> Bool {
     and (from == monolith or (stays and (module_stays or not module_goes)))
 }
 
-// A group goes to another service. The job is to take the monolith apart, so none goes back to it.
+// The monolith is always there, even if it's empty.
+pub spec fn is_service(sketch: Sketch, id: ServiceId) -> Bool {
+  id == monolith or sketch.services.has(id)
+}
+
+// A group goes to another service.
 pub spec fn is_single_move(sketch: Sketch, move: Move) -> Bool {
   is_group(sketch, move.boxes)
     and can_leave(sketch, move.boxes, sketch.home(move.boxes[0]))
-    and sketch.services.has(move.to)
+    and is_service(sketch, move.to)
     and move.to != sketch.home(move.boxes[0])
 }
 
-// The move helps, and leaves just the figures that it says.
+// The move helps. The job is to take the monolith apart, so one that goes back to it also has to
+// lower the number of split operations.
+pub spec fn is_worth_making(before: Sketch, to: ServiceId, now: Sketch) -> Bool {
+  score.helps(before, now)
+    and (to != monolith or score.split_count(now) < score.split_count(before))
+}
+
+// The move is worth making, and leaves just the figures that it says.
 pub spec fn keeps_its_word(sketch: Sketch, suggestion: Suggestion) -> Bool {
   every next: Sketch {
     if is_outcome(sketch, suggestion.move.boxes, suggestion.move.to, next) {
-      score.is_score_of(suggestion.score, next) and score.helps(sketch, next)
+      score.is_score_of(suggestion.score, next)
+        and is_worth_making(sketch, suggestion.move.to, next)
     }
   }
 }
 
-// If any single move of this box would help, then one that's at least as good is suggested for it.
+// If any single move of this box is worth making, one that's at least as good is suggested for it.
 pub spec fn misses_nothing(sketch: Sketch, id: BoxId, suggestions: [Suggestion]) -> Bool {
   every move: Move {
     every next: Sketch {
       if is_single_move(sketch, move)
           and move.boxes.has(id)
           and is_outcome(sketch, move.boxes, move.to, next)
-          and score.helps(sketch, next) {
+          and is_worth_making(sketch, move.to, next) {
         any it in suggestions { it.move.boxes.has(id) and score.is_as_good(it.score, next) }
       }
     }
@@ -188,7 +201,7 @@ spec fn is_sound(sketch: Sketch, it: Suggestion) -> Bool {
 
 spec fn is_best(sketch: Sketch, group: [BoxId], to: ServiceId, best: Suggestion?) -> Bool {
   every next: Sketch {
-    if is_outcome(sketch, group, to, next) and score.helps(sketch, next) {
+    if is_outcome(sketch, group, to, next) and is_worth_making(sketch, to, next) {
       best is some(it) and score.is_as_good(it.score, next)
     }
   }
@@ -198,8 +211,10 @@ fn best_move(sketch: Sketch, group: List<BoxId>, now: Score) -> Suggestion? {
   proved require is_group(sketch, group), score.is_score_of(now, sketch)
   claim if result is some(best) { best.move.boxes == group and is_sound(sketch, best) }
   claim if can_leave(sketch, group, sketch.home(group[0])) {
-    every to, _ in sketch.services {
-      to == sketch.home(group[0]) or is_best(sketch, group, to, result)
+    every to: ServiceId {
+      not is_service(sketch, to)
+        or to == sketch.home(group[0])
+        or is_best(sketch, group, to, result)
     }
   }
 
@@ -207,7 +222,9 @@ fn best_move(sketch: Sketch, group: List<BoxId>, now: Score) -> Suggestion? {
   if not may_leave(sketch, group, from) { return none }
   prospects = Prospects.of(sketch, group, now)
   var best: Suggestion? = none
-  services = sketch.services.keys()
+
+  // The monolith is last, so that a service wins a tie with it.
+  services = sketch.services.keys() + [monolith]
   for done, to in services {
     invariant if best is some(it) { it.move.boxes == group and is_sound(sketch, it) }
     invariant every earlier in services[..done] {
@@ -215,15 +232,21 @@ fn best_move(sketch: Sketch, group: List<BoxId>, now: Score) -> Suggestion? {
     }
 
     to_beat = (best?.score else now).rank()
-    if to == from or prospects.at_best(sketch, group, to).rank() >= to_beat { continue }
+    if to == from { continue }
+    floor = prospects.at_best(sketch, group, to)
+    if floor.rank() >= to_beat or not may_go_to(to, floor, now) { continue }
     move = Move { boxes: group, to }
     next = score_after(sketch, move)
-    if next.improves_on(now) and next.rank() < to_beat {
+    if next.improves_on(now) and may_go_to(to, next, now) and next.rank() < to_beat {
       best = Suggestion { move, from, score: next }
     }
   }
 
   best
+}
+
+fn may_go_to(to: ServiceId, next: Score, now: Score) -> Bool {
+  to != monolith or next.split_operations < now.split_operations
 }
 
 fn score_after(sketch: Sketch, move: Move) -> Score {

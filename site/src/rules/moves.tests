@@ -56,7 +56,7 @@ test "following the moves does what they say, does no harm, and comes to an end"
   }
 }
 
-test "nothing is sent back to the monolith, even where that would save traffic" {
+test "nothing is sent back to the monolith just to save traffic" {
   var case = misplaced_tax()
   case.sketch.dissolve(case.books)
   expect suggest(case.sketch).map(it => it.move.boxes) == [[case.ledger]]
@@ -103,6 +103,42 @@ test "a service that has only tables can give one up, but not its last" {
   expect offers(sketch) == ["carts to Shop"]
   sketch.remove_box(tables[1])
   expect offers(sketch).is_empty()
+}
+
+test "a box goes back to the monolith to mend an operation, but not for a circle or a table" {
+  var sketch = Sketch()
+  ids = ["Web", "Cart", "Tax"].map(name => add(edit sketch, name))
+  audit = add(edit sketch, "audit", kind: :table)
+  _ = circle(edit sketch, "Shop", ids[1..])
+  for id in [ids[0], audit] { sketch.pin(id, true) }
+  wire(edit sketch, ids[0], :call, ids[1], 10)
+  for id in ids[..2] { wire(edit sketch, id, :write, audit, 10) }
+  expect Score.of(sketch).rank() == (0, 2, 1, 20) and offers(sketch).is_empty()
+
+  _ = sketch.add_operation("Log", [ids[1], audit])
+  expect offers(sketch) == ["Cart to Monolith"]
+
+  // The other limits still hold: a pin, and a service's last module.
+  var pinned = copy sketch
+  pinned.pin(ids[1], true)
+  sketch.remove_box(ids[2])
+  expect offers(pinned).is_empty() and offers(sketch).is_empty()
+}
+
+test "a move to the monolith is ranked like any other, and a service wins a tie with it" {
+  var sketch = Sketch()
+  ids = ["Web", "Cart", "Tax", "Ledger"].map(name => add(edit sketch, name))
+  _ = circle(edit sketch, "Shop", ids[1..3])
+  _ = circle(edit sketch, "Books", ids[3..])
+  sketch.pin(ids[0], true)
+  for other in [ids[0], ids[3]] {
+    _ = sketch.add_operation("Post", [ids[1], other])
+    wire(edit sketch, ids[1], :call, other, 10)
+  }
+
+  expect offers(sketch) == ["Cart to Books"]
+  wire(edit sketch, ids[1], :call, ids[0], 11)
+  expect offers(sketch) == ["Cart to Monolith"]
 }
 
 fn expect_the_best_moves(sketch: Sketch) {

@@ -51,7 +51,7 @@ pub fn Prospects.of(sketch: Sketch, group: [BoxId], now: Score) -> Prospects {
 
 // No figure would be lower than this, if the boxes were moved to that service.
 pub fn Prospects.at_best(self, sketch: Sketch, group: [BoxId], to: ServiceId) -> Score {
-  proved require @are_for(sketch, group), can_go_together(sketch, group), sketch.services.has(to)
+  proved require @are_for(sketch, group), can_go_together(sketch, group), moves.is_service(sketch, to)
   claim every next: Sketch {
     if moves.is_outcome(sketch, group, to, next) { is_at_most(result, next) }
   }
@@ -198,7 +198,7 @@ fn in_circles_after(
   lasting: [Dependency],
   wires: [Wire],
 ) -> Int {
-  proved require can_go_together(sketch, group), sketch.services.has(to)
+  proved require can_go_together(sketch, group), moves.is_service(sketch, to)
   proved require are_lasting(sketch, group, lasting), every wire in wires { sketch.wires.has(wire) }
   claim every next: Sketch {
     if moves.is_outcome(sketch, group, to, next) { result <= score.circle_count(next) }

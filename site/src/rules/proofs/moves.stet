@@ -20,8 +20,8 @@ proof fn covers_group(
   require is_group(sketch, group), group.has(id)
   require if best is some(it) { it.move.boxes == group and found.has(it) }
   require if can_leave(sketch, group, sketch.home(group[0])) {
-    every to, _ in sketch.services {
-      to == sketch.home(group[0]) or is_best(sketch, group, to, best)
+    every to: ServiceId {
+      not is_service(sketch, to) or to == sketch.home(group[0]) or is_best(sketch, group, to, best)
     }
   }
 
@@ -32,7 +32,7 @@ proof fn covers_group(
       if is_single_move(sketch, move)
           and move.boxes.has(id)
           and is_outcome(sketch, move.boxes, move.to, next)
-          and score.helps(sketch, next) {
+          and is_worth_making(sketch, move.to, next) {
         best is some(it) and score.is_as_good(it.score, next)
       }
     }

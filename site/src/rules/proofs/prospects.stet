@@ -8,7 +8,7 @@ proof fn mends_none(
   partners: [ServiceId],
 ) {
   require can_go_together(sketch, group),
-    sketch.services.has(to),
+    moves.is_service(sketch, to),
     moves.is_outcome(sketch, group, to, next)
   require has_partners(sketch, group, partners)
   claim partners.has(to) or score.split_count(sketch) <= score.split_count(next)
@@ -28,7 +28,7 @@ proof fn unshares_none(
   co_writers: [ServiceId],
 ) {
   require can_go_together(sketch, group),
-    sketch.services.has(to),
+    moves.is_service(sketch, to),
     moves.is_outcome(sketch, group, to, next)
   require has_co_writers(sketch, group, co_writers)
   claim co_writers.has(to) or score.shared_count(sketch) <= score.shared_count(next)
@@ -47,7 +47,7 @@ proof fn lasts(sketch: Sketch, group: [BoxId], to: ServiceId, next: Sketch, edge
 
 proof fn adds_traffic(sketch: Sketch, group: [BoxId], to: ServiceId, next: Sketch) {
   require can_go_together(sketch, group),
-    sketch.services.has(to),
+    moves.is_service(sketch, to),
     moves.is_outcome(sketch, group, to, next)
   claim score.traffic(next)
     == score.traffic(sketch) + sketch.wires
