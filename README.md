@@ -30,7 +30,7 @@ These are proved for every sketch. Each proof stops at the value that a view is 
 | No suggested move splits an operation or shifts a pinned box. | A suggestion names no pinned box. Once it's carried out, any two boxes of an operation that shared a service still do, and every pinned box has the service and the position that it had. | That the Apply button carries out its own row's move. |
 | Every helpful move is found. | If any single move of a box would help, one that's at least as good is suggested for that box. Each suggestion is a single move, helps, and leaves just the figures that it gives. In both, a move to the monolith counts just when it also lowers the number of split operations. The best comes first. "Move" and "helps" are defined below. | That no box is offered twice, which of two equal moves is offered, and the sentences that describe a move, with their warnings. |
 | A suggested move does what it says. | Its boxes end up in the service that it names, and no other box, wire or operation changes. | That the boxes land on free spots. |
-| Services in a dependency circle are listed for extraction together. | The services on any circle of wires, however long, are in the same step, and services share a step only if each depends on the others. Every service that has a box is listed once, and none comes before one that it depends on. A step names just the services that it depends on directly, and the wires that it's the first to cut. | Which of two ready services goes first, the totals that a step prints, and the traffic listed inside a circle. |
+| Services in a dependency circle are listed for extraction together. | The services on any circle of wires, however long, are in the same step, and services share a step only if each depends on the others. Every service that has a box is listed once, and none comes before one that it depends on. Only those that depend on the monolith come after it. A step names just the services that it depends on directly, and the wires that it's the first to cut. | Which of two ready services goes first otherwise, the totals that a step prints, and the traffic listed inside a circle. |
 | The cuts are complete. | A wire is listed just when its ends are in different services. A table is listed, with its writers, just when more than one service writes it, and an operation just when its boxes are in more than one. The canvas marks just those tables and operations' boxes, unless they're collapsed. The four figures count those, the services in circles and the crossing traffic. | The number on a table's badge, the list and the marks of circles, and narrowing the lists to one service. |
 | A pin holds. | No drag, loop, move or pasted list changes a pinned box's service, and nor does removing anything else. Removing a boundary changes nothing if it holds a pinned box, and otherwise returns its boxes to the monolith. Tidy leaves it where it is, and changes nothing but positions. | That drags, loops, lists and Tidy do what they're for, and the notices. |
 

@@ -37,3 +37,8 @@ pub fn pick_from_menu(tab: BrowserTab, item: Str) {
   tab.click("Sketch")
   tab.click(item)
 }
+
+pub fn downloaded_plan(tab: BrowserTab) -> Text {
+  pick_from_menu(tab, "Download the plan as Markdown")
+  (tab.downloads().last() else panic("nothing was downloaded")).text()
+}

@@ -1,10 +1,10 @@
 // The proofs stop at the values that the views are given. These tests open many sketches, and read
 // back what the page shows of each, against the plain model.
 import test_tabs { BrowserTab, css, role, wait }
-import ./driving { figures, open_with, pick_from_menu, stored }
+import ./driving { downloaded_plan, figures, open_with, stored }
 import ./rules/model
 import ./rules/samples
-import ./rules/sketch { BoxId, ServiceId, Sketch }
+import ./rules/sketch { BoxId, ServiceId, Sketch, monolith }
 
 with test_tabs
 
@@ -105,11 +105,6 @@ fn findings(rows: [Text]) -> List<(Text, List<Text>)> {
   rows.map(row => ("{row.replace(",", "").cut(' ').0}", services_in(row))).sorted()
 }
 
-fn downloaded_plan(tab: BrowserTab) -> Text {
-  pick_from_menu(tab, "Download the plan as Markdown")
-  (tab.downloads().last() else panic("nothing was downloaded")).text()
-}
-
 // The items under a heading, without their bullets or numbers.
 fn section(plan: Str, title: Str) -> List<Text> {
   rest = plan.cut_text("## {title}\n\n").1 else panic("the plan has no {title}")
@@ -137,6 +132,7 @@ test "the Order tab and the plan list each circle together, after all that it de
     for b in services.filter(id => id != a) {
       expect (step_of[a] == step_of[b]) == (chains.has((a, b)) and chains.has((b, a)))
       expect step_of[b] <= step_of[a] or not chains.has((a, b))
+      if b == monolith { expect step_of[a] < step_of[b] or chains.has((a, b)) }
     }
   }
 }

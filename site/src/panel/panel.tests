@@ -1,4 +1,8 @@
+import json
 import test_tabs { css, open_tab }
+import ../driving { downloaded_plan, open_with }
+import ../rules/samples { add, circle, wire }
+import ../rules/sketch { Sketch }
 
 with test_tabs
 
@@ -44,4 +48,24 @@ test "a circle that runs through the monolith is one step, and says so" {
   expect tab.texts(css(".steps .tags")) == ["Catalog", "Billing Ordering", "Accounts Monolith"]
   expect tab.has_text(css(".steps > :last-child"), "It's in a circle with the monolith")
   expect tab.has_text(css(".steps > :last-child"), "Cuts 2 wires, 940/min.")
+}
+
+test "the monolith's step follows a circle, unless the circle depends on it" {
+  var sketch = Sketch()
+  (admin, cart, pay) =
+    (add(edit sketch, "Admin"), add(edit sketch, "Cart"), add(edit sketch, "Pay"))
+  _ = circle(edit sketch, "Ordering", [cart])
+  _ = circle(edit sketch, "Billing", [pay])
+  wire(edit sketch, cart, :call, pay, 10)
+  wire(edit sketch, pay, :call, cart, 5)
+  tab = open_with(sketch)
+  tab.click("Order")
+  expect tab.texts(css(".steps .tags")) == ["Ordering Billing", "Monolith"]
+  expect tab.has_text(css(".steps > :first-child"), "Cuts 2 wires, 15/min.")
+  expect downloaded_plan(tab).contains("Cuts 2 wires, 15/min.\n2. **Monolith**")
+
+  wire(edit sketch, cart, :call, admin, 1)
+  tab.store(:local, "sketch", json.encode(sketch))
+  expect tab.texts(css(".steps .tags")) == ["Monolith", "Billing Ordering"]
+  expect downloaded_plan(tab).contains("1. **Monolith**")
 }

@@ -14,7 +14,7 @@ pub view Steps() {
     </p>
   } else {
     <p class="muted">
-      "Each service leaves after those that it depends on. Where there's a choice, smaller and quieter steps go first."
+      "Each service leaves after those that it depends on. Where there's a choice, the monolith waits, and smaller and quieter steps go first."
     </p>
     <ol class="steps">
       for at, stage in @stages key at { <Step stage={stage}/> }

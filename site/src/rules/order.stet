@@ -46,7 +46,8 @@ fn needs_of(services: [ServiceId], edges: [Dependency]) -> Needs {
   needs
 }
 
-// Numbers the services' steps from 0. Where there's a choice, the earlier in `services` goes first.
+// Numbers the services' steps from 0. The monolith's is as late as it can be, and where there's
+// still a choice, the earlier in `services` goes first.
 fn number_steps(services: [ServiceId], needs: Needs) -> Map<ServiceId, Int> {
   proved require are_complete(needs, services)
   claim every service in services { result.has(service) and result[service] >= 0 }
@@ -60,6 +61,10 @@ fn number_steps(services: [ServiceId], needs: Needs) -> Map<ServiceId, Int> {
     every number in 0..result[service] {
       any other in services { result[other] == number }
     }
+  }
+
+  claim every id in services {
+    if services.has(monolith) and result[id] >= result[monolith] { needs[id].has(monolith) }
   }
 
   var numbers = Map<ServiceId, Int>(), number = 0
@@ -81,6 +86,12 @@ fn number_steps(services: [ServiceId], needs: Needs) -> Map<ServiceId, Int> {
       any id in services { numbers.get(id) == earlier }
     }
 
+    invariant every id in services {
+      if numbers.has(monolith) and not needs[id].has(monolith) {
+        numbers.has(id) and numbers[id] < numbers[monolith]
+      }
+    }
+
     waiting = services.filter(id => not numbers.has(id))
     group = first_group(waiting, needs)
     if group.is_empty() { return numbers }
@@ -100,7 +111,7 @@ fn number_steps(services: [ServiceId], needs: Needs) -> Map<ServiceId, Int> {
 }
 
 // The services that can go next. One that's waiting for the fewest others is waiting only for those
-// in its own circle.
+// in its own circle. Those that can do without the monolith all go before it.
 fn first_group(waiting: [ServiceId], needs: Needs) -> List<ServiceId> {
   proved require are_complete(needs, waiting)
   claim result.is_empty() == waiting.is_empty()
@@ -109,7 +120,12 @@ fn first_group(waiting: [ServiceId], needs: Needs) -> List<ServiceId> {
     every b in waiting { needs[a].has(b) == result.has(b) }
   }
 
-  next = waiting.min_by(id => waiting.count(it => needs[id].has(it))) else return []
+  claim every id in waiting {
+    if result.has(monolith) { needs[id].has(monolith) }
+  }
+
+  next = waiting.min_by(id => (needs[id].has(monolith), waiting.count(it => needs[id].has(it))))
+    else return []
   prove every id in waiting {
     if needs[next].has(id) { needs[id].has(next) }
   } by {
@@ -196,11 +212,23 @@ pub spec fn puts_needs_first(sketch: Sketch, steps: [Step]) -> Bool {
   }
 }
 
+// Only services that depend on the monolith, directly or through others, come after it.
+pub spec fn puts_monolith_late(sketch: Sketch, steps: [Step]) -> Bool {
+  every later in 0..steps.size {
+    every earlier in 0..later {
+      if steps[earlier].has(monolith) {
+        every id in steps[later] { reach.reaches(reach.wiring(sketch), id, monolith) }
+      }
+    }
+  }
+}
+
 pub fn extraction_order(sketch: Sketch) -> List<Step> {
   claim keeps_circles_together(sketch, result)
   claim groups_only_circles(sketch, result)
   claim lists_each_once(sketch, result)
   claim puts_needs_first(sketch, result)
+  claim puts_monolith_late(sketch, result)
 
   services = easiest_first(sketch)
   edges = reach.dependencies(sketch)
@@ -223,6 +251,14 @@ pub fn extraction_order(sketch: Sketch) -> List<Step> {
     }
   } by {
     reach.reaches_with_more(edges, reach.wiring(sketch), a, b)
+  }
+
+  prove every id in services {
+    if services.has(monolith) and numbers[id] > numbers[monolith] {
+      reach.reaches(reach.wiring(sketch), id, monolith)
+    }
+  } by {
+    reach.reaches_with_more(edges, reach.wiring(sketch), id, monolith)
   }
 
   prove every number in 0..steps.size {

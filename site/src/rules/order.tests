@@ -32,6 +32,14 @@ test "a circle can run through the monolith" {
   expect steps_for(["A", "Monolith", "B"], calls) == ["A+B+Monolith"]
 }
 
+test "the monolith waits for every step that doesn't depend on it, even if it's in a circle" {
+  names: List<Text> = ["Monolith", "A", "B", "C", "D", "E"]
+  calls: List<(Int, Int, Int)> = [(1, 0, 1), (2, 1, 1), (3, 4, 9), (4, 5, 9), (5, 3, 9)]
+  expect steps_for(names, calls) == ["C+D+E", "Monolith", "A", "B"]
+  expect steps_for(names, calls + [(0, 1, 1)]) == ["C+D+E", "A+Monolith", "B"]
+  expect steps_for(names, calls + [(5, 2, 0)]) == ["Monolith", "A", "B", "C+D+E"]
+}
+
 // A slow and plain search, which shares no code with the order.
 fn reaches(sketch: Sketch, from: ServiceId, to: ServiceId, hops: Int = 4) -> Bool {
   if from == to { return true }

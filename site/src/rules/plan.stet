@@ -39,6 +39,7 @@ pub fn stages(sketch: Sketch) -> List<Stage> {
   claim order.groups_only_circles(sketch, steps_of(result))
   claim order.lists_each_once(sketch, steps_of(result))
   claim order.puts_needs_first(sketch, steps_of(result))
+  claim order.puts_monolith_late(sketch, steps_of(result))
 
   // A crossing wire is cut at the first stage in which one of its ends leaves, and at no other.
   claim every at, stage in result {
