@@ -39,6 +39,11 @@ test "a spreadsheet's columns say where each name ends" {
     == [Line { from: "Meter reads", kind: :call, to: "Billing", rate: 5 }]
 }
 
+test "without tabs, only the last word is the rate" {
+  expect read("Cart calls Tax 1 200")
+    == [Line { from: "Cart", kind: :call, to: "Tax 1", rate: 200 }]
+}
+
 test "a line that would have to be guessed at is refused" {
   for line in [
     "Meter reads calls Billing 5",
