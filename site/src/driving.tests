@@ -10,7 +10,9 @@ pub fn open_with(sketch: Sketch) -> BrowserTab {
   tab
 }
 
-pub fn stored(tab: BrowserTab) -> Sketch { json.decode<Sketch>(tab.stored(:local, "sketch") else "") }
+pub fn stored(tab: BrowserTab) -> Sketch {
+  json.decode<Sketch>(tab.stored(:local, "sketch") else "")
+}
 
 // The traffic, and the counts of split operations, shared tables and services in a circle.
 pub fn figures(tab: BrowserTab) -> List<Text> { tab.texts(css(".scoreboard strong")) }

@@ -32,7 +32,9 @@ pub view Ghosts(move: Move) {
   live moved = placing.carried_out(document.current, move)
   live boundary = Outline.around(scene.frames_of(@moved, @moved.members(move.to)))
 
-  if move.to != monolith and not links.is_collapsed(@moved, move.to) { <path class="trail loop" d={@boundary.path()}/> }
+  if move.to != monolith and not links.is_collapsed(@moved, move.to) {
+    <path class="trail loop" d={@boundary.path()}/>
+  }
   for id in move.boxes {
     if @moved.boxes.has(id) { <Ghost id={id} moved={@moved}/> }
   }

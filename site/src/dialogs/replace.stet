@@ -11,7 +11,9 @@ pub view AskToReplace(replacement: Replacement) {
     <footer>
       <button autofocus={true} on.click={files.decline()}>"Cancel"</button>
       <button class="danger" on.click={files.agree(saves_first: false)}>"Replace it"</button>
-      <button class="primary" on.click={files.agree(saves_first: true)}>"Save to a file first"</button>
+      <button class="primary" on.click={files.agree(saves_first: true)}>
+        "Save to a file first"
+      </button>
     </footer>
   </AlertDialog>
 }

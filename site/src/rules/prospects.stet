@@ -51,7 +51,9 @@ pub fn Prospects.of(sketch: Sketch, group: [BoxId], now: Score) -> Prospects {
 
 // No figure would be lower than this, if the boxes were moved to that service.
 pub fn Prospects.at_best(self, sketch: Sketch, group: [BoxId], to: ServiceId) -> Score {
-  proved require @are_for(sketch, group), can_go_together(sketch, group), moves.is_service(sketch, to)
+  proved require @are_for(sketch, group),
+    can_go_together(sketch, group),
+    moves.is_service(sketch, to)
   claim every next: Sketch {
     if moves.is_outcome(sketch, group, to, next) { is_at_most(result, next) }
   }

@@ -216,7 +216,8 @@ pub fn Sketch.dissolve(edit self, id: ServiceId) {
   spec has_pin = any _, box in old @boxes { box.home == id and box.is_pinned }
   claim if has_pin { identical(self, old self) } else { not @services.has(id) }
   claim every member, box in old @boxes {
-    @boxes.get(member) == if box.home == id and not has_pin { Box { ..box, home: monolith } } else { box }
+    @boxes.get(member)
+      == if box.home == id and not has_pin { Box { ..box, home: monolith } } else { box }
   }
 
   if not @pinned_in(id).is_empty() { return }

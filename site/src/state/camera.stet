@@ -21,7 +21,9 @@ pub fn hold() { @chosen = @frame }
 
 // Shows everything if any of these boxes is out of view.
 pub fn bring_into_view(ids: [BoxId]) {
-  frames = ids.filter(id => document.current.boxes.has(id)).map(id => scene.frame_for(document.current, id))
+  frames = ids
+    .filter(id => document.current.boxes.has(id))
+    .map(id => scene.frame_for(document.current, id))
   if not frames.all(it => @frame.grown(-40.0).contains(it.center)) { fit() }
 }
 

@@ -14,7 +14,12 @@ var history = undo.History<Sketch>.new(max_steps: 200)
 var burst: Text? = none
 
 // Undo would erase another tab's work, so a change from there ends the history.
-live slot = storage.slot(key, example.shop(), from_text: damage.read_kept, on.outside_change: forget_history())
+live slot = storage.slot(
+  key,
+  example.shop(),
+  from_text: damage.read_kept,
+  on.outside_change: forget_history(),
+)
 
 pub live current = @slot.value
 pub live is_unreadable = @slot.is_unreadable
