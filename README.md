@@ -26,7 +26,8 @@ These are proved for every sketch. Each proof stops at the value that a view is 
 
 | Rule | Proved | Only tested |
 |-|-|-|
-| A collapsed service's wires total exactly the crossing wires of its members. | Each collapsed service has a card, whose totals in and out are those wires'. Its arrows add up to the same. Every arrow has wires behind it, shows their total, and is marked as cut just when they cross. Only a wire inside a collapsed service has no arrow. | Where cards and arrows are drawn, and which arrows are dashed. |
+| A collapsed service's wires total exactly the crossing wires of its members. | Each collapsed service has a card, whose totals in and out are those wires'. Its arrows add up to the same. Every arrow has wires behind it, shows their total, and is marked as cut just when they cross. Only a wire inside a collapsed service has no arrow. | Where arrows are drawn, and which are dashed. |
+| A card at rest overlaps nothing. | Except during a drag, no card's rectangle overlaps another card's, or that of a box that's shown. | The test of whether two rectangles overlap, which the claim shares with the code. That marks and badges are clear too, that a card keeps its usual place or finds one near it, and that arrows, the pointer, Tab and the view go by it. |
 | No suggested move splits an operation or shifts a pinned box. | A suggestion names no pinned box. Once it's carried out, any two boxes of an operation that shared a service still do, and every pinned box has the service and the position that it had. | That the Apply button carries out its own row's move. |
 | Every helpful move is found. | If any single move of a box would help, one that's at least as good is suggested for that box. Each suggestion is a single move, helps, and leaves just the figures that it gives. In both, a move to the monolith counts just when it also lowers the number of split operations. The best comes first. "Move" and "helps" are defined below. | That no box is offered twice, which of two equal moves is offered, and the sentences that describe a move, with their warnings. |
 | A suggested move does what it says. | Its boxes end up in the service that it names, and no other box, wire or operation changes. | That the boxes land on free spots. |
@@ -36,7 +37,7 @@ These are proved for every sketch. Each proof stops at the value that a view is 
 
 It's also proved that no edit leaves a wire or an operation on a box that isn't there, or a box in a service that isn't there. A file or a saved sketch is checked for the same at run time, as it's read, and refused if it fails.
 
-Everything else is only tested. rules/model.tests works out the figures and tries every move in a slow, plain way, and the rules are compared with it on generated sketches. read_back.tests opens 16 of those in the page, compares the cards, arrows, marks, lists and Markdown with the model, and applies every move that's offered. Other page tests read back the example against answers worked out by hand, and try mistakes, interrupted drags, two tabs, full storage, a phone and random steps. The largest sketch that's tested has 144 boxes, 400 wires and 12 services.
+Everything else is only tested, including that the page asks before it replaces a sketch, and that it refuses a missing key or too large a `next_id`. rules/model.tests works out the figures and tries every move in a slow, plain way, and the rules are compared with it on generated sketches. read_back.tests opens 16 of those in the page, compares the cards, arrows, marks, lists and Markdown with the model, and applies every move that's offered. Other page tests read back the example against answers worked out by hand, and try mistakes, interrupted drags, two tabs, full storage, a phone and random steps. The largest sketch that's tested has 144 boxes, 400 wires and 12 services.
 
 ## What the brief left open
 
@@ -61,9 +62,9 @@ Everything else is only tested. rules/model.tests works out the figures and trie
 | In site/src/ | |
 |-|-|
 | rules/ | The sketch, what it cuts, the moves and the order, with their claims. The lemmas are in rules/proofs/ |
-| drawing/, editing/ | Shapes, layout, and what each gesture does, as plain functions |
+| drawing/, editing/ | Shapes, layout, the places of cards, and what each gesture does, as plain functions |
 | state/ | The saved sketch and its history, the selection, the pointer and the shortcuts |
 | canvas/, panel/, inspector/, dialogs/ | The views |
-| exchange/ | Files, pasted wires and the Markdown plan |
+| exchange/ | Files and their checks, the question before replacing, pasted wires and the Markdown plan |
 
 It uses Stet's look, icons, panes, gestures, undo, data_table, code_view, uploads, dialog, toasts, tabs, menus, tooltips, shortcuts and combobox. It leaves extra/zoomable, which is for a picture that has edges, and uses extra/gestures, as that guide advises for a canvas that has none. The panel's findings are lists of buttons and not data tables, since each row is a sentence that picks out its boxes. The full list of wires is a data table.

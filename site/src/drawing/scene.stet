@@ -93,6 +93,18 @@ pub fn Scene.of(sketch: Sketch, held: Places? = none) -> Scene {
 
   claim every card in result.cards { has_true_totals(sketch, card) }
 
+  // At rest, a card overlaps no other card and no box that's shown.
+  claim if held is none {
+    every card in result.cards {
+      (every other in result.cards {
+        other.id == card.id or card_places.are_apart(other.frame, card.frame)
+      })
+        and every tile in result.tiles {
+          card_places.are_apart(box_frame(Point.of(tile.box.spot)), card.frame)
+        }
+    }
+  }
+
   // Its arrows add up to the same, and every arrow totals the wires that it stands for.
   claim links.total_the_boundaries(sketch, as_links(result.arrows))
   claim links.match_the_wires(sketch, as_links(result.arrows))
@@ -113,6 +125,10 @@ pub fn Scene.of(sketch: Sketch, held: Places? = none) -> Scene {
   var regions = List<Region>(), cards = List<Card>()
   for id, service in sketch.services {
     invariant every card in cards { has_true_totals(sketch, card) }
+    invariant every card in cards {
+      places.has(card.id) and identical(card.frame, card_frame(places[card.id]))
+    }
+
     invariant every member, box in sketch.boxes {
       if links.is_hidden(sketch, member) and not _rest.has(box.home) {
         any card in cards { card.id == box.home }
@@ -134,7 +150,22 @@ pub fn Scene.of(sketch: Sketch, held: Places? = none) -> Scene {
     }
   }
 
-  Scene { arrows: arrows(sketch, places, all_links), tiles: tiles(sketch, regions), regions, cards }
+  shown = tiles(sketch, regions)
+  prove every tile in shown {
+    sketch.boxes.keys().has(tile.id) and identical(sketch.boxes[tile.id].spot, tile.box.spot)
+  }
+
+  prove every card in cards {
+    every tile in shown {
+      held is not none
+        or card_places.are_apart(
+          box_frame(Point.of(sketch.boxes[tile.id].spot)),
+          card_frame(places[card.id]),
+        )
+    }
+  }
+
+  Scene { arrows: arrows(sketch, places, all_links), tiles: shown, regions, cards }
 }
 
 fn tiles(sketch: Sketch, regions: [Region]) -> List<Tile> {
