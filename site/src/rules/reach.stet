@@ -142,6 +142,8 @@ fn circle_through(start: ServiceId, forward: Network, backward: Network) -> Set<
   // A chain leads back to the start just when the opposite chain leads out from it.
   prove every id in ahead { behind.has(id) == reaches(forward.edges, id, start) } by {
     reaches_back(forward.edges, backward.edges, ahead.keys(), id, start)
+
+    // The same lemma gives the other direction.
     reaches_back(backward.edges, forward.edges, behind.keys(), start, id)
   }
 
