@@ -46,7 +46,7 @@ fn offer(replacement: Replacement) {
 pub fn agree(saves_first: Bool) {
   Question { about, replacement } = @question.take() else return
   if document.newest() != about {
-    toasts.show("Another tab had changed the sketch, so look at it again first.", kind: :warning)
+    toasts.show("Another tab had changed the sketch since you were asked.", kind: :warning)
     return offer(replacement)
   }
 
