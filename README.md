@@ -27,13 +27,13 @@ These are proved for every sketch. Each proof stops at the value that a view is 
 | Rule | Proved | Only tested |
 |-|-|-|
 | A collapsed service's wires total exactly the crossing wires of its members. | Each collapsed service has a card, whose totals in and out are those wires'. Its arrows add up to the same. Every arrow has wires behind it, shows their total, and is marked as cut just when they cross. Only a wire inside a collapsed service has no arrow. | Where arrows are drawn, and which are dashed. |
-| A card at rest overlaps nothing. | Except during a drag, no card's rectangle overlaps another card's, or that of a box that's shown. | The test of whether two rectangles overlap, which the claim shares with the code. That marks and badges are clear too, that a card keeps its usual place or finds one near it, and that arrows, the pointer, Tab and the view go by it. |
+| A card at rest overlaps no other card and no box. | Except during a drag, no card's rectangle overlaps another card's, or that of a box that's shown. | The test of whether two rectangles overlap, which the claim shares with the code. That the canvas holds cards in place only during a drag, that marks and badges are clear too, that a card keeps its usual place or finds one near it, and that arrows, the pointer, Tab and the view go by it. |
 | No suggested move splits an operation or shifts a pinned box. | A suggestion names no pinned box. Once it's carried out, any two boxes of an operation that shared a service still do, and every pinned box has the service and the position that it had. | That the Apply button carries out its own row's move. |
 | Every helpful move is found. | If any single move of a box would help, one that's at least as good is suggested for that box. Each suggestion is a single move, helps, and leaves just the figures that it gives. In both, a move to the monolith counts just when it also lowers the number of split operations. The best comes first. "Move" and "helps" are defined below. | That no box is offered twice, which of two equal moves is offered, and the sentences that describe a move, with their warnings. |
 | A suggested move does what it says. | Its boxes end up in the service that it names, and no other box, wire or operation changes. | That the boxes land on free spots. |
 | Services in a dependency circle are listed for extraction together. | The services on any circle of wires, however long, are in the same step, and services share a step only if each depends on the others. Every service that has a box is listed once, and none comes before one that it depends on. Only those that depend on the monolith come after it. A step names just the services that it depends on directly, and the wires that it's the first to cut. | Which of two ready services goes first otherwise, the totals that a step prints, and the traffic listed inside a circle. |
 | The cuts are complete. | A wire is listed just when its ends are in different services. A table is listed, with its writers, just when more than one service writes it, and an operation just when its boxes are in more than one. The canvas marks just those tables and operations' boxes, unless they're collapsed. The four figures count those, the services in circles and the crossing traffic. | The number on a table's badge, the list and the marks of circles, and narrowing the lists to one service. |
-| A pin holds. | No drag, loop, move or pasted list changes a pinned box's service, and nor does removing anything else. Removing a boundary changes nothing if it holds a pinned box, and otherwise returns its boxes to the monolith. Tidy leaves it where it is, and changes nothing but positions. | That drags, loops, lists and Tidy do what they're for, and the notices. |
+| A pin holds. | No drag, loop, move or pasted list changes a pinned box's service, and nor does removing anything else. Tidy leaves it where it is, and changes nothing but positions. Removing a boundary changes nothing if it holds a pinned box, and otherwise returns its boxes to the monolith. | That drags, loops, lists and Tidy do what they're for, and the notices. |
 
 It's also proved that no edit leaves a wire or an operation on a box that isn't there, or a box in a service that isn't there. A file or a saved sketch is checked for the same at run time, as it's read, and refused if it fails.
 
@@ -61,7 +61,7 @@ Everything else is only tested, including that the page asks before it replaces 
 
 | In site/src/ | |
 |-|-|
-| rules/ | The sketch, what it cuts, the moves and the order, with their claims. The lemmas are in rules/proofs/ |
+| rules/ | The sketch, what it cuts, the moves and the order, with their claims. The lemmas are in rules/proofs/, and those about cards in drawing/proofs/ |
 | drawing/, editing/ | Shapes, layout, the places of cards, and what each gesture does, as plain functions |
 | state/ | The saved sketch and its history, the selection, the pointer and the shortcuts |
 | canvas/, panel/, inspector/, dialogs/ | The views |
