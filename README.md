@@ -20,6 +20,17 @@ It opens on an example shop that has one of each problem. The **Sketch** menu st
 
 Click anything to edit it, and press `?` for the shortcuts. Tab goes through the boxes, and pans to each. The last 200 changes can be undone, until the page is reloaded or another tab changes the sketch. The sketch is kept in the browser, and can be saved to a file. If what's kept can't be read, the page shows the example, and until your next change a notice lets you download that text. Tabs share the sketch, and one that has fallen behind doesn't save over newer work.
 
+## Events and copies
+
+Each wire has a plan, which you choose beside its rate. It's **direct** unless you say otherwise, or **decoupled**, which is an *event* for a call or a write and a *copy* for a read, or **kept direct**, which is never suggested. A plan outlasts a pasted rate, any change of boundaries, and turning a read into a write or back.
+
+- **A decoupled wire is no dependency,** in circles, the order, or moves and their warnings. Its rate still counts in the traffic, the cuts and the cards. A write that's an event counts as a write by the table's own service.
+- **A wire with both ends in one operation can't be decoupled.** Tying both ends of one that is makes it direct, with a notice, in the same step for Undo. A file or a saved sketch that breaks this is refused.
+- **Each circle's step suggests wires to decouple.** None is *fixed*, which means kept direct or with both ends in one operation. With those decoupled, its services share a step only where fixed wires alone put them in a circle, and the step names the fixed wires between such services. A wire between them that isn't fixed is left alone, since decoupling it would free nothing.
+- **Up to 10 services,** counting the monolith, the suggestion has the fewest wires, and then the least traffic. Other ties go by the order in which the services were made. For a larger circle, it has no wire that it could do without, and says that it may not be the smallest.
+- **Each step lists the decoupled wires that it's the first to cut,** as work to do before it. The Markdown has the same lists, and each circle's suggestion, marked as not applied.
+- **No label covers a card.** A boundary's name steps aside from one. A rate also looks along its arrow, and then round about, for a spot that's clear of boxes and other labels. If there's none nearby, it may cover those.
+
 ## The rules that it keeps
 
 These are proved for every sketch. Each proof stops at the value that a view is given: the canvas's `Scene.of`, the order's `plan.stages`, the Moves tab's `moves.suggest`, the sketch that Apply gets from `placing.carried_out`, the scoreboard's `Score.of`, and the lists in rules/cuts.stet. That the views and the Markdown call these with the current sketch, and print what they get, is only tested. A proof says nothing about a call that panics or never ends.
@@ -42,7 +53,7 @@ Everything else is only tested, including that the page asks before it replaces 
 ## What the brief left open
 
 - **The monolith counts as a service.** It holds every box that hasn't been circled. So wires to it cross the network, and a circle can run through it. It has a step in the order, but stays behind. That step comes as late as it can: only steps that depend on it, directly or through others, follow it.
-- **Reads are wires too.** A service depends on another if it calls its modules, or reads or writes its tables. A rate is a whole number a minute, up to a billion, and a wire at 0 is still a dependency.
+- **Reads are wires too.** A service depends on another if it calls its modules, or reads or writes its tables, by a wire that isn't decoupled. A rate is a whole number a minute, up to a billion, and a wire at 0 is still a dependency.
 - **A table has several writers** if more than one service writes it. Two modules of one service count as one writer.
 - **A move takes one box,** along with any boxes in its service that an operation ties to it, since otherwise a tied box could never move.
 - **A move helps** if it raises none of the three counts of problems, and lowers one of them or else the traffic. Split operations rank first, then services in circles, shared tables and traffic. A box that could help in several services is offered the best of them.
