@@ -289,3 +289,18 @@ test "a sketch that the browser has kept with no ids left is treated as one that
   tab.click("Add a table")
   expect tab.count(css(".tile")) == 21
 }
+
+test "a file from before there were plans opens with every wire direct, and the same figures" {
+  older = file_of(example.shop()).replace(`,"plan":"direct"`, "")
+  expect older.contains(`{"route":{"from":19,"to":20,"kind":"call"},"rate":45}`)
+  tab = open_with(Sketch())
+  open_text(tab, older)
+  expect stored(tab).wires.count(wire => wire.plan == :direct) == 24
+  expect figures(tab) == ["7,188", "1", "1", "2"]
+}
+
+test "a file is refused if an operation has both ends of an event" {
+  // Only "Inventory writes stock" has this rate.
+  text = file_of(example.shop()).replace(`260,"plan":"direct"`, `260,"plan":"decoupled"`)
+  expect_refusal(open_with(sketch_of(:mine)), text, naming: "both ends in one operation")
+}

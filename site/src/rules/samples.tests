@@ -1,6 +1,6 @@
 // Small sketches for the rules' tests, written by hand or generated.
 import random
-import ./sketch { BoxId, BoxKind, Name, Rate, Route, Sketch, Spot, WireKind }
+import ./sketch { BoxId, BoxKind, Name, Rate, Route, Sketch, Spot, WireKind, WirePlan }
 
 pub fn add(edit sketch: Sketch, name: Name, kind: BoxKind = :module) -> BoxId {
   sketch.add_box(name, kind, Spot { x: 200 * sketch.boxes.size, y: 0 })
@@ -8,6 +8,15 @@ pub fn add(edit sketch: Sketch, name: Name, kind: BoxKind = :module) -> BoxId {
 
 pub fn wire(edit sketch: Sketch, from: BoxId, kind: WireKind, to: BoxId, rate: Rate) {
   sketch.set_wire(Route { from, to, kind }, rate)
+}
+
+// Gives a plan to the wire that's written so, as in "Cart calls Tax".
+pub fn plan_wire(edit sketch: Sketch, title: Str, plan: WirePlan) {
+  route = sketch.wires.map(it => it.route).first_where(it => {
+    "{sketch.box_name(it.from)} {it.kind.verb} {sketch.box_name(it.to)}" == title
+  })
+
+  sketch.set_plan([route else panic("there's no such wire")], plan)
 }
 
 pub fn circle(edit sketch: Sketch, name: Name, members: [BoxId]) -> Int {

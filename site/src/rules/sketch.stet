@@ -38,8 +38,11 @@ pub table WireKind | verb: Str | target: BoxKind {
   write            | "writes"  | :table
 }
 
+// A decoupled wire is to become an event or a copy. One that's kept direct is never suggested.
+pub type WirePlan = direct | decoupled | keep_direct
+
 pub data Route { from: BoxId, to: BoxId, kind: WireKind }
-pub data Wire { route: Route, rate: Rate }
+pub data Wire { route: Route, rate: Rate, plan: WirePlan = :direct }
 pub data Operation { name: Name, members: Set<BoxId> }
 pub data Service { name: Name, hue: Int, is_collapsed: Bool = false }
 
@@ -64,6 +67,17 @@ pub type Sketch {
     every earlier in 0..later { @wires[earlier].route != @wires[later].route }
   },
     "has the same wire twice"
+
+  // A transaction can't wait for an event or a copy.
+  // allow(slow-guard): A sketch has far fewer operations than wires.
+  claim every wire in @wires {
+    if wire.plan == :decoupled {
+      every _, operation in @operations {
+        not (operation.members.has(wire.route.from) and operation.members.has(wire.route.to))
+      }
+    }
+  },
+    "has an event or a copy with both ends in one operation"
 
   // A new id has never been used, and is never the monolith's.
   claim @next_id > monolith
@@ -111,6 +125,19 @@ pub fn Sketch.members(self, service: ServiceId) -> List<BoxId> {
   @boxes.keys().filter(id => @home(id) == service)
 }
 
+pub fn Operation.ties(self, route: Route) -> Bool {
+  @members.has(route.from) and @members.has(route.to)
+}
+
+// Whether one operation has both ends of a wire.
+pub fn Sketch.is_tied(self, route: Route) -> Bool {
+  claim result == any _, operation in @operations {
+    operation.members.has(route.from) and operation.members.has(route.to)
+  }
+
+  @operations.any((_, operation) => operation.ties(route))
+}
+
 pub fn Sketch.box_name(self, id: BoxId) -> Text { @boxes.get(id)?.name else "A removed box" }
 
 pub fn Sketch.service_name(self, id: ServiceId) -> Text { @services.get(id)?.name else "Monolith" }
@@ -151,9 +178,26 @@ pub fn Sketch.set_wire(edit self, route: Route, rate: Rate) {
   }
 }
 
+// A wire that's tied can't be decoupled, and keeps the plan that it has.
+pub fn Sketch.set_plan(edit self, routes: [Route], plan: WirePlan) {
+  claim identical(self, Sketch { ..old self, wires: @wires })
+  claim @wires.size == (old @wires).size
+  claim every at, wire in old @wires {
+    spec is_refused = plan == :decoupled and @is_tied(wire.route)
+    @wires[at]
+      == if routes.has(wire.route) and not is_refused { Wire { ..wire, plan } } else { wire }
+  }
+
+  allowed = routes.filter(route => plan != :decoupled or not @is_tied(route))
+  for edit wire in @wires {
+    if allowed.has(wire.route) { wire.plan = plan }
+  }
+}
+
 pub fn Sketch.remove_wire(edit self, route: Route) { @wires.retain(wire => wire.route != route) }
 
 pub fn Sketch.add_operation(edit self, name: Name, members: [BoxId]) -> OperationId {
+  @make_direct_within(members)
   @operations[@next_id] = Operation { name, members: Set.of(members.filter(id => @boxes.has(id))) }
   @next_id += 1
   @next_id - 1
@@ -164,8 +208,18 @@ pub fn Sketch.rename_operation(edit self, id: OperationId, name: Name) {
 }
 
 pub fn Sketch.set_operation_members(edit self, id: OperationId, members: [BoxId]) {
-  known = Set.of(members.filter(member => @boxes.has(member)))
-  if edit @operations.get(id) is some(operation) { operation.members = known }
+  if not @operations.has(id) { return }
+  @make_direct_within(members)
+  @operations[id].members = Set.of(members.filter(member => @boxes.has(member)))
+}
+
+// Takes back the events and copies between boxes that are about to be tied.
+fn Sketch.make_direct_within(edit self, ids: [BoxId]) {
+  for edit wire in @wires {
+    if wire.plan == :decoupled and ids.has(wire.route.from) and ids.has(wire.route.to) {
+      wire.plan = :direct
+    }
+  }
 }
 
 pub fn Sketch.remove_operation(edit self, id: OperationId) {
