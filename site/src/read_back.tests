@@ -8,7 +8,12 @@ import ./rules/sketch { BoxId, ServiceId, Sketch, monolith }
 
 with test_tabs
 
-const sketch_count = 16
+const sketch_count = 24
+
+// The last eight have events, copies and wires that are kept direct.
+fn sample(number: Int) -> Sketch {
+  if number < 16 { samples.scattered(number) } else { samples.planned(number) }
+}
 
 fn name_of(sketch: Sketch, id: ServiceId) -> Text { sketch.services.get(id)?.name else "Monolith" }
 
@@ -51,12 +56,12 @@ fn expect_true_totals(tab: BrowserTab, sketch: Sketch) {
 }
 
 test "each card and each cut arrow shows the total of the wires that it stands for" {
-  sketch = samples.scattered(each(0..sketch_count))
+  sketch = sample(each(0..sketch_count))
   expect_true_totals(open_with(sketch), sketch)
 }
 
 test "the canvas marks just the services in circles, the shared tables and the split operations" {
-  sketch = samples.scattered(each(0..sketch_count))
+  sketch = sample(each(0..sketch_count))
   (tab, homes) = (open_with(sketch), model.homes_in(sketch))
   chains = model.chains(sketch, homes)
   circled = sketch.services.filter((a, _) => {
@@ -79,7 +84,7 @@ test "the canvas marks just the services in circles, the shared tables and the s
 }
 
 test "the Cuts tab lists just the shared tables and the split operations" {
-  sketch = samples.scattered(each(0..sketch_count))
+  sketch = sample(each(0..sketch_count))
   (tab, homes) = (open_with(sketch), model.homes_in(sketch))
   shared = sketch.boxes.filter_map((id, box) => {
     writers = model.writers(sketch, homes, id).map(it => name_of(sketch, it)).sorted()
@@ -112,7 +117,7 @@ fn section(plan: Str, title: Str) -> List<Text> {
 }
 
 test "the Order tab and the plan list each circle together, after all that it depends on" {
-  sketch = samples.scattered(each(0..sketch_count))
+  sketch = sample(each(0..sketch_count))
   (tab, homes) = (open_with(sketch), model.homes_in(sketch))
   circles = tab.texts(css("#circles li")).map(row => services_in(row))
   tab.click(role(:tab, "Order"))
@@ -138,13 +143,13 @@ test "the Order tab and the plan list each circle together, after all that it de
 }
 
 test "a circle's step lists the traffic between its services, with the lightest first" {
-  sketch = samples.scattered(each(0..sketch_count))
+  sketch = sample(each(0..sketch_count))
   (tab, homes) = (open_with(sketch), model.homes_in(sketch))
   chains = model.chains(sketch, homes)
   var strands = Map<Text, Int>()
   for wire in sketch.wires {
     (from, to) = (homes[wire.route.from], homes[wire.route.to])
-    if from != to and chains.has((to, from)) {
+    if wire.plan != :decoupled and from != to and chains.has((to, from)) {
       strands.get_or_insert("{name_of(sketch, from)} → {name_of(sketch, to)}", 0) += wire.rate
     }
   }
@@ -160,7 +165,7 @@ test "a circle's step lists the traffic between its services, with the lightest 
 
 test "every helpful move is offered, and Apply makes it without shifting a pin or splitting anything" {
   set_time_limit(120s)
-  sketch = samples.scattered(each(0..sketch_count))
+  sketch = sample(each(0..sketch_count))
   (tab, helpful) = (open_with(sketch), model.helpful_moves(sketch))
   tab.click(role(:tab, "Moves"))
   count = tab.count(css(".move"))

@@ -54,7 +54,7 @@ fn expect_the_whole_truth(sketch: Sketch, move: Move) {
 
 // Few suggestions make anything worse, so this tries every box in every service.
 test "a move is said to mend just what it mends, and warns of all that it makes worse" (seed: u16) {
-  sketch = samples.scattered(seed)
+  sketch = if each(false, true) { samples.planned(seed) } else { samples.scattered(seed) }
   for id, _ in sketch.boxes {
     for to in sketch.services.keys() + [monolith] {
       if not sketch.is_pinned(id) { expect_the_whole_truth(sketch, Move { boxes: [id], to }) }

@@ -25,13 +25,21 @@ pub fn boundary_wires(sketch: Sketch, service: ServiceId) -> List<Wire> {
   })
 }
 
+// The box whose service does a wire's writing. An event is written by the table's own service.
+pub fn writer(wire: Wire) -> BoxId {
+  // The claims about shared tables are written in terms of this, so it has one of its own.
+  claim result == if wire.plan == :decoupled { wire.route.to } else { wire.route.from }
+
+  if wire.is_direct() { wire.route.from } else { wire.route.to }
+}
+
 pub spec fn writes(sketch: Sketch, service: ServiceId, id: BoxId) -> Bool {
   any wire in sketch.wires {
-    wire.route.kind == :write and wire.route.to == id and sketch.home(wire.route.from) == service
+    wire.route.kind == :write and wire.route.to == id and sketch.home(writer(wire)) == service
   }
 }
 
-// Two modules that are in different services write this table.
+// Two different services write this table.
 pub spec fn is_shared(sketch: Sketch, id: BoxId) -> Bool {
   any a in sketch.wires {
     any b in sketch.wires {
@@ -39,7 +47,7 @@ pub spec fn is_shared(sketch: Sketch, id: BoxId) -> Bool {
         and a.route.to == id
         and b.route.kind == :write
         and b.route.to == id
-        and sketch.home(a.route.from) != sketch.home(b.route.from)
+        and sketch.home(writer(a)) != sketch.home(writer(b))
     }
   }
 }
@@ -56,7 +64,7 @@ pub fn shared_tables(sketch: Sketch) -> Map<BoxId, Set<ServiceId>> {
   for done, wire in sketch.wires {
     invariant every it in sketch.wires[..done] {
       if it.route.kind == :write {
-        writers.has(it.route.to) and writers[it.route.to].has(sketch.home(it.route.from))
+        writers.has(it.route.to) and writers[it.route.to].has(sketch.home(writer(it)))
       }
     }
 
@@ -65,7 +73,7 @@ pub fn shared_tables(sketch: Sketch) -> Map<BoxId, Set<ServiceId>> {
     }
 
     if wire.route.kind == :write {
-      writers.get_or_insert(wire.route.to, Set()).add(sketch.home(wire.route.from))
+      writers.get_or_insert(wire.route.to, Set()).add(sketch.home(writer(wire)))
     }
   }
 

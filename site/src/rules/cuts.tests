@@ -23,7 +23,8 @@ test "a table is shared just when two of its writers are apart" (recipe: Recipe)
   sketch = recipe.build()
   for id, _ in sketch.boxes {
     writes = sketch.wires.filter(it => it.route.to == id and it.route.kind == :write)
-    homes = writes.map(it => sketch.boxes[it.route.from].home)
+    homes =
+      writes.map(it => sketch.boxes[if it.plan == :decoupled { id } else { it.route.from }].home)
     expect shared_tables(sketch).has(id) == (homes.min() != homes.max())
   }
 }

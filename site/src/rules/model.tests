@@ -13,9 +13,10 @@ pub fn homes_in(sketch: Sketch) -> Homes {
   Map.of_pairs(sketch.boxes.map((id, box) => (id, box.home)))
 }
 
-// Every pair of services such that a chain of wires leads from the first to the second.
+// Every pair of services such that a chain of direct wires leads from the first to the second.
 pub fn chains(sketch: Sketch, homes: Homes) -> Set<(ServiceId, ServiceId)> {
-  var pairs = Set.of(sketch.wires.map(wire => (homes[wire.route.from], homes[wire.route.to])))
+  direct = sketch.wires.filter(wire => wire.plan != :decoupled)
+  var pairs = Set.of(direct.map(wire => (homes[wire.route.from], homes[wire.route.to])))
   services = Set.of(homes.values())
   for through in services {
     for from in services {
@@ -30,7 +31,11 @@ pub fn chains(sketch: Sketch, homes: Homes) -> Set<(ServiceId, ServiceId)> {
 
 pub fn writers(sketch: Sketch, homes: Homes, id: BoxId) -> Set<ServiceId> {
   writes = sketch.wires.filter(wire => wire.route.to == id and wire.route.kind == :write)
-  Set.of(writes.map(wire => homes[wire.route.from]))
+  Set.of(writes.map(wire => if wire.plan == :decoupled {
+    homes[id]
+  } else {
+    homes[wire.route.from]
+  }))
 }
 
 pub fn figures(sketch: Sketch, homes: Homes) -> Figures {

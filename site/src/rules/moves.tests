@@ -1,6 +1,6 @@
 import ./cuts
 import ./model
-import ./samples { Recipe, add, circle, wire }
+import ./samples { Recipe, add, circle, plan_wire, wire }
 
 // Tax is in Shop, but it only ever talks to Ledger, which is in Books.
 data Case { sketch: Sketch, cart: BoxId, tax: BoxId, rates: BoxId, ledger: BoxId, books: ServiceId }
@@ -79,6 +79,19 @@ test "a table's writers are brought together, though no wire joins their service
   wire(edit sketch, ids[2], :write, audit, 10)
   expect offers(sketch) == ["Checkout to Billing", "Refunds to Ordering"]
   expect suggest(sketch).all(it => it.score.shared_tables == 0 and it.score.traffic == 20)
+}
+
+test "a table that events write is offered to its one direct writer, even at a cost in traffic" {
+  var sketch = Sketch()
+  ids = ["Cart", "Pay"].map(name => add(edit sketch, name))
+  orders = add(edit sketch, "orders", kind: :table)
+  _ = circle(edit sketch, "Ordering", [ids[0], orders])
+  _ = circle(edit sketch, "Billing", ids[1..])
+  wire(edit sketch, ids[0], :write, orders, 90)
+  wire(edit sketch, ids[1], :write, orders, 10)
+  expect offers(sketch).is_empty()
+  plan_wire(edit sketch, "Cart writes orders", :decoupled)
+  expect offers(sketch) == ["orders to Billing"]
 }
 
 test "a circle is broken by sending a box to a service that it has nothing to do with" {
@@ -165,4 +178,5 @@ test "each box that has a helpful move is offered its best, and the best comes f
 ) {
   expect_the_best_moves(recipe.build(wires: wires))
   expect_the_best_moves(samples.scattered(seed))
+  expect_the_best_moves(samples.planned(seed))
 }

@@ -135,7 +135,7 @@ fn first_group(waiting: [ServiceId], needs: Needs) -> List<ServiceId> {
   waiting.filter(id => needs[next].has(id))
 }
 
-// Each of these services has a wire to the next, and the last has one to the first.
+// Each of these services has a direct wire to the next, and the last has one to the first.
 pub spec fn is_circle(sketch: Sketch, circle: [ServiceId]) -> Bool {
   circle.size > 1
     and (every at in 1..circle.size { depends_on(sketch, circle[at - 1], circle[at]) })
@@ -144,7 +144,7 @@ pub spec fn is_circle(sketch: Sketch, circle: [ServiceId]) -> Bool {
 
 pub spec fn depends_on(sketch: Sketch, from: ServiceId, to: ServiceId) -> Bool {
   any wire in sketch.wires {
-    sketch.home(wire.route.from) == from and sketch.home(wire.route.to) == to
+    wire.is_direct() and sketch.home(wire.route.from) == from and sketch.home(wire.route.to) == to
   }
 }
 
@@ -205,7 +205,8 @@ pub spec fn puts_needs_first(sketch: Sketch, steps: [Step]) -> Bool {
   every wire in sketch.wires {
     every later in 0..steps.size {
       every earlier in 0..later {
-        not (steps[earlier].has(sketch.home(wire.route.from))
+        not (wire.is_direct()
+          and steps[earlier].has(sketch.home(wire.route.from))
           and steps[later].has(sketch.home(wire.route.to)))
       }
     }

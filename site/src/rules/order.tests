@@ -1,4 +1,4 @@
-import ./samples { Recipe, add, circle, wire }
+import ./samples { Recipe, add, circle, plan_wire, wire }
 
 // Puts each module in a service of its own, wires them by position, and names the steps.
 fn steps_for(names: [Text], calls: [(Int, Int, Int)]) -> List<Text> {
@@ -27,6 +27,19 @@ test "two circles that touch one way stay two steps" {
   expect steps_for(["A", "B", "C", "D", "E"], calls) == ["C+D+E", "A+B"]
 }
 
+test "a decoupled wire is no dependency, and one that's kept direct is" {
+  var sketch = Sketch()
+  ids = ["A", "B"].map(name => add(edit sketch, name))
+  homes = ids.map(id => circle(edit sketch, "Service", [id]))
+  wire(edit sketch, ids[0], :call, ids[1], 5)
+  wire(edit sketch, ids[1], :call, ids[0], 5)
+  plan_wire(edit sketch, "B calls A", :keep_direct)
+  expect extraction_order(sketch).size == 1
+  plan_wire(edit sketch, "B calls A", :decoupled)
+  expect extraction_order(sketch).flatten() == [homes[1], homes[0]]
+  expect extraction_order(sketch).size == 2
+}
+
 test "a circle can run through the monolith" {
   calls = [(0, 1, 1), (1, 2, 1), (2, 0, 1)]
   expect steps_for(["A", "Monolith", "B"], calls) == ["A+B+Monolith"]
@@ -45,7 +58,10 @@ fn reaches(sketch: Sketch, from: ServiceId, to: ServiceId, hops: Int = 4) -> Boo
   if from == to { return true }
   hops > 0 and sketch.wires.any(it => {
     (start, end) = (sketch.boxes[it.route.from].home, sketch.boxes[it.route.to].home)
-    start == from and end != from and reaches(sketch, end, to, hops: hops - 1)
+    it.plan != :decoupled
+      and start == from
+      and end != from
+      and reaches(sketch, end, to, hops: hops - 1)
   })
 }
 

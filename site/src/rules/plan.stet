@@ -28,7 +28,9 @@ spec fn are_needs_of(sketch: Sketch, services: [ServiceId], needs: [ServiceId]) 
   every id: ServiceId {
     needs.has(id)
       == (not services.has(id) and any wire in sketch.wires {
-        services.has(sketch.home(wire.route.from)) and sketch.home(wire.route.to) == id
+        wire.is_direct()
+          and services.has(sketch.home(wire.route.from))
+          and sketch.home(wire.route.to) == id
       })
   }
 }
@@ -50,7 +52,7 @@ pub fn stages(sketch: Sketch) -> List<Stage> {
     }
   }
 
-  // A stage says that it depends on just the services outside it that it has a wire to.
+  // A stage says that it depends on just the services outside it that it has a direct wire to.
   claim every stage in result { are_needs_of(sketch, stage.services, stage.needs) }
 
   edges = reach.dependencies(sketch)
@@ -93,7 +95,8 @@ pub fn stages(sketch: Sketch) -> List<Stage> {
 fn needs_of(sketch: Sketch, services: [ServiceId]) -> List<ServiceId> {
   claim are_needs_of(sketch, services, result)
 
-  outgoing = sketch.wires.filter(wire => services.has(sketch.home(wire.route.from)))
+  outgoing =
+    sketch.wires.filter(wire => wire.is_direct() and services.has(sketch.home(wire.route.from)))
   Set.of(outgoing.map(wire => sketch.home(wire.route.to)).filter(id => not services.has(id))).keys()
 }
 
@@ -103,7 +106,9 @@ fn touches(sketch: Sketch, wire: Wire, services: [ServiceId]) -> Bool {
 
 fn strand(sketch: Sketch, dependency: Dependency) -> Strand {
   wires = sketch.wires.filter(wire => {
-    sketch.home(wire.route.from) == dependency.from and sketch.home(wire.route.to) == dependency.to
+    wire.is_direct()
+      and sketch.home(wire.route.from) == dependency.from
+      and sketch.home(wire.route.to) == dependency.to
   })
 
   Strand { dependency, rate: cuts.total_rate(wires) }

@@ -114,8 +114,8 @@ spec fn has_co_writers(sketch: Sketch, group: [BoxId], services: [ServiceId]) ->
       if a.route.kind == :write
           and b.route.kind == :write
           and a.route.to == b.route.to
-          and group.has(a.route.from) {
-        services.has(sketch.home(b.route.from))
+          and group.has(cuts.writer(a)) {
+        services.has(sketch.home(cuts.writer(b)))
       }
     }
   }
@@ -125,17 +125,18 @@ spec fn has_co_writers(sketch: Sketch, group: [BoxId], services: [ServiceId]) ->
 fn co_writers_of(sketch: Sketch, group: [BoxId]) -> List<ServiceId> {
   claim has_co_writers(sketch, group, result)
 
-  own = sketch.wires.filter(wire => group.has(wire.route.from) and wire.route.kind == :write)
+  own = sketch.wires.filter(wire => group.has(cuts.writer(wire)) and wire.route.kind == :write)
   tables = own.map(wire => wire.route.to)
   writes = sketch.wires.filter(wire => tables.has(wire.route.to) and wire.route.kind == :write)
-  writes.map(wire => sketch.home(wire.route.from))
+  writes.map(wire => sketch.home(cuts.writer(wire)))
 }
 
-// Each of these comes from a wire that doesn't touch the boxes.
+// Each of these comes from a direct wire that doesn't touch the boxes.
 spec fn are_lasting(sketch: Sketch, group: [BoxId], edges: [Dependency]) -> Bool {
   every edge in edges {
     any wire in sketch.wires {
-      not touches(wire, group)
+      wire.is_direct()
+        and not touches(wire, group)
         and edge.from == sketch.home(wire.route.from)
         and edge.to == sketch.home(wire.route.to)
     }
@@ -176,7 +177,9 @@ fn lasting_dependencies(sketch: Sketch, group: [BoxId], in_circles: Int) -> List
     return none
   }
 
-  others = sketch.wires.filter(wire => not touches(wire, group) and cuts.crosses(sketch, wire))
+  others = sketch.wires.filter(
+    wire => wire.is_direct() and not touches(wire, group) and cuts.crosses(sketch, wire)
+  )
   edges =
     others.map(it => Dependency { from: sketch.home(it.route.from), to: sketch.home(it.route.to) })
   found = reach.in_circles(edges)
@@ -206,13 +209,14 @@ fn in_circles_after(
     if moves.is_outcome(sketch, group, to, next) { result <= score.circle_count(next) }
   }
 
-  edges = lasting + wires.map(wire => moved(sketch, wire, group, to))
+  direct = wires.filter(wire => wire.is_direct())
+  edges = lasting + direct.map(wire => moved(sketch, wire, group, to))
   found = reach.in_circles(edges)
   prove every next: Sketch {
     if moves.is_outcome(sketch, group, to, next) { found.size <= score.circle_count(next) }
   } by {
     lasts(sketch, group, to, next, lasting)
-    prove every wire in wires { reach.wiring(next).has(moved(sketch, wire, group, to)) }
+    prove every wire in direct { reach.wiring(next).has(moved(sketch, wire, group, to)) }
     score.counts_circles(next, edges, found)
   }
 

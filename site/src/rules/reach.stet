@@ -3,15 +3,15 @@ import ./sketch { ServiceId, Sketch }
 
 part proofs/reach
 
-// A service depends on another if it calls one of its modules, or uses one of its tables.
+// A service depends on another if it calls one of its modules, or uses one of its tables, by a wire
+// that's direct.
 pub data Dependency { from: ServiceId, to: ServiceId }
 
-// The services at the two ends of each wire, even where they're the same.
+// The services at the two ends of each direct wire, even where they're the same.
 pub spec fn wiring(sketch: Sketch) -> [Dependency] {
-  sketch.wires.map(wire => Dependency {
-    from: sketch.home(wire.route.from),
-    to: sketch.home(wire.route.to),
-  })
+  sketch.wires
+    .filter(wire => wire.is_direct())
+    .map(wire => Dependency { from: sketch.home(wire.route.from), to: sketch.home(wire.route.to) })
 }
 
 // A chain of dependencies leads from one service to the other. That is, any group that has the
@@ -45,13 +45,14 @@ pub spec fn are_among(these: [Dependency], those: [Dependency]) -> Bool {
 pub fn dependencies(sketch: Sketch) -> List<Dependency> {
   claim every wire in sketch.wires {
     spec (from, to) = (sketch.home(wire.route.from), sketch.home(wire.route.to))
-    from == to or result.has(Dependency { from, to })
+    from == to or not wire.is_direct() or result.has(Dependency { from, to })
   }
 
   claim every edge in result { edge.from != edge.to and wiring(sketch).has(edge) }
 
   var found = List<Dependency>()
   for wire in sketch.wires {
+    if not wire.is_direct() { continue }
     (from, to) = (sketch.home(wire.route.from), sketch.home(wire.route.to))
     if from != to and not found.has(Dependency { from, to }) { found.push(Dependency { from, to }) }
   }

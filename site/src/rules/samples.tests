@@ -46,7 +46,7 @@ pub type Home = Int where 0 <= it < 5
 pub type WireCount = Int where 0 <= it <= 20
 
 pub data BoxRecipe { is_table: Bool, home: Home, pin: Home }
-pub data WireRecipe { from: Pick, to: Pick, is_write: Bool, rate: u8 }
+pub data WireRecipe { from: Pick, to: Pick, is_write: Bool, rate: u8, plan: WirePlan }
 
 // Tests generate these, and not sketches, since few random sketches have wires that join anything.
 pub data Recipe {
@@ -76,6 +76,7 @@ pub fn Recipe.build(self, wires: WireCount = 20) -> Sketch {
     access: WireKind = if it.is_write { :write } else { :read }
     kind: WireKind = if @boxes[it.to].is_table { access } else { :call }
     wire(edit sketch, ids[it.from], kind, ids[it.to], it.rate)
+    sketch.set_plan([Route { from: ids[it.from], to: ids[it.to], kind }], it.plan)
   }
 
   sketch
@@ -115,7 +116,23 @@ pub fn scattered(seed: Int) -> Sketch {
   sketch
 }
 
-// The same, with the boxes anywhere in a small space, so that most cards have something in the way.
+// A scattered sketch with more wires, of which some are decoupled and some kept direct.
+pub fn planned(seed: Int) -> Sketch {
+  var sketch = scattered(seed), rng = random.new(seed + 2)
+  for _ in 0..30 {
+    (from, to) = (1 + rng.below(14), 1 + rng.below(14))
+    wire(edit sketch, from, WireKind.all[rng.below(3)], to, 300 * rng.below(6))
+  }
+
+  for it in copy sketch.wires {
+    if rng.below(3) > 0 { sketch.set_plan([it.route], WirePlan.all[rng.below(3)]) }
+  }
+
+  sketch
+}
+
+// A scattered sketch with the boxes anywhere in a small space, so that most cards have something in
+// the way.
 pub fn crowded(seed: Int) -> Sketch {
   var sketch = scattered(seed), rng = random.new(seed + 1)
   reach = 1 + 400 * rng.below(4)

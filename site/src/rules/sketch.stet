@@ -125,6 +125,14 @@ pub fn Sketch.members(self, service: ServiceId) -> List<BoxId> {
   @boxes.keys().filter(id => @home(id) == service)
 }
 
+// A wire that's kept direct is direct too. Only a direct wire is a dependency.
+pub fn Wire.is_direct(self) -> Bool {
+  // The other rules' claims are written in terms of this, so it has one of its own.
+  claim result == (@plan == :direct or @plan == :keep_direct)
+
+  @plan != :decoupled
+}
+
 pub fn Operation.ties(self, route: Route) -> Bool {
   @members.has(route.from) and @members.has(route.to)
 }

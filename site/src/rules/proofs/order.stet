@@ -13,7 +13,9 @@ proof fn circle_is_level(sketch: Sketch, numbers: Map<ServiceId, Int>, circle: [
   require is_circle(sketch, circle)
   require every wire in sketch.wires {
     spec (from, to) = (sketch.home(wire.route.from), sketch.home(wire.route.to))
-    numbers.has(from) and numbers.has(to) and numbers[to] <= numbers[from]
+    if wire.is_direct() {
+      numbers.has(from) and numbers.has(to) and numbers[to] <= numbers[from]
+    }
   }
 
   claim every at in 0..circle.size {
