@@ -35,6 +35,13 @@ pub fn drag_over(tab: BrowserTab, points: [(Int, Int)]) {
 // In the example, this goes round Shipping and shipments.
 pub const shipping_loop: List<(Int, Int)> = [(250, 640), (670, 640), (670, 740), (250, 740)]
 
+// Chooses the plan of a wire such as "Cart calls Tax", from the details of its module.
+pub fn choose_plan(tab: BrowserTab, title: Str, plan: Str) {
+  tab.press_in("{title.cut(' ').0} module", "enter")
+  tab.type("Plan for {title}", plan)
+  tab.click("Back")
+}
+
 pub fn pick_from_menu(tab: BrowserTab, item: Str) {
   tab.click("Sketch")
   tab.click(item)

@@ -5,7 +5,7 @@ import ./rules/changes { Changes, Problems }
 import ./rules/cuts
 import ./rules/moves { Move }
 import ./rules/plan { Stage }
-import ./rules/sketch { BoxId, Rate, Route, ServiceId, Sketch, monolith }
+import ./rules/sketch { BoxId, Rate, Route, ServiceId, Sketch, WireKind, monolith }
 
 pub fn per_minute(rate: Int) -> Text { "{rate.with_commas()}/min" }
 
@@ -40,6 +40,20 @@ pub fn box_names(sketch: Sketch, ids: [BoxId]) -> Text {
 
 pub fn route_text(sketch: Sketch, route: Route) -> Text {
   "{sketch.box_name(route.from)} {route.kind.verb} {sketch.box_name(route.to)}"
+}
+
+// What a wire becomes when it's decoupled.
+pub table Remedy | label: Str | phrase: Str {
+  event | "Event" | "an event"
+  copy | "Copy" | "a copy"
+}
+
+pub fn remedy(kind: WireKind) -> Remedy { if kind == :read { :copy } else { :event } }
+
+// Names the operations that have both ends of a wire, if any does.
+pub fn tie_reason(sketch: Sketch, route: Route) -> Text? {
+  names = sketch.operations.values().filter(it => it.ties(route)).map(it => "“{it.name}”")
+  if names.is_empty() { none } else { "both ends are in {listed(names)}" }
 }
 
 // What happens at one step of the extraction.
@@ -97,6 +111,15 @@ pub fn effects(sketch: Sketch, now: Problems, move: Move) -> List<Effect> {
 
 pub fn pin_notice(sketch: Sketch, ids: [BoxId]) -> Text {
   "A pin kept {box_names(sketch, ids)} from moving."
+}
+
+// Names the events and copies that a change to an operation has made direct, if there are any.
+pub fn direct_notice(before: Sketch, now: Sketch) -> Text? {
+  tied = before.wires.filter(wire => not wire.is_direct() and now.is_tied(wire.route))
+  if tied.is_empty() { return none }
+  names = listed(tied.map(wire => route_text(now, wire.route)))
+  verb = if tied.size == 1 { "is" } else { "are" }
+  "{names} {verb} direct again, since a transaction can't wait for an event or a copy."
 }
 
 // Says why a boundary can't be removed, if it can't.

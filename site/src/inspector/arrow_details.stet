@@ -23,11 +23,13 @@ pub view ArrowDetails(from: End, to: End) {
 
 view KindSwitch(wire: Wire) {
   is_read = wire.route.kind == :read
+  switched = Route { ..wire.route, kind: if is_read { :write } else { :read } }
 
   <button
     on.click={document.change((edit it) => {
       it.remove_wire(wire.route)
-      it.set_wire(Route { ..wire.route, kind: if is_read { :write } else { :read } }, wire.rate)
+      it.set_wire(switched, wire.rate)
+      it.set_plan([switched], wire.plan)
     })}
   >
     if is_read { "Make it a write" } else { "Make it a read" }

@@ -2,6 +2,7 @@
 import ../editing/naming
 import ../rules/cuts
 import ../rules/sketch { OperationId }
+import ../state/actions
 import ../state/document
 import ../words
 import ./box_picker { BoxPicker }
@@ -22,7 +23,7 @@ pub view OperationDetails(id: OperationId) {
   />
   <BoxPicker
     chosen={operation.members.keys()}
-    on.choose={document.change((edit it) => it.set_operation_members(id, value))}
+    on.choose={actions.change_ties((edit it) => it.set_operation_members(id, value))}
   />
   if operation.members.size < 2 {
     <p class="alert">"Add the modules and tables whose work has to succeed or fail together."</p>

@@ -1,10 +1,10 @@
-// Wires whose rates can be changed, and the field that adds another.
+// Wires whose rates and plans can be changed, and the field that adds another.
 import icons { Icon }
 import widgets/combobox { Combobox }
 import ../editing/gesture
 import ../editing/naming
 import ../rules/cuts
-import ../rules/sketch { BoxId, Route, Sketch, Wire, WireKind, can_wire }
+import ../rules/sketch { BoxId, Route, Sketch, Wire, WireKind, WirePlan, can_wire }
 import ../state/document
 import ../words
 import ./fields { RateField }
@@ -35,6 +35,7 @@ view WireRow(wire: Wire, is_only: Bool) {
         (edit it) => it.set_wire(wire.route, value),
       )}
     />
+    <PlanField label="Plan for {title}" wire={wire}/>
     <button
       class="ghost icon small"
       aria-label="Remove the wire: {title}"
@@ -43,6 +44,24 @@ view WireRow(wire: Wire, is_only: Bool) {
       <Icon name={icons.x}/>
     </button>
   </li>
+}
+
+view PlanField(label: Str, wire: Wire) {
+  remedy = words.remedy(wire.route.kind)
+  reason = words.tie_reason(document.current, wire.route)
+
+  <select
+    aria-label={label}
+    value={wire.plan}
+    on.change={document.change((edit it) => it.set_plan([wire.route], value))}
+  >
+    <option value={WirePlan.direct.name}>"Direct"</option>
+    <option value={WirePlan.decoupled.name} disabled={reason is not none}>{remedy.label}</option>
+    <option value={WirePlan.keep_direct.name}>"Keep direct"</option>
+  </select>
+  if reason is some(text) {
+    <small class="muted">"It can't be {remedy.phrase}, since {text}."</small>
+  }
 }
 
 pub view WireAdder(id: BoxId) {

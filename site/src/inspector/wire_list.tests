@@ -1,5 +1,6 @@
-import test_tabs { css, open_tab }
-import ../driving { drag_over, figures }
+import test_tabs { css, open_tab, role }
+import ../driving { choose_plan, drag_over, figures, open_with, stored }
+import ../rules/samples { add, circle, wire }
 
 with test_tabs
 
@@ -46,4 +47,85 @@ test "a collapsed service's arrow lists the wires that it adds up" {
   tab.click(css(".rate", text: "3,460"))
   expect tab.texts(css("#arrow-total")) == ["Ordering → Catalog 3,460/min, over the network"]
   expect tab.texts(css(".wires span")) == ["Pricing reads products", "Inventory writes stock"]
+}
+
+test "a plan is chosen beside the rate, is one step, and outlasts a reload" {
+  tab = open_tab("/")
+  tab.press_in("Refunds module", "enter")
+  expect tab.value("Plan for Refunds writes orders") == "direct"
+  expect tab.texts(css(".wires li:last-child option")) == ["Direct", "Event", "Keep direct"]
+  tab.type("Plan for Refunds writes orders", "Keep direct")
+  expect figures(tab) == ["7,188", "1", "1", "2"]
+  tab.type("Plan for Refunds writes orders", "Event")
+  expect figures(tab) == ["7,188", "1", "0", "0"]
+
+  tab.click("Undo")
+  expect tab.value("Plan for Refunds writes orders") == "keep_direct"
+  tab.click("Redo")
+  tab.reload()
+  expect figures(tab) == ["7,188", "1", "0", "0"]
+}
+
+test "an event that's made a read is a copy" {
+  tab = open_tab("/")
+  tab.click(css(".rate", text: "8"))
+  tab.type("Plan for Refunds writes orders", "Event")
+  tab.click("Make it a read")
+  expect tab.value("Plan for Refunds reads orders") == "decoupled"
+  expect tab.texts(css(".wires option")) == ["Direct", "Copy", "Keep direct"]
+}
+
+test "an event counts as a write by the table's own service, and is still traffic" {
+  var sketch = Sketch()
+  ids = ["Cart", "Pay", "Desk"].map(name => add(edit sketch, name))
+  orders = add(edit sketch, "orders", kind: :table)
+  sketch.collapse(circle(edit sketch, "Ordering", [ids[0], orders]), true)
+  _ = circle(edit sketch, "Billing", [ids[1]])
+  _ = circle(edit sketch, "Support", [ids[2]])
+  wire(edit sketch, ids[1], :write, orders, 8)
+  wire(edit sketch, ids[2], :write, orders, 2)
+  tab = open_with(sketch)
+  choose_plan(tab, "Pay writes orders", "Event")
+  expect tab.texts(css("#shared li")) == ["orders Written by Ordering and Support 2 writers"]
+
+  choose_plan(tab, "Desk writes orders", "Event")
+  expect figures(tab) == ["10", "0", "0", "0"] and tab.count(css("#shared li")) == 0
+  expect tab.texts(css(".service-card text")) == ["Ordering", "10/min in", "0/min out"]
+}
+
+test "a wire inside an operation can't be an event, and the page names the operation" {
+  tab = open_tab("/")
+  tab.press_in("Inventory module", "enter")
+  expect tab.texts(css(".wires li:has(option:disabled) span")) == ["Inventory writes stock"]
+  expect tab.texts(css(".wires option:disabled")) == ["Event"]
+  expect tab.texts(css(".wires small"))
+    == ["It can't be an event, since both ends are in “Reserve stock”."]
+}
+
+test "tying both ends of a copy makes it direct, with a notice, in one step" {
+  tab = open_tab("/")
+  choose_plan(tab, "Pricing reads products", "Copy")
+  is_drawn = each(true, false)
+  if not is_drawn {
+    tab.press_in("Pricing module", "enter")
+    tab.click("Start an operation")
+  }
+
+  before = stored(tab)
+  expect before.wires.count(it => it.plan == :decoupled) == 1 and tab.count(css(".toast")) == 0
+  if is_drawn {
+    tab.click("Tie")
+    drag_over(tab, [(110, 370), (520, 310), (520, 400), (110, 440)])
+  } else {
+    tab.type("Boxes", "products")
+    tab.click(role(:option, "products"))
+  }
+
+  after = stored(tab)
+  expect after.operations[27].members.map(id => after.box_name(id)).sorted()
+    == ["Pricing", "products"]
+  expect after.wires.all(it => it.plan == :direct)
+  expect tab.has_text(css(".toast"), "Pricing reads products is direct again")
+  tab.click("Undo")
+  expect stored(tab) == before
 }

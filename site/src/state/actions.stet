@@ -5,7 +5,7 @@ import ../drawing/placing
 import ../editing/naming
 import ../editing/subject { Subject }
 import ../rules/moves { Move }
-import ../rules/sketch { BoxKind }
+import ../rules/sketch { BoxKind, Sketch }
 import ../words
 import ./attention
 import ./camera
@@ -26,6 +26,14 @@ pub fn remove(subject: Subject) {
   if subject is :service(id) and words.boundary_notice(document.current, id) is some(notice) {
     toasts.show(notice)
   }
+}
+
+// Makes a change that may tie boxes together, and tells of any wire that it makes direct.
+pub fn change_ties<R: Owned>(make_change: fn(edit Sketch) -> R) -> R {
+  before = document.newest()
+  answer = document.change(make_change)
+  if words.direct_notice(before, document.current) is some(notice) { toasts.show(notice) }
+  answer
 }
 
 pub fn make_move(move: Move) {

@@ -7,6 +7,7 @@ import ../editing/subject { Subject }
 import ../rules/links
 import ../rules/sketch { Sketch }
 import ../words
+import ./actions
 import ./attention
 import ./camera
 import ./document
@@ -106,7 +107,7 @@ pub fn abandon() {
 
 fn finish(gesture: Gesture) {
   enclosed = gesture.enclosed(document.current)
-  made = document.change((edit sketch) => gesture.apply(edit sketch))
+  made = actions.change_ties((edit sketch) => gesture.apply(edit sketch))
   if words.gesture_notice(document.current, gesture.intent, enclosed, made) is some(notice) {
     toasts.show(notice)
   }
