@@ -5,7 +5,7 @@ import ./rules/changes { Changes, Problems }
 import ./rules/cuts
 import ./rules/moves { Move }
 import ./rules/plan { Stage }
-import ./rules/sketch { BoxId, Rate, Route, ServiceId, Sketch, WireKind, monolith }
+import ./rules/sketch { BoxId, Rate, Route, ServiceId, Sketch, Wire, WireKind, monolith }
 
 pub fn per_minute(rate: Int) -> Text { "{rate.with_commas()}/min" }
 
@@ -49,6 +49,20 @@ pub table Remedy | label: Str | phrase: Str {
 }
 
 pub fn remedy(kind: WireKind) -> Remedy { if kind == :read { :copy } else { :event } }
+
+pub fn plan_name(wire: Wire) -> Text {
+  match wire.plan {
+    :direct => "direct"
+    :decoupled => remedy(wire.route.kind).name
+    :keep_direct => "kept direct"
+  }
+}
+
+// A wire and its rate, and what it becomes if it's decoupled.
+pub fn wire_text(sketch: Sketch, wire: Wire) -> Text {
+  line = "{route_text(sketch, wire.route)}, {per_minute(wire.rate)}"
+  if wire.is_direct() { line } else { "{line}, as {remedy(wire.route.kind).phrase}" }
+}
 
 // Names the operations that have both ends of a wire, if any does.
 pub fn tie_reason(sketch: Sketch, route: Route) -> Text? {

@@ -26,6 +26,7 @@ footer { justify-content: flex-end; padding: 0 12px 12px }
 .legend i { width: 20px; border-top: 2px solid var(--wire) }
 .legend i.cut { border-color: var(--cut) }
 .legend i.read { border-top-style: dashed }
+.legend i.decoupled { border-top: 3px dotted var(--wire) }
 
 @container (width < 560px) {
   header { gap: 2px; padding-top: 6px }

@@ -56,6 +56,7 @@ view Legend() {
     <li><i class="cut"></i>"Over the network, a minute"</li>
     <li><i></i>"Call or write"</li>
     <li><i class="read"></i>"Read"</li>
+    <li><i class="decoupled"></i>"Event or copy"</li>
     <li><Icon name={icons.link}/>"In an operation"</li>
     <li><Icon name={icons.refresh_cw}/>"In a circle"</li>
   </ul>

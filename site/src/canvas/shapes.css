@@ -34,6 +34,8 @@ text { text-anchor: middle; dominant-baseline: central; fill: var(--foreground);
 .arrow .line { fill: none; stroke: currentColor }
 .arrow.reads .line { stroke-dasharray: 7 5 }
 .arrow .head { fill: currentColor }
+.arrow.decoupled .line { stroke-dasharray: 0 8; stroke-linecap: round }
+.arrow.decoupled .head { fill: var(--canvas); stroke: currentColor; stroke-width: 1.5; stroke-linejoin: round }
 
 .rate rect { fill: var(--card); stroke: var(--wire) }
 .rate text { fill: var(--muted-foreground); font-weight: 700 }

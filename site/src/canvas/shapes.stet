@@ -119,17 +119,20 @@ pub view ArrowShape(arrow: Arrow, is_selected: Bool, ...g) {
     class.selected={is_selected}
     class.cut={arrow.is_cut}
     class.reads={arrow.only_reads}
+    class.decoupled={arrow.is_decoupled}
     ...
   >
     <path class="reach" d={arrow.curve.line()}/>
-    <path class="line" d={arrow.curve.line()} stroke-width={thickness(arrow.rate)}/>
+    <path class="line" d={arrow.curve.line()} stroke-width={thickness(arrow)}/>
     <path class="head" d={arrow.curve.head()}/>
   </g>
 }
 
-// Rates differ by thousands of times, so a line thickens with the number of digits.
-fn thickness(rate: Int) -> F64 {
-  (F64(rate + 1).log10() * 1.1 - 0.4).clamp(1.2, 5.0).round_to(1)
+// Rates differ by thousands of times, so a line thickens with the number of digits. A dotted one
+// has to be thicker to be seen.
+fn thickness(arrow: Arrow) -> F64 {
+  least = if arrow.is_decoupled { 3.0 } else { 1.2 }
+  (F64(arrow.rate + 1).log10() * 1.1 - 0.4).clamp(least, 5.0).round_to(1)
 }
 
 pub view RateLabel(arrow: Arrow, point: Point, ...g) {

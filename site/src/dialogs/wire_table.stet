@@ -7,8 +7,18 @@ import ../rules/cuts
 import ../rules/sketch { Sketch }
 import ../state/attention
 import ../state/document
+import ../words
 
-data WireRow { position: Int, from: Text, verb: Text, to: Text, boundary: Text, rate: Int }
+data WireRow {
+  position: Int,
+  from: Text,
+  verb: Text,
+  to: Text,
+  boundary: Text,
+  plan: Text,
+  rate: Int,
+}
+
 WireRow is fields.Fields
 
 fn rows_of(sketch: Sketch) -> List<WireRow> {
@@ -25,6 +35,7 @@ fn rows_of(sketch: Sketch) -> List<WireRow> {
       } else {
         "Inside {sketch.service_name(from)}"
       },
+      plan: words.plan_name(wire),
       rate: wire.rate,
     }
   })
@@ -36,6 +47,7 @@ pub view WireTable(on.close) {
     data_table.column("verb", "Kind", filter: true),
     data_table.column("to", "Target"),
     data_table.column("boundary", "Services", filter: true),
+    data_table.column("plan", "Plan", filter: true),
     data_table.column("rate", "Times a minute", numeric: true),
   ]
   live table = data_table.table(

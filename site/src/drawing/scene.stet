@@ -2,7 +2,7 @@
 import ../rules/cuts
 import ../rules/links { End, Link }
 import ../rules/order
-import ../rules/sketch { Box, BoxId, Service, ServiceId, Sketch }
+import ../rules/sketch { Box, BoxId, Service, ServiceId, Sketch, Wire }
 import ./card_places { Places }
 import ./curve { Curve }
 import ./geometry { Frame, Point }
@@ -36,7 +36,15 @@ pub data Card {
   is_in_circle: Bool,
 }
 
-pub data Arrow { from: End, to: End, rate: Int, curve: Curve, is_cut: Bool, only_reads: Bool }
+pub data Arrow {
+  from: End,
+  to: End,
+  rate: Int,
+  curve: Curve,
+  is_cut: Bool,
+  only_reads: Bool,
+  is_decoupled: Bool,
+}
 
 pub data Scene { regions: List<Region>, arrows: List<Arrow>, tiles: List<Tile>, cards: List<Card> }
 
@@ -228,10 +236,8 @@ fn arrows(sketch: Sketch, places: Places, all_links: [Link]) -> List<Arrow> {
   claim as_links(result) == all_links
   claim every arrow in result { is_marked_truly(sketch, arrow) }
 
-  do_more_than_read = Set.of(sketch.wires.filter(wire => wire.route.kind != :read).map(wire => {
-    (links.end_of(sketch, wire.route.from), links.end_of(sketch, wire.route.to))
-  }))
-
+  do_more_than_read = ends_of(sketch, sketch.wires.filter(wire => wire.route.kind != :read))
+  have_direct_wire = ends_of(sketch, sketch.wires.filter(wire => wire.is_direct()))
   all_links.map(link => Arrow {
     from: link.from,
     to: link.to,
@@ -239,7 +245,14 @@ fn arrows(sketch: Sketch, places: Places, all_links: [Link]) -> List<Arrow> {
     curve: Curve.between(frame_at(sketch, places, link.from), frame_at(sketch, places, link.to)),
     is_cut: links.service_at(sketch, link.from) != links.service_at(sketch, link.to),
     only_reads: not do_more_than_read.has((link.from, link.to)),
+    is_decoupled: not have_direct_wire.has((link.from, link.to)),
   })
+}
+
+fn ends_of(sketch: Sketch, wires: [Wire]) -> Set<(End, End)> {
+  Set.of(wires.map(wire => {
+    (links.end_of(sketch, wire.route.from), links.end_of(sketch, wire.route.to))
+  }))
 }
 
 // Where a box or a card is drawn.

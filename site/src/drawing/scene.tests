@@ -1,6 +1,6 @@
 import ../rules/samples { Recipe, add, circle }
 
-test "each arrow points at its target, and is dashed only if all its wires are reads" (
+test "each arrow points at its target, and looks like a read or an event only if all its wires are" (
   recipe: Recipe,
 ) {
   sketch = recipe.build()
@@ -11,6 +11,7 @@ test "each arrow points at its target, and is dashed only if all its wires are r
 
     wires = links.wires_between(sketch, arrow.from, arrow.to)
     expect arrow.only_reads == wires.all(wire => wire.route.kind == :read)
+    expect arrow.is_decoupled == wires.all(wire => wire.plan == :decoupled)
     expect wires.all(wire => cuts.crosses(sketch, wire) == arrow.is_cut)
   }
 }

@@ -78,7 +78,5 @@ fn shared_tables(sketch: Sketch) -> List<Text> {
 }
 
 fn crossing_wires(sketch: Sketch) -> List<Text> {
-  cuts.crossing_wires(sketch).map(wire => {
-    bullet("{words.route_text(sketch, wire.route)}, {words.per_minute(wire.rate)}")
-  })
+  cuts.crossing_wires(sketch).map(wire => bullet(words.wire_text(sketch, wire)))
 }

@@ -117,6 +117,7 @@ view CrossingWire(wire: Wire, busiest: Int) {
   >
     <span>
       {words.route_text(document.current, wire.route)}
+      if not wire.is_direct() { " " <span class="badge">{words.plan_name(wire)}</span> }
       <small>"{document.current.service_name(from)} → {document.current.service_name(to)}"</small>
     </span>
     <strong>{words.per_minute(wire.rate)}</strong>

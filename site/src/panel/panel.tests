@@ -1,6 +1,6 @@
 import json
 import test_tabs { css, open_tab }
-import ../driving { downloaded_plan, open_with }
+import ../driving { choose_plan, downloaded_plan, open_with }
 import ../rules/samples { add, circle, wire }
 import ../rules/sketch { Sketch }
 
@@ -25,6 +25,28 @@ test "the example's figures and cuts are those that were worked out by hand" {
     "Shipping reads orders Monolith → Ordering 90/min",
     "Refunds writes orders Billing → Ordering 8/min",
   ]
+}
+
+test "the cuts and the Markdown say which wires are events and copies, and their arrows show it" {
+  tab = open_tab("/")
+  choose_plan(tab, "Pricing reads products", "Copy")
+  choose_plan(tab, "Refunds writes orders", "Event")
+  choose_plan(tab, "Storefront calls Cart", "Keep direct")
+  expect tab.texts(css("#crossing li:has(.badge)")) == [
+    "Pricing reads products copy Ordering → Catalog 3,200/min",
+    "Refunds writes orders event Billing → Ordering 8/min",
+  ]
+  cuts = downloaded_plan(tab).cut_text("## Wires over the network").1 else panic("it's there")
+  expect cuts.lines().filter(line => line.contains(", as ")) == [
+    "- Pricing reads products, 3,200/min, as a copy",
+    "- Refunds writes orders, 8/min, as an event",
+  ]
+  expect tab.count(css(".arrow.decoupled")) == 2
+  expect tab.texts(css(".legend li:has(.decoupled)")) == ["Event or copy"]
+
+  // The copy now shares an arrow with a direct write.
+  for name in ["Catalog", "Ordering"] { tab.double_click("{name} service") }
+  expect tab.count(css(".arrow.decoupled")) == 1
 }
 
 test "the order lists the services of a circle together" {
