@@ -51,3 +51,19 @@ pub fn downloaded_plan(tab: BrowserTab) -> Text {
   pick_from_menu(tab, "Download the plan as Markdown")
   (tab.downloads().last() else panic("nothing was downloaded")).text()
 }
+
+// What the Markdown lists at one step of the order, under a heading that starts with these words.
+pub fn listed_under(plan: Str, step: Int, heading: Str) -> List<Text> {
+  indent = " ".repeat("{step}. ".size)
+  rest = plan.cut_text("\n{step}. **").1 else panic("the plan has no step {step}")
+  var found = List<Text>(), is_under = false
+  for line in rest.lines()[1..] {
+    item = line.strip_prefix(indent) else break
+    match item.strip_prefix("  - ") {
+      some(text) => if is_under { found.push(text) }
+      none => is_under = item.starts_with("- {heading}")
+    }
+  }
+
+  found
+}

@@ -1,7 +1,7 @@
 // The proofs stop at the values that the views are given. These tests open many sketches, and read
 // back what the page shows of each, against the plain model.
 import test_tabs { BrowserTab, css, role, wait }
-import ./driving { downloaded_plan, figures, open_with, stored }
+import ./driving { downloaded_plan, figures, listed_under, open_with, stored }
 import ./rules/model
 import ./rules/samples
 import ./rules/sketch { BoxId, ServiceId, Sketch, monolith }
@@ -110,10 +110,11 @@ fn findings(rows: [Text]) -> List<(Text, List<Text>)> {
   rows.map(row => ("{row.replace(",", "").cut(' ').0}", services_in(row))).sorted()
 }
 
-// The items under a heading, without their bullets or numbers.
+// The items under a heading, without their bullets or numbers, or the lists beneath them.
 fn section(plan: Str, title: Str) -> List<Text> {
   rest = plan.cut_text("## {title}\n\n").1 else panic("the plan has no {title}")
-  rest.cut_text("\n\n").0.lines().filter_map(line => line.cut(' ').1.map(item => "{item}"))
+  items = rest.cut_text("\n\n").0.lines().filter(line => not line.starts_with(" "))
+  items.filter_map(line => line.cut(' ').1.map(item => "{item}"))
 }
 
 test "the Order tab and the plan list each circle together, after all that it depends on" {
@@ -139,6 +140,29 @@ test "the Order tab and the plan list each circle together, after all that it de
       expect step_of[b] <= step_of[a] or not chains.has((a, b))
       if b == monolith { expect step_of[a] < step_of[b] or chains.has((a, b)) }
     }
+  }
+}
+
+test "each event and copy that crosses a boundary is listed at the first step that cuts it" {
+  sketch = sample(each(16..sketch_count))
+  (tab, homes) = (open_with(sketch), model.homes_in(sketch))
+  tab.click(role(:tab, "Order"))
+  steps = tab.texts(css(".steps .tags")).map(row => services_in(row))
+  var work = steps.map(_ => List<Text>())
+  for wire in sketch.wires.sorted_by(it => -it.rate) {
+    (from, to) = (wire.route.from, wire.route.to)
+    if wire.plan != :decoupled or homes[from] == homes[to] { continue }
+    leavers = [homes[from], homes[to]].filter(id => id != monolith).map(id => name_of(sketch, id))
+    first = steps.find_where(step => leavers.any(name => step.has(name))) else panic("it's listed")
+    title = "{sketch.boxes[from].name} {wire.route.kind.verb} {sketch.boxes[to].name}"
+    remedy = if wire.route.kind == :read { "a copy" } else { "an event" }
+    work[first].push("{title}, {wire.rate.with_commas()}/min, as {remedy}")
+  }
+
+  plan = downloaded_plan(tab)
+  for at, lines in work {
+    expect tab.texts(css(".steps > :nth-child({at + 1}) .work li")) == lines
+    expect listed_under(plan, at + 1, "To do before this step") == lines
   }
 }
 

@@ -91,6 +91,8 @@ pub fn stage_text(sketch: Sketch, stage: Stage) -> Text {
   }
 }
 
+pub const work_heading = "To do before this step"
+
 pub data Effect { text: Text, is_gain: Bool }
 
 // What a suggested move would change, from the problems that the sketch has now.

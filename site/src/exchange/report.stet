@@ -57,10 +57,22 @@ fn services(sketch: Sketch) -> List<Text> {
 
 fn steps(sketch: Sketch) -> List<Text> {
   stages = plan.stages(sketch)
-  List.filled_by(stages.size, at => {
-    names = stages[at].services.map(id => sketch.service_name(id)).join(" + ")
-    "{at + 1}. {titled(names, words.stage_text(sketch, stages[at]))}"
-  })
+  List
+    .filled_by(stages.size, at => {
+      names = stages[at].services.map(id => sketch.service_name(id)).join(" + ")
+      number = "{at + 1}. "
+      work =
+        sublist(words.work_heading, stages[at].work().map(wire => words.wire_text(sketch, wire)))
+      ["{number}{titled(names, words.stage_text(sketch, stages[at]))}"].list()
+        + work.map(line => " ".repeat(number.size) + line)
+    })
+    .flatten()
+}
+
+// A bullet with these beneath it, or nothing if there are none.
+fn sublist(heading: Str, items: [Text]) -> List<Text> {
+  if items.is_empty() { return [] }
+  [bullet("{heading}:")].list() + items.map(item => "  {bullet(item)}")
 }
 
 fn split_operations(sketch: Sketch) -> List<Text> {

@@ -1,4 +1,5 @@
 import ../example
+import ../rules/samples { plan_wire }
 import ../rules/sketch { Name }
 
 table Piece | text: Str {
@@ -25,6 +26,7 @@ type Pieces = List<Piece> where 1 <= it.size <= 5
 // The plan for the example, with one name on every box, service and operation.
 fn plan_with(name: Name) -> Text {
   var sketch = example.shop()
+  plan_wire(edit sketch, "Pricing reads products", :decoupled)
   for id in sketch.boxes.keys() { sketch.rename_box(id, name) }
   for id in sketch.services.keys() { sketch.rename_service(id, name) }
   for id in sketch.operations.keys() { sketch.rename_operation(id, name) }
@@ -35,7 +37,7 @@ fn is_wordy(byte: u8?) -> Bool { byte is some('a'..='z' | 'A'..='Z' | '0'..='9')
 
 // What's sure to show of a line, which leaves out every mark that Markdown might act on.
 fn shown(line: Str) -> Text {
-  item = line.strip_prefix("- ") else line
+  item = line.trim().strip_prefix("- ") else line
   (first, rest) = item.cut(' ')
   is_bullet = first is "-" | "+"
     or (first.strip_suffix(".") else first.strip_suffix(")"))?.parse_digits(10) is not none

@@ -1,6 +1,8 @@
 import json
 import test_tabs { css, open_tab }
-import ../driving { choose_plan, downloaded_plan, open_with }
+import ../driving {
+  choose_plan, downloaded_plan, drag_over, figures, open_with, pick_from_menu, stored,
+}
 import ../rules/samples { add, circle, wire }
 import ../rules/sketch { Sketch }
 
@@ -90,4 +92,32 @@ test "the monolith's step follows a circle, unless the circle depends on it" {
   tab.store(:local, "sketch", json.encode(sketch))
   expect tab.texts(css(".steps .tags")) == ["Monolith", "Billing Ordering"]
   expect downloaded_plan(tab).contains("1. **Monolith**")
+}
+
+test "a copy outlasts a pasted rate, a move and a file, and is work only while it's cut" {
+  tab = open_tab("/")
+  choose_plan(tab, "Pricing reads products", "Copy")
+  pick_from_menu(tab, "Paste wires…")
+  tab.type("Wires", "Pricing reads products 4000")
+  tab.click("Add to the sketch")
+  tab.click("Order")
+  work: List<Text> = ["Pricing reads products, 4,000/min, as a copy"]
+  expect figures(tab)[0] == "7,988" and tab.texts(css(".work li")) == work
+
+  drag_over(tab, [(450, 350), (350, 330), (230, 300)])
+  expect stored(tab).home(10) == 21 and tab.count(css(".work")) == 0
+  drag_over(tab, [(230, 300), (350, 330), (560, 380)])
+  expect tab.texts(css(".steps > :has(.work) .tags")) == ["Catalog"]
+  expect tab.texts(css(".work li")) == work
+
+  tab.reload()
+  pick_from_menu(tab, "Save to a file")
+  saved = tab.downloads()[0].text()
+  other = open_tab("/", browser: "other")
+  other.add_file("saved.json", "application/json", saved.bytes)
+  other.type("Open", "saved.json")
+  for it in [tab, other] {
+    it.click("Order")
+    expect it.texts(css(".work li")) == work
+  }
 }

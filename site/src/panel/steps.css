@@ -23,3 +23,8 @@
 
 .strands { margin: 0; padding: 8px 12px; border-radius: var(--radius); background: var(--destructive-soft) }
 .strands li { display: flex; justify-content: space-between; gap: 12px; margin: 0 }
+
+.work { padding: 8px 12px; border-radius: var(--radius); background: var(--muted) }
+.work h3 { margin: 0; font-size: 13px }
+.work ul { margin: 0; padding: 0; list-style: none }
+.work li { margin: 2px 0 0 }

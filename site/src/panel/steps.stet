@@ -33,6 +33,16 @@ view Step(stage: Stage) {
       for id in stage.services { <ServiceTag id={id}/> }
     </div>
     <p>{words.stage_text(document.current, stage)}</p>
+    if not stage.work().is_empty() {
+      <section class="work">
+        <h3>{words.work_heading}</h3>
+        <ul>
+          for wire in stage.work() key wire.route {
+            <li>{words.wire_text(document.current, wire)}</li>
+          }
+        </ul>
+      </section>
+    }
     if not stage.strands.is_empty() {
       <ul class="strands" aria-label="Dependencies in this circle">
         for strand in stage.strands key strand.dependency {

@@ -13,6 +13,13 @@ pub data Stage {
   strands: List<Strand>,   // The dependencies that make it a circle, with the lightest first.
 }
 
+// The events and copies that have to be in place before this stage.
+pub fn Stage.work(self) -> List<Wire> {
+  claim result == @newly_cut.filter(wire => wire.plan == :decoupled)
+
+  @newly_cut.filter(wire => not wire.is_direct())
+}
+
 pub spec fn steps_of(stages: [Stage]) -> [order.Step] { stages.map(stage => stage.services) }
 
 // The wire crosses a boundary, and a service at one of its ends leaves the monolith at this stage.
