@@ -44,11 +44,13 @@ pub fn route_text(sketch: Sketch, route: Route) -> Text {
 
 // What a wire becomes when it's decoupled.
 pub table Remedy | label: Str | phrase: Str {
-  event | "Event" | "an event"
-  copy | "Copy" | "a copy"
+  event          | "Event"    | "an event"
+  copy           | "Copy"     | "a copy"
 }
 
-pub fn remedy(kind: WireKind) -> Remedy { if kind == :read { :copy } else { :event } }
+pub fn remedy(kind: WireKind) -> Remedy {
+  if kind == :read { :copy } else { :event }
+}
 
 pub fn plan_name(wire: Wire) -> Text {
   match wire.plan {

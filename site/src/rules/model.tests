@@ -1,6 +1,6 @@
-// The figures and the moves, worked out slowly from README.md's words. It reads only a sketch's
-// fields, so that it shares no mistake with the rules that it checks.
-import ./sketch { BoxId, ServiceId, Sketch, monolith }
+// The figures, the moves and what opens a circle, worked out slowly from README.md's words. It
+// reads only a sketch's fields, so that it shares no mistake with the rules that it checks.
+import ./sketch { BoxId, ServiceId, Sketch, Wire, monolith }
 
 pub type Homes = Map<BoxId, ServiceId>
 
@@ -15,8 +15,11 @@ pub fn homes_in(sketch: Sketch) -> Homes {
 
 // Every pair of services such that a chain of direct wires leads from the first to the second.
 pub fn chains(sketch: Sketch, homes: Homes) -> Set<(ServiceId, ServiceId)> {
-  direct = sketch.wires.filter(wire => wire.plan != :decoupled)
-  var pairs = Set.of(direct.map(wire => (homes[wire.route.from], homes[wire.route.to])))
+  chains_of(sketch.wires.filter(wire => wire.plan != :decoupled), homes)
+}
+
+fn chains_of(wires: [Wire], homes: Homes) -> Set<(ServiceId, ServiceId)> {
+  var pairs = Set.of(wires.map(wire => (homes[wire.route.from], homes[wire.route.to])))
   services = Set.of(homes.values())
   for through in services {
     for from in services {
@@ -92,4 +95,45 @@ pub fn helpful_moves(sketch: Sketch) -> List<Outcome> {
   }
 
   found
+}
+
+fn cannot_change(sketch: Sketch, wire: Wire) -> Bool {
+  wire.plan == :keep_direct
+    or sketch.operations.any(
+      (_, it) => [wire.route.from, wire.route.to].all(id => it.members.has(id))
+    )
+}
+
+fn wires_among(sketch: Sketch, services: [ServiceId]) -> List<Wire> {
+  sketch.wires.filter(wire => {
+    (from, to) = (sketch.boxes[wire.route.from].home, sketch.boxes[wire.route.to].home)
+    from != to and services.has(from) and services.has(to)
+  })
+}
+
+// The wires between these services that a suggestion may list.
+pub fn loose_wires(sketch: Sketch, services: [ServiceId]) -> List<Wire> {
+  wires_among(sketch, services).filter(it => it.plan == :direct and not cannot_change(sketch, it))
+}
+
+// The fixed wires between those of these services that fixed wires alone put in a circle.
+pub fn knotted_wires(sketch: Sketch, services: [ServiceId]) -> List<Wire> {
+  homes = homes_in(sketch)
+  fixed = chains_of(sketch.wires.filter(it => cannot_change(sketch, it)), homes)
+  wires_among(sketch, services).filter(wire => {
+    cannot_change(sketch, wire) and fixed.has((homes[wire.route.to], homes[wire.route.from]))
+  })
+}
+
+// With these wires decoupled, the services are in a circle only where fixed wires alone make one.
+pub fn opens(sketch: Sketch, services: [ServiceId], wires: [Wire]) -> Bool {
+  homes = homes_in(sketch)
+  fixed = chains_of(sketch.wires.filter(it => cannot_change(sketch, it)), homes)
+  left = chains_of(sketch.wires.filter(it => it.plan != :decoupled and not wires.has(it)), homes)
+  left.all(((a, b)) => {
+    a == b
+      or not services.has(a)
+      or not left.has((b, a))
+      or (fixed.has((a, b)) and fixed.has((b, a)))
+  })
 }

@@ -83,6 +83,22 @@ pub fn Network.of(take edges: List<Dependency>) -> Network {
   Network { edges, targets }
 }
 
+pub fn Network.add(edit self, edge: Dependency) {
+  claim @edges == old @edges + [edge]
+
+  @edges.push(edge)
+  @targets.get_or_insert(edge.from, []).push(edge.to)
+}
+
+// A service, and any that are in a circle with it.
+pub fn Network.circle_of(self, start: ServiceId) -> Set<ServiceId> {
+  claim every id: ServiceId {
+    result.has(id) == (reaches(@edges, start, id) and reaches(@edges, id, start))
+  }
+
+  circle_through(start, self, Network.of(@edges.map(it => Dependency { from: it.to, to: it.from })))
+}
+
 // A service and all that it depends on, however indirectly.
 pub fn Network.needs(self, start: ServiceId) -> Set<ServiceId> {
   claim result.has(start) and needs_no_other(@edges, result.keys())
