@@ -137,3 +137,22 @@ pub fn opens(sketch: Sketch, services: [ServiceId], wires: [Wire]) -> Bool {
       or (fixed.has((a, b)) and fixed.has((b, a)))
   })
 }
+
+// Every set of just so many of these wires.
+fn sets_of(wires: [Wire], size: Int) -> List<List<Wire>> {
+  if size == 0 { return [[]] }
+  if wires.size < size { return [] }
+  sets_of(wires[1..], size - 1).map(rest => rest + [wires[0]]) + sets_of(wires[1..], size)
+}
+
+// The fewest wires that open a circle, and the least traffic that so few can have.
+pub fn least_to_open(sketch: Sketch, services: [ServiceId]) -> (Int, Int) {
+  loose = loose_wires(sketch, services)
+  for size in 0..=loose.size {
+    sets = sets_of(loose, size).sorted_by(wires => wires.sum(wire => Int(wire.rate)))
+    best = sets.first_where(wires => opens(sketch, services, wires)) else continue
+    return (size, best.sum(wire => Int(wire.rate)))
+  }
+
+  panic("decoupling them all would open it")
+}

@@ -1,6 +1,7 @@
 import ./model
 import ./order
 import ./samples { Recipe, add, circle, plan_wire, wire }
+import ./sketch { monolith }
 
 fn titles(sketch: Sketch, wires: [Wire]) -> List<Text> {
   wires.map(it => {
@@ -51,4 +52,62 @@ test "a suggestion opens its circle as far as fixed wires allow, and has no wire
   for sketch in [recipe.build(), samples.scattered(seed), samples.planned(seed)] {
     expect_sound_openings(sketch)
   }
+}
+
+test "so does one for a circle that's too large to search" {
+  sketch = samples.ring(each(11, 16), 30, each(0..6))
+  expect_sound_openings(sketch)
+  expect not Opening.of(sketch, monolith).is_smallest
+}
+
+fn expect_the_least(sketch: Sketch) {
+  opening = Opening.of(sketch, monolith)
+  services = sketch.services.keys() + [monolith]
+  expect opening.is_smallest and model.opens(sketch, services, opening.wires)
+  expect (opening.wires.size, opening.wires.sum(it => Int(it.rate)))
+    == model.least_to_open(sketch, services)
+}
+
+test "a small circle's suggestion has the fewest wires, and then the least traffic" (seed: u16) {
+  expect_the_least(samples.ring(2 + seed % 4, 9, seed))
+}
+
+test "so does that of a circle of ten, counting the monolith" {
+  expect_the_least(samples.ring(10, 8, each(0..20)))
+}
+
+test "one busy wire is suggested before two quiet ones" {
+  var sketch = Sketch()
+  ids = ["Cart", "Pay", "Refund"].map(name => add(edit sketch, name))
+  billing = circle(edit sketch, "Billing", ids[1..])
+  wire(edit sketch, ids[0], :call, ids[1], 1_000_000_000)
+  for from in ids[1..] { wire(edit sketch, from, :call, ids[0], 0) }
+  expect titles(sketch, Opening.of(sketch, billing).wires) == ["Cart calls Pay"]
+}
+
+test "a tie is settled the same way, whichever service is asked about and wire was drawn first" (
+  seed: u16,
+) {
+  var sketch = samples.ring(2 + seed % 9, 6, seed)
+  for it in copy sketch.wires { sketch.set_wire(it.route, 1) }
+  var redrawn = copy sketch
+  for it in reverse sketch.wires {
+    redrawn.remove_wire(it.route)
+    redrawn.set_wire(it.route, it.rate)
+    redrawn.set_plan([it.route], it.plan)
+  }
+
+  expect Opening.of(redrawn, sketch.home(2)).wires.reversed() == Opening.of(sketch, monolith).wires
+}
+
+test "a large circle that one wire closes needs only that wire" {
+  var sketch = Sketch()
+  ids = List.filled_by(12, at => add(edit sketch, "B{at}"))
+  for id in ids { _ = circle(edit sketch, "Service", [id]) }
+  wire(edit sketch, ids[0], :call, ids[11], 900)
+  for later in 1..12 {
+    for earlier in 0..later { wire(edit sketch, ids[later], :call, ids[earlier], 1) }
+  }
+
+  expect titles(sketch, Opening.of(sketch, sketch.home(1)).wires) == ["B0 calls B11"]
 }

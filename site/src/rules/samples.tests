@@ -131,6 +131,24 @@ pub fn planned(seed: Int) -> Sketch {
   sketch
 }
 
+// Services of two modules each, in which each calls the next, and the last calls the first. The
+// other calls go anywhere. Box 1 is in the monolith, which is one of the services.
+pub fn ring(size: Int, other_calls: Int, seed: Int) -> Sketch {
+  var sketch = Sketch(), rng = random.new(seed)
+  ids = List.filled_by(2 * size, at => add(edit sketch, "B{at}"))
+  for at in 1..size { _ = circle(edit sketch, "S{at}", [ids[at], ids[at + size]]) }
+  for at in 0..size { wire(edit sketch, ids[at], :call, ids[(at + 1) % size], rng.below(9)) }
+  for _ in 0..other_calls {
+    wire(edit sketch, ids[rng.below(ids.size)], :call, ids[rng.below(ids.size)], rng.below(9))
+  }
+
+  for it in copy sketch.wires {
+    if rng.below(4) == 0 { sketch.set_plan([it.route], :keep_direct) }
+  }
+
+  sketch
+}
+
 // A scattered sketch with the boxes anywhere in a small space, so that most cards have something in
 // the way.
 pub fn crowded(seed: Int) -> Sketch {
