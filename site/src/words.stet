@@ -4,7 +4,9 @@ import ./editing/subject { Subject }
 import ./rules/changes { Changes, Problems }
 import ./rules/cuts
 import ./rules/moves { Move }
+import ./rules/opening { Opening }
 import ./rules/plan { Stage }
+import ./rules/score { Score }
 import ./rules/sketch { BoxId, Rate, Route, ServiceId, Sketch, Wire, WireKind, monolith }
 
 pub fn per_minute(rate: Int) -> Text { "{rate.with_commas()}/min" }
@@ -66,6 +68,10 @@ pub fn wire_text(sketch: Sketch, wire: Wire) -> Text {
   if wire.is_direct() { line } else { "{line}, as {remedy(wire.route.kind).phrase}" }
 }
 
+pub fn remedy_text(sketch: Sketch, wire: Wire) -> Text {
+  wire_text(sketch, Wire { ..wire, plan: :decoupled })
+}
+
 // Names the operations that have both ends of a wire, if any does.
 pub fn tie_reason(sketch: Sketch, route: Route) -> Text? {
   names = sketch.operations.values().filter(it => it.ties(route)).map(it => "“{it.name}”")
@@ -94,6 +100,32 @@ pub fn stage_text(sketch: Sketch, stage: Stage) -> Text {
 }
 
 pub const work_heading = "To do before this step"
+
+pub const fixed_heading = "Fixed wires that keep a circle closed"
+
+pub fn fixed_text(sketch: Sketch, wire: Wire) -> Text {
+  var reasons = List<Text>()
+  if wire.plan == :keep_direct { reasons.push(plan_name(wire)) }
+  if tie_reason(sketch, wire.route) is some(reason) { reasons.push(reason) }
+  "{route_text(sketch, wire.route)}: {reasons.join(", and ")}"
+}
+
+pub fn opening_heading(opening: Opening) -> Text {
+  "Decouple {opening.wires.size.with_noun("wire", "wires")} to open this circle"
+}
+
+// The four figures that a suggestion would leave.
+pub fn opening_text(opening: Opening) -> Text {
+  left = Score.of(opening.after)
+  figures = listed([
+    "{per_minute(left.traffic)} over the network",
+    left.split_operations.with_noun("split operation", "split operations"),
+    left.shared_tables.with_noun("shared table", "shared tables"),
+    "{left.in_circles.with_noun("service", "services")} in a circle",
+  ])
+  doubt = if opening.is_smallest { "" } else { " In so large a circle, this set may not be the smallest." }
+  "That would leave {figures}.{doubt}"
+}
 
 pub data Effect { text: Text, is_gain: Bool }
 

@@ -36,6 +36,13 @@ pub view Help(on.close) {
             "what has to stay, try the suggested moves, and read off the order to extract in."
           </span>
         </li>
+        <li>
+          <Icon name={icons.refresh_cw}/>
+          <span>
+            <strong>"Open each circle. "</strong>
+            "Its step in the order suggests wires to turn into events and copies. You can also choose a wire's plan beside its rate."
+          </span>
+        </li>
       </ol>
       <shortcuts.Sheet commands={commands.all}/>
     </div>

@@ -1,4 +1,4 @@
-.steps { margin: 0; padding: 0; list-style: none; counter-reset: step }
+.steps { margin: 0; padding: 0; list-style: none; outline: none; counter-reset: step }
 .steps > li { position: relative; display: grid; gap: 6px; margin: 0; padding: 0 0 22px 38px; counter-increment: step }
 .steps > li p { margin: 0; color: var(--muted-foreground) }
 

@@ -4,6 +4,7 @@ import ../state/document
 import ../state/spotlight
 import ../words
 import ./parts { ServiceTag }
+import ./remedies { Remedies }
 
 pub view Steps() {
   live stages = plan.stages(document.current)
@@ -16,13 +17,13 @@ pub view Steps() {
     <p class="muted">
       "Each service leaves after those that it depends on. Where there's a choice, the monolith waits, and smaller and quieter steps go first."
     </p>
-    <ol class="steps">
-      for at, stage in @stages key at { <Step stage={stage}/> }
+    <ol class="steps" tabindex="-1">
+      for at, stage in @stages key at { <Step stage={stage} number={at + 1}/> }
     </ol>
   }
 }
 
-view Step(stage: Stage) {
+view Step(stage: Stage, number: Int) {
   <li
     on.pointerenter={spotlight.shine_on(
       stage.services.flat_map(id => document.current.members(id))
@@ -42,6 +43,9 @@ view Step(stage: Stage) {
           }
         </ul>
       </section>
+    }
+    if stage.services.size > 1 {
+      <Remedies service={stage.services[0]} step={number} key={stage.services}/>
     }
     if not stage.strands.is_empty() {
       <ul class="strands" aria-label="Dependencies in this circle">
