@@ -4,7 +4,7 @@ import test_tabs { BrowserTab, css, role, wait }
 import ./driving { downloaded_plan, figures, listed_under, open_with, stored }
 import ./rules/model
 import ./rules/samples
-import ./rules/sketch { BoxId, ServiceId, Sketch, monolith }
+import ./rules/sketch { BoxId, ServiceId, Sketch, Wire, monolith }
 
 with test_tabs
 
@@ -16,6 +16,10 @@ fn sample(number: Int) -> Sketch {
 }
 
 fn name_of(sketch: Sketch, id: ServiceId) -> Text { sketch.services.get(id)?.name else "Monolith" }
+
+fn title_of(sketch: Sketch, wire: Wire) -> Text {
+  "{sketch.boxes[wire.route.from].name} {wire.route.kind.verb} {sketch.boxes[wire.route.to].name}"
+}
 
 // The words in a row that name a service, in order of their names.
 fn services_in(row: Str) -> List<Text> {
@@ -154,15 +158,44 @@ test "each event and copy that crosses a boundary is listed at the first step th
     if wire.plan != :decoupled or homes[from] == homes[to] { continue }
     leavers = [homes[from], homes[to]].filter(id => id != monolith).map(id => name_of(sketch, id))
     first = steps.find_where(step => leavers.any(name => step.has(name))) else panic("it's listed")
-    title = "{sketch.boxes[from].name} {wire.route.kind.verb} {sketch.boxes[to].name}"
     remedy = if wire.route.kind == :read { "a copy" } else { "an event" }
-    work[first].push("{title}, {wire.rate.with_commas()}/min, as {remedy}")
+    work[first].push("{title_of(sketch, wire)}, {wire.rate.with_commas()}/min, as {remedy}")
   }
 
   plan = downloaded_plan(tab)
   for at, lines in work {
     expect tab.texts(css(".steps > :nth-child({at + 1}) .work li")) == lines
     expect listed_under(plan, at + 1, "To do before this step") == lines
+  }
+}
+
+test "each circle's suggestion is in the Markdown too, and Apply does just what it says" {
+  set_time_limit(120s)
+  sketch = sample(each(16..sketch_count))
+  tab = open_with(sketch)
+  tab.click(role(:tab, "Order"))
+  plan = downloaded_plan(tab)
+  for at, names in tab.texts(css(".steps .tags")).map(row => services_in(row)) {
+    step = ".steps > :nth-child({at + 1})"
+    services = (sketch.services.keys() + [monolith]).filter(id => names.has(name_of(sketch, id)))
+    (rows, fixed) = (tab.texts(css("{step} .remedies li span")), tab.texts(css("{step} .fixed li")))
+    expect listed_under(plan, at + 1, "Suggested") == rows
+    expect listed_under(plan, at + 1, "Fixed") == fixed
+    expect fixed.map(row => "{row.cut(':').0}")
+      == model.knotted_wires(sketch, services).map(wire => title_of(sketch, wire))
+    expect rows.is_empty() == model.opens(sketch, services, [])
+    if rows.is_empty() { continue }
+
+    promise = tab.texts(css("{step} .remedies small"))[0].replace("/min", "").words()
+    tab.click(css("{step} .remedies header button"))
+    next = stored(tab)
+    changed = sketch.wires.filter(wire => not next.wires.has(wire))
+    expect rows.map(row => "{row.cut(',').0}") == changed.map(wire => title_of(sketch, wire))
+    expect model.opens(next, services, [])
+    expect promise.map(word => "{word}").filter(word => word[0].is_digit()) == figures_for(next)
+    tab.click("Undo")
+    expect stored(tab) == sketch
+    wait(1s)
   }
 }
 

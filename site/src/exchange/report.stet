@@ -1,6 +1,7 @@
 // The plan as Markdown, to put in a design document or a ticket.
 import unicode
 import ../rules/cuts
+import ../rules/opening { Opening }
 import ../rules/plan
 import ../rules/sketch { Sketch, monolith }
 import ../words
@@ -56,17 +57,29 @@ fn services(sketch: Sketch) -> List<Text> {
 }
 
 fn steps(sketch: Sketch) -> List<Text> {
-  stages = plan.stages(sketch)
-  List
-    .filled_by(stages.size, at => {
-      names = stages[at].services.map(id => sketch.service_name(id)).join(" + ")
-      number = "{at + 1}. "
-      work =
-        sublist(words.work_heading, stages[at].work().map(wire => words.wire_text(sketch, wire)))
-      ["{number}{titled(names, words.stage_text(sketch, stages[at]))}"].list()
-        + work.map(line => " ".repeat(number.size) + line)
-    })
-    .flatten()
+  var lines = List<Text>()
+  for at, stage in plan.stages(sketch) {
+    (number, names) = ("{at + 1}. ", stage.services.map(id => sketch.service_name(id)).join(" + "))
+    lines.push("{number}{titled(names, words.stage_text(sketch, stage))}")
+
+    var details = sublist(words.work_heading, stage.work().map(it => words.wire_text(sketch, it)))
+    if stage.services.size > 1 {
+      details += remedies(sketch, Opening.of(sketch, stage.services[0]))
+    }
+
+    lines += details.map(line => " ".repeat(number.size) + line)
+  }
+
+  lines
+}
+
+fn remedies(sketch: Sketch, opening: Opening) -> List<Text> {
+  var lines = sublist(
+    "Suggested to open this circle, but not applied",
+    opening.wires.map(wire => words.remedy_text(sketch, wire)),
+  )
+  if not opening.wires.is_empty() { lines.push(bullet(words.opening_text(opening))) }
+  lines + sublist(words.fixed_heading, opening.fixed.map(wire => words.fixed_text(sketch, wire)))
 }
 
 // A bullet with these beneath it, or nothing if there are none.

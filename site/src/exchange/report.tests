@@ -24,8 +24,12 @@ table Piece | text: Str {
 type Pieces = List<Piece> where 1 <= it.size <= 5
 
 // The plan for the example, with one name on every box, service and operation.
-fn plan_with(name: Name) -> Text {
+fn plan_with(name: Name, is_fixed: Bool) -> Text {
   var sketch = example.shop()
+  if is_fixed {
+    for ends in [[11, 15], [17, 13]] { _ = sketch.add_operation("Operation", ends) }
+  }
+
   plan_wire(edit sketch, "Pricing reads products", :decoupled)
   for id in sketch.boxes.keys() { sketch.rename_box(id, name) }
   for id in sketch.services.keys() { sketch.rename_service(id, name) }
@@ -57,6 +61,22 @@ fn shown(line: Str) -> Text {
 
 test "every name shows in the plan as it was typed, wherever it's used" (pieces: Pieces) {
   name: Text = pieces.map(piece => "{piece.text}").join("").trim()
-  expect plan_with(name).lines().map(line => shown(line))
-    == plan_with("NAME").lines().map(line => shown(line).replace("NAME", name))
+  is_fixed = each(false, true)
+  expect plan_with(name, is_fixed).lines().map(line => shown(line))
+    == plan_with("NAME", is_fixed).lines().map(line => shown(line).replace("NAME", name))
+}
+
+test "a circle's step has its work, and then its suggestion, marked as not applied" {
+  var sketch = example.shop()
+  plan_wire(edit sketch, "Storefront calls Cart", :decoupled)
+  lines =
+    markdown(sketch).cut_text("\n2. **Billing + Ordering**").1?.lines() else panic("it's there")
+  expect lines[1..6] == [
+    "   - To do before this step:",
+    "     - Storefront calls Cart, 1,100/min, as an event",
+    "   - Suggested to open this circle, but not applied:",
+    "     - Refunds writes orders, 8/min, as an event",
+    "   - That would leave 7,188/min over the network, 1 split operation, 0 shared tables and 0 services in a circle.",
+  ]
+  expect lines[6].starts_with("3. ")
 }
