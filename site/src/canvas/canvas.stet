@@ -1,6 +1,7 @@
 // The canvas, which draws the sketch in layers, and hands the pointer's events on.
 import extra/gestures
 import ../drawing/geometry { Point }
+import ../drawing/labels
 import ../drawing/scene { Arrow, Scene }
 import ../editing/subject { Subject }
 import ../rules/links { End }
@@ -119,26 +120,21 @@ view Handle(subject: Subject, label: Str, point: Point, children: view()) {
 }
 
 view Labels() {
-  live frames = @drawn.tiles.map(tile => scene.box_frame(Point.of(tile.box.spot)))
-    + @drawn.cards.map(card => card.frame)
+  live rated = @drawn.arrows.filter(arrow => shows_rate(arrow))
+  live placed = labels.Labels.of(@drawn, @rated)
 
-  for arrow in @drawn.arrows key (arrow.from, arrow.to) {
-    if shows_rate(arrow) {
-      <RateLabel
-        arrow={arrow}
-        point={arrow.curve.label_point(@frames)}
-        class.dim={is_dim([arrow.from, arrow.to])}
-        on.pointerdown={pointer.aim(:arrow(arrow.from, arrow.to))}
-      />
-    }
+  for arrow in @rated key (arrow.from, arrow.to) {
+    <RateLabel
+      arrow={arrow}
+      point={@placed.rates[(arrow.from, arrow.to)].center}
+      class.dim={is_dim([arrow.from, arrow.to])}
+      on.pointerdown={pointer.aim(:arrow(arrow.from, arrow.to))}
+    />
   }
   for region in @drawn.regions {
-    <Handle
-      subject={:service(region.id)}
-      label="{region.service.name} service"
-      point={region.outline.crown()}
-    >
-      <RegionLabel region={region}/>
+    point = @placed.names[region.id].center
+    <Handle subject={:service(region.id)} label="{region.service.name} service" point={point}>
+      <RegionLabel region={region} point={point}/>
     </Handle>
   }
 }

@@ -1,6 +1,7 @@
-import test_tabs { BrowserTab, css, open_tab }
+import test_tabs { BoundingBox, BrowserTab, css, open_tab }
 import ../driving { drag_over, figures, open_with, services, shipping_loop, stored, trace_over }
 import ../rules/samples
+import ../rules/sketch { Name, Sketch, Spot }
 
 with test_tabs
 
@@ -190,4 +191,62 @@ test "Tab pans to where a card is drawn" {
   tab.press_in("Web module", "shift+tab")
   (card, canvas) = (tab.bounding_box("Ordering service"), tab.bounding_box(css("#canvas")))
   expect canvas.y <= card.y and card.y + card.height <= canvas.y + canvas.height
+}
+
+// Every label is an element of the canvas's own, or inside one.
+fn label_boxes(tab: BrowserTab, kind: Str) -> List<BoundingBox> {
+  List.filled_by(tab.count(css(kind)), at => {
+    tab.bounding_box(css("#canvas > :nth-child({at + 1} of {kind})"))
+  })
+}
+
+fn expect_readable_cards(tab: BrowserTab) {
+  labels = label_boxes(tab, ".rate") + label_boxes(tab, ".handle:has(.region-label)")
+  for name in tab.texts(css(".service-card .name")) {
+    for line in 1..=3 {
+      text =
+        tab.bounding_box(css(`[aria-label="` + name + ` service"] text:nth-of-type(` + "{line})"))
+      expect not labels.any(label => label.overlaps(text))
+    }
+  }
+}
+
+test "three cards in a column, and the rates of the arrows between them, can all be read" {
+  var sketch = Sketch()
+  for at, (name, service) in [("Cart", "Ordering"), ("Pay", "Billing"), ("Search", "Catalog")] {
+    id = sketch.add_box(name, :module, Spot { x: 0, y: 130 * at })
+    sketch.collapse(samples.circle(edit sketch, service, [id]), true)
+  }
+
+  for (from, to, rate) in [(1, 5, 500), (5, 1, 7200), (1, 3, 40)] {
+    samples.wire(edit sketch, from, :call, to, rate)
+  }
+
+  tab = open_with(sketch)
+  expect tab.texts(css(".rate")) == ["500", "7,200", "40"]
+  expect_readable_cards(tab)
+  rates = label_boxes(tab, ".rate")
+  expect rates.all(rate => rates.count(other => other.overlaps(rate)) == 1)
+  tab.click(css(".rate", text: "7,200"))
+  expect tab.has_text(css("#arrow-total"), "Catalog → Ordering")
+}
+
+test "a boundary's name steps aside from a card, even if its letters are wider than its plate" {
+  (name, x) = each(("Billing", 0), ("WWWWWWWWWWWWWWWWWWWWWWWW", 220))
+  var sketch = Sketch()
+  cart = sketch.add_box("Cart", :module, Spot { x: 0, y: 0 })
+  pay = sketch.add_box("Pay", :module, Spot { x, y: if x == 0 { 80 } else { 21 } })
+  sketch.collapse(samples.circle(edit sketch, "Ordering and carts", [cart]), true)
+  _ = samples.circle(edit sketch, name, [pay])
+  tab = open_with(sketch)
+  expect tab.texts(css(".region-label")) == [name]
+  for line in 1..=3 {
+    text = tab.bounding_box(css(".service-card text:nth-of-type({line})"))
+    expect not tab.bounding_box(css(".region-label")).overlaps(text)
+  }
+}
+
+test "as the browser draws them, no label hides a card's text" {
+  set_time_limit(120s)
+  expect_readable_cards(open_with(samples.crowded(each(0..12))))
 }

@@ -1,6 +1,7 @@
 // The shapes on the canvas. Each passes its attributes and handlers to its outermost element.
 import icons { Icon }
 import ../drawing/geometry { Point }
+import ../drawing/labels
 import ../drawing/scene {
   Arrow, Card, Region, Tile, box_height, box_width, card_height, card_width,
 }
@@ -34,9 +35,9 @@ pub view TileShape(tile: Tile, ...g) {
       :split => <Mark icon={icons.unlink} x={60.0} y={-20.0} class="split"/>
       :untied => {}
     }
-    if tile.writers > 0 {
-      <g class="writers" transform="translate(0 29)">
-        <Plate width={76.0} height={19.0} radius={9.5}/>
+    if scene.badge_frame(tile) is some(badge) {
+      <g class="writers" transform="translate({badge.center.minus(Point.of(tile.box.spot)).svg()})">
+        <Plate width={badge.width} height={badge.height} radius={9.5}/>
         <text>"{tile.writers} writers"</text>
       </g>
     }
@@ -75,18 +76,17 @@ pub view RegionShape(region: Region, is_selected: Bool, ...path) {
   />
 }
 
-pub view RegionLabel(region: Region, ...g) {
-  name = words.shortened(region.service.name, 24)
-  width = 30.0 + 9.0 * F64(name.char_count())
+pub view RegionLabel(region: Region, point: Point, ...g) {
+  width = labels.name_width(region)
 
   <g
     class="region-label tinted"
     style.--hue={region.service.hue}
-    transform="translate({region.outline.crown().svg()})"
+    transform="translate({point.svg()})"
     ...
   >
-    <Plate width={width} height={28.0} radius={14.0} class="body"/>
-    <text>{name}</text>
+    <Plate width={width} height={labels.name_height} radius={14.0} class="body"/>
+    <text>{labels.name_text(region)}</text>
     if region.is_in_circle {
       <Mark icon={icons.refresh_cw} x={width / 2.0 + 4.0} y={0.0} class="circle"/>
     }
@@ -136,11 +136,9 @@ fn thickness(arrow: Arrow) -> F64 {
 }
 
 pub view RateLabel(arrow: Arrow, point: Point, ...g) {
-  figure = arrow.rate.with_commas()
-
   <g class="rate" class.cut={arrow.is_cut} transform="translate({point.svg()})" ...>
-    <Plate width={14.0 + 7.6 * F64(figure.size)} height={21.0} radius={10.5}/>
-    <text>{figure}</text>
+    <Plate width={labels.rate_width(arrow)} height={labels.rate_height} radius={10.5}/>
+    <text>{arrow.rate.with_commas()}</text>
   </g>
 }
 

@@ -27,6 +27,11 @@ pub fn Curve.label_point(self, boxes: [Frame]) -> Point {
   @at(share else 0.5)
 }
 
+// Other places for a label, from the middle of the arrow toward both of its ends.
+pub fn Curve.points_from_middle(self) -> List<Point> {
+  List.filled_by(21, at => @at(0.5 + 0.04 * F64(if at % 2 == 0 { at / 2 } else { -(at + 1) / 2 })))
+}
+
 // The line stops inside the head, so that a thick one doesn't blunt the tip.
 pub fn Curve.line(self) -> Text {
   end = @tip.plus(@tip.heading_to(@bend).times(head_length - 2.0))
