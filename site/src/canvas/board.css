@@ -26,7 +26,8 @@ footer { justify-content: flex-end; padding: 0 12px 12px }
 .legend i { width: 20px; border-top: 2px solid var(--wire) }
 .legend i.cut { border-color: var(--cut) }
 .legend i.read { border-top-style: dashed }
-.legend i.decoupled { border-top: 3px dotted var(--wire) }
+.legend .decoupled { width: 28px; height: 12px; fill: none; stroke: var(--wire); stroke-width: 1.5; stroke-linejoin: round }
+.legend .dots { stroke-width: 3; stroke-dasharray: 0 6; stroke-linecap: round }
 
 @container (width < 560px) {
   header { gap: 2px; padding-top: 6px }

@@ -56,7 +56,13 @@ view Legend() {
     <li><i class="cut"></i>"Over the network, a minute"</li>
     <li><i></i>"Call or write"</li>
     <li><i class="read"></i>"Read"</li>
-    <li><i class="decoupled"></i>"Event or copy"</li>
+    <li>
+      <svg class="decoupled" viewBox="0 0 28 12" aria-hidden="true">
+        <path class="dots" d="M2 6H15"/>
+        <path d="M18 2L26 6L18 10Z"/>
+      </svg>
+      "Event or copy"
+    </li>
     <li><Icon name={icons.link}/>"In an operation"</li>
     <li><Icon name={icons.refresh_cw}/>"In a circle"</li>
   </ul>
