@@ -3,7 +3,7 @@ import json
 import random
 import test_tabs { css, open_blank_tab, role }
 import ./drawing/layout
-import ./driving { figures }
+import ./driving { figures, open_with }
 import ./rules/moves
 import ./rules/sketch { Route, Sketch, Spot, WireKind }
 
@@ -46,4 +46,34 @@ test "a large sketch opens, and its best move does what it says" with test_tabs 
   tab.click(role(:tab, "Moves"))
   tab.click(css(".move:first-child button"))
   expect figures(tab)[0] == best.score.traffic.with_commas()
+}
+
+// Forty services of ten boxes, whose wires go anywhere, so that they're all in one circle.
+fn tangled_sketch() -> Sketch {
+  var sketch = Sketch(), rng = random.new(7)
+  ids = List.filled_by(400, at => {
+    spot = Spot { x: at % 20 * 200, y: at / 20 * 120 }
+    sketch.add_box("Box {at}", if at % 3 == 2 { :table } else { :module }, spot)
+  })
+
+  for group in ids.chunks(10) {
+    _ = sketch.add_service("Service {group[0]}", group[0], group)
+  }
+
+  while sketch.wires.size < 1400 {
+    (from, to) = (ids[rng.below(400)], ids[rng.below(400)])
+    sketch.set_wire(Route { from, to, kind: WireKind.all[rng.below(3)] }, rng.below(900))
+  }
+
+  sketch
+}
+
+test "a circle of forty services with 1,400 wires is opened into forty steps" with test_tabs {
+  set_time_limit(180s)
+  tab = open_with(tangled_sketch())
+  expect figures(tab)[3] == "40"
+  tab.click(role(:tab, "Order"))
+  expect tab.has_text(css(".remedies small"), "may not be the smallest")
+  tab.click(css(".remedies header button"))
+  expect figures(tab)[3] == "0" and tab.count(css(".steps > li")) == 40
 }

@@ -1,10 +1,15 @@
 // Lines up groups of services so that few wires run backward. Without those, there's no circle.
 
-// What it takes to cut some wires. Fixed ones count the most, then the others, and then the traffic.
+// What it takes to cut some wires. Fixed ones count the most, then the others, and then the
+// traffic.
 pub data Cost { fixed: Int = 0, wires: Int = 0, traffic: Int = 0 }
 
 pub fn Cost.plus(self, other: Cost) -> Cost {
-  Cost { fixed: @fixed + other.fixed, wires: @wires + other.wires, traffic: @traffic + other.traffic }
+  Cost {
+    fixed: @fixed + other.fixed,
+    wires: @wires + other.wires,
+    traffic: @traffic + other.traffic,
+  }
 }
 
 pub fn Cost.rank(self) -> (Int, Int, Int) { (@fixed, @wires, @traffic) }

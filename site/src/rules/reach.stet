@@ -50,14 +50,14 @@ pub fn dependencies(sketch: Sketch) -> List<Dependency> {
 
   claim every edge in result { edge.from != edge.to and wiring(sketch).has(edge) }
 
-  var found = List<Dependency>()
+  var found = Set<Dependency>()
   for wire in sketch.wires {
     if not wire.is_direct() { continue }
     (from, to) = (sketch.home(wire.route.from), sketch.home(wire.route.to))
-    if from != to and not found.has(Dependency { from, to }) { found.push(Dependency { from, to }) }
+    if from != to { found.add(Dependency { from, to }) }
   }
 
-  found
+  found.keys()
 }
 
 // Dependencies that can be looked up by the service that has them.

@@ -137,7 +137,10 @@ pub fn ring(size: Int, other_calls: Int, seed: Int) -> Sketch {
   var sketch = Sketch(), rng = random.new(seed)
   ids = List.filled_by(2 * size, at => add(edit sketch, "B{at}"))
   for at in 1..size { _ = circle(edit sketch, "S{at}", [ids[at], ids[at + size]]) }
-  for at in 0..size { wire(edit sketch, ids[at], :call, ids[(at + 1) % size], rng.below(9)) }
+  for at in 0..size {
+    wire(edit sketch, ids[at], :call, ids[(at + 1) % size], rng.below(9))
+  }
+
   for _ in 0..other_calls {
     wire(edit sketch, ids[rng.below(ids.size)], :call, ids[rng.below(ids.size)], rng.below(9))
   }
