@@ -123,7 +123,12 @@ pub fn opening_text(opening: Opening) -> Text {
     left.shared_tables.with_noun("shared table", "shared tables"),
     "{left.in_circles.with_noun("service", "services")} in a circle",
   ])
-  doubt = if opening.is_smallest { "" } else { " In so large a circle, this set may not be the smallest." }
+  doubt = if opening.is_smallest {
+    ""
+  } else {
+    " In so large a circle, this set may not be the smallest."
+  }
+
   "That would leave {figures}.{doubt}"
 }
 

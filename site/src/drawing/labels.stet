@@ -16,7 +16,8 @@ const margin = 1.5
 // This many spots on a spiral reach about a box's width from its middle.
 const spots_nearby = 60
 
-pub data Labels { names: Map<ServiceId, Frame>, rates: Map<(End, End), Frame> }
+pub type Rates = Map<(End, End), Frame>
+pub data Labels { names: Map<ServiceId, Frame>, rates: Rates }
 
 pub fn name_text(region: Region) -> Text { words.shortened(region.service.name, 24) }
 
@@ -36,6 +37,11 @@ fn name_frame(region: Region) -> Frame {
   }.grown(margin)
 }
 
+fn rate_frame(arrow: Arrow, shapes: [Frame]) -> Frame {
+  center = arrow.curve.label_point(shapes)
+  Frame { center, width: rate_width(arrow), height: rate_height }.grown(margin)
+}
+
 pub spec fn is_clear_of(cards: [Card], frame: Frame) -> Bool {
   every card in cards { not card.frame.overlaps(frame) }
 }
@@ -49,7 +55,7 @@ pub fn Labels.of(drawn: Scene, arrows: [Arrow]) -> Labels {
 
   shapes = drawn.tiles.map(tile => scene.box_frame(Point.of(tile.box.spot)))
     + drawn.cards.map(card => card.frame)
-  var crowd = Crowd(), names = Map<ServiceId, Frame>(), rates = Map<(End, End), Frame>()
+  var crowd = Crowd(), names = Map<ServiceId, Frame>(), rates = Rates()
   for frame in shapes + drawn.tiles.filter_map(scene.badge_frame) { crowd.add(frame) }
 
   for region in drawn.regions {
@@ -60,27 +66,36 @@ pub fn Labels.of(drawn: Scene, arrows: [Arrow]) -> Labels {
   }
 
   // The cut arrows go first, so that their rates hold still when a selection shows others.
-  for is_cut in [true, false] {
-    // Every rate that can have its usual place takes it, before any other looks for one.
-    var waiting = List<(Arrow, Frame)>()
-    for arrow in arrows {
-      if arrow.is_cut != is_cut { continue }
-      center = arrow.curve.label_point(shapes)
-      usual = Frame { center, width: rate_width(arrow), height: rate_height }.grown(margin)
-      if crowd.has_room_for(usual) {
-        rates[(arrow.from, arrow.to)] = settle(edit crowd, drawn.cards, usual, [])
-      } else {
-        waiting.push((arrow, usual))
-      }
-    }
+  place_rates(edit rates, edit crowd, drawn.cards, shapes, arrows.filter(it => it.is_cut))
+  place_rates(edit rates, edit crowd, drawn.cards, shapes, arrows.filter(it => not it.is_cut))
+  Labels { names, rates }
+}
 
-    for (arrow, usual) in waiting {
-      spots = arrow.curve.points_from_middle() + around(usual)
-      rates[(arrow.from, arrow.to)] = settle(edit crowd, drawn.cards, usual, spots)
+// Every rate that can have its usual place takes it, before any other looks for one.
+fn place_rates(
+  edit rates: Rates,
+  edit crowd: Crowd,
+  cards: [Card],
+  shapes: [Frame],
+  arrows: [Arrow],
+) {
+  proved require every _, frame in rates { is_clear_of(cards, frame) }
+  claim every _, frame in rates { is_clear_of(cards, frame) }
+  claim every ends, _ in old rates { rates.has(ends) }
+  claim every arrow in arrows { rates.has((arrow.from, arrow.to)) }
+
+  usual = arrows.map(arrow => rate_frame(arrow, shapes))
+  for at, arrow in arrows {
+    if crowd.has_room_for(usual[at]) {
+      rates[(arrow.from, arrow.to)] = settle(edit crowd, cards, usual[at], [])
     }
   }
 
-  Labels { names, rates }
+  for at, arrow in arrows {
+    if rates.has((arrow.from, arrow.to)) { continue }
+    spots = arrow.curve.points_from_middle() + around(usual[at])
+    rates[(arrow.from, arrow.to)] = settle(edit crowd, cards, usual[at], spots)
+  }
 }
 
 fn around(frame: Frame) -> List<Point> {

@@ -57,7 +57,11 @@ pub fn card_frame(center: Point) -> Frame {
 // Where a shared table says how many writers it has.
 pub fn badge_frame(tile: Tile) -> Frame? {
   if tile.writers == 0 { return none }
-  Frame { center: Point.of(tile.box.spot).plus(Point { x: 0.0, y: 29.0 }), width: 76.0, height: 19.0 }
+  Frame {
+    center: Point.of(tile.box.spot).plus(Point { x: 0.0, y: 29.0 }),
+    width: 76.0,
+    height: 19.0,
+  }
 }
 
 pub fn frames_of(sketch: Sketch, ids: [BoxId]) -> List<Frame> {

@@ -216,7 +216,10 @@ fn in_circles_after(
     if moves.is_outcome(sketch, group, to, next) { found.size <= score.circle_count(next) }
   } by {
     lasts(sketch, group, to, next, lasting)
-    prove every wire in direct { reach.wiring(next).has(moved(sketch, wire, group, to)) }
+    prove every wire in direct { reach.wiring(next).has(moved(sketch, wire, group, to)) } by {
+      reach.is_wired(next, wire)
+    }
+
     score.counts_circles(next, edges, found)
   }
 

@@ -1,5 +1,5 @@
 // Which services depend on which, directly or through others.
-import ./sketch { ServiceId, Sketch }
+import ./sketch { ServiceId, Sketch, Wire }
 
 part proofs/reach
 
@@ -37,6 +37,11 @@ pub spec fn is_in_circle(edges: [Dependency], id: ServiceId) -> Bool {
   }
 }
 
+// Each of the two depends on the other, or they're the same.
+pub spec fn are_in_one_circle(edges: [Dependency], a: ServiceId, b: ServiceId) -> Bool {
+  reaches(edges, a, b) and reaches(edges, b, a)
+}
+
 // Each of these dependencies between two services is one of those.
 pub spec fn are_among(these: [Dependency], those: [Dependency]) -> Bool {
   every edge in these { edge.from == edge.to or those.has(edge) }
@@ -51,7 +56,14 @@ pub fn dependencies(sketch: Sketch) -> List<Dependency> {
   claim every edge in result { edge.from != edge.to and wiring(sketch).has(edge) }
 
   var found = Set<Dependency>()
-  for wire in sketch.wires {
+  for done, wire in sketch.wires {
+    invariant every it in sketch.wires[..done] {
+      spec (start, end) = (sketch.home(it.route.from), sketch.home(it.route.to))
+      start == end or not it.is_direct() or found.has(Dependency { from: start, to: end })
+    }
+
+    invariant every edge in found { edge.from != edge.to and wiring(sketch).has(edge) }
+
     if not wire.is_direct() { continue }
     (from, to) = (sketch.home(wire.route.from), sketch.home(wire.route.to))
     if from != to { found.add(Dependency { from, to }) }
@@ -92,9 +104,7 @@ pub fn Network.add(edit self, edge: Dependency) {
 
 // A service, and any that are in a circle with it.
 pub fn Network.circle_of(self, start: ServiceId) -> Set<ServiceId> {
-  claim every id: ServiceId {
-    result.has(id) == (reaches(@edges, start, id) and reaches(@edges, id, start))
-  }
+  claim every id: ServiceId { result.has(id) == are_in_one_circle(@edges, start, id) }
 
   circle_through(start, self, Network.of(@edges.map(it => Dependency { from: it.to, to: it.from })))
 }

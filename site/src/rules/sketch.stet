@@ -223,6 +223,11 @@ pub fn Sketch.set_operation_members(edit self, id: OperationId, members: [BoxId]
 
 // Takes back the events and copies between boxes that are about to be tied.
 fn Sketch.make_direct_within(edit self, ids: [BoxId]) {
+  claim identical(self, Sketch { ..old self, wires: @wires })
+  claim every wire in @wires {
+    if ids.has(wire.route.from) and ids.has(wire.route.to) { wire.plan != :decoupled }
+  }
+
   for edit wire in @wires {
     if wire.plan == :decoupled and ids.has(wire.route.from) and ids.has(wire.route.to) {
       wire.plan = :direct
