@@ -100,6 +100,7 @@ pub fn Opening.of(sketch: Sketch, service: ServiceId) -> Opening {
   wires = loose.filter(wire => not kept.has(ends(sketch, wire)))
   after = decoupled(sketch, wires)
 
+  // No fixed wire was decoupled before, and none is now, so all that was kept is still there.
   prove every wire in sketch.wires {
     if is_fixed(sketch, wire) { wire.is_direct() and not wires.has(wire) }
   }
@@ -115,7 +116,6 @@ fn circle_of(sketch: Sketch, service: ServiceId) -> Set<ServiceId> {
   }
 
   edges = reach.dependencies(sketch)
-  prove reach.are_among(wiring(sketch), edges) and reach.are_among(edges, wiring(sketch))
   proof reach.reaches_all(edges, wiring(sketch))
   proof reach.reaches_all(wiring(sketch), edges)
   Network.of(edges).circle_of(service)
@@ -166,7 +166,6 @@ fn decoupled(sketch: Sketch, wires: [Wire]) -> Sketch {
 
   var after = copy sketch
   routes = wires.map(wire => wire.route)
-  prove every wire in sketch.wires { routes.has(wire.route) == wires.has(wire) }
   after.set_plan(routes, :decoupled)
   after
 }
@@ -218,7 +217,6 @@ fn keep_open(sketch: Sketch, fixed: Network, loose: [Wire], turns: Turns) -> Lis
     homes.has(sketch.home(wire.route.from)) and homes.has(sketch.home(wire.route.to))
   }
 
-  prove reach.are_within(fixed.edges, homes)
   prove reach.are_within(wanted, homes)
   var kept = copy fixed
   for done, edge in wanted {

@@ -32,16 +32,8 @@ proof fn opens_the_circle(
   spec (was, now) = (wiring(sketch), wiring(after))
   spec homes = sketch.boxes.values().map(box => box.home)
   wiring_after(sketch, wires, after)
-  prove reach.are_among(now, was)
   prove every wire in sketch.wires {
     homes.has(sketch.home(wire.route.from)) and homes.has(sketch.home(wire.route.to))
-  }
-
-  prove reach.are_within(now, homes)
-  prove every edge in now {
-    if are_in_one_circle(was, service, edge.from) and are_in_one_circle(was, service, edge.to) {
-      edge.from == edge.to or kept.has(edge)
-    }
   }
 
   prove every a: ServiceId {
@@ -66,6 +58,5 @@ proof fn needs_each_wire(sketch: Sketch, kept: [Dependency], wires: [Wire], afte
   require every wire in wires { would_close(fixed_wiring(sketch), kept, ends(sketch, wire)) }
   claim every wire in wires { is_needed(sketch, wire, after) }
 
-  wiring_after(sketch, wires, after)
   reach.reaches_all(kept, wiring(after))
 }

@@ -100,7 +100,6 @@ proof fn reaches_with_one_more(
   claim reaches(before, from, to)
     or (reaches(before, from, added.from) and reaches(before, added.to, to))
 
-  reaches_is_a_chain(before)
   passes_along(ids, now, from, to, id => {
     reaches(before, from, id)
       or (reaches(before, from, added.from) and reaches(before, added.to, id))
@@ -122,7 +121,6 @@ pub proof fn makes_no_circle(
 
   reaches_with_one_more(ids, before, added, now, a, b)
   reaches_with_one_more(ids, before, added, now, b, a)
-  reaches_is_a_chain(before)
 }
 
 // A chain between two services of a circle uses only the dependencies inside that circle.
@@ -142,8 +140,6 @@ proof fn reaches_inside(
 
   claim reaches(inside, from, to)
 
-  reaches_is_a_chain(edges)
-  reaches_is_a_chain(inside)
   passes_along(ids, edges, from, to, id => {
     reaches(edges, from, id) and (reaches(inside, from, id) or not reaches(edges, id, from))
   })
