@@ -1,6 +1,6 @@
 # Service Boundary Sketcher
 
-Draw one large application as modules and tables, circle them into services, and see what each boundary would cut: the calls that would cross the network, the tables with several writers, the transactions that would be split, and the services that depend on each other in a circle. The page suggests single moves that help, and an order for extraction.
+Draw one large application as modules and tables, circle them into services, and see what each boundary would cut: the calls that would cross the network, the tables with several writers, the transactions that would be split, and the services that depend on each other in a circle. The page suggests single moves that help, an order for extraction, and the events and copies that would open each circle.
 
 It runs in the browser, with no server. It's written in Stet, whose pages are experimental, and it has been tried only in Chromium.
 
@@ -17,6 +17,7 @@ It opens on an example shop that has one of each problem. The **Sketch** menu st
 2. **Tie** the boxes of each operation that must succeed together, by drawing a loop round them.
 3. **Circle** boxes into a service, or drag a box from one service to another. The figures show the cost before you let go. Double-click a service to collapse it.
 4. **Pin** what has to stay. Then read the **Cuts**, try the **Moves**, and take the **Order**, which can be downloaded as Markdown.
+5. **Open** each circle, by applying what its step suggests. **Keep direct** rules a wire out, and brings a new suggestion.
 
 Click anything to edit it, and press `?` for the shortcuts. Tab goes through the boxes, and pans to each. The last 200 changes can be undone, until the page is reloaded or another tab changes the sketch. The sketch is kept in the browser, and can be saved to a file. If what's kept can't be read, the page shows the example, and until your next change a notice lets you download that text. Tabs share the sketch, and one that has fallen behind doesn't save over newer work.
 
@@ -24,31 +25,34 @@ Click anything to edit it, and press `?` for the shortcuts. Tab goes through the
 
 Each wire has a plan, which you choose beside its rate. It's **direct** unless you say otherwise, or **decoupled**, which is an *event* for a call or a write and a *copy* for a read, or **kept direct**, which is never suggested. A plan outlasts a pasted rate, any change of boundaries, and turning a read into a write or back.
 
-- **A decoupled wire is no dependency,** in circles, the order, or moves and their warnings. Its rate still counts in the traffic, the cuts and the cards. A write that's an event counts as a write by the table's own service.
+- **A decoupled wire is no dependency,** in circles, the order, or moves and their warnings. Its rate still counts in the traffic, the cuts and the cards. A write that's an event counts as a write by the table's own service. An arrow is dotted, with a hollow head, if all of its wires are decoupled.
 - **A wire with both ends in one operation can't be decoupled.** Tying both ends of one that is makes it direct, with a notice, in the same step for Undo. A file or a saved sketch that breaks this is refused.
 - **Each circle's step suggests wires to decouple.** None is *fixed*, which means kept direct or with both ends in one operation. With those decoupled, its services share a step only where fixed wires alone put them in a circle, and the step names the fixed wires between such services. A wire between them that isn't fixed is left alone, since decoupling it would free nothing.
-- **Up to 10 services,** counting the monolith, the suggestion has the fewest wires, and then the least traffic. Other ties go by the order in which the services were made. For a larger circle, it has no wire that it could do without, and says that it may not be the smallest.
+- **Up to 10 services,** counting the monolith, the suggestion has the fewest wires, and then the least traffic. Other ties are settled the same way every time, whichever wire was drawn first. For a larger circle, it has no wire that it could do without, and says that it may not be the smallest.
 - **Each step lists the decoupled wires that it's the first to cut,** as work to do before it. The Markdown has the same lists, and each circle's suggestion, marked as not applied.
 - **No label covers a card.** A boundary's name steps aside from one. A rate also looks along its arrow, and then round about, for a spot that's clear of boxes and other labels. If there's none nearby, it may cover those.
 
 ## The rules that it keeps
 
-These are proved for every sketch. Each proof stops at the value that a view is given: the canvas's `Scene.of`, the order's `plan.stages`, the Moves tab's `moves.suggest`, the sketch that Apply gets from `placing.carried_out`, the scoreboard's `Score.of`, and the lists in rules/cuts.stet. That the views and the Markdown call these with the current sketch, and print what they get, is only tested. A proof says nothing about a call that panics or never ends.
+These are proved for every sketch. Each proof stops at the value that a view is given: the canvas's `Scene.of`, its `Labels.of`, the order's `plan.stages`, a circle's `Opening.of`, the Moves tab's `moves.suggest`, the sketch that Apply gets from `placing.carried_out`, the scoreboard's `Score.of`, and the lists in rules/cuts.stet. That the views and the Markdown call these with the current sketch, and print what they get, is only tested. A proof says nothing about a call that panics or never ends.
 
 | Rule | Proved | Only tested |
 |-|-|-|
-| A collapsed service's wires total exactly the crossing wires of its members. | Each collapsed service has a card, whose totals in and out are those wires'. Its arrows add up to the same. Every arrow has wires behind it, shows their total, and is marked as cut just when they cross. Only a wire inside a collapsed service has no arrow. | Where arrows are drawn, and which are dashed. |
+| A collapsed service's wires total exactly the crossing wires of its members. | Each collapsed service has a card, whose totals in and out are those wires'. Its arrows add up to the same. Every arrow has wires behind it, shows their total, and is marked as cut just when they cross. Only a wire inside a collapsed service has no arrow. | Where arrows are drawn, and which are dashed or dotted. |
 | A card at rest overlaps no other card and no box. | Except during a drag, no card's rectangle overlaps another card's, or that of a box that's shown. | The test of whether two rectangles overlap, which the claim shares with the code. That the canvas holds cards in place only during a drag, that marks and badges are clear too, that a card keeps its usual place or finds one near it, and that arrows, the pointer, Tab and the view go by it. |
+| No label covers a card. | Every boundary's name, and every rate that's shown, is given a rectangle that overlaps no card's. | The same test of overlap. That what the browser draws fits in that rectangle, that a label keeps its usual place or finds one near it, and that rates keep apart. |
 | No suggested move splits an operation or shifts a pinned box. | A suggestion names no pinned box. Once it's carried out, any two boxes of an operation that shared a service still do, and every pinned box has the service and the position that it had. | That the Apply button carries out its own row's move. |
 | Every helpful move is found. | If any single move of a box would help, one that's at least as good is suggested for that box. Each suggestion is a single move, helps, and leaves just the figures that it gives. In both, a move to the monolith counts just when it also lowers the number of split operations. The best comes first. "Move" and "helps" are defined below. | That no box is offered twice, which of two equal moves is offered, and the sentences that describe a move, with their warnings. |
 | A suggested move does what it says. | Its boxes end up in the service that it names, and no other box, wire or operation changes. | That the boxes land on free spots. |
-| Services in a dependency circle are listed for extraction together. | The services on any circle of wires, however long, are in the same step, and services share a step only if each depends on the others. Every service that has a box is listed once, and none comes before one that it depends on. Only those that depend on the monolith come after it. A step names just the services that it depends on directly, and the wires that it's the first to cut. | Which of two ready services goes first otherwise, the totals that a step prints, and the traffic listed inside a circle. |
-| The cuts are complete. | A wire is listed just when its ends are in different services. A table is listed, with its writers, just when more than one service writes it, and an operation just when its boxes are in more than one. The canvas marks just those tables and operations' boxes, unless they're collapsed. The four figures count those, the services in circles and the crossing traffic. | The number on a table's badge, the list and the marks of circles, and narrowing the lists to one service. |
+| Services in a dependency circle are listed for extraction together. | The services on any circle of wires that aren't decoupled, however long, are in the same step, and services share a step only if each depends on the others. Every service that has a box is listed once, and none comes before one that it depends on. Only those that depend on the monolith come after it. A step names just the services that it depends on directly, and the wires that it's the first to cut. Its work is just those of them that are decoupled. | Which of two ready services goes first otherwise, the totals that a step prints, and the traffic listed inside a circle. |
+| A wire with both ends in one operation is never decoupled. | No edit leaves a sketch with such a wire. Choosing a plan changes only the plans of the wires that it's for. | That a tie leaves every other plan alone, and its notice. That a plan outlasts a pasted rate, a reload, and a change from read to write. |
+| A suggestion opens its circle. | It lists only direct wires between the circle's services, and no fixed one. Applying it decouples just those, and changes no other wire, box, operation or service. Those services are then in a circle only where fixed wires alone put them in one. Each listed wire would close another circle if it were direct again. The fixed wires that are named are just those between services of the circle that fixed wires alone hold together. | That it has the fewest wires and the least traffic for up to 10 services, how ties are settled, and when it says that it may not be the smallest. That Apply saves that sketch, that the four figures are that sketch's, and the reasons given for a fixed wire. |
+| The cuts are complete. | A wire is listed just when its ends are in different services. A table is listed, with its writers, just when more than one service writes it, where an event is written by the table's own, and an operation just when its boxes are in more than one. The canvas marks just those tables and operations' boxes, unless they're collapsed. The four figures count those, the services in circles and the crossing traffic. | The number on a table's badge, the list and the marks of circles, and narrowing the lists to one service. |
 | A pin holds. | No drag, loop, move or pasted list changes a pinned box's service, and nor does removing anything else. Tidy leaves it where it is, and changes nothing but positions. Removing a boundary changes nothing if it holds a pinned box, and otherwise returns its boxes to the monolith. | That drags, loops, lists and Tidy do what they're for, and the notices. |
 
-It's also proved that no edit leaves a wire or an operation on a box that isn't there, or a box in a service that isn't there. A file or a saved sketch is checked for the same at run time, as it's read, and refused if it fails.
+It's also proved that no edit leaves a wire or an operation on a box that isn't there, or a box in a service that isn't there. A file or a saved sketch is checked for the same, and for a decoupled wire inside an operation, at run time, as it's read, and refused if it fails.
 
-Everything else is only tested, including that the page asks before it replaces a sketch, and that it refuses a missing key or too large a `next_id`. rules/model.tests works out the figures and tries every move in a slow, plain way, and the rules are compared with it on generated sketches. read_back.tests opens 16 of those in the page, compares the cards, arrows, marks, lists and Markdown with the model, and applies every move that's offered. Other page tests read back the example against answers worked out by hand, and try mistakes, interrupted drags, two tabs, full storage, a phone and random steps. The largest sketch that's tested has 144 boxes, 400 wires and 12 services.
+Everything else is only tested, including that the page asks before it replaces a sketch, and that it refuses a missing key or too large a `next_id`. rules/model.tests works out the figures, and tries every move and every set of wires that might open a circle, in a slow, plain way, and the rules are compared with it on generated sketches. read_back.tests opens 24 of those in the page, compares the cards, arrows, marks, lists and Markdown with the model, and applies every move that's offered. In the 8 that have plans, it applies each circle's suggestion too. Other page tests read back the example against answers worked out by hand, and try mistakes, interrupted drags, two tabs, full storage, a phone and random steps. The largest sketch that's tested has 400 boxes, 1,400 wires and 40 services.
 
 ## What the brief left open
 
@@ -72,8 +76,8 @@ Everything else is only tested, including that the page asks before it replaces 
 
 | In site/src/ | |
 |-|-|
-| rules/ | The sketch, what it cuts, the moves and the order, with their claims. The lemmas are in rules/proofs/, and those about cards in drawing/proofs/ |
-| drawing/, editing/ | Shapes, layout, the places of cards, and what each gesture does, as plain functions |
+| rules/ | The sketch, what it cuts, the moves, the order and what opens a circle, with their claims. The lemmas are in rules/proofs/, and those about cards in drawing/proofs/ |
+| drawing/, editing/ | Shapes, layout, the places of cards and labels, and what each gesture does, as plain functions |
 | state/ | The saved sketch and its history, the selection, the pointer and the shortcuts |
 | canvas/, panel/, inspector/, dialogs/ | The views |
 | exchange/ | Files and their checks, the question before replacing, pasted wires and the Markdown plan |
