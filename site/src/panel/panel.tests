@@ -86,7 +86,14 @@ test "the monolith's step follows a circle, unless the circle depends on it" {
   tab.click("Order")
   expect tab.texts(css(".steps .tags")) == ["Ordering Billing", "Monolith"]
   expect tab.has_text(css(".steps > :first-child"), "Cuts 2 wires, 15/min.")
-  expect downloaded_plan(tab).contains("Cuts 2 wires, 15/min.\n2. **Monolith**")
+  lines: List<Text> = [
+    "Cuts 2 wires, 15/min.",
+    "   - Suggested to open this circle, but not applied:",
+    "     - Pay calls Cart, 5/min, as an event",
+    "   - That would leave 15/min over the network, 0 split operations, 0 shared tables and 0 services in a circle.",
+    "2. **Monolith**",
+  ]
+  expect downloaded_plan(tab).contains(lines.join("\n"))
 
   wire(edit sketch, cart, :call, admin, 1)
   tab.store(:local, "sketch", json.encode(sketch))
