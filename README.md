@@ -21,6 +21,16 @@ It opens on an example shop that has one of each problem. The **Sketch** menu st
 
 Click anything to edit it, and press `?` for the shortcuts. Tab goes through the boxes, and pans to each. The last 200 changes can be undone, until the page is reloaded or another tab changes the sketch. The sketch is kept in the browser, and can be saved to a file. If what's kept can't be read, the page shows the example, and until your next change a notice lets you download that text. Tabs share the sketch, and one that has fallen behind doesn't save over newer work.
 
+## Merging two boxes
+
+If two boxes are the same thing, open the details of one, and find the other under **Merge into**. It offers every other box of the same kind, and puts first the one whose whole name you've typed.
+
+- **The box that you started from goes.** The chosen one is selected, even if its service is collapsed. It keeps its name, position and service, and is pinned if either was. A service that's left empty goes.
+- **Its wires pass to the box that stays,** with their rates and plans, and calls between the two are dropped. Two wires that now have the same ends and kind become one, with their rates added. If their plans differ, it's *kept direct* if either was, and otherwise *direct*.
+- **The box that stays takes its place in each operation,** and is listed once. An operation that's left with one box stays. If that puts both ends of an event or a copy in one operation, the wire becomes direct, with a notice, as it does after a tie.
+- **A merge is refused** if an added rate would pass 1,000,000,000, or if the box that would go is pinned and the other is in a different service, counting the monolith. It's also refused if another tab has just removed either box.
+- **A notice says what was merged, or why it wasn't.** A merge is one step for Undo. The old name isn't remembered, so pasting it again makes a new box.
+
 ## Events and copies
 
 Each wire has a plan, which you choose beside its rate. It's **direct** unless you say otherwise, or **decoupled**, which is an *event* for a call or a write and a *copy* for a read, or **kept direct**, which is never suggested. A plan outlasts a pasted rate, any change of boundaries, and turning a read into a write or back.
