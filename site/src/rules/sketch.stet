@@ -1,6 +1,7 @@
 // A sketch of one application: its boxes, the wires between them, the operations that must succeed
 // together, and the services that have been drawn round the boxes.
 import json { Json }
+import ./merging { Merge, Refusal }
 
 pub const max_name_bytes = 120
 pub const max_rate = 1_000_000_000
@@ -175,6 +176,29 @@ pub fn Sketch.remove_box(edit self, id: BoxId) {
   for _, edit operation in @operations { operation.members.retain(member => member != id) }
   @boxes.retain((other, _) => other != id)
   @drop_empty_services()
+}
+
+// Makes two boxes one, or fails with the reason why it can't.
+pub fn Sketch.merge(edit self, merge: Merge) {
+  gone = @boxes.get(merge.gone) else fail Refusal.not_a_pair
+  kept = @boxes.get(merge.kept) else fail Refusal.not_a_pair
+  if merge.gone == merge.kept or gone.kind != kept.kind { fail Refusal.not_a_pair }
+  if gone.is_pinned and gone.home != kept.home { fail Refusal.pinned }
+
+  @wires = merge.wires_after(@wires)
+  for _, edit operation in @operations {
+    operation.members = Set.of(operation.members.map(member => merge.box_after(member)))
+  }
+
+  // An operation may now have both ends of an event or a copy, which a transaction can't wait for.
+  for edit wire in @wires {
+    if wire.plan == :decoupled and @operations.any((_, operation) => operation.ties(wire.route)) {
+      wire.plan = :direct
+    }
+  }
+
+  @pin(merge.kept, gone.is_pinned or kept.is_pinned)
+  @remove_box(merge.gone)
 }
 
 // Adds the wire, or changes its rate if it's there already.
