@@ -3,11 +3,12 @@ import ./editing/gesture { Intent }
 import ./editing/subject { Subject }
 import ./rules/changes { Changes, Problems }
 import ./rules/cuts
+import ./rules/merging { Merge, Refusal }
 import ./rules/moves { Move }
 import ./rules/opening { Opening }
 import ./rules/plan { Stage }
 import ./rules/score { Score }
-import ./rules/sketch { BoxId, Rate, Route, ServiceId, Sketch, Wire, WireKind, monolith }
+import ./rules/sketch { BoxId, Rate, Route, ServiceId, Sketch, Wire, WireKind, max_rate, monolith }
 
 pub fn per_minute(rate: Int) -> Text { "{rate.with_commas()}/min" }
 
@@ -171,11 +172,40 @@ pub fn pin_notice(sketch: Sketch, ids: [BoxId]) -> Text {
 // Names the events and copies that a change to an operation has made direct, if there are any.
 pub fn direct_notice(before: Sketch, now: Sketch) -> Text? {
   tied = before.wires.filter(wire => not wire.is_direct() and now.is_tied(wire.route))
+  tied_notice(now, tied.map(wire => wire.route))
+}
+
+// The same for a merge, which gives wires new ends, and may make one out of two.
+pub fn merge_direct_notice(before: Sketch, now: Sketch, merge: Merge) -> Text? {
+  decoupled = before.wires.filter(wire => not wire.is_direct())
+  routes = Set.of(decoupled.map(wire => merge.route_after(wire.route)))
+  tied_notice(now, routes.keys().filter(route => route.from != route.to and now.is_tied(route)))
+}
+
+fn tied_notice(sketch: Sketch, tied: [Route]) -> Text? {
   if tied.is_empty() { return none }
-  names = listed(tied.map(wire => route_text(now, wire.route)))
+  names = listed(tied.map(route => route_text(sketch, route)))
   verb = if tied.size == 1 { "is" } else { "are" }
   "{names} {verb} direct again, since a transaction can't wait for an event or a copy."
 }
+
+pub fn merge_notice(before: Sketch, merge: Merge) -> Text {
+  "Merged {before.box_name(merge.gone)} into {before.box_name(merge.kept)}."
+}
+
+pub fn refusal_notice(sketch: Sketch, merge: Merge, refusal: Refusal) -> Text {
+  (gone, kept) = (sketch.box_name(merge.gone), sketch.box_name(merge.kept))
+  reason = match refusal {
+    // The page offers only pairs, so this one was offered for an older sketch.
+    :not_a_pair => return stale_notice
+    :pinned => "{gone} is pinned to {service_names(sketch, [sketch.home(merge.gone)])}"
+    :rate_too_high(route) => "{route_text(sketch, route)} would pass {per_minute(max_rate)}"
+  }
+
+  "{gone} can't be merged into {kept}, since {reason}."
+}
+
+pub const stale_notice = "Another tab had changed the sketch, so that wasn't done."
 
 // Says why a boundary can't be removed, if it can't.
 pub fn boundary_notice(sketch: Sketch, id: ServiceId) -> Text? {

@@ -10,6 +10,7 @@ import ../state/actions
 import ../state/attention
 import ../state/document
 import ./fields { NameField }
+import ./merge_field { MergeField }
 import ./wire_list { WireAdder, WireList }
 
 pub view BoxDetails(id: BoxId) {
@@ -35,6 +36,7 @@ pub view BoxDetails(id: BoxId) {
   />
   <WireAdder id={id}/>
   <Operations id={id}/>
+  <MergeField id={id}/>
 }
 
 view Operations(id: BoxId) {

@@ -5,6 +5,7 @@ import widgets/toasts
 import ../example
 import ../exchange/damage
 import ../rules/sketch { Sketch }
+import ../words
 
 const key = "sketch"
 
@@ -75,7 +76,7 @@ fn save(sketch: Sketch) {
   end_burst()
   if not is_replaced {
     forget_history()
-    toasts.show("Another tab had changed the sketch, so that wasn't done.", kind: :warning)
+    toasts.show(words.stale_notice, kind: :warning)
   }
 }
 
