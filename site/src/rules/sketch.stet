@@ -180,6 +180,81 @@ pub fn Sketch.remove_box(edit self, id: BoxId) {
 
 // Makes two boxes one, or fails with the reason why it can't.
 pub fn Sketch.merge(edit self, merge: Merge) {
+  spec before = old self
+  spec is_pair = merge.gone != merge.kept
+    and before.boxes.has(merge.gone)
+    and before.boxes.get(merge.gone)?.kind == before.boxes.get(merge.kept)?.kind
+  spec breaks_pin =
+    before.is_pinned(merge.gone) and before.home(merge.gone) != before.home(merge.kept)
+  spec is_too_busy = any route: Route {
+    route.from != route.to and merging.rate_onto(merge, before.wires, route) > 1_000_000_000
+  }
+
+  claim fails == (not is_pair or breaks_pin or is_too_busy)
+  claim if fails { identical(self, before) }
+
+  // No traffic is lost.
+  claim if succeeds {
+    merging.rate_of_all(@wires)
+      == merging.rate_of_all(before.wires) - merging.rate_between(merge, before.wires)
+  }
+
+  // One box goes, the other may gain a pin, and no other changes.
+  claim if succeeds {
+    every id: BoxId {
+      @boxes.has(id) == (before.boxes.has(id) and id != merge.gone)
+    }
+  }
+
+  claim every id, box in before.boxes {
+    spec is_pinned = box.is_pinned or (id == merge.kept and before.is_pinned(merge.gone))
+    if succeeds and id != merge.gone { @boxes.get(id) == Box { ..box, is_pinned } }
+  }
+
+  // Whatever was pinned is still pinned to the same service.
+  claim every id, box in before.boxes {
+    spec now = merge.box_after(id)
+    if succeeds and box.is_pinned { @is_pinned(now) and @home(now) == box.home }
+  }
+
+  // Every wire is passed on, even one at 0, and each that's left is made of those on its route.
+  claim every wire in before.wires {
+    spec route = merge.route_after(wire.route)
+    if succeeds and route.from != route.to {
+      any made in @wires { made.route == route }
+    }
+  }
+
+  claim if succeeds {
+    every made in @wires {
+      spec plan = merging.plan_onto(merge, before.wires, made.route)
+      made.rate == merging.rate_onto(merge, before.wires, made.route)
+        and made.plan == (if plan == :decoupled and @is_tied(made.route) { :direct } else { plan })
+        and any wire in before.wires { merge.route_after(wire.route) == made.route }
+    }
+  }
+
+  // The box that stays takes the other's place in each operation.
+  claim @operations.keys() == before.operations.keys()
+  claim every id, operation in before.operations {
+    spec had = operation.members
+    if succeeds {
+      @operations[id].name == operation.name and every member: BoxId {
+        @operations[id].members.has(member)
+          == (member != merge.gone
+            and (had.has(member) or (member == merge.kept and had.has(merge.gone))))
+      }
+    }
+  }
+
+  // A service stays as it was, unless it's left empty.
+  claim every id: ServiceId {
+    spec has_box = any _, box in @boxes { box.home == id }
+    if succeeds {
+      @services.get(id) == if has_box { before.services.get(id) } else { none }
+    }
+  }
+
   gone = @boxes.get(merge.gone) else fail Refusal.not_a_pair
   kept = @boxes.get(merge.kept) else fail Refusal.not_a_pair
   if merge.gone == merge.kept or gone.kind != kept.kind { fail Refusal.not_a_pair }
@@ -187,7 +262,7 @@ pub fn Sketch.merge(edit self, merge: Merge) {
 
   @wires = merge.wires_after(@wires)
   for _, edit operation in @operations {
-    operation.members = Set.of(operation.members.map(member => merge.box_after(member)))
+    operation.members = merge.members_after(operation.members)
   }
 
   // An operation may now have both ends of an event or a copy, which a transaction can't wait for.
@@ -197,8 +272,9 @@ pub fn Sketch.merge(edit self, merge: Merge) {
     }
   }
 
-  @pin(merge.kept, gone.is_pinned or kept.is_pinned)
-  @remove_box(merge.gone)
+  @boxes[merge.kept].is_pinned = gone.is_pinned or kept.is_pinned
+  @boxes.retain((id, _) => id != merge.gone)
+  @drop_empty_services()
 }
 
 // Adds the wire, or changes its rate if it's there already.
