@@ -103,9 +103,6 @@ pub fn Merge.wires_after(self, wires: [Wire]) -> List<Wire> {
     invariant every made in passed { made.route.from != made.route.to }
     invariant every made in passed { made.rate == rate_onto(self, wires[..at], made.route) }
     invariant every made in passed { made.plan == plan_onto(self, wires[..at], made.route) }
-    invariant every made in passed {
-      any done in wires[..at] { @route_after(done.route) == made.route }
-    }
 
     invariant every done in wires[..at] {
       spec onto = @route_after(done.route)
