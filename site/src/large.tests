@@ -3,7 +3,8 @@ import json
 import random
 import test_tabs { css, open_blank_tab, role }
 import ./drawing/layout
-import ./driving { figures, open_with }
+import ./driving { figures, open_with, stored }
+import ./rules/cuts
 import ./rules/moves
 import ./rules/sketch { Route, Sketch, Spot, WireKind }
 
@@ -76,4 +77,19 @@ test "a circle of forty services with 1,400 wires is opened into forty steps" wi
   expect tab.has_text(css(".remedies small"), "may not be the smallest")
   tab.click(css(".remedies header button"))
   expect figures(tab)[3] == "0" and tab.count(css(".steps > li")) == 40
+}
+
+test "among 400 boxes, every other module is offered, and a merge loses no traffic" with test_tabs {
+  set_time_limit(180s)
+  sketch = tangled_sketch()
+  call = sketch.wires.first_where(it => it.route.kind == :call) else panic("there's no call")
+  tab = open_with(sketch)
+  tab.press_in("{sketch.box_name(call.route.from)} module", "enter")
+  tab.type("Merge into", "Box")
+  expect tab.count(css("[role=option]")) == 266
+
+  tab.type("Merge into", sketch.box_name(call.route.to))
+  tab.press("enter")
+  expect tab.value("Name") == sketch.box_name(call.route.to) and tab.count(css(".tile")) == 399
+  expect cuts.total_rate(stored(tab).wires) == cuts.total_rate(sketch.wires) - call.rate
 }
