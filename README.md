@@ -58,11 +58,13 @@ These are proved for every sketch. Each proof stops at the value that a view is 
 | A wire with both ends in one operation is never decoupled. | No edit leaves a sketch with such a wire. Choosing a plan changes only the plans of the wires that it's for. | That a tie leaves every other plan alone, and its notice. That a plan outlasts a pasted rate, a reload, and a change from read to write. |
 | A suggestion opens its circle. | It lists only direct wires between the circle's services, and no fixed one. Applying it decouples just those, and changes no other wire, box, operation or service. Those services are then in a circle only where fixed wires alone put them in one. Each listed wire would close another circle if it were direct again. The fixed wires that are named are just those between services of the circle that fixed wires alone hold together. | That it has the fewest wires and the least traffic for up to 10 services, how ties are settled, and when it says that it may not be the smallest. That Apply saves that sketch, that the four figures are that sketch's, and the reasons given for a fixed wire. |
 | The cuts are complete. | A wire is listed just when its ends are in different services. A table is listed, with its writers, just when more than one service writes it, where an event is written by the table's own, and an operation just when its boxes are in more than one. The canvas marks just those tables and operations' boxes, unless they're collapsed. The four figures count those, the services in circles and the crossing traffic. | The number on a table's badge, the list and the marks of circles, and narrowing the lists to one service. |
-| A pin holds. | No drag, loop, move or pasted list changes a pinned box's service, and nor does removing anything else. Tidy leaves it where it is, and changes nothing but positions. Removing a boundary changes nothing if it holds a pinned box, and otherwise returns its boxes to the monolith. | That drags, loops, lists and Tidy do what they're for, and the notices. |
+| A merge loses no traffic. | The total of all rates falls by exactly the calls between the two boxes. Every other wire is passed on, even one at 0, and none is made up. Each wire that's left has the sum of the rates of those that it's made of, and the plan given above. | That the page saves that sketch as one step, and the notices. |
+| A merge changes no other box, and one that's refused changes nothing. | Only the one box goes, and the box that stays changes only by gaining its pin. It takes the other's place in each operation, and nothing else about an operation changes. A service is unchanged, or goes if it's empty. A merge is refused just when a rate or a pin forbids it, or it isn't given two boxes of one kind, and the sketch is then as it was. | Which boxes are offered, which is selected, the order of an operation's boxes, and the reason and the wire that a refusal names. |
+| A pin holds. | No drag, loop, move or pasted list changes a pinned box's service, and nor does removing anything else. If a pinned box is merged, the box that stays is pinned, and in the same service. Tidy leaves it where it is, and changes nothing but positions. Removing a boundary changes nothing if it holds a pinned box, and otherwise returns its boxes to the monolith. | That drags, loops, lists and Tidy do what they're for, and the notices. |
 
 It's also proved that no edit leaves a wire or an operation on a box that isn't there, or a box in a service that isn't there. A file or a saved sketch is checked for the same, and for a decoupled wire inside an operation, at run time, as it's read, and refused if it fails.
 
-Everything else is only tested, including that the page asks before it replaces a sketch, and that it refuses a missing key or too large a `next_id`. rules/model.tests works out the figures, and tries every move and every set of wires that might open a circle, in a slow, plain way, and the rules are compared with it on generated sketches. read_back.tests opens 24 of those in the page, compares the cards, arrows, marks, lists and Markdown with the model, and applies every move that's offered. In the 8 that have plans, it applies each circle's suggestion too. Other page tests read back the example against answers worked out by hand, and try mistakes, interrupted drags, two tabs, full storage, a phone and random steps. The largest sketch that's tested has 400 boxes, 1,400 wires and 40 services.
+Everything else is only tested, including that the page asks before it replaces a sketch, and that it refuses a missing key or too large a `next_id`. rules/model.tests works out the figures, and tries every move and every set of wires that might open a circle, in a slow, plain way, and the rules are compared with it on generated sketches. rules/merging.tests does the same for merges. read_back.tests opens 24 of those sketches in the page, compares the cards, arrows, marks, lists and Markdown with the model, and applies every move that's offered. In the 8 that have plans, it applies each circle's suggestion too. Other page tests read back the example against answers worked out by hand, and try mistakes, interrupted drags, two tabs, full storage, a phone and random steps. The largest sketch that's tested has 400 boxes, 1,400 wires and 40 services.
 
 ## What the brief left open
 
@@ -75,7 +77,7 @@ Everything else is only tested, including that the page asks before it replaces 
 - **No move takes a service's last module or its last box,** since one big service would cut nothing. So a service of only tables may give one up, but not its last. The monolith itself can be emptied.
 - **A move may go back to the monolith, but only if it lowers the number of split operations.** It has to help, keeps every other limit on a move, and is ranked like any other. If a service would do just as well, the box is offered that.
 - **A move may trade one problem for another,** since only the counts are compared. Its row then warns of each table that gains a writer, and each circle that's made or enlarged.
-- **A pin holds against you too.** You can drag a pinned box about, but no drag, loop or list changes its service, and Tidy leaves it where it is. Its boundary can't be removed, by the button or the keyboard, and a notice names the pinned boxes. A pinned box can still be deleted.
+- **A pin holds against you too.** You can drag a pinned box about, but no drag, loop or list changes its service, and Tidy leaves it where it is. Its boundary can't be removed, by the button or the keyboard, and a notice names the pinned boxes. A pinned box can still be deleted, or merged into another in its service.
 - **A card overlaps no other card and no box that's shown,** except during a drag. Its usual place is the middle of the boxes that it hides. It stays there if that's free, counting marks and badges, and otherwise it's drawn on a free spot nearby. Of two cards that want one place, the older service's keeps it. Collapsing and expanding move no box. Arrows, clicks, drops, loops, Tab and fitting the view go by where the card is drawn. During a drag the other cards hold still, and a card that's dragged brings its boxes to where it's dropped.
 - **Dropping a box** on a card or inside a boundary puts it in that service, and pulling it well away from its own returns it to the monolith. A loop round a whole service and more grows that service.
 - **The page asks before a blank sketch, the example or a file replaces yours.** You can replace it, save it to a file first and then replace it, or cancel, as Escape does. Undo still brings it back. It doesn't ask if the sketch has no boxes, is the unchanged example or equals the new one, or if the file is refused. If another tab changes the sketch while it's asking, it asks again.
@@ -86,7 +88,7 @@ Everything else is only tested, including that the page asks before it replaces 
 
 | In site/src/ | |
 |-|-|
-| rules/ | The sketch, what it cuts, the moves, the order and what opens a circle, with their claims. The lemmas are in rules/proofs/, and those about cards in drawing/proofs/ |
+| rules/ | The sketch, merges, what it cuts, the moves, the order and what opens a circle, with their claims. The lemmas are in rules/proofs/, and those about cards in drawing/proofs/ |
 | drawing/, editing/ | Shapes, layout, the places of cards and labels, and what each gesture does, as plain functions |
 | state/ | The saved sketch and its history, the selection, the pointer and the shortcuts |
 | canvas/, panel/, inspector/, dialogs/ | The views |
