@@ -44,27 +44,72 @@ Each wire has a plan, which you choose beside its rate. It's **direct** unless y
 
 ## The rules that it keeps
 
-These are proved for every sketch. Each proof stops at the value that a view is given: the canvas's `Scene.of`, its `Labels.of`, the order's `plan.stages`, a circle's `Opening.of`, the Moves tab's `moves.suggest`, the sketch that Apply gets from `placing.carried_out`, the scoreboard's `Score.of`, and the lists in rules/cuts.stet. That the views and the Markdown call these with the current sketch, and print what they get, is only tested. A proof says nothing about a call that panics or never ends.
+Each rule below says what's proved, for every sketch, and what's only tested. These gaps apply to all of them:
 
-| Rule | Proved | Only tested |
-|-|-|-|
-| A collapsed service's wires total exactly the crossing wires of its members. | Each collapsed service has a card, whose totals in and out are those wires'. Its arrows add up to the same. Every arrow has wires behind it, shows their total, and is marked as cut just when they cross. Only a wire inside a collapsed service has no arrow. | Where arrows are drawn, and which are dashed or dotted. |
-| A card at rest overlaps no other card and no box. | Except during a drag, no card's rectangle overlaps another card's, or that of a box that's shown. | The test of whether two rectangles overlap, which the claim shares with the code. That the canvas holds cards in place only during a drag, that marks and badges are clear too, that a card keeps its usual place or finds one near it, and that arrows, the pointer, Tab and the view go by it. |
-| No label covers a card. | Every boundary's name, and every rate that's shown, is given a rectangle that overlaps no card's. | The same test of overlap. That what the browser draws fits in that rectangle, that a label keeps its usual place or finds one near it, and that rates keep apart. |
-| No suggested move splits an operation or shifts a pinned box. | A suggestion names no pinned box. Once it's carried out, any two boxes of an operation that shared a service still do, and every pinned box has the service and the position that it had. | That the Apply button carries out its own row's move. |
-| Every helpful move is found. | If any single move of a box would help, one that's at least as good is suggested for that box. Each suggestion is a single move, helps, and leaves just the figures that it gives. In both, a move to the monolith counts just when it also lowers the number of split operations. The best comes first. "Move" and "helps" are defined below. | That no box is offered twice, which of two equal moves is offered, and the sentences that describe a move, with their warnings. |
-| A suggested move does what it says. | Its boxes end up in the service that it names, and no other box, wire or operation changes. | That the boxes land on free spots. |
-| Services in a dependency circle are listed for extraction together. | The services on any circle of wires that aren't decoupled, however long, are in the same step, and services share a step only if each depends on the others. Every service that has a box is listed once, and none comes before one that it depends on. Only those that depend on the monolith come after it. A step names just the services that it depends on directly, and the wires that it's the first to cut. Its work is just those of them that are decoupled. | Which of two ready services goes first otherwise, the totals that a step prints, and the traffic listed inside a circle. |
-| A wire with both ends in one operation is never decoupled. | No edit leaves a sketch with such a wire. Choosing a plan changes only the plans of the wires that it's for. | That a tie leaves every other plan alone, and its notice. That a plan outlasts a pasted rate, a reload, and a change from read to write. |
-| A suggestion opens its circle. | It lists only direct wires between the circle's services, and no fixed one. Applying it decouples just those, and changes no other wire, box, operation or service. Those services are then in a circle only where fixed wires alone put them in one. Each listed wire would close another circle if it were direct again. The fixed wires that are named are just those between services of the circle that fixed wires alone hold together. | That it has the fewest wires and the least traffic for up to 10 services, how ties are settled, and when it says that it may not be the smallest. That Apply saves that sketch, that the four figures are that sketch's, and the reasons given for a fixed wire. |
-| The cuts are complete. | A wire is listed just when its ends are in different services. A table is listed, with its writers, just when more than one service writes it, where an event is written by the table's own, and an operation just when its boxes are in more than one. The canvas marks just those tables and operations' boxes, unless they're collapsed. The four figures count those, the services in circles and the crossing traffic. | The number on a table's badge, the list and the marks of circles, and narrowing the lists to one service. |
-| A merge loses no traffic. | The total of all rates falls by exactly the calls between the two boxes. Every other wire is passed on, even one at 0, and none is made up. Each wire that's left has the sum of the rates of those that it's made of, and the plan given above. | That the page saves that sketch as one step, and the notices. |
-| A merge changes no other box, and one that's refused changes nothing. | Only the one box goes, and the box that stays changes only by gaining its pin. It takes the other's place in each operation, and nothing else about an operation changes. A service is unchanged, or goes if it's empty. A merge is refused just when a rate or a pin forbids it, or it isn't given two boxes of one kind, and the sketch is then as it was. | Which boxes are offered, which is selected, the order of an operation's boxes, and the reason and the wire that a refusal names. |
-| A pin holds. | No drag, loop, move or pasted list changes a pinned box's service, and nor does removing anything else. If a pinned box is merged, the box that stays is pinned, and in the same service. Tidy leaves it where it is, and changes nothing but positions. Removing a boundary changes nothing if it holds a pinned box, and otherwise returns its boxes to the monolith. | That drags, loops, lists and Tidy do what they're for, and the notices. |
+- **The proofs cover what's worked out, and not the page that shows it.** It's only tested that the page and the Markdown print the answers for the current sketch, and that each button does what its row says. So are the notices, saving and Undo.
+- **Overlaps are proved of rectangles,** by the same test of overlap that the code uses. That test, and that what the browser draws fits its rectangle, are only tested.
+- **No proof rules out a crash or a hang.**
 
-It's also proved that no edit leaves a wire or an operation on a box that isn't there, or a box in a service that isn't there. A file or a saved sketch is checked for the same, and for a decoupled wire inside an operation, at run time, as it's read, and refused if it fails.
+### Cards and labels
 
-Everything else is only tested, including that the page asks before it replaces a sketch, and that it refuses a missing key or too large a `next_id`. rules/model.tests works out the figures, and tries every move and every set of wires that might open a circle, in a slow, plain way, and the rules are compared with it on generated sketches. rules/merging.tests does the same for merges. read_back.tests opens 24 of those sketches in the page, compares the cards, arrows, marks, lists and Markdown with the model, and applies every move that's offered. In the 8 that have plans, it applies each circle's suggestion too. Other page tests read back the example against answers worked out by hand, and try mistakes, interrupted drags, two tabs, full storage, a phone and random steps. The largest sketch that's tested has 400 boxes, 1,400 wires and 40 services.
+- **A collapsed service's wires total exactly the crossing wires of its members.**
+  - *Proved:* Its card's totals in and out are those wires', and its arrows add up to the same. Every arrow shows the total of the wires that it stands for, and is marked as cut just when they cross. Every wire has an arrow, unless it's inside a collapsed service.
+  - *Only tested:* Where arrows are drawn, and which are dashed or dotted.
+- **No card, box or label hides a card.**
+  - *Proved:* No boundary's name and no rate overlaps a card. Nor does another card or a box that's shown, except during a drag.
+  - *Only tested:* That cards are clear again once a drag ends, that marks and badges are clear of them too, that cards and labels stay near their usual places, and that rates keep apart. That arrows, the pointer, Tab and the view go by where a card is drawn.
+
+### Cuts and the order
+
+- **The cuts are complete.**
+  - *Proved:* The lists have just the wires that cross a boundary, the tables that several services write, with their writers, and the operations that are split. The canvas marks just those tables and those operations' boxes, unless a card hides them. The four figures are right.
+  - *Only tested:* The number on a table's badge, the list and the marks of circles, and narrowing the lists to one service.
+- **Services in a dependency circle are listed for extraction together.**
+  - *Proved:* Services share a step just when they're in one circle, however long, of wires that aren't decoupled. Every service that has a box is listed once, and never before one that it depends on. Only those that depend on the monolith come after it. A step names just the services that it depends on directly, and its work is just the events and copies that it's the first to cut.
+  - *Only tested:* Which of two ready services goes first, and the counts and rates that a step prints.
+
+### Moves
+
+"Move" and "helps" are defined under [What the brief left open](#what-the-brief-left-open).
+
+- **No suggested move splits an operation or shifts a pinned box.**
+  - *Proved:* After the move, any two boxes of an operation that shared a service still do, and every pinned box has the service and the position that it had.
+- **A suggested move does what it says.**
+  - *Proved:* Its boxes end up in the service that it names, and no other box, wire or operation changes.
+  - *Only tested:* The gains, costs and warnings on its row, including their numbers, such as "135/min less over the network". That the boxes land on free spots.
+- **Every helpful move is found.**
+  - *Proved:* If a move of a box would help, one that's at least as good is suggested for that box. Every suggested move helps, and the best comes first. A move to the monolith counts only if it lowers the number of split operations.
+  - *Only tested:* That no box is offered twice, and which of two equal moves is offered.
+
+### Events and copies
+
+- **A wire with both ends in one operation is never decoupled.**
+  - *Proved:* No edit leaves such a wire. Choosing a wire's plan changes nothing else.
+  - *Only tested:* That a tie leaves every other plan alone. That a plan outlasts a pasted rate, a reload, and a change from read to write.
+- **A circle's suggestion opens it.**
+  - *Proved:* It lists only direct wires between the circle's services, and no fixed one. Applying it decouples those, and changes no other wire, box, operation or service. The services then stay in a circle only where fixed wires alone make one, and just the fixed wires between such services are named. No listed wire could be left out.
+  - *Only tested:* That it has the fewest wires and the least traffic for up to 10 services, and warns of a larger circle. How ties are settled, the four figures that it promises, and the reason given for a fixed wire.
+
+### Merges and pins
+
+- **A merge loses no traffic.**
+  - *Proved:* The total of all rates falls by exactly the calls between the two boxes. Every other wire is passed on, even one at 0, and none is made up. Wires that become one have their rates added, and each plan is as [Merging two boxes](#merging-two-boxes) says.
+- **A merge changes no other box, and one that's refused changes nothing.**
+  - *Proved:* One box goes. The other takes its place in each operation, gains its pin if it had one, and is otherwise the same. A service goes only if it's empty. A merge of two boxes of one kind is refused just when a rate or a pin forbids it.
+  - *Only tested:* Which boxes are offered, which is selected, and the order of an operation's boxes.
+- **A pinned box keeps its service.**
+  - *Proved:* No drag, loop, move or pasted list changes its service, and nor does deleting anything else. If it's merged, the box that stays is pinned, in the same service. Tidy leaves it where it is, and changes nothing but positions. Removing a boundary changes nothing if it holds a pinned box, and otherwise returns its boxes to the monolith.
+  - *Only tested:* What drags, loops, lists and Tidy do otherwise, such as which service a dropped box joins.
+
+### Everything else
+
+It's also proved that no edit leaves a wire or an operation on a box that isn't there, or a box in a service that isn't there. A file or a saved sketch is checked for the same each time it's read, and for a decoupled wire inside an operation, and is refused if it fails.
+
+The rest is only tested, including that the page asks before it replaces a sketch, and that it refuses a missing key or too large a `next_id`.
+
+- rules/model.tests works out the figures, and tries every move and every set of wires that might open a circle, in a slow, plain way. The rules are compared with it on generated sketches. rules/merging.tests does the same for merges.
+- read_back.tests opens 24 of those sketches in the page, compares the cards, arrows, marks, lists and Markdown with the model, and applies every move that's offered. In the 8 that have plans, it applies each circle's suggestion too.
+- Other page tests read back the example against answers worked out by hand, and try mistakes, interrupted drags, two tabs, full storage, a phone and random steps. The largest sketch that's tested has 400 boxes, 1,400 wires and 40 services.
 
 ## What the brief left open
 
