@@ -1,9 +1,11 @@
 // The fields that find a wire or a box, and what Enter does in them.
+import random
 import test_tabs { BrowserTab, css, open_tab }
 import ../driving { figures, open_with, pick_from_menu, stored }
 import ../example
 import ../exchange/wire_text
-import ../rules/sketch { Sketch }
+import ../rules/samples
+import ../rules/sketch { BoxId, BoxKind, Name, Route, Sketch, WireKind }
 import ../words
 
 with test_tabs
@@ -92,4 +94,120 @@ test "the list of all wires puts first the one that was typed" {
     "Payments writes payments Inside Billing direct 130",
     "Payments writes ledger Inside Billing direct 250",
   ]
+}
+
+// Each of these names is, or is part of, another.
+const lookalikes: List<(Name, BoxKind)> = [
+  ("Mail", :module),
+  ("Mailer", :module),
+  ("Bulk Mail", :module),
+  ("Mail reads", :module),
+  ("mail", :table),
+  ("mails", :table),
+  ("mailers", :table),
+]
+
+// Every wire that could be written with these boxes, even a module's call to itself.
+fn writable_routes(sketch: Sketch) -> List<Route> {
+  ids = sketch.boxes.keys()
+  ends = ids.flat_map(from => ids.map(to => (from, to)))
+  ends.flat_map(((from, to)) => WireKind.all.map(kind => Route { from, to, kind })).filter(it => {
+    sketch.boxes[it.from].kind == :module and sketch.boxes[it.to].kind == it.kind.target
+  })
+}
+
+// The lookalikes in any order, with some of their wires. Some of them are in Post and in Send.
+fn confusing(seed: Int) -> Sketch {
+  var sketch = Sketch(), rng = random.new(seed), boxes = copy lookalikes
+  rng.shuffle(edit boxes)
+  ids = boxes.map(((name, kind)) => samples.add(edit sketch, name, kind: kind))
+  for route in writable_routes(sketch) {
+    if rng.below(3) == 0 { sketch.set_wire(route, 1) }
+  }
+
+  _ = samples.circle(edit sketch, "Post", ids.filter(id => id == 1 or rng.below(3) == 0))
+  _ = sketch.add_operation("Send", ids.filter(_ => rng.below(3) == 0))
+  sketch
+}
+
+fn open_box(tab: BrowserTab, sketch: Sketch, id: BoxId) {
+  tab.press_in("{sketch.boxes[id].name} {sketch.boxes[id].kind.name}", "enter")
+}
+
+// The sketch as it is after typing and Enter, which are then undone.
+fn tried(tab: BrowserTab, field: Str, text: Str) -> Sketch {
+  enter(tab, field, text)
+  after = stored(tab)
+  if not tab.is_disabled("Undo") { tab.click("Undo") }
+  after
+}
+
+test "any wire that's typed in full is added if the box could have it, and no other is" {
+  set_time_limit(120s)
+  id = each(1..=lookalikes.size)
+  sketch = confusing(id)
+  tab = open_with(sketch)
+  open_box(tab, sketch, id)
+  for at, route in writable_routes(sketch) {
+    title = words.route_text(sketch, route)
+    typed = if at % 2 == 0 { copy title } else { " {title.upper_ascii().replace(" ", "  ")}" }
+    is_new =
+      (route.from == id) != (route.to == id) and not sketch.wires.any(it => it.route == route)
+    expect new_wires(sketch, tried(tab, "Add a wire", typed)) == if is_new { [title] } else { [] }
+  }
+}
+
+test "a name that's typed in full in Add a wire gets a wire to that box, if there's one to add" {
+  set_time_limit(120s)
+  id = each(1..=lookalikes.size)
+  sketch = confusing(id)
+  tab = open_with(sketch)
+  open_box(tab, sketch, id)
+  for other, box in sketch.boxes.filter((other, _) => other != id) {
+    between =
+      writable_routes(sketch).filter(it => [it.from, it.to].sorted() == [id, other].sorted())
+    if between.is_empty() { continue }
+    missing = between.filter(route => not sketch.wires.any(it => it.route == route))
+    added = new_wires(sketch, tried(tab, "Add a wire", box.name))
+    expect added.size == min(1, missing.size)
+    expect added.all(title => missing.any(route => words.route_text(sketch, route) == title))
+  }
+}
+
+test "any name that's typed in full in Boxes brings in that box, and no other" {
+  set_time_limit(120s)
+  (sketch, is_service) = (confusing(each(0..4)), each(true, false))
+  tab = open_with(sketch)
+  for id, box in sketch.boxes {
+    if is_service { tab.press_in("Post service", "enter") } else { open_operation(tab) }
+    after = tried(tab, "Boxes", box.name)
+    members = [sketch, after].map(it => {
+      if is_service { it.members(8) } else { it.operations[9].members.keys() }
+    })
+
+    expect Set.of(members[1]) == Set.of(members[0] + [id])
+    tab.click("Back")
+  }
+}
+
+fn open_operation(tab: BrowserTab) { tab.click(css("#operations button")) }
+
+test "any name that's typed in full in Merge into merges with a box of that name, or with none" {
+  set_time_limit(120s)
+  id = each(1..=lookalikes.size)
+  sketch = confusing(id)
+  tab = open_with(sketch)
+  for _, box in sketch.boxes {
+    open_box(tab, sketch, id)
+    enter(tab, "Merge into", box.name)
+    kept = sketch.boxes.filter((other, it) => {
+      other != id and it.kind == sketch.boxes[id].kind and it.name.equals_no_case_ascii(box.name)
+    })
+
+    expect tab.is_disabled("Undo") == kept.is_empty()
+    if kept.values() is [only] {
+      expect tab.value("Name") == only.name
+      tab.click("Undo")
+    }
+  }
 }
