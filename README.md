@@ -21,9 +21,19 @@ It opens on an example shop that has one of each problem. The **Sketch** menu st
 
 Click anything to edit it, and press `?` for the shortcuts. Tab goes through the boxes, and pans to each. The last 200 changes can be undone, until the page is reloaded or another tab changes the sketch. The sketch is kept in the browser, and can be saved to a file. If what's kept can't be read, the page shows the example, and until your next change a notice lets you download that text. Tabs share the sketch, and one that has fallen behind doesn't save over newer work.
 
+## Finding a wire or a box
+
+**Add a wire**, **Boxes** and **Merge into** list first what you've typed in full, preferring the same case. Next come wires that have your words in the order typed, and then in any order. Among those, a wire to a box that you've named in full comes first. Enter takes the first row, with these exceptions, in which it takes only a row that you've moved to:
+
+- **Nothing is typed.**
+- **What you typed is there already.** That goes for part of a wire too, if it fits better than any that could be added. So if `Checkout calls Payments` is there, `Checkout calls Pay` doesn't add the opposite call.
+- **You typed in full something that the field can't take.** In Add a wire, that's a wire of two other boxes, or a module's call to itself. In Merge into, it's the box's own name, or the name of a box of the other kind, in its own case, if none of this kind has that name.
+
+The search in **List all wires** also puts first what you've typed in full, and then your words in order, unless you've sorted by a column. Of equals, the busiest is first.
+
 ## Merging two boxes
 
-If two boxes are the same thing, open the details of one, and find the other under **Merge into**. It offers every other box of the same kind, and puts first the one whose whole name you've typed.
+If two boxes are the same thing, open the details of one, and find the other under **Merge into**. It offers every other box of the same kind.
 
 - **The box that you started from goes.** The chosen one is selected, even if its service is collapsed. It keeps its name, position and service, and is pinned if either was. A service that's left empty goes.
 - **Its wires pass to the box that stays,** with their rates and plans, and calls between the two are dropped. Two wires that now have the same ends and kind become one, with their rates added. If their plans differ, it's *kept direct* if either was, and otherwise *direct*.
@@ -109,6 +119,7 @@ The rest is only tested, including that the page asks before it replaces a sketc
 
 - rules/model.tests works out the figures, and tries every move and every set of wires that might open a circle, in a slow, plain way. The rules are compared with it on generated sketches. rules/merging.tests does the same for merges.
 - read_back.tests opens 24 of those sketches in the page, compares the cards, arrows, marks, lists and Markdown with the model, and applies every move that's offered. In the 8 that have plans, it applies each circle's suggestion too.
+- inspector/searching.tests types every wire and name into each field, among boxes whose names are parts of each other.
 - Other page tests read back the example against answers worked out by hand, and try mistakes, interrupted drags, two tabs, full storage, a phone and random steps. The largest sketch that's tested has 400 boxes, 1,400 wires and 40 services.
 
 ## What the brief left open
@@ -134,7 +145,7 @@ The rest is only tested, including that the page asks before it replaces a sketc
 | In site/src/ | |
 |-|-|
 | rules/ | The sketch, merges, what it cuts, the moves, the order and what opens a circle, with their claims. The lemmas are in rules/proofs/, and those about cards in drawing/proofs/ |
-| drawing/, editing/ | Shapes, layout, the places of cards and labels, and what each gesture does, as plain functions |
+| drawing/, editing/ | Shapes, layout, the places of cards and labels, what each gesture does and what each search finds, as plain functions |
 | state/ | The saved sketch and its history, the selection, the pointer and the shortcuts |
 | canvas/, panel/, inspector/, dialogs/ | The views |
 | exchange/ | Files and their checks, the question before replacing, pasted wires and the Markdown plan |

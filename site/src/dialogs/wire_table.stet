@@ -1,7 +1,8 @@
 // The dialog that lists every wire, to search, filter and sort.
 import fields
-import extra/data_table { DataTable }
+import extra/data_table { DataTable, Query }
 import widgets/dialog { Dialog }
+import ../editing/search { Phrase }
 import ../editing/subject { Subject }
 import ../rules/cuts
 import ../rules/sketch { Sketch }
@@ -41,7 +42,18 @@ fn rows_of(sketch: Sketch) -> List<WireRow> {
   })
 }
 
+// The wires that are most like the text come first, and then the busiest.
+fn closest_first(rows: [WireRow], text: Str) -> List<WireRow> {
+  typed = Phrase.of(text)
+  rows.sorted_by(row => {
+    (Int(search.likeness(typed, Phrase.of("{row.from} {row.verb} {row.to}"))), -row.rate)
+  })
+}
+
 pub view WireTable(on.close) {
+  var query = Query {}
+  live rows = rows_of(document.current)
+  live is_searching = not @query.search.is_blank()
   live columns = [
     data_table.column("from", "Module"),
     data_table.column("verb", "Kind", filter: true),
@@ -51,10 +63,12 @@ pub view WireTable(on.close) {
     data_table.column("rate", "Times a minute", numeric: true),
   ]
   live table = data_table.table(
-    rows_of(document.current),
+    if @is_searching { closest_first(@rows, @query.search) } else { @rows },
     row => "{row.position}",
     @columns,
-    default_sort: "-rate",
+    query: @query,
+    default_sort: if @is_searching { "" } else { "-rate" },
+    on.query: @query = value,
   )
 
   fn open(row: WireRow) {

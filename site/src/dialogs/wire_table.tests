@@ -28,3 +28,12 @@ test "each wire is listed with its plan" {
       "Refunds calls Payments Inside Billing event 6",
     ]
 }
+
+test "a search lists equal matches with the busiest first, unless a column is chosen" {
+  tab = open_tab("/")
+  pick_from_menu(tab, "List all wires…")
+  tab.type(css("dialog input[type=search]"), "Payments")
+  expect tab.texts(css("tbody td:last-child")) == ["250", "130", "130", "6"]
+  tab.click(css("th button", showing: "Times a minute"))
+  expect tab.texts(css("tbody td:last-child")) == ["6", "130", "130", "250"]
+}

@@ -1,26 +1,27 @@
 // The field that merges a box into another of its kind.
 import widgets/combobox { Combobox }
 import widgets/toasts
-import ../editing/naming
+import ../editing/search
 import ../rules/merging { Merge }
-import ../rules/sketch { BoxId, Sketch }
+import ../rules/sketch { BoxId }
 import ../state/attention
 import ../state/camera
 import ../state/document
 import ../words
+import ./fields { mode_for }
 
 pub view MergeField(id: BoxId) {
   var query = ""
-  live offered = boxes_like(document.current, id, @query)
+  live found = search.boxes_to_merge_into(document.current, id, @query)
 
   <div class="stack" style.--gap="6px">
     <label for="merge-into">"Merge into"</label>
     <Combobox
       id="merge-into"
       placeholder="Find a box that's the same thing"
-      mode={:auto_highlight}
+      mode={mode_for(@found)}
       text={@query}
-      options={@offered}
+      options={@found.rows}
       no_options="There's no such box to merge it into."
       on.input={@query = value}
       on.pick={carry_out(Merge { gone: id, kept: value })}
@@ -28,19 +29,6 @@ pub view MergeField(id: BoxId) {
       view row(other) { {document.current.box_name(other)} }
     </Combobox>
   </div>
-}
-
-// Enter takes the first, so a whole name comes before any that only contain it.
-fn boxes_like(sketch: Sketch, id: BoxId, query: Str) -> List<BoxId> {
-  (kind, wanted) = (sketch.boxes.get(id)?.kind, naming.key(query))
-  found = sketch.boxes.filter((other, box) => {
-    other != id and box.kind == kind and naming.key(box.name).contains(wanted)
-  })
-
-  found.keys().sorted_by(other => {
-    name = naming.key(sketch.box_name(other))
-    (name != wanted, name)
-  })
 }
 
 fn carry_out(merge: Merge) {

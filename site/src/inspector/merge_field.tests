@@ -3,7 +3,7 @@ import test_tabs { BrowserTab, css, open_tab, role }
 import ../driving { figures, open_with, pick_from_menu, stored }
 import ../example
 import ../rules/samples { add, circle, plan_wire, wire }
-import ../rules/sketch { Rate, WirePlan }
+import ../rules/sketch { Rate, Sketch, WirePlan }
 
 with test_tabs
 

@@ -43,9 +43,10 @@ test "Enter adds the wire that was typed, and not one that has the same words" {
 test "Enter changes nothing if the wire is there already, and the list says so" {
   tab = open_tab("/")
   tab.press_in("Payments module", "enter")
-  enter(tab, "Add a wire", "Payments writes payments")
-  expect tab.is_disabled("Undo")
+  tab.type("Add a wire", "Payments writes payments")
   expect offers(tab)[0] == "Payments writes payments (there already)"
+  tab.press("enter")
+  expect tab.is_disabled("Undo")
 }
 
 test "a wire that's typed in full is listed first, however many others have its words" {
@@ -68,12 +69,13 @@ test "of a module and a table with one name, Boxes takes the one in the case tha
   expect figures(tab) == ["7,574", "2", "1", "3"]
 }
 
+// Each field, and something in the example whose details have it.
+const searches: List<(Text, Text)> = [
+  ("Pricing module", "Merge into"), ("Pricing module", "Add a wire"), ("Catalog service", "Boxes"),
+]
+
 test "with nothing typed, Enter takes only a row that has been moved to" {
-  (subject, field) = each(
-    ("Pricing module", "Merge into"),
-    ("Pricing module", "Add a wire"),
-    ("Catalog service", "Boxes"),
-  )
+  (subject, field) = searches[each(0..searches.size)]
   tab = open_tab("/")
   tab.press_in(subject, "enter")
   tab.click(field)
@@ -81,9 +83,22 @@ test "with nothing typed, Enter takes only a row that has been moved to" {
   tab.press("enter")
   expect tab.is_disabled("Undo")
 
+  tab.click(field)
   tab.press("down")
   tab.press("enter")
   expect not tab.is_disabled("Undo")
+}
+
+test "a row that was moved to is forgotten once the list has closed" {
+  (subject, field) = searches[each(0..searches.size)]
+  tab = open_tab("/")
+  tab.press_in(subject, "enter")
+  tab.click(field)
+  tab.press("down")
+  if each(true, false) { tab.press("escape") } else { tab.click("Name") }
+  tab.click(field)
+  tab.press("enter")
+  expect tab.is_disabled("Undo")
 }
 
 test "the list of all wires puts first the one that was typed" {
@@ -145,15 +160,20 @@ fn tried(tab: BrowserTab, field: Str, text: Str) -> Sketch {
 test "any wire that's typed in full is added if the box could have it, and no other is" {
   set_time_limit(120s)
   id = each(1..=lookalikes.size)
-  sketch = confusing(id)
+  var sketch = confusing(id)
   tab = open_with(sketch)
   open_box(tab, sketch, id)
   for at, route in writable_routes(sketch) {
     title = words.route_text(sketch, route)
     typed = if at % 2 == 0 { copy title } else { " {title.upper_ascii().replace(" ", "  ")}" }
-    is_new =
-      (route.from == id) != (route.to == id) and not sketch.wires.any(it => it.route == route)
-    expect new_wires(sketch, tried(tab, "Add a wire", typed)) == if is_new { [title] } else { [] }
+
+    // Pasting is quicker than typing a key at a time.
+    tab.press_in("Add a wire", "ctrl+a")
+    tab.paste("Add a wire", typed)
+    tab.press("enter")
+    is_own = route.from == id or route.to == id
+    if is_own and not sketch.wires.any(it => it.route == route) { sketch.set_wire(route, 100) }
+    expect stored(tab) == sketch
   }
 }
 

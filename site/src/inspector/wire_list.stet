@@ -2,12 +2,12 @@
 import icons { Icon }
 import widgets/combobox { Combobox }
 import ../editing/gesture
-import ../editing/naming
+import ../editing/search
 import ../rules/cuts
-import ../rules/sketch { BoxId, Route, Sketch, Wire, WireKind, WirePlan, can_wire }
+import ../rules/sketch { BoxId, Route, Wire, WirePlan }
 import ../state/document
 import ../words
-import ./fields { RateField }
+import ./fields { RateField, mode_for }
 
 const most_offered = 30
 
@@ -66,13 +66,10 @@ view PlanField(label: Str, wire: Wire) {
 
 pub view WireAdder(id: BoxId) {
   var query = ""
-  live offered = missing_routes(document.current, id)
-    .filter(route => {
-      title = naming.key(words.route_text(document.current, route))
-      naming.key(@query).words().all(word => title.contains(word))
-    })
-    .first_items(most_offered)
-    .list()
+  live found = search.wires_to_add(document.current, id, @query)
+
+  // A rival is shown, though it can't be picked, to say why Enter does nothing.
+  live rivals: List<Route> = if @found.rival is some(route) { [route] } else { [] }
 
   fn add(route: Route) {
     document.change((edit it) => it.set_wire(route, gesture.first_rate))
@@ -82,22 +79,20 @@ pub view WireAdder(id: BoxId) {
   <Combobox
     aria-label="Add a wire"
     placeholder="Add a wire: type a module or a table"
-    mode={:auto_highlight}
+    mode={mode_for(@found)}
     text={@query}
-    options={@offered}
+    options={@rivals + @found.rows.first_items(most_offered)}
+    disabled={@rivals}
     no_options="There's no such wire to add."
     on.input={@query = value}
     on.pick={add(value)}
   >
-    view row(route) { {words.route_text(document.current, route)} }
+    view row(route) {
+      {words.route_text(document.current, route)}
+      if @rivals.has(route) {
+        is_there = document.current.wires.any(wire => wire.route == route)
+        if is_there { " (there already)" } else { " (can't be added here)" }
+      }
+    }
   </Combobox>
-}
-
-// The wires that a box could have and doesn't, with those that start from it first.
-fn missing_routes(sketch: Sketch, id: BoxId) -> List<Route> {
-  others = sketch.boxes.keys()
-  ends = others.map(other => (id, other)) + others.map(other => (other, id))
-  existing = Set.of(sketch.wires.map(wire => wire.route))
-  routes = ends.flat_map(((from, to)) => WireKind.all.map(kind => Route { from, to, kind }))
-  routes.filter(route => can_wire(sketch.boxes, route) and not existing.has(route))
 }

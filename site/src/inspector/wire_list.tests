@@ -1,6 +1,7 @@
 import test_tabs { css, open_tab, role }
 import ../driving { choose_plan, drag_over, figures, open_with, stored }
 import ../rules/samples { add, circle, wire }
+import ../rules/sketch { Sketch }
 
 with test_tabs
 
