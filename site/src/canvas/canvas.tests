@@ -37,6 +37,28 @@ test "dragging a box into another service is one step" {
   expect figures(tab) == ["7,188", "1", "1", "2"] and tab.is_disabled("Undo")
 }
 
+fn circle_checkout(tab: BrowserTab) {
+  tab.press_in("Checkout module", "enter")
+  tab.click("Circle it alone")
+  expect figures(tab) == ["7,673", "2", "2", "3"]
+}
+
+fn service_of_inventory(tab: BrowserTab) -> Text { stored(tab).service_name(stored(tab).home(12)) }
+
+test "a box can be dragged into a service that lies inside its own" {
+  tab = open_tab("/")
+  circle_checkout(tab)
+  trace_over(tab, [(480, 510), (560, 440), (650, 370)])
+  expect figures(tab) == ["7,548", "2", "2", "3"]
+  tab.pointer_up()
+  expect figures(tab) == ["7,548", "2", "2", "3"] and service_of_inventory(tab) == "Checkout"
+
+  tab.click("Undo")
+  drag_over(tab, [(480, 510), (560, 440), (600, 280)])
+  expect stored(tab).boxes[12].spot == Spot { x: 600, y: 280 }
+  expect figures(tab) == ["7,673", "2", "2", "3"] and service_of_inventory(tab) == "Ordering"
+}
+
 test "a drag that's interrupted, or joined by a second finger, changes nothing" {
   tab = open_tab("/")
   tab.finger_down(css("#canvas"), 450.0, 350.0)

@@ -1,4 +1,5 @@
 import ../rules/samples { add }
+import ../rules/sketch { Name, Spot }
 
 // Boxes 1 to 4 stand in a row, 200 apart from x = 0, and the first two are in Shop, which is 5.
 fn row() -> Sketch {
@@ -23,6 +24,26 @@ test "a box joins the service that it's dropped in, and breaks away if it's pull
   expect after(row(), :carry_box(3), [(400, 0), (100, 10)]).home(3) == 5
   expect after(row(), :carry_box(2), [(200, 0), (200, 150)]).home(2) == 5
   expect after(row(), :carry_box(2), [(200, 0), (200, 250)]).home(2) == monolith
+}
+
+fn add_service_at(edit sketch: Sketch, name: Name, spots: [(Int, Int)]) -> ServiceId {
+  ids = spots.map(((x, y)) => sketch.add_box("Box", :module, Spot { x, y }))
+  samples.circle(edit sketch, name, ids)
+}
+
+test "a box from the monolith joins the inner of two services, whichever is the newer" {
+  var sketch = Sketch()
+  id = sketch.add_box("Web", :module, Spot { x: 2000, y: 0 })
+  for name in each(["Inner", "Outer"], ["Outer", "Inner"]) {
+    _ = if name == "Inner" {
+      add_service_at(edit sketch, "Inner", [(300, 220), (500, 380)])
+    } else {
+      add_service_at(edit sketch, "Outer", [(0, 0), (800, 0), (0, 600), (800, 600)])
+    }
+  }
+
+  dropped = after(sketch, :carry_box(id), [(2000, 0), (400, 300)])
+  expect dropped.service_name(dropped.home(id)) == "Inner"
 }
 
 test "a pinned box can be carried about, but keeps its service" {
