@@ -1,3 +1,4 @@
+import ../drawing/geometry { Frame }
 import ../rules/samples { add }
 import ../rules/sketch { Name, Spot }
 
@@ -93,6 +94,44 @@ test "a drop or a loop finds a card where it's drawn, even inside another bounda
       trail = [Point.of(tile.box.spot), card.frame.center].list()
       _ = Gesture { intent: :carry_box(tile.id), trail }.apply(edit dropped)
       expect dropped.home(tile.id) == card.id
+    }
+  }
+}
+
+// Counts the points of a grid that are inside a boundary, which is right to within about 1%.
+fn measured_area(outline: Outline, frames: [Frame]) -> F64 {
+  around = Frame.around(frames.flat_map(frame => frame.corners())) else panic("it has a box")
+  frame = around.grown(30.0)
+  (across, down) = (frame.width / 100.0, frame.height / 100.0)
+  inside = List.filled_by(100 * 100, at => {
+    (column, row) = (F64(at % 100) + 0.5, F64(at / 100) + 0.5)
+    outline.contains(Point { x: frame.left() + column * across, y: frame.top() + row * down })
+  })
+
+  F64(inside.count(it => it)) * across * down
+}
+
+test "a box joins the smallest of the boundaries that it's dropped in, unless it's pinned" {
+  sketch = samples.crowded(each(0..40))
+  drawn = scene.Scene.of(sketch)
+  areas = Map.of(drawn.regions, region => {
+    (region.id, measured_area(region.outline, scene.frames_of(sketch, sketch.members(region.id))))
+  })
+
+  for point in sketch.boxes.values().map(box => Point.of(box.spot)) {
+    if drawn.cards.any(card => card.frame.contains(point)) { continue }
+    around = drawn.regions.filter(region => region.outline.contains(point)).map(region => region.id)
+    least = around.map(id => areas[id]).min() else continue
+    for tile in drawn.tiles {
+      var dropped = copy sketch
+      trail = [Point.of(tile.box.spot), point].list()
+      _ = Gesture { intent: :carry_box(tile.id), trail }.apply(edit dropped)
+      home = dropped.home(tile.id)
+      if tile.box.is_pinned {
+        expect home == tile.box.home
+      } else {
+        expect around.has(home) and areas[home] <= least * 1.02
+      }
     }
   }
 }
