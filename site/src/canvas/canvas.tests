@@ -1,4 +1,4 @@
-import test_tabs { BoundingBox, BrowserTab, css, open_tab }
+import test_tabs { BoundingBox, BrowserTab, css, open_tab, wait }
 import ../driving { drag_over, figures, open_with, services, shipping_loop, stored, trace_over }
 import ../rules/samples
 import ../rules/sketch { Name, Sketch, Spot }
@@ -54,6 +54,7 @@ test "a box can be dragged into a service that lies inside its own" {
   expect figures(tab) == ["7,548", "2", "2", "3"] and service_of_inventory(tab) == "Checkout"
 
   tab.click("Undo")
+  wait(1s)  // The box glides back.
   drag_over(tab, [(480, 510), (560, 440), (600, 280)])
   expect stored(tab).boxes[12].spot == Spot { x: 600, y: 280 }
   expect figures(tab) == ["7,673", "2", "2", "3"] and service_of_inventory(tab) == "Ordering"

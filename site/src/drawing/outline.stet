@@ -1,4 +1,5 @@
 // The loop that someone draws by hand, and the tidy boundary that's drawn in its place.
+import math
 import ./geometry { Frame, Point }
 
 // How far a boundary stands off from the corners of its boxes.
@@ -58,6 +59,14 @@ fn distance_to_side(point: Point, from: Point, to: Point) -> F64 {
   (heading, offset) = (from.heading_to(to), point.minus(from))
   along = (heading.x * offset.x + heading.y * offset.y).clamp(0.0, from.distance_to(to))
   point.distance_to(from.plus(heading.times(along)))
+}
+
+// The area inside the boundary as it's drawn: the band's own, a strip along each side, and the
+// rounded corners, which together make a circle.
+pub fn Outline.area(self) -> F64 {
+  band = sides(@corners).sum(((from, to)) => from.x * to.y - to.x * from.y) / 2.0
+  strips = sides(@corners).sum(((from, to)) => from.distance_to(to)) * clearance
+  band + strips + math.pi * clearance * clearance
 }
 
 // The middle of the boundary's top side, where its name goes.

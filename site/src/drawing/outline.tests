@@ -21,6 +21,7 @@ test "a boundary holds every corner of its boxes" (first: (u8, u8), rest: List<(
 test "one box gets a rounded rectangle, with its name on top" {
   outline = Outline.around([Frame { center: at(50, 20), width: 100.0, height: 40.0 }])
   expect outline.crown() == at(50, -26)
+  expect outline.area().round() == 13404.0  // 152 by 92, less 580 at the corners.
   expect outline.contains(at(125, 20)) and not outline.contains(at(127, 20))
   expect outline.contains(at(127, 20), slack: 5.0)
 }

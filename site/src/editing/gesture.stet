@@ -83,25 +83,24 @@ fn carry_service(edit sketch: Sketch, id: ServiceId, offset: Point) {
 }
 
 // The service that a box belongs to once it's dropped, by the cards and the boundaries as they were
-// at the start. A card is drawn over the boundaries, so it comes first.
+// at the start. A card is drawn over the boundaries, so it comes first. Next is the smallest
+// boundary, and of equal ones the box's own, and then the newest.
 fn home_at(sketch: Sketch, home: ServiceId, point: Point) -> ServiceId {
   for id, place in card_places.of(sketch) {
     if scene.card_frame(place).contains(point) { return id }
   }
 
-  if home != monolith and covers(sketch, home, point, 0.0) { return home }
-  if sketch.services.keys().last_where(id => covers(sketch, id, point, 0.0)) is some(id) {
-    return id
-  }
+  outlines = boundaries(sketch)
+  around = outlines.keys().filter(id => outlines[id].contains(point))
+  if around.min_by(id => (outlines[id].area(), id != home, -id)) is some(id) { return id }
 
   if home == monolith or sketch.members(home).size == 1 { return home }
-  if covers(sketch, home, point, stretch) { home } else { monolith }
+  if outlines.get(home)?.contains(point, slack: stretch) == true { home } else { monolith }
 }
 
-fn covers(sketch: Sketch, service: ServiceId, point: Point, slack: F64) -> Bool {
-  members = sketch.members(service)
-  if members.is_empty() or links.is_collapsed(sketch, service) { return false }
-  Outline.around(scene.frames_of(sketch, members)).contains(point, slack: slack)
+fn boundaries(sketch: Sketch) -> Map<ServiceId, Outline> {
+  drawn = sketch.services.filter((_, service) => not service.is_collapsed).keys()
+  Map.of(drawn, id => (id, Outline.around(scene.frames_of(sketch, sketch.members(id)))))
 }
 
 // Makes these boxes one service. If they include the whole of a service, that one grows.

@@ -47,6 +47,15 @@ test "a box from the monolith joins the inner of two services, whichever is the 
   expect dropped.service_name(dropped.home(id)) == "Inner"
 }
 
+test "of two boundaries of one size, a box keeps to its own, and otherwise joins the newer" {
+  var sketch = Sketch()
+  older = add_service_at(edit sketch, "Older", [(0, 0), (200, 0)])
+  newer = add_service_at(edit sketch, "Newer", [(100, 0), (300, 0)])
+  id = sketch.add_box("Web", :module, Spot { x: 2000, y: 0 })
+  expect after(sketch, :carry_box(1), [(0, 0), (150, 0)]).home(1) == older
+  expect after(sketch, :carry_box(id), [(2000, 0), (150, 0)]).home(id) == newer
+}
+
 test "a pinned box can be carried about, but keeps its service" {
   var sketch = row()
   sketch.pin(2, true)
