@@ -1,8 +1,9 @@
 import json
-import test_tabs { css, open_tab }
+import test_tabs { css, open_tab, role }
 import ../driving {
   choose_plan, downloaded_plan, drag_over, figures, open_with, pick_from_menu, stored,
 }
+import ../exchange/wire_text
 import ../rules/samples { add, circle, wire }
 import ../rules/sketch { Sketch }
 
@@ -127,4 +128,41 @@ test "a copy outlasts a pasted rate, a move and a file, and is work only while i
     it.click("Order")
     expect it.texts(css(".work li")) == work
   }
+}
+
+// Web stays in the monolith, and every other module is alone in a service.
+fn each_alone(lines: Str) -> Sketch {
+  var sketch = Sketch()
+  wire_text.add_to(edit sketch, wire_text.read(lines))
+  for id, box in copy sketch.boxes {
+    if box.name != "Web" { _ = circle(edit sketch, box.name, [id]) }
+  }
+
+  sketch
+}
+
+// Each step's services and the rate that it prints, which the Markdown has to agree with.
+fn order_of(lines: Str) -> List<Text> {
+  tab = open_with(each_alone(lines))
+  tab.click(role(:tab, "Order"))
+  (tags, texts) = (tab.texts(css(".steps .tags")), tab.texts(css(".steps > li > p")))
+  plan = downloaded_plan(tab)
+  List.filled_by(tags.size, at => {
+    expect plan.contains("\n{at + 1}. **{tags[at].replace(" ", " + ")}**: {texts[at]}\n")
+    names = tags[at].words().list().sorted().join("+")
+    (start, some(_)) = texts[at].cut_text("/min") else return names
+    "{names} {start.cut_last(' ').1 else ""}"
+  })
+}
+
+test "of two circles that are ready, the quieter goes first, but a smaller step goes before both" {
+  lines = "A calls B 1\nB calls A 1\nWeb calls B 90,000\nC calls D 10\nD calls C 10"
+  expect order_of(lines) == ["C+D 20", "A+B 90,002", "Monolith"]
+  expect order_of("{lines}\nWeb calls E 500,000")
+    == ["E 500,000", "C+D 20", "A+B 90,002", "Monolith"]
+}
+
+test "a wire that an earlier step has cut doesn't make a step count as busy" {
+  expect order_of("Web calls X 5\nWeb calls Y 100\nX calls Z 90,000\nY calls Z 1")
+    == ["Z 90,001", "X 5", "Y 100", "Monolith"]
 }
