@@ -1,5 +1,5 @@
-// The figures, the moves and what opens a circle, worked out slowly from README.md's words. It
-// reads only a sketch's fields, so that it shares no mistake with the rules that it checks.
+// The figures, the moves, the order and what opens a circle, worked out slowly from README.md's
+// words. It reads only a sketch's fields, so that it shares no mistake with the rules that it checks.
 import ./sketch { BoxId, ServiceId, Sketch, Wire, monolith }
 
 pub type Homes = Map<BoxId, ServiceId>
@@ -95,6 +95,24 @@ pub fn helpful_moves(sketch: Sketch) -> List<Outcome> {
   }
 
   found
+}
+
+// The steps that could follow these services, each with the rate that it would print.
+pub fn next_steps(sketch: Sketch, gone: [ServiceId]) -> Map<List<ServiceId>, Int> {
+  homes = homes_in(sketch)
+  (waiting, pairs) = (Set.of(homes.values()).filter(id => not gone.has(id)), chains(sketch, homes))
+  ready = waiting.filter(a => waiting.all(b => not pairs.has((a, b)) or pairs.has((b, a))))
+  steps = ready.map(a => ready.keys().filter(b => a == b or pairs.has((a, b))).sorted())
+  others = steps.filter(step => not step.has(monolith))
+  Map.of(if others.is_empty() { steps } else { others }, step => {
+    cut = sketch.wires.filter(wire => {
+      ends = [homes[wire.route.from], homes[wire.route.to]]
+      leavers = ends.filter(id => id != monolith)
+      ends[0] != ends[1] and leavers.any(id => step.has(id)) and not leavers.any(id => gone.has(id))
+    })
+
+    (step, cut.sum(wire => Int(wire.rate)))
+  })
 }
 
 fn cannot_change(sketch: Sketch, wire: Wire) -> Bool {

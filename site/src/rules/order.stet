@@ -2,7 +2,7 @@
 // services that depend on each other in a circle have to share a step.
 import ./cuts
 import ./reach { Dependency }
-import ./sketch { ServiceId, Sketch, monolith }
+import ./sketch { ServiceId, Sketch, Wire, monolith }
 
 part proofs/order
 
@@ -224,12 +224,52 @@ pub spec fn puts_monolith_late(sketch: Sketch, steps: [Step]) -> Bool {
   }
 }
 
+// The wire crosses a boundary, and a service at one of its ends leaves the monolith in this step.
+pub spec fn is_cut_by(sketch: Sketch, step: Step, wire: Wire) -> Bool {
+  (from, to) = (sketch.home(wire.route.from), sketch.home(wire.route.to))
+  from != to and ((from != monolith and step.has(from)) or (to != monolith and step.has(to)))
+}
+
+// The rate of the wires that a step would be the first to cut, if it came straight after these.
+pub spec fn rate_after(sketch: Sketch, earlier: [Step], step: Step) -> Int {
+  sketch.wires
+    .filter(wire => {
+      is_cut_by(sketch, step, wire) and every it in earlier { not is_cut_by(sketch, it, wire) }
+    })
+    .sum(wire => Int(wire.rate))
+}
+
+// These steps have all that this one depends on, and it isn't the monolith's, which has to wait.
+spec fn could_follow(sketch: Sketch, earlier: [Step], step: Step) -> Bool {
+  not step.has(monolith) and every wire in sketch.wires {
+    spec (from, to) = (sketch.home(wire.route.from), sketch.home(wire.route.to))
+    if wire.is_direct() and step.has(from) {
+      step.has(to) or any it in earlier { it.has(to) }
+    }
+  }
+}
+
+// No step goes ahead of a smaller one that could have gone instead, or a quieter one of its size.
+pub spec fn puts_easiest_first(sketch: Sketch, steps: [Step]) -> Bool {
+  every later in 0..steps.size {
+    every at in 0..later {
+      spec (earlier, step, other) = (steps[..at], steps[at], steps[later])
+      if could_follow(sketch, earlier, other) {
+        step.size < other.size
+          or (step.size == other.size
+            and rate_after(sketch, earlier, step) <= rate_after(sketch, earlier, other))
+      }
+    }
+  }
+}
+
 pub fn extraction_order(sketch: Sketch) -> List<Step> {
   claim keeps_circles_together(sketch, result)
   claim groups_only_circles(sketch, result)
   claim lists_each_once(sketch, result)
   claim puts_needs_first(sketch, result)
   claim puts_monolith_late(sketch, result)
+  claim puts_easiest_first(sketch, result)
 
   services = easiest_first(sketch)
   edges = reach.dependencies(sketch)

@@ -22,13 +22,8 @@ pub fn Stage.work(self) -> List<Wire> {
 
 pub spec fn steps_of(stages: [Stage]) -> [order.Step] { stages.map(stage => stage.services) }
 
-// The wire crosses a boundary, and a service at one of its ends leaves the monolith at this stage.
 spec fn is_cut_by(sketch: Sketch, stage: Stage, wire: Wire) -> Bool {
-  (from, to) = (sketch.home(wire.route.from), sketch.home(wire.route.to))
-  sketch.wires.has(wire)
-    and from != to
-    and ((from != monolith and stage.services.has(from))
-      or (to != monolith and stage.services.has(to)))
+  sketch.wires.has(wire) and order.is_cut_by(sketch, stage.services, wire)
 }
 
 spec fn are_needs_of(sketch: Sketch, services: [ServiceId], needs: [ServiceId]) -> Bool {
@@ -49,6 +44,13 @@ pub fn stages(sketch: Sketch) -> List<Stage> {
   claim order.lists_each_once(sketch, steps_of(result))
   claim order.puts_needs_first(sketch, steps_of(result))
   claim order.puts_monolith_late(sketch, steps_of(result))
+  claim order.puts_easiest_first(sketch, steps_of(result))
+
+  // The rate that a stage prints is the one that it was chosen by.
+  claim every at, stage in result {
+    cuts.total_rate(stage.newly_cut)
+      == order.rate_after(sketch, steps_of(result)[..at], stage.services)
+  }
 
   // A crossing wire is cut at the first stage in which one of its ends leaves, and at no other.
   claim every at, stage in result {
