@@ -1,7 +1,7 @@
 // Everything that the canvas draws for a sketch, worked out as plain values.
 import ../rules/cuts
 import ../rules/links { End, Link }
-import ../rules/order
+import ../rules/reach
 import ../rules/sketch { Box, BoxId, Service, ServiceId, Sketch, Wire }
 import ./card_places { Places }
 import ./curve { Curve }
@@ -139,7 +139,7 @@ pub fn Scene.of(sketch: Sketch, held: Places? = none) -> Scene {
 
   all_links = links.links(sketch)
   places = held else card_places.of(sketch)
-  in_circles = order.circles(order.extraction_order(sketch)).flatten()
+  in_circles = reach.in_circles(reach.dependencies(sketch))
   var regions = List<Region>(), cards = List<Card>()
   for id, service in sketch.services {
     invariant every card in cards { has_true_totals(sketch, card) }

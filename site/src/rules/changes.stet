@@ -2,6 +2,7 @@
 // since one problem may take the place of another.
 import ./cuts
 import ./order { Step }
+import ./reach { Network }
 import ./sketch { BoxId, OperationId, ServiceId, Sketch }
 
 // All that one set of boundaries cuts.
@@ -15,10 +16,21 @@ pub type Problems {
 pub fn Problems.of(sketch: Sketch) -> Problems {
   Problems {
     split: cuts.split_operations(sketch),
-    circles: order.circles(order.extraction_order(sketch)),
+    circles: circles_in(sketch),
     writers: cuts.shared_tables(sketch),
     traffic: cuts.total_rate(cuts.crossing_wires(sketch)),
   }
+}
+
+// This is asked for each suggested move, so it doesn't spend time putting the circles in order.
+fn circles_in(sketch: Sketch) -> List<Step> {
+  network = Network.of(reach.dependencies(sketch))
+  var found = List<Step>()
+  for id in reach.in_circles(network.edges) {
+    if not found.any(circle => circle.has(id)) { found.push(network.circle_of(id).keys()) }
+  }
+
+  found
 }
 
 pub data Changes {

@@ -1,5 +1,6 @@
 // The figures, the moves, the order and what opens a circle, worked out slowly from README.md's
-// words. It reads only a sketch's fields, so that it shares no mistake with the rules that it checks.
+// words. It reads only a sketch's fields, so that it shares no mistake with the rules that it
+// checks.
 import ./sketch { BoxId, ServiceId, Sketch, Wire, monolith }
 
 pub type Homes = Map<BoxId, ServiceId>
