@@ -76,7 +76,9 @@ Each rule below says what's proved, for every sketch, and what's only tested. Th
   - *Only tested:* The number on a table's badge, the list and the marks of circles, and narrowing the lists to one service.
 - **Services in a dependency circle are listed for extraction together.**
   - *Proved:* Services share a step just when they're in one circle, however long, of wires that aren't decoupled. Every service that has a box is listed once, and never before one that it depends on. Only those that depend on the monolith come after it. A step names just the services that it depends on directly, and its work is just the events and copies that it's the first to cut.
-  - *Only tested:* Which of two ready services goes first, and the counts and rates that a step prints.
+- **No step goes ahead of a smaller one that could have gone instead, or of a quieter one of its size.**
+  - *Proved:* That's so of every step that could have gone, apart from the monolith's, which waits. The rate that a step is chosen by is the total of the wires that it's the first to cut.
+  - *Only tested:* How ties are settled, and that a step prints the count and the total of those wires.
 
 ### Moves
 
@@ -117,7 +119,7 @@ It's also proved that no edit leaves a wire or an operation on a box that isn't 
 
 The rest is only tested, including that the page asks before it replaces a sketch, and that it refuses a missing key or too large a `next_id`.
 
-- rules/model.tests works out the figures, and tries every move and every set of wires that might open a circle, in a slow, plain way. The rules are compared with it on generated sketches. rules/merging.tests does the same for merges.
+- rules/model.tests works out the figures and the steps that could go next, and tries every move and every set of wires that might open a circle, in a slow, plain way. The rules are compared with it on generated sketches. rules/merging.tests does the same for merges.
 - read_back.tests opens 24 of those sketches in the page, compares the cards, arrows, marks, lists and Markdown with the model, and applies every move that's offered. In the 8 that have plans, it applies each circle's suggestion too.
 - inspector/searching.tests types every wire and name into each field, among boxes whose names are parts of each other.
 - Other page tests read back the example against answers worked out by hand, and try mistakes, interrupted drags, two tabs, full storage, a phone and random steps. The largest sketch that's tested has 400 boxes, 1,400 wires and 40 services.
@@ -125,6 +127,7 @@ The rest is only tested, including that the page asks before it replaces a sketc
 ## What the brief left open
 
 - **The monolith counts as a service.** It holds every box that hasn't been circled. So wires to it cross the network, and a circle can run through it. It has a step in the order, but stays behind. That step comes as late as it can: only steps that depend on it, directly or through others, follow it.
+- **Of the steps that could go next,** with the monolith still as late as it can be, the one with the fewest services goes first, and then the one that would print the lowest rate if it went next. So a wire that an earlier step has cut no longer counts. A tie goes to the step of the service that has the least traffic on its whole boundary, and then the oldest box. The Markdown has the same order.
 - **Reads are wires too.** A service depends on another if it calls its modules, or reads or writes its tables, by a wire that isn't decoupled. A rate is a whole number a minute, up to a billion, and a wire at 0 is still a dependency.
 - **A table has several writers** if more than one service writes it. Two modules of one service count as one writer.
 - **A move takes one box,** along with any boxes in its service that an operation ties to it, since otherwise a tied box could never move.

@@ -46,10 +46,52 @@ fn needs_of(services: [ServiceId], edges: [Dependency]) -> Needs {
   needs
 }
 
-// Numbers the services' steps from 0. The monolith's is as late as it can be, and where there's
-// still a choice, the earlier in `services` goes first.
-fn number_steps(services: [ServiceId], needs: Needs) -> Map<ServiceId, Int> {
+// For each service, the wires that its step cuts, unless an earlier step has.
+type Borders = Map<ServiceId, List<Wire>>
+
+fn borders_of(sketch: Sketch, services: [ServiceId], needs: Needs) -> Borders {
   proved require are_complete(needs, services)
+  claim are_borders(sketch, services, needs, result)
+
+  Map.of(services, id => (id, border_of(sketch, services, needs, id)))
+}
+
+fn border_of(sketch: Sketch, services: [ServiceId], needs: Needs, id: ServiceId) -> List<Wire> {
+  proved require are_complete(needs, services), services.has(id)
+  claim result == sketch.wires.filter(it => is_cut_by(sketch, step_of(services, needs, id), it))
+
+  leaving =
+    Set.of(services.filter(it => it != monolith and needs[id].has(it) and needs[it].has(id)))
+  prove every it: ServiceId {
+    leaving.has(it) == (it != monolith and step_of(services, needs, id).has(it))
+  }
+
+  sketch.wires.filter(wire => {
+    (from, to) = (sketch.home(wire.route.from), sketch.home(wire.route.to))
+    from != to and (leaving.has(from) or leaving.has(to))
+  })
+}
+
+// The rate of the wires that are still uncut. The monolith never leaves, even once its step is
+// past.
+fn uncut_rate(sketch: Sketch, border: [Wire], waiting: [ServiceId]) -> Int {
+  claim result == rate_left(sketch, border, waiting)
+
+  staying = Set.of(waiting + [monolith])
+  cuts.total_rate(border.filter(wire => {
+    staying.has(sketch.home(wire.route.from)) and staying.has(sketch.home(wire.route.to))
+  }))
+}
+
+// Numbers the services' steps from 0. The monolith's is as late as it can be. Where there's still a
+// choice, the smallest goes first, then the quietest, and then the earlier in `services`.
+fn number_steps(
+  sketch: Sketch,
+  services: [ServiceId],
+  needs: Needs,
+  borders: Borders,
+) -> Map<ServiceId, Int> {
+  proved require are_complete(needs, services), every id in services { borders.has(id) }
   claim every service in services { result.has(service) and result[service] >= 0 }
   claim every a in services {
     every b in services {
@@ -65,6 +107,10 @@ fn number_steps(services: [ServiceId], needs: Needs) -> Map<ServiceId, Int> {
 
   claim every id in services {
     if services.has(monolith) and result[id] >= result[monolith] { needs[id].has(monolith) }
+  }
+
+  claim every id in services {
+    took_easiest(sketch, services, needs, borders, result, result[id])
   }
 
   var numbers = Map<ServiceId, Int>(), number = 0
@@ -86,6 +132,10 @@ fn number_steps(services: [ServiceId], needs: Needs) -> Map<ServiceId, Int> {
       any id in services { numbers.get(id) == earlier }
     }
 
+    invariant every earlier in 0..number {
+      took_easiest(sketch, services, needs, borders, numbers, earlier)
+    }
+
     invariant every id in services {
       if numbers.has(monolith) and not needs[id].has(monolith) {
         numbers.has(id) and numbers[id] < numbers[monolith]
@@ -93,7 +143,7 @@ fn number_steps(services: [ServiceId], needs: Needs) -> Map<ServiceId, Int> {
     }
 
     waiting = services.filter(id => not numbers.has(id))
-    group = first_group(waiting, needs)
+    group = first_group(sketch, waiting, needs, borders)
     if group.is_empty() { return numbers }
     spec before = numbers
     for done, id in group {
@@ -105,6 +155,15 @@ fn number_steps(services: [ServiceId], needs: Needs) -> Map<ServiceId, Int> {
       numbers[id] = number
     }
 
+    prove every at in 0..=number {
+      identical(waiting_at(services, numbers, at), waiting_at(services, before, at))
+    } by {
+      waits_the_same(services, numbers, before, at)
+    }
+
+    proof filter_same(services, id => not before.has(id), id => is_waiting(before, number, id))
+    prove identical(waiting_at(services, before, number), waiting)
+    prove took_easiest(sketch, services, needs, borders, numbers, number)
     prove services.has(group[0]) and numbers.get(group[0]) == number
     number += 1
   }
@@ -112,8 +171,13 @@ fn number_steps(services: [ServiceId], needs: Needs) -> Map<ServiceId, Int> {
 
 // The services that can go next. One that's waiting for the fewest others is waiting only for those
 // in its own circle. Those that can do without the monolith all go before it.
-fn first_group(waiting: [ServiceId], needs: Needs) -> List<ServiceId> {
-  proved require are_complete(needs, waiting)
+fn first_group(
+  sketch: Sketch,
+  waiting: [ServiceId],
+  needs: Needs,
+  borders: Borders,
+) -> List<ServiceId> {
+  proved require are_complete(needs, waiting), every id in waiting { borders.has(id) }
   claim result.is_empty() == waiting.is_empty()
   claim every id in result { waiting.has(id) }
   claim every a in result {
@@ -124,8 +188,9 @@ fn first_group(waiting: [ServiceId], needs: Needs) -> List<ServiceId> {
     if result.has(monolith) { needs[id].has(monolith) }
   }
 
-  next = waiting.min_by(id => (needs[id].has(monolith), waiting.count(it => needs[id].has(it))))
-    else return []
+  claim result.is_empty() or any id in result { is_easiest(sketch, waiting, needs, borders, id) }
+
+  next = easiest(sketch, waiting, needs, borders) else return []
   prove every id in waiting {
     if needs[next].has(id) { needs[id].has(next) }
   } by {
@@ -133,6 +198,33 @@ fn first_group(waiting: [ServiceId], needs: Needs) -> List<ServiceId> {
   }
 
   waiting.filter(id => needs[next].has(id))
+}
+
+fn easiest(sketch: Sketch, waiting: [ServiceId], needs: Needs, borders: Borders) -> ServiceId? {
+  proved require every id in waiting { needs.has(id) and borders.has(id) }
+  claim (result is none) == waiting.is_empty()
+  claim if result is some(id) {
+    waiting.has(id) and is_easiest(sketch, waiting, needs, borders, id)
+  }
+
+  burdens = Map.of(waiting, id => (id, burden(waiting, needs, id)))
+  prove every id in waiting {
+    burdens[id] == (does_need(needs, id, monolith), waits_for(waiting, needs, id))
+  }
+
+  least = burdens[try waiting.min_by(id => burdens[id])]
+  prove every id in waiting { least <= burdens[id] }
+  waiting.filter(id => burdens[id] == least).min_by(id => uncut_rate(sketch, borders[id], waiting))
+}
+
+// Whether a service needs the monolith, and how many of those that it needs are waiting. If its
+// step is ready, that's the step's size.
+fn burden(waiting: [ServiceId], needs: Needs, id: ServiceId) -> (Bool, Int) {
+  proved require needs.has(id)
+  claim result == (does_need(needs, id, monolith), waits_for(waiting, needs, id))
+
+  needed = needs[id]
+  (needed.has(monolith), waiting.count(it => needed.has(it)))
 }
 
 // Each of these services has a direct wire to the next, and the last has one to the first.
@@ -225,7 +317,7 @@ pub spec fn puts_monolith_late(sketch: Sketch, steps: [Step]) -> Bool {
 }
 
 // The wire crosses a boundary, and a service at one of its ends leaves the monolith in this step.
-pub spec fn is_cut_by(sketch: Sketch, step: Step, wire: Wire) -> Bool {
+pub spec fn is_cut_by(sketch: Sketch, step: [ServiceId], wire: Wire) -> Bool {
   (from, to) = (sketch.home(wire.route.from), sketch.home(wire.route.to))
   from != to and ((from != monolith and step.has(from)) or (to != monolith and step.has(to)))
 }
@@ -249,15 +341,18 @@ spec fn could_follow(sketch: Sketch, earlier: [Step], step: Step) -> Bool {
   }
 }
 
+spec fn is_no_harder(sketch: Sketch, earlier: [Step], step: Step, other: Step) -> Bool {
+  step.size < other.size
+    or (step.size == other.size
+      and rate_after(sketch, earlier, step) <= rate_after(sketch, earlier, other))
+}
+
 // No step goes ahead of a smaller one that could have gone instead, or a quieter one of its size.
 pub spec fn puts_easiest_first(sketch: Sketch, steps: [Step]) -> Bool {
   every later in 0..steps.size {
     every at in 0..later {
-      spec (earlier, step, other) = (steps[..at], steps[at], steps[later])
-      if could_follow(sketch, earlier, other) {
-        step.size < other.size
-          or (step.size == other.size
-            and rate_after(sketch, earlier, step) <= rate_after(sketch, earlier, other))
+      if could_follow(sketch, steps[..at], steps[later]) {
+        is_no_harder(sketch, steps[..at], steps[at], steps[later])
       }
     }
   }
@@ -273,7 +368,9 @@ pub fn extraction_order(sketch: Sketch) -> List<Step> {
 
   services = easiest_first(sketch)
   edges = reach.dependencies(sketch)
-  numbers = number_steps(services, needs_of(services, edges))
+  needs = needs_of(services, edges)
+  borders = borders_of(sketch, services, needs)
+  numbers = number_steps(sketch, services, needs, borders)
   steps = by_number(services, numbers)
 
   prove every circle: List<ServiceId> {
@@ -307,6 +404,18 @@ pub fn extraction_order(sketch: Sketch) -> List<Step> {
   }
 
   prove every number in 0..steps.size { not steps[number].is_empty() }
+  prove is_numbered(sketch, services, needs, numbers, steps) and puts_needs_first(sketch, steps)
+  prove every at in 0..steps.size { took_easiest(sketch, services, needs, borders, numbers, at) }
+  prove every later in 0..steps.size {
+    every at in 0..later {
+      if could_follow(sketch, steps[..at], steps[later]) {
+        is_no_harder(sketch, steps[..at], steps[at], steps[later])
+      }
+    }
+  } by {
+    easiest_goes_first(sketch, services, edges, needs, borders, numbers, steps, at, later)
+  }
+
   steps
 }
 
@@ -317,6 +426,7 @@ fn by_number(services: [ServiceId], numbers: Map<ServiceId, Int>) -> List<Step> 
     every id in step { services.has(id) and numbers[id] == number }
   }
 
+  claim every number, step in result { step == services.filter(id => numbers[id] == number) }
   claim result.is_empty() or any id in services { numbers[id] == result.size - 1 }
   claim if services.all_distinct(id => id) {
     every step in result { step.all_distinct(id => id) }

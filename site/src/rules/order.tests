@@ -22,6 +22,11 @@ test "of two services that are ready, the quieter goes first" {
   expect steps_for(["A", "B", "C"], [(0, 1, 5), (0, 2, 900)]) == ["B", "C", "A"]
 }
 
+test "a tie goes to the service with the quieter boundary, and then the older box" {
+  expect steps_for(["A", "B", "C"], [(0, 2, 9), (1, 2, 5)]) == ["C", "B", "A"]
+  expect steps_for(["A", "B", "C"], [(1, 2, 5), (0, 2, 5)]) == ["C", "A", "B"]
+}
+
 test "two circles that touch one way stay two steps" {
   calls = [(0, 1, 1), (1, 0, 1), (1, 2, 1), (2, 3, 1), (3, 4, 1), (4, 2, 0)]
   expect steps_for(["A", "B", "C", "D", "E"], calls) == ["C+D+E", "A+B"]

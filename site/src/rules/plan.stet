@@ -4,6 +4,8 @@ import ./order
 import ./reach { Dependency }
 import ./sketch { ServiceId, Sketch, Wire, monolith }
 
+part proofs/plan
+
 pub data Strand { dependency: Dependency, rate: Int }
 
 pub data Stage {
@@ -48,7 +50,7 @@ pub fn stages(sketch: Sketch) -> List<Stage> {
 
   // The rate that a stage prints is the one that it was chosen by.
   claim every at, stage in result {
-    cuts.total_rate(stage.newly_cut)
+    stage.newly_cut.sum(wire => Int(wire.rate))
       == order.rate_after(sketch, steps_of(result)[..at], stage.services)
   }
 
@@ -66,6 +68,7 @@ pub fn stages(sketch: Sketch) -> List<Stage> {
 
   edges = reach.dependencies(sketch)
   var uncut = cuts.crossing_wires(sketch), found = List<Stage>()
+  spec crossing = uncut
   steps = order.extraction_order(sketch)
   for done, services in steps {
     invariant found.size == done and every at in 0..done { found[at].services == steps[at] }
@@ -84,6 +87,13 @@ pub fn stages(sketch: Sketch) -> List<Stage> {
       }
     }
 
+    invariant every at, stage in found {
+      stage.newly_cut.sum(wire => Int(wire.rate))
+        == order.rate_after(sketch, steps[..at], stage.services)
+    }
+
+    invariant identical(uncut, crossing.filter(wire => is_spared(sketch, steps[..done], wire)))
+
     invariant every stage in found { are_needs_of(sketch, stage.services, stage.needs) }
 
     needs = needs_of(sketch, services)
@@ -93,11 +103,22 @@ pub fn stages(sketch: Sketch) -> List<Stage> {
     // The monolith never leaves, so a wire is cut when a service at either of its ends does.
     leaving = services.filter(id => id != monolith)
     newly_cut = uncut.filter(wire => touches(sketch, wire, leaving))
+    proof cuts_at_its_rate(sketch, crossing, steps[..done], services, leaving)
+    prove identical(
+      newly_cut,
+      crossing
+        .filter(wire => is_spared(sketch, steps[..done], wire))
+        .filter(wire => touches(sketch, wire, leaving)),
+    )
+    prove newly_cut.sum(wire => Int(wire.rate)) == order.rate_after(sketch, steps[..done], services)
     uncut.retain(wire => not touches(sketch, wire, leaving))
+    proof leaves_the_rest(sketch, crossing, steps[..done], steps[..done + 1], leaving)
+    prove identical(uncut, crossing.filter(wire => is_spared(sketch, steps[..done + 1], wire)))
     found.push(Stage { services, needs, newly_cut, strands: strands.sorted_by(it => it.rate) })
   }
 
   prove steps_of(found) == steps
+  prove identical(steps_of(found), steps[..])
   found
 }
 

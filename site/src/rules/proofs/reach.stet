@@ -26,7 +26,7 @@ pub proof fn depends_on_another(edges: [Dependency], id: ServiceId) {
   if every edge in edges { edge.from != id } { stays_within(edges, [id]) }
 }
 
-proof fn stays_within(edges: [Dependency], group: List<ServiceId>) {
+pub proof fn stays_within(edges: [Dependency], group: List<ServiceId>) {
   require needs_no_other(edges, group)
   claim every from in group {
     every to: ServiceId {
