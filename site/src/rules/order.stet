@@ -373,6 +373,23 @@ pub fn extraction_order(sketch: Sketch) -> List<Step> {
   numbers = number_steps(sketch, services, needs, borders)
   steps = by_number(services, numbers)
 
+  prove every wire in sketch.wires {
+    services.has(sketch.home(wire.route.from)) and services.has(sketch.home(wire.route.to))
+  }
+
+  prove every wire in sketch.wires {
+    if wire.is_direct() {
+      needs[sketch.home(wire.route.from)].has(sketch.home(wire.route.to))
+    }
+  }
+
+  prove every wire in sketch.wires {
+    spec (from, to) = (sketch.home(wire.route.from), sketch.home(wire.route.to))
+    if wire.is_direct() {
+      numbers.has(from) and numbers.has(to) and numbers[to] <= numbers[from]
+    }
+  }
+
   prove every circle: List<ServiceId> {
     if is_circle(sketch, circle) {
       every at in 0..circle.size {
