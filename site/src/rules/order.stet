@@ -115,6 +115,7 @@ fn number_steps(
 
   var numbers = Map<ServiceId, Int>(), number = 0
   loop {
+    // Each number is new, so a step doesn't change who was waiting at an earlier one.
     invariant every _, earlier in numbers { 0 <= earlier < number }
     invariant every a in services {
       every b in services {
@@ -126,10 +127,6 @@ fn number_steps(
           }
         }
       }
-    }
-
-    invariant every earlier in 0..number {
-      any id in services { numbers.get(id) == earlier }
     }
 
     invariant every earlier in 0..number {
@@ -164,7 +161,6 @@ fn number_steps(
     proof filter_same(services, id => not before.has(id), id => is_waiting(before, number, id))
     prove identical(waiting_at(services, before, number), waiting)
     prove took_easiest(sketch, services, needs, borders, numbers, number)
-    prove services.has(group[0]) and numbers.get(group[0]) == number
     number += 1
   }
 }
@@ -416,13 +412,8 @@ pub fn extraction_order(sketch: Sketch) -> List<Step> {
     reach.reaches_with_more(edges, reach.wiring(sketch), id, monolith)
   }
 
-  prove every number in 0..steps.size {
-    any id in services { numbers[id] == number }
-  }
-
   prove every number in 0..steps.size { not steps[number].is_empty() }
   prove is_numbered(sketch, services, needs, numbers, steps) and puts_needs_first(sketch, steps)
-  prove every at in 0..steps.size { took_easiest(sketch, services, needs, borders, numbers, at) }
   prove every later in 0..steps.size {
     every at in 0..later {
       if could_follow(sketch, steps[..at], steps[later]) {

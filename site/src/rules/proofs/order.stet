@@ -96,8 +96,6 @@ proof fn waits_the_same(
 ) {
   require every id in services { is_waiting(these, at, id) == is_waiting(those, at, id) }
   claim identical(waiting_at(services, these, at), waiting_at(services, those, at))
-
-  proof filter_same(services, id => is_waiting(these, at, id), id => is_waiting(those, at, id))
 }
 
 pub proof fn filter_twice<T: Exact>(
@@ -238,7 +236,6 @@ proof fn waits_for_its_step(
     it => does_need(needs, id, it),
     it => numbers.get(it) == number,
   )
-  prove services.filter(it => numbers.get(it) == number) == steps[number]
   proof filter_is(waiting_at(services, numbers, at), it => does_need(needs, id, it))
 }
 

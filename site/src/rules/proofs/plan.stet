@@ -25,10 +25,6 @@ proof fn cuts_at_its_rate(
   claim uncut.filter(it => touches(sketch, it, leaving)).sum(it => Int(it.rate))
     == order.rate_after(sketch, earlier, step)
 
-  prove every wire in crossing {
-    touches(sketch, wire, leaving) == order.is_cut_by(sketch, step, wire)
-  }
-
   proof order.filter_twice(
     crossing,
     it => is_spared(sketch, earlier, it),
@@ -69,10 +65,6 @@ proof fn leaves_the_rest(
       .filter(it => not touches(sketch, it, leaving)),
     crossing.filter(it => is_spared(sketch, after, it)),
   )
-
-  prove every wire in crossing {
-    touches(sketch, wire, leaving) == order.is_cut_by(sketch, after[before.size], wire)
-  }
 
   proof order.filter_twice(
     crossing,
