@@ -115,6 +115,20 @@ test "a line sets just the wire that it was written for, or is refused if that's
   expect sketch.boxes.size == 2 and sketch.wires.map(it => (it.route, it.rate)) == [(route, rate)]
 }
 
+test "a line is refused if its rate is blank, and empty cells after a rate change nothing" (
+  from: Phrase,
+  kind: WireKind,
+  to: Phrase,
+  rate: Rate,
+) {
+  names = [from.text(), "{kind.verb}", to.text()].join(each(" ", "\t"))
+  blanks = each("\t", "\t\t", "\t \r\n")
+  expect read("{each("", "\t")}{names}{blanks}") fails Mistake { line_number: 1, .. }
+
+  plain = read("{names}\t{rate}") catch _ { return }
+  expect read("{names}\t{rate}{blanks}") == plain
+}
+
 test "a new box isn't put on a collapsed service" {
   var sketch = example.shop()
   for id in sketch.services.keys() { sketch.collapse(id, true) }
