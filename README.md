@@ -141,7 +141,7 @@ The rest is only tested, including that the page asks before it replaces a sketc
 - **Dropping a box** on a card or inside a boundary puts it in that service, unless it's pinned, and pulling it well away from its own returns it to the monolith. A card comes first. Inside several boundaries, the box joins the smallest by area, as they were when the drag began, whichever service it came from. Of equal ones it keeps to its own, and otherwise joins the newest. A loop round a whole service and more grows that service.
 - **The page asks before a blank sketch, the example or a file replaces yours.** You can replace it, save it to a file first and then replace it, or cancel, as Escape does. Undo still brings it back. It doesn't ask if the sketch has no boxes, is the unchanged example or equals the new one, or if the file is refused. If another tab changes the sketch while it's asking, it asks again.
 - **A damaged file is refused,** with a message that names the key, if it lacks `boxes`, `wires`, `operations`, `services` or `next_id`, or if its `next_id` is over 9,000,000,000,000,000,000. The sketch in the browser has to have the same keys, and its limit is 9,100,000,000,000,000,000, so that work on any file that opens outlasts a reload.
-- **Pasted lines** that name the same wire are added together, and replace the rate that it had. Names are matched without regard to case or spacing. Tabs may set off all four parts of a line, or only its rate. Without tabs, the last word is the rate, so `Cart calls Tax 1 200` names a box "Tax 1". A line that could be read in two ways, such as `Meter reads calls Billing 5`, needs tabs between all four.
+- **Pasted lines** that name the same wire are added together, and replace the rate that it had. Names are matched without regard to case or spacing. Tabs may set off all four parts of a line, or only its rate. Without tabs, the last word is the rate, so `Cart calls Tax 1 200` names a box "Tax 1". A line that could be read in two ways, such as `Meter reads calls Billing 5`, needs tabs between all four. A rate that's left blank after a tab is missing, so `Cart calls Pricing 2` with a tab after it is refused. Other empty cells are ignored, as after a rate that a tab sets off, or between two tabs before it. In the dialog, Tab types a tab, and Shift+Tab goes to the buttons.
 
 ## The code
 

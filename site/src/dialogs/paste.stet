@@ -28,6 +28,14 @@ pub view PasteWires(on.close) {
     on.close()
   }
 
+  // The field keeps Tab, and its own way out is Escape, which here closes the dialog. So Shift+Tab
+  // goes round to the last button.
+  fn leave_field(key: KeyEvent) {
+    if key.key != "Tab" or not key.shift { return }
+    key.prevent_default()
+    Window.focus(if @text.is_blank() { "cancel-paste" } else { "add-pasted" })
+  }
+
   <Dialog
     aria-label="Paste wires"
     class="roomy"
@@ -39,13 +47,22 @@ pub view PasteWires(on.close) {
     <p class="muted">
       "Put each wire on a line, with how many times a minute it's used. Boxes that aren't in the sketch are added, and a wire that's there already gets the new rate."
     </p>
-    <CodeField aria-label="Wires" placeholder={sample} value={edit @text} autofocus={true}/>
+    <CodeField
+      aria-label="Wires"
+      aria-describedby="paste-keys"
+      placeholder={sample}
+      indent={"\t"}
+      value={edit @text}
+      autofocus={true}
+      on.keydown={leave_field(event)}
+    />
+    <p id="paste-keys" class="muted">"Tab types a tab here. Shift+Tab goes to the buttons."</p>
     if @mistake is some(it) {
       <p class="alert danger" role="alert">"Line {it.line_number}: {it.advice}"</p>
     }
     <footer>
-      <button on.click={on.close()}>"Cancel"</button>
-      <button class="primary" disabled={@text.is_blank()} on.click={add()}>
+      <button id="cancel-paste" on.click={on.close()}>"Cancel"</button>
+      <button id="add-pasted" class="primary" disabled={@text.is_blank()} on.click={add()}>
         "Add to the sketch"
       </button>
     </footer>

@@ -41,6 +41,10 @@ fn read_line(written: Str, line_number: Int) -> Line fails Mistake {
     }
   }
 
+  if parts.rate.is_empty() {
+    fail Mistake { line_number, advice: "The rate after the tab is missing." }
+  }
+
   rate = words.read_rate(parts.rate) else fail Mistake { line_number, advice: words.rate_advice }
   (some(from), some(to)) = (Name.of(parts.from), Name.of(parts.to))
     else fail Mistake { line_number, advice: "That name is too long." }
@@ -54,12 +58,14 @@ fn read_line(written: Str, line_number: Int) -> Line fails Mistake {
   Line { from, kind: parts.kind, to, rate }
 }
 
-// Every way to take a line apart. Tabs may set off all four parts, or only the rate.
+// Every way to take a line apart. Tabs may set off all four parts, or only the rate. Empty cells
+// are skipped, unless one stands where the rate should.
 fn readings(written: Str) -> List<Parts> {
   cells = written.split('\t').map(cell => unicode.words(cell).join(" "))
   match cells.filter(cell => not cell.is_empty()) {
     [from, verb, to, rate] => [Parts { from, kind: kind_of(verb) else return [], to, rate }]
     [sentence, rate] => readings_of(sentence, rate)
+    [sentence] if cells.last() == "" => readings_of(sentence, "")
     [whole] => {
       (sentence, rate) = whole.cut_last(' ')
       readings_of(sentence, rate else return [])
