@@ -232,6 +232,32 @@ test "a file with a misspelled key, or with no ids left, is refused and nothing 
   )
 }
 
+fn with_first_changed(text: Str, sound: Str, damaged: Str) -> Text {
+  (before, some(after)) = text.cut_text(sound) else panic("the text has no {sound}")
+  "{before}{damaged}{after}"
+}
+
+test "a file with one inner key misspelled or removed is refused, and the key is named" {
+  (sound, damaged, key) = each(
+    (`"home"`, `"hom"`, "hom "),
+    (`"plan"`, `"pln"`, "pln"),
+    (`,"is_pinned":true`, "", "is_pinned"),
+    (`,"is_collapsed":false`, "", "is_collapsed"),
+  )
+  text = with_first_changed(file_of(example.shop()), sound, damaged)
+  expect_refusal(open_with(Sketch()), text, naming: key)
+}
+
+test "a sketch that the browser has kept with a misspelled inner key can't be read" {
+  text = with_first_changed(json.encode(example.shop()), `"home"`, `"hom"`)
+  tab = open_tab("/")
+  tab.store(:local, "sketch", text)
+  tab.reload()
+  expect tab.has_text(role(:alert), "can't be read")
+  tab.click("Download its text")
+  expect downloaded(tab) == text
+}
+
 fn wrapped(sketch: Str) -> Text { `{"service_boundary_sketch":` + sketch + "}" }
 
 // The keys come from what the page writes, so that one that's added later is tried too.
