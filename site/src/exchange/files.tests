@@ -1,6 +1,7 @@
 import test_tabs { BrowserTab, css, open_tab, role, wait }
 import ../driving { figures, open_with, pick_from_menu, stored }
 import ../rules/samples
+import ../rules/sketch { Name }
 
 with test_tabs
 
@@ -329,4 +330,75 @@ test "a file is refused if an operation has both ends of an event" {
   // Only "Inventory writes stock" has this rate.
   text = file_of(example.shop()).replace(`260,"plan":"direct"`, `260,"plan":"decoupled"`)
   expect_refusal(open_with(sketch_of(:mine)), text, naming: "both ends in one operation")
+}
+
+type Harm = removed | nulled | misspelled | added
+
+// Some JSON in which one key has come to harm.
+data Damaged { tree: json.Tree, key: Text, harm: Harm }
+
+// Every way to harm one key, at any depth, or to add one.
+fn damaged_versions(tree: json.Tree) -> List<Damaged> {
+  var found = List<Damaged>()
+  match tree {
+    :list(items) => for at, item in items {
+      for inner in damaged_versions(item) {
+        var changed = copy items
+        changed[at] = inner.tree
+        found.push(Damaged { ..inner, tree: :list(changed) })
+      }
+    }
+    :object(fields) => {
+      found.push(Damaged { tree: with_key(tree, "note", :bool(true)), key: "note", harm: :added })
+      for at, key in fields.names {
+        var rest = copy tree
+        _ = rest.remove(key)
+        value = fields.values[at]
+        found.push(Damaged { tree: with_key(rest, "{key}s", value), key, harm: :misspelled })
+        found.push(Damaged { tree: with_key(rest, key, :null), key, harm: :nulled })
+        found.push(Damaged { tree: rest, key, harm: :removed })
+        for inner in damaged_versions(value) {
+          found.push(Damaged { ..inner, tree: with_key(tree, key, inner.tree) })
+        }
+      }
+    }
+    else => {}
+  }
+
+  found
+}
+
+fn with_key(take tree: json.Tree, key: Str, value: json.Tree) -> json.Tree {
+  _ = tree.put(key, value)
+  tree
+}
+
+fn refusal_of(text: Str) -> Text? {
+  _ = sketch_in(text) catch problem { return "{problem}" }
+  none
+}
+
+// The keys come from what the page writes, so that one that's added later is tried too.
+test "harm to any key at any depth is refused and named, unless a wire has only lost its plan" {
+  var sketch = samples.crossed(are_collapsed: true)
+  _ = sketch.add_operation("Sign in", [1, 2])
+  for Damaged { tree, key, harm } in damaged_versions(json.parse(file_of(sketch)).tree()) {
+    if key == "plan" and harm == :removed {
+      expect sketch_in(tree.json()) == sketch
+    } else {
+      expect (refusal_of(tree.json()) else "It opened.").contains(key)
+    }
+  }
+
+  for Damaged { tree, key, harm } in damaged_versions(json.parse(json.encode(sketch)).tree()) {
+    is_sound = key == "plan" and harm == :removed
+    expect damage.read_kept(tree.json()) == if is_sound { some(sketch) } else { none }
+  }
+}
+
+test "whatever the page saves opens as it was" (recipe: samples.Recipe, name: Name) {
+  var sketch = recipe.build()
+  sketch.rename_box(1, name)
+  expect file_of(sketch_in(json.pretty(file_of(sketch)))) == file_of(sketch)
+  expect damage.read_kept(json.encode(sketch)) == sketch
 }
