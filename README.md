@@ -117,7 +117,7 @@ Each rule below says what's proved, for every sketch, and what's only tested. Th
 
 It's also proved that no edit leaves a wire or an operation on a box that isn't there, or a box in a service that isn't there. A file or a saved sketch is checked for the same each time it's read, and for a decoupled wire inside an operation, and is refused if it fails.
 
-The rest is only tested, including that the page asks before it replaces a sketch, and that it refuses a missing key or too large a `next_id`.
+The rest is only tested, including that the page asks before it replaces a sketch, that what it saves opens as it was, and that it refuses an unknown or a missing key, or too large a `next_id`.
 
 - rules/model.tests works out the figures and the steps that could go next, and tries every move and every set of wires that might open a circle, in a slow, plain way. The rules are compared with it on generated sketches. rules/merging.tests does the same for merges.
 - read_back.tests opens 24 of those sketches in the page, compares the cards, arrows, marks, lists and Markdown with the model, and applies every move that's offered. In the 8 that have plans, it applies each circle's suggestion too.
@@ -140,7 +140,7 @@ The rest is only tested, including that the page asks before it replaces a sketc
 - **A card overlaps no other card and no box that's shown,** except during a drag. Its usual place is the middle of the boxes that it hides. It stays there if that's free, counting marks and badges, and otherwise it's drawn on a free spot nearby. Of two cards that want one place, the older service's keeps it. Collapsing and expanding move no box. Arrows, clicks, drops, loops, Tab and fitting the view go by where the card is drawn. During a drag the other cards hold still, and a card that's dragged brings its boxes to where it's dropped.
 - **Dropping a box** on a card or inside a boundary puts it in that service, unless it's pinned, and pulling it well away from its own returns it to the monolith. A card comes first. Inside several boundaries, the box joins the smallest by area, as they were when the drag began, whichever service it came from. Of equal ones it keeps to its own, and otherwise joins the newest. A loop round a whole service and more grows that service.
 - **The page asks before a blank sketch, the example or a file replaces yours.** You can replace it, save it to a file first and then replace it, or cancel, as Escape does. Undo still brings it back. It doesn't ask if the sketch has no boxes, is the unchanged example or equals the new one, or if the file is refused. If another tab changes the sketch while it's asking, it asks again.
-- **A damaged file is refused,** with a message that names the key, if it lacks `boxes`, `wires`, `operations`, `services` or `next_id`, or if its `next_id` is over 9,000,000,000,000,000,000. The sketch in the browser has to have the same keys, and its limit is 9,100,000,000,000,000,000, so that work on any file that opens outlasts a reload.
+- **A damaged file is refused,** with a message that names the key, if it has an unknown key at any depth, or lacks one that the page always saves, or if its `next_id` is over 9,000,000,000,000,000,000. A wire may lack `plan`, as in older files, and is then direct. A sketch in the browser with such damage is treated as one that can't be read, but its limit is 9,100,000,000,000,000,000, so that work on any file that opens outlasts a reload.
 - **Pasted lines** that name the same wire are added together, and replace the rate that it had. Names are matched without regard to case or spacing. Tabs may set off all four parts of a line, or only its rate. Without tabs, the last word is the rate, so `Cart calls Tax 1 200` names a box "Tax 1". A line that could be read in two ways, such as `Meter reads calls Billing 5`, needs tabs between all four. A rate that's left blank after a tab is missing, so `Cart calls Pricing 2` with a tab after it is refused. Other empty cells are ignored, as after a rate that a tab sets off, or between two tabs before it. In the dialog, Tab types a tab, and Shift+Tab goes to the buttons.
 
 ## The code

@@ -84,7 +84,9 @@ pub action open(file: File) {
 
   text = await Files.read_text(file) else ""
   sketch = sketch_in(text) catch problem {
-    toasts.show("That file isn't a sketch that this page can read: {problem}", kind: :error)
+    // Printing the problem itself would hide the name of an unknown key.
+    reason = problem.public_message()
+    toasts.show("That file isn't a sketch that this page can read: {reason}", kind: :error)
     return
   }
 
@@ -93,5 +95,5 @@ pub action open(file: File) {
 
 fn sketch_in(text: Str) -> Sketch {
   damage.check_file(json.parse(text).at("service_boundary_sketch"))
-  json.decode<SketchFile>(text).service_boundary_sketch
+  damage.decode_whole<SketchFile>(text).service_boundary_sketch
 }

@@ -240,7 +240,7 @@ fn with_first_changed(text: Str, sound: Str, damaged: Str) -> Text {
 
 test "a file with one inner key misspelled or removed is refused, and the key is named" {
   (sound, damaged, key) = each(
-    (`"home"`, `"hom"`, "hom "),
+    (`"home"`, `"hom"`, `.hom"`),
     (`"plan"`, `"pln"`, "pln"),
     (`,"is_pinned":true`, "", "is_pinned"),
     (`,"is_collapsed":false`, "", "is_collapsed"),
@@ -374,7 +374,7 @@ fn with_key(take tree: json.Tree, key: Str, value: json.Tree) -> json.Tree {
 }
 
 fn refusal_of(text: Str) -> Text? {
-  _ = sketch_in(text) catch problem { return "{problem}" }
+  _ = sketch_in(text) catch problem { return problem.public_message() }
   none
 }
 
@@ -401,4 +401,11 @@ test "whatever the page saves opens as it was" (recipe: samples.Recipe, name: Na
   sketch.rename_box(1, name)
   expect file_of(sketch_in(json.pretty(file_of(sketch)))) == file_of(sketch)
   expect damage.read_kept(json.encode(sketch)) == sketch
+}
+
+test "a file is refused if one id has two boxes, or an entry has more than its id and its value" {
+  text = file_of(samples.crossed(are_collapsed: false))
+  twin = `[1,{"name":"Twin","kind":"module","spot":{"x":0,"y":0},"home":0,"is_pinned":false}]`
+  (sound, damaged) = each((`"boxes":[`, `"boxes":[` + twin + ","), ("false}]", "false},5]"))
+  expect refusal_of(with_first_changed(text, sound, damaged)) is not none
 }
