@@ -21,6 +21,8 @@ It opens on an example shop that has one of each problem. The **Sketch** menu st
 
 Click anything to edit it, and press `?` for the shortcuts. Tab goes through the boxes, and pans to each. The last 200 changes can be undone, until the page is reloaded or another tab changes the sketch. The sketch is kept in the browser, and can be saved to a file. If what's kept can't be read, the page shows the example, and until your next change a notice lets you download that text. Tabs share the sketch, and one that has fallen behind doesn't save over newer work.
 
+Moves gets slow beyond about 400 boxes, and the page is frozen while it works. With 1,000 boxes, opening that tab takes seconds.
+
 ## Finding a wire or a box
 
 **Add a wire**, **Boxes** and **Merge into** list first what you've typed in full, preferring the same case. Next come wires that have your words in the order typed, and then in any order. Among those, a wire to a box that you've named in full comes first. Enter takes the first row, with these exceptions, in which it takes only a row that you've moved to:
@@ -117,7 +119,7 @@ Each rule below says what's proved, for every sketch, and what's only tested. Th
 
 It's also proved that no edit leaves a wire or an operation on a box that isn't there, or a box in a service that isn't there. A file or a saved sketch is checked for the same each time it's read, and for a decoupled wire inside an operation, and is refused if it fails.
 
-The rest is only tested, including that the page asks before it replaces a sketch, that what it saves opens as it was, and that it refuses an unknown or a missing key, or too large a `next_id`.
+The rest is only tested, including what the search fields list and what Enter takes, that the page asks before it replaces a sketch, that what it saves opens as it was, and that it refuses an unknown or a missing key, or too large a `next_id`.
 
 - rules/model.tests works out the figures and the steps that could go next, and tries every move and every set of wires that might open a circle, in a slow, plain way. The rules are compared with it on generated sketches. rules/merging.tests does the same for merges.
 - read_back.tests opens 24 of those sketches in the page, compares the cards, arrows, marks, lists and Markdown with the model, and applies every move that's offered. In the 8 that have plans, it applies each circle's suggestion too.
