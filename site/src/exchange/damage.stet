@@ -22,8 +22,8 @@ fn check(sketch: json.Node, max_next_id: Int) {
 
 pub fn check_file(sketch: json.Node) { check(sketch, max_next_id_in_file) }
 
-// Decoding skips a key that it doesn't know, and puts a default in place of one that's lost. So this
-// compares the text's keys with those that the page would save for what was decoded.
+// Decoding skips a key that it doesn't know, and puts a default in place of one that's lost. So
+// this compares the text's keys with those that the page would save for what was decoded.
 pub fn decode_whole<T: Json + Owned>(text: Str) -> T {
   decoded = json.decode<T>(text)
   check_keys(json.parse(text).root(), json.parse(json.encode(decoded)).root())

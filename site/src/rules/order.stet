@@ -196,6 +196,7 @@ fn first_group(
   waiting.filter(id => needs[next].has(id))
 }
 
+// A service of the smallest step that's ready, and of those the quietest.
 fn easiest(sketch: Sketch, waiting: [ServiceId], needs: Needs, borders: Borders) -> ServiceId? {
   proved require every id in waiting { needs.has(id) and borders.has(id) }
   claim (result is none) == waiting.is_empty()
