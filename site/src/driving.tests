@@ -1,6 +1,7 @@
 // Steps and questions that the page's tests share.
 import json
-import test_tabs { BrowserTab, css, open_blank_tab }
+import test_tabs { BrowserTab, css, open_blank_tab, role }
+import ./exchange/wire_text
 import ./rules/sketch { Sketch }
 
 pub fn open_with(sketch: Sketch) -> BrowserTab {
@@ -18,6 +19,9 @@ pub fn stored(tab: BrowserTab) -> Sketch {
 pub fn figures(tab: BrowserTab) -> List<Text> { tab.texts(css(".scoreboard strong")) }
 
 pub fn services(tab: BrowserTab) -> List<Text> { tab.texts(css(".region-label")) }
+
+// The rows that a search field lists.
+pub fn offers(tab: BrowserTab) -> List<Text> { tab.texts(css("[role=option]")) }
 
 // Presses at the first point of the sketch, and drags through the rest without letting go.
 pub fn trace_over(tab: BrowserTab, points: [(Int, Int)]) {
@@ -47,9 +51,33 @@ pub fn pick_from_menu(tab: BrowserTab, item: Str) {
   tab.click(item)
 }
 
+pub fn show_order(tab: BrowserTab) { tab.click(role(:tab, "Order")) }
+
+pub fn paste_wires(tab: BrowserTab, lines: Str) {
+  pick_from_menu(tab, "Paste wires…")
+  tab.type("Wires", lines)
+  tab.click("Add to the sketch")
+}
+
+// The sketch that these lines make of a blank one, without the page.
+pub fn pasted(lines: Str) -> Sketch {
+  var sketch = Sketch()
+  wire_text.add_to(edit sketch, wire_text.read(lines))
+  sketch
+}
+
+pub fn open_text(tab: BrowserTab, text: Str) {
+  tab.add_file("chosen.json", "application/json", text.bytes)
+  tab.type("Open", "chosen.json")
+}
+
+pub fn downloaded(tab: BrowserTab) -> Text {
+  (tab.downloads().last() else panic("nothing was downloaded")).text()
+}
+
 pub fn downloaded_plan(tab: BrowserTab) -> Text {
   pick_from_menu(tab, "Download the plan as Markdown")
-  (tab.downloads().last() else panic("nothing was downloaded")).text()
+  downloaded(tab)
 }
 
 // What the Markdown lists at one step of the order, under a heading that starts with these words.

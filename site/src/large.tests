@@ -3,7 +3,7 @@ import json
 import random
 import test_tabs { css, open_blank_tab, role }
 import ./drawing/layout
-import ./driving { figures, open_with, stored }
+import ./driving { figures, open_with, show_order, stored }
 import ./rules/cuts
 import ./rules/moves
 import ./rules/sketch { Route, Sketch, Spot, WireKind }
@@ -73,7 +73,7 @@ test "a circle of forty services with 1,400 wires is opened into forty steps" wi
   set_time_limit(180s)
   tab = open_with(tangled_sketch())
   expect figures(tab)[3] == "40"
-  tab.click(role(:tab, "Order"))
+  show_order(tab)
   expect tab.has_text(css(".remedies small"), "may not be the smallest")
   tab.click(css(".remedies header button"))
   expect figures(tab)[3] == "0" and tab.count(css(".steps > li")) == 40

@@ -1,7 +1,7 @@
 // The proofs stop at the values that the views are given. These tests open many sketches, and read
 // back what the page shows of each, against the plain model.
 import test_tabs { BrowserTab, css, role, wait }
-import ./driving { downloaded_plan, figures, listed_under, open_with, stored }
+import ./driving { downloaded_plan, figures, listed_under, open_with, show_order, stored }
 import ./rules/model
 import ./rules/samples
 import ./rules/sketch { BoxId, ServiceId, Sketch, Wire, monolith }
@@ -125,7 +125,7 @@ test "the Order tab and the plan list each circle together, after all that it de
   sketch = sample(each(0..sketch_count))
   (tab, homes) = (open_with(sketch), model.homes_in(sketch))
   circles = tab.texts(css("#circles li")).map(row => services_in(row))
-  tab.click(role(:tab, "Order"))
+  show_order(tab)
   steps = tab.texts(css(".steps .tags")).map(row => services_in(row))
   expect circles == steps.filter(step => step.size > 1)
   expect section(downloaded_plan(tab), "Order of extraction")
@@ -150,7 +150,7 @@ test "the Order tab and the plan list each circle together, after all that it de
 test "each event and copy that crosses a boundary is listed at the first step that cuts it" {
   sketch = sample(each(16..sketch_count))
   (tab, homes) = (open_with(sketch), model.homes_in(sketch))
-  tab.click(role(:tab, "Order"))
+  show_order(tab)
   steps = tab.texts(css(".steps .tags")).map(row => services_in(row))
   var work = steps.map(_ => List<Text>())
   for wire in sketch.wires.sorted_by(it => -it.rate) {
@@ -173,7 +173,7 @@ test "each circle's suggestion is in the Markdown too, and Apply does just what 
   set_time_limit(120s)
   sketch = sample(each(16..sketch_count))
   tab = open_with(sketch)
-  tab.click(role(:tab, "Order"))
+  show_order(tab)
   plan = downloaded_plan(tab)
   for at, names in tab.texts(css(".steps .tags")).map(row => services_in(row)) {
     step = ".steps > :nth-child({at + 1})"
@@ -211,7 +211,7 @@ test "a circle's step lists the traffic between its services, with the lightest 
     }
   }
 
-  tab.click(role(:tab, "Order"))
+  show_order(tab)
   expect tab.texts(css(".strands li")).sorted()
     == strands.map((ends, rate) => "{ends} {rate.with_commas()}/min").sorted()
   for step in 1..=tab.count(css(".steps > li")) {

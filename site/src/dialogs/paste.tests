@@ -1,14 +1,12 @@
 import test_tabs { open_tab, role }
-import ../driving { figures, pick_from_menu, stored }
+import ../driving { figures, paste_wires, pick_from_menu, stored }
 import ../words
 
 with test_tabs
 
 test "pasted wires are added as one step, and none is added while one has a mistake" {
   tab = open_tab("/")
-  pick_from_menu(tab, "Paste wires…")
-  tab.type("Wires", "pricing reads PRODUCTS 200\nReviews reads products")
-  tab.click("Add to the sketch")
+  paste_wires(tab, "pricing reads PRODUCTS 200\nReviews reads products")
   expect tab.has_text(role(:alert), "Line 2:") and figures(tab)[0] == "7,188"
 
   tab.click("Cancel")

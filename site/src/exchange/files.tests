@@ -1,18 +1,11 @@
 import test_tabs { BrowserTab, css, open_tab, role, wait }
-import ../driving { figures, open_with, pick_from_menu, stored }
+import ../driving {
+  downloaded, downloaded_plan, figures, open_text, open_with, paste_wires, pick_from_menu, stored,
+}
 import ../rules/samples
 import ../rules/sketch { Name }
 
 with test_tabs
-
-fn downloaded(tab: BrowserTab) -> Text {
-  (tab.downloads().last() else panic("nothing was downloaded")).text()
-}
-
-fn open_text(tab: BrowserTab, text: Str) {
-  tab.add_file("chosen.json", "application/json", text.bytes)
-  tab.type("Open", "chosen.json")
-}
 
 test "a blank sketch says what to do on every tab, and can be undone" {
   tab = open_tab("/")
@@ -45,8 +38,7 @@ test "a saved file opens again, and a damaged or foreign one changes nothing" {
 
 test "the plan has the order and the cuts" {
   tab = open_tab("/")
-  pick_from_menu(tab, "Download the plan as Markdown")
-  lines = downloaded(tab).lines().map(line => "{line}")
+  lines = downloaded_plan(tab).lines().map(line => "{line}")
   expect lines.has("- **Billing**: payments, Payments, ledger and Refunds")
   expect lines.has("1. **Catalog**: Cuts 3 wires, 5,860/min.")
   expect lines.any(
@@ -99,8 +91,7 @@ test "names that look like Markdown are still there when the plan is shown" {
     tab.type("Name", after)
   }
 
-  pick_from_menu(tab, "Download the plan as Markdown")
-  expect downloaded(tab).contains(`- \_\_init\_\_ reads Cache\<Item\>, 3,200/min`)
+  expect downloaded_plan(tab).contains(`- \_\_init\_\_ reads Cache\<Item\>, 3,200/min`)
 }
 
 // Starts a blank sketch on a first visit, which asks nothing, and gives it Cart and Tax.
@@ -108,9 +99,7 @@ fn open_with_cart_and_tax() -> BrowserTab {
   tab = open_tab("/")
   pick_from_menu(tab, "Start a blank sketch")
   expect not is_asking(tab)
-  pick_from_menu(tab, "Paste wires…")
-  tab.type("Wires", "Cart calls Tax 5")
-  tab.click("Add to the sketch")
+  paste_wires(tab, "Cart calls Tax 5")
   tab
 }
 

@@ -1,6 +1,6 @@
 import json
 import test_tabs { BrowserTab, css, open_tab, role }
-import ../driving { figures, open_with, pick_from_menu, stored }
+import ../driving { figures, offers, open_with, paste_wires, pick_from_menu, show_order, stored }
 import ../example
 import ../rules/samples { add, circle, plan_wire, wire }
 import ../rules/sketch { Rate, Sketch, WirePlan }
@@ -14,26 +14,14 @@ fn merge_into(tab: BrowserTab, box: Str, name: Str) {
   tab.click(css("[role=option]", text: name))
 }
 
-fn offers(tab: BrowserTab) -> List<Text> { tab.texts(css("[role=option]")) }
-
-fn paste(tab: BrowserTab, lines: Str) {
-  pick_from_menu(tab, "Paste wires…")
-  tab.type("Wires", lines)
-  tab.click("Add to the sketch")
-}
-
 fn members_of(sketch: Sketch, name: Str) -> List<Text> {
   operation = sketch.operations.values().first_where(it => it.name == name)
   (operation else panic("there's no such operation")).members.map(id => sketch.box_name(id))
 }
 
-// Web is box 1, and calls Mail and Mailer, which are 2 and 3, and are in Comms.
-fn two_mailers(to_mail: Rate = 10, to_mailer: Rate = 5) -> Sketch {
-  var sketch = Sketch()
-  ids = ["Web", "Mail", "Mailer"].map(name => add(edit sketch, name))
-  wire(edit sketch, ids[0], :call, ids[1], to_mail)
-  wire(edit sketch, ids[0], :call, ids[2], to_mailer)
-  _ = circle(edit sketch, "Comms", ids[1..])
+fn mailers_in_comms(to_mail: Rate = 10, to_mailer: Rate = 5) -> Sketch {
+  var sketch = samples.two_mailers(to_mail, to_mailer)
+  _ = circle(edit sketch, "Comms", [2, 3])
   sketch
 }
 
@@ -71,7 +59,7 @@ test "a merge drops the calls between the two, passes on the other wires, and is
 
 test "twin wires are added up, the merge outlasts a reload, and the old name is forgotten" {
   tab = open_tab("/")
-  paste(tab, "PricingService reads products 800\nCart calls PricingService 50")
+  paste_wires(tab, "PricingService reads products 800\nCart calls PricingService 50")
   expect figures(tab) == ["8,038", "1", "1", "3"]
   merge_into(tab, "PricingService module", "Pricing")
   expect tab.value("Name") == "Pricing" and stored(tab).boxes == example.shop().boxes
@@ -81,7 +69,7 @@ test "twin wires are added up, the merge outlasts a reload, and the old name is 
 
   tab.reload()
   expect figures(tab) == ["7,988", "1", "1", "2"]
-  paste(tab, "Cart calls PricingService 50")
+  paste_wires(tab, "Cart calls PricingService 50")
   expect tab.is_visible("PricingService module")
 }
 
@@ -101,7 +89,7 @@ test "two events stay an event, and plans that differ are made direct or kept di
     (WirePlan.direct, "direct"),
     (WirePlan.keep_direct, "keep_direct"),
   )
-  var sketch = two_mailers()
+  var sketch = mailers_in_comms()
   sketch.set_plan(sketch.wires.map(it => it.route), :decoupled)
   plan_wire(edit sketch, each("Web calls Mail", "Web calls Mailer"), other)
   tab = open_with(sketch)
@@ -110,7 +98,7 @@ test "two events stay an event, and plans that differ are made direct or kept di
   expect tab.value("Plan for Web calls Mail") == merged
 
   tab.click("Back")
-  tab.click(role(:tab, "Order"))
+  show_order(tab)
   step = css(".steps > li:first-child")
   expect tab.has_text(step, "Comms")
   expect tab.has_text(step, "Web calls Mail, 15/min, as an event") == (other == :decoupled)
@@ -147,14 +135,14 @@ test "a pinned box can be merged only within its service, and passes on its pin"
 }
 
 test "rates may add up to a billion" {
-  tab = open_with(two_mailers(600_000_000, 400_000_000))
+  tab = open_with(mailers_in_comms(600_000_000, 400_000_000))
   merge_into(tab, "Mailer module", "Mail")
   expect tab.texts(css(".wires span")) == ["Web calls Mail"]
   expect tab.value("Rate at which Web calls Mail") == "1,000,000,000"
 }
 
 test "a merge whose rates would add up to more is refused, and the notice names the wire" {
-  sketch = two_mailers(600_000_000, 400_000_001)
+  sketch = mailers_in_comms(600_000_000, 400_000_001)
   tab = open_with(sketch)
   merge_into(tab, "Mailer module", "Mail")
   expect tab.is_visible(
@@ -164,7 +152,7 @@ test "a merge whose rates would add up to more is refused, and the notice names 
 }
 
 test "a notice names the event that a merge has tied, and not one that it dropped" {
-  var sketch = two_mailers()
+  var sketch = mailers_in_comms()
   desk = add(edit sketch, "Desk")
   wire(edit sketch, desk, :call, 3, 7)
   wire(edit sketch, 3, :call, 2, 1)
@@ -182,7 +170,7 @@ test "a notice names the event that a merge has tied, and not one that it droppe
 }
 
 test "Enter takes the box whose whole name was typed, and the keyboard can undo it" {
-  var sketch = two_mailers()
+  var sketch = mailers_in_comms()
   _ = add(edit sketch, "Bulk mail")
   tab = open_with(sketch)
   tab.press_in("Mailer module", "enter")
@@ -195,8 +183,8 @@ test "Enter takes the box whose whole name was typed, and the keyboard can undo 
 }
 
 test "a merge is made to the newest sketch, unless another tab has removed one of the two" {
-  tab = open_with(two_mailers())
-  var theirs = two_mailers()
+  tab = open_with(mailers_in_comms())
+  var theirs = mailers_in_comms()
   removed = each(1, 2, 3)
   theirs.remove_box(removed)
   tab.store(:local, "sketch", json.encode(theirs), is_heard: false)

@@ -1,7 +1,7 @@
 // The fields that find a wire or a box, and what Enter does in them.
 import random
 import test_tabs { BrowserTab, css, open_tab }
-import ../driving { figures, open_with, pick_from_menu, stored }
+import ../driving { figures, offers, open_with, pasted, pick_from_menu, stored }
 import ../example
 import ../exchange/wire_text
 import ../rules/samples
@@ -10,8 +10,6 @@ import ../words
 
 with test_tabs
 
-fn offers(tab: BrowserTab) -> List<Text> { tab.texts(css("[role=option]")) }
-
 fn enter(tab: BrowserTab, field: Str, text: Str) {
   tab.type(field, text)
   tab.press("enter")
@@ -19,12 +17,6 @@ fn enter(tab: BrowserTab, field: Str, text: Str) {
 
 fn new_wires(before: Sketch, after: Sketch) -> List<Text> {
   after.wires.filter(it => not before.wires.has(it)).map(it => words.route_text(after, it.route))
-}
-
-fn pasted(lines: Str) -> Sketch {
-  var sketch = Sketch()
-  wire_text.add_to(edit sketch, wire_text.read(lines))
-  sketch
 }
 
 test "Enter adds the wire that was typed, and not one that has the same words" {

@@ -1,9 +1,9 @@
 import json
 import test_tabs { css, open_tab, role }
 import ../driving {
-  choose_plan, downloaded_plan, drag_over, figures, open_with, pick_from_menu, stored,
+  choose_plan, downloaded, downloaded_plan, drag_over, figures, open_text, open_with, paste_wires,
+  pasted, pick_from_menu, show_order, stored,
 }
-import ../exchange/wire_text
 import ../rules/samples { add, circle, wire }
 import ../rules/sketch { Sketch }
 
@@ -54,7 +54,7 @@ test "the cuts and the Markdown say which wires are events and copies, and their
 
 test "the order lists the services of a circle together" {
   tab = open_tab("/")
-  tab.click("Order")
+  show_order(tab)
   expect tab.texts(css(".steps .tags")) == ["Catalog", "Billing Ordering", "Monolith"]
   expect tab.texts(css(".steps p")) == [
     "Cuts 3 wires, 5,860/min.",
@@ -69,7 +69,7 @@ test "a circle that runs through the monolith is one step, and says so" {
   tab.press_in("Accounts module", "enter")
   tab.click("Circle it alone")
   tab.click("Back")
-  tab.click("Order")
+  show_order(tab)
   expect tab.texts(css(".steps .tags")) == ["Catalog", "Billing Ordering", "Accounts Monolith"]
   expect tab.has_text(css(".steps > :last-child"), "It's in a circle with the monolith")
   expect tab.has_text(css(".steps > :last-child"), "Cuts 2 wires, 940/min.")
@@ -84,7 +84,7 @@ test "the monolith's step follows a circle, unless the circle depends on it" {
   wire(edit sketch, cart, :call, pay, 10)
   wire(edit sketch, pay, :call, cart, 5)
   tab = open_with(sketch)
-  tab.click("Order")
+  show_order(tab)
   expect tab.texts(css(".steps .tags")) == ["Ordering Billing", "Monolith"]
   expect tab.has_text(css(".steps > :first-child"), "Cuts 2 wires, 15/min.")
   lines: List<Text> = [
@@ -105,10 +105,8 @@ test "the monolith's step follows a circle, unless the circle depends on it" {
 test "a copy outlasts a pasted rate, a move and a file, and is work only while it's cut" {
   tab = open_tab("/")
   choose_plan(tab, "Pricing reads products", "Copy")
-  pick_from_menu(tab, "Paste wires…")
-  tab.type("Wires", "Pricing reads products 4000")
-  tab.click("Add to the sketch")
-  tab.click("Order")
+  paste_wires(tab, "Pricing reads products 4000")
+  show_order(tab)
   work: List<Text> = ["Pricing reads products, 4,000/min, as a copy"]
   expect figures(tab)[0] == "7,988" and tab.texts(css(".work li")) == work
 
@@ -120,20 +118,17 @@ test "a copy outlasts a pasted rate, a move and a file, and is work only while i
 
   tab.reload()
   pick_from_menu(tab, "Save to a file")
-  saved = tab.downloads()[0].text()
   other = open_tab("/", browser: "other")
-  other.add_file("saved.json", "application/json", saved.bytes)
-  other.type("Open", "saved.json")
+  open_text(other, downloaded(tab))
   for it in [tab, other] {
-    it.click("Order")
+    show_order(it)
     expect it.texts(css(".work li")) == work
   }
 }
 
 // Web stays in the monolith, and every other module is alone in a service.
 fn each_alone(lines: Str) -> Sketch {
-  var sketch = Sketch()
-  wire_text.add_to(edit sketch, wire_text.read(lines))
+  var sketch = pasted(lines)
   for id, box in copy sketch.boxes {
     if box.name != "Web" { _ = circle(edit sketch, box.name, [id]) }
   }
@@ -144,7 +139,7 @@ fn each_alone(lines: Str) -> Sketch {
 // Each step's services and the rate that it prints, which the Markdown has to agree with.
 fn order_of(lines: Str) -> List<Text> {
   tab = open_with(each_alone(lines))
-  tab.click(role(:tab, "Order"))
+  show_order(tab)
   (tags, texts) = (tab.texts(css(".steps .tags")), tab.texts(css(".steps > li > p")))
   plan = downloaded_plan(tab)
   List.filled_by(tags.size, at => {

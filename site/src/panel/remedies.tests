@@ -1,6 +1,6 @@
 import json
 import test_tabs { BrowserTab, css, role, wait }
-import ../driving { downloaded_plan, figures, listed_under, open_with, stored }
+import ../driving { downloaded_plan, figures, listed_under, open_with, show_order, stored }
 import ../example
 import ../rules/samples { add, circle, plan_wire, wire }
 import ../rules/sketch { Sketch }
@@ -9,7 +9,7 @@ with test_tabs
 
 fn open_order(sketch: Sketch) -> BrowserTab {
   tab = open_with(sketch)
-  tab.click("Order")
+  show_order(tab)
   tab
 }
 

@@ -1,6 +1,6 @@
 import json
 import test_tabs { BrowserTab, css, open_tab, role }
-import ../driving { figures, open_with }
+import ../driving { figures, open_with, show_order }
 import ../rules/samples { add, circle, wire }
 import ../rules/sketch { Sketch }
 
@@ -33,7 +33,7 @@ test "applying moves changes the figures as promised, and each can be undone" {
   expect figures(tab) == ["7,053", "0", "1", "2"]
   tab.click("Apply: move Refunds")
   expect figures(tab) == ["7,051", "0", "0", "0"]
-  tab.click("Order")
+  show_order(tab)
   expect tab.texts(css(".steps .tags")) == ["Billing", "Catalog", "Ordering", "Monolith"]
 
   tab.click("Undo")

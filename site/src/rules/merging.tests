@@ -1,17 +1,8 @@
-import ./samples { Pick, Recipe, add, circle, plan_wire, wire }
+import ./samples { Pick, Recipe, add, circle, plan_wire, two_mailers, wire }
 import ./sketch { Box, Sketch, WireKind, max_rate }
 
 const mailer_into_mail = Merge { gone: 3, kept: 2 }
 const web_calls_mail = Route { from: 1, to: 2, kind: :call }
-
-// Web is box 1, and calls Mail and Mailer, which are 2 and 3.
-fn two_mailers(to_mail: Rate = 10, to_mailer: Rate = 5) -> Sketch {
-  var sketch = Sketch()
-  ids = ["Web", "Mail", "Mailer"].map(name => add(edit sketch, name))
-  wire(edit sketch, ids[0], :call, ids[1], to_mail)
-  wire(edit sketch, ids[0], :call, ids[2], to_mailer)
-  sketch
-}
 
 test "calls between the two are dropped both ways, and a call back stays a wire of its own" {
   var sketch = two_mailers()

@@ -23,6 +23,15 @@ pub fn circle(edit sketch: Sketch, name: Name, members: [BoxId]) -> Int {
   sketch.add_service(name, 0, members) else panic("every box is pinned")
 }
 
+// Web is box 1, and calls Mail and Mailer, which are 2 and 3.
+pub fn two_mailers(to_mail: Rate = 10, to_mailer: Rate = 5) -> Sketch {
+  var sketch = Sketch()
+  ids = ["Web", "Mail", "Mailer"].map(name => add(edit sketch, name))
+  wire(edit sketch, ids[0], :call, ids[1], to_mail)
+  wire(edit sketch, ids[0], :call, ids[2], to_mailer)
+  sketch
+}
+
 // Identity and Ordering have their middles at (300, 200), which is where Web stands. The boxes are
 // 1 to 5, and the services are 6 and 7.
 pub fn crossed(are_collapsed: Bool) -> Sketch {
