@@ -49,6 +49,24 @@ test "the plan has the order and the cuts" {
   expect lines.has("- Pricing reads products, 3,200/min")
 }
 
+test "a blank sketch's plan has every section, and each says that there's nothing" {
+  tab = open_tab("/")
+  pick_from_menu(tab, "Start a blank sketch")
+  expect downloaded_plan(tab).lines().filter(line => not line.is_empty()) == [
+    "# Extraction plan",
+    "## Services",
+    "None.",
+    "## Order of extraction",
+    "None.",
+    "## Split operations",
+    "None.",
+    "## Tables with several writers",
+    "None.",
+    "## Wires over the network",
+    "None.",
+  ]
+}
+
 test "the page says so if what was saved can't be read" {
   tab = open_tab("/")
   tab.store(:local, "sketch", "not a sketch")

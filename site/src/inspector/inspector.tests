@@ -94,6 +94,15 @@ test "a name is kept as it's typed, as one step, unless it's taken, blank or too
   expect tab.is_visible("Cart module") and tab.is_disabled("Undo")
 }
 
+test "a service can't take the monolith's name" {
+  tab = open_tab("/")
+  tab.press_in("Billing service", "enter")
+  tab.type("Name", "monolith")
+  expect tab.is_visible("That name is taken.")
+  tab.press("enter")
+  expect tab.value("Name") == "Billing" and services(tab) == ["Catalog", "Ordering", "Billing"]
+}
+
 test "a pinned box can't change service, and gets no suggestion" {
   tab = open_tab("/")
   tab.press_in("stock table", "enter")

@@ -41,6 +41,23 @@ test "Enter changes nothing if the wire is there already, and the list says so" 
   expect tab.is_disabled("Undo")
 }
 
+test "a wire of other boxes, or a call to itself, is listed first but can't be added" {
+  tab = open_tab("/")
+  tab.press_in("Checkout module", "enter")
+  tab.type("Add a wire", "Cart reads carts")
+  expect offers(tab) == ["Cart reads carts (can't be added here)", "Checkout reads carts"]
+  tab.press("enter")
+  expect tab.is_disabled("Undo")
+
+  tab.type("Add a wire", "Checkout calls Checkout")
+  expect offers(tab)[0] == "Checkout calls Checkout (can't be added here)"
+  tab.press("enter")
+  expect tab.is_disabled("Undo")
+
+  tab.type("Add a wire", "Cart calls Pricing")
+  expect offers(tab) == ["Cart calls Pricing (there already)"]
+}
+
 test "a wire that's typed in full is listed first, however many others have its words" {
   lines = List.filled_by(30, at => "Mod{at + 1} writes tab{at + 1} 1") + ["Orders reads orders 5"]
   sketch = pasted(lines.join("\n"))
@@ -59,6 +76,26 @@ test "of a module and a table with one name, Boxes takes the one in the case tha
   after = stored(tab)
   expect [15, 14].map(id => after.service_name(after.home(id))) == ["Catalog", "Billing"]
   expect figures(tab) == ["7,574", "2", "1", "3"]
+}
+
+test "the first row of Boxes does nothing if nothing is typed, or the box is there already" {
+  tab = open_tab("/")
+  tab.press_in("Catalog service", "enter")
+  tab.click("Boxes")
+  expect offers(tab)[0] == "Type a name, or choose a box"
+  tab.type("Boxes", "Search")
+  expect offers(tab) == ["Search (there already)"]
+  tab.press("enter")
+  expect tab.is_disabled("Undo")
+}
+
+test "Boxes says which is the table, if a module has the very same name" {
+  tab = open_tab("/")
+  tab.press_in("payments table", "enter")
+  tab.type("Name", "Payments")
+  tab.press_in("Catalog service", "enter")
+  tab.type("Boxes", "Payments")
+  expect offers(tab) == ["Payments (table)", "Payments"]
 }
 
 // Each field, and something in the example whose details have it.

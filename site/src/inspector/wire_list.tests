@@ -50,6 +50,34 @@ test "a collapsed service's arrow lists the wires that it adds up" {
   expect tab.texts(css(".wires span")) == ["Pricing reads products", "Inventory writes stock"]
 }
 
+test "a row of the cuts opens the whole arrow between two cards, and Delete takes all its wires" {
+  tab = open_tab("/")
+  for name in ["Catalog service", "Ordering service"] {
+    tab.press_in(name, "enter")
+    tab.click("Collapse it into one box")
+  }
+
+  tab.click("Back")
+  tab.click(css("#crossing button", showing: "Pricing reads products"))
+  expect tab.texts(css("#arrow-total")) == ["Ordering → Catalog 3,460/min, over the network"]
+  expect tab.texts(css(".wires span")) == ["Pricing reads products", "Inventory writes stock"]
+  tab.click("Delete")
+  expect figures(tab) == ["3,728", "1", "1", "2"]
+  tab.click("Undo")
+  expect figures(tab) == ["7,188", "1", "1", "2"]
+}
+
+test "a read that's made a write keeps its rate, and gives the table another writer" {
+  tab = open_tab("/")
+  tab.click(css("#crossing button", showing: "Shipping reads orders"))
+  tab.click("Make it a write")
+  tab.click("Back")
+  expect tab.texts(css("#crossing li")).has("Shipping writes orders Monolith → Ordering 90/min")
+  expect tab.texts(css("#shared li"))
+    == ["orders Written by Ordering, Billing and the monolith 3 writers"]
+  expect figures(tab) == ["7,188", "1", "1", "2"]
+}
+
 test "a plan is chosen beside the rate, is one step, and outlasts a reload" {
   tab = open_tab("/")
   tab.press_in("Refunds module", "enter")

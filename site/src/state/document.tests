@@ -18,6 +18,19 @@ test "a tab that once failed to save doesn't erase what another has saved since"
   expect first.count(css(".tile")) == 22 and first.has_text(css("#notices"), "couldn't be saved")
 }
 
+test "the last 200 changes can be undone, and no more" {
+  set_time_limit(120s)
+  tab = open_tab("/")
+  tab.press_in("Cart module", "enter")
+  for _ in 0..201 { tab.press("p") }
+  for _ in 0..200 {
+    expect not tab.is_disabled("Undo")
+    tab.press("ctrl+z")
+  }
+
+  expect tab.is_disabled("Undo") and tab.is_checked("Pin it to this service")
+}
+
 type Edit = add | nudge | tidy | apply | undo | redo
 
 fn make(tab: BrowserTab, change: Edit) {
