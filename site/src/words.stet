@@ -6,7 +6,7 @@ import ./rules/cuts
 import ./rules/merging { Merge, Refusal }
 import ./rules/moves { Move }
 import ./rules/opening { Opening }
-import ./rules/plan { Stage }
+import ./rules/order { Step }
 import ./rules/score { Score }
 import ./rules/sketch { BoxId, Rate, Route, ServiceId, Sketch, Wire, WireKind, max_rate, monolith }
 
@@ -80,18 +80,18 @@ pub fn tie_reason(sketch: Sketch, route: Route) -> Text? {
 }
 
 // What happens at one step of the extraction.
-pub fn stage_text(sketch: Sketch, stage: Stage) -> Text {
-  needs = if stage.needs.is_empty() {
+pub fn step_text(sketch: Sketch, step: Step) -> Text {
+  needs = if step.needs.is_empty() {
     ""
   } else {
-    " Depends on {service_names(sketch, stage.needs)}."
+    " Depends on {service_names(sketch, step.needs)}."
   }
 
-  if stage.services == [monolith] { return "What's left stays where it is.{needs}" }
+  if step.services == [monolith] { return "What's left stays where it is.{needs}" }
 
-  wires = stage.newly_cut.size.with_noun("wire", "wires")
-  cut = "Cuts {wires}, {per_minute(cuts.total_rate(stage.newly_cut))}.{needs}"
-  match (stage.services.size, stage.services.has(monolith)) {
+  wires = step.newly_cut.size.with_noun("wire", "wires")
+  cut = "Cuts {wires}, {per_minute(cuts.total_rate(step.newly_cut))}.{needs}"
+  match (step.services.size, step.services.has(monolith)) {
     (1, _) => cut
     (2, true) => "It's in a circle with the monolith, so each will go on needing the other. {cut}"
     (_, true) =>

@@ -2,7 +2,7 @@
 import unicode
 import ../rules/cuts
 import ../rules/opening { Opening }
-import ../rules/plan
+import ../rules/order
 import ../rules/sketch { Sketch, monolith }
 import ../words
 
@@ -58,13 +58,13 @@ fn services(sketch: Sketch) -> List<Text> {
 
 fn steps(sketch: Sketch) -> List<Text> {
   var lines = List<Text>()
-  for at, stage in plan.stages(sketch) {
-    (number, names) = ("{at + 1}. ", stage.services.map(id => sketch.service_name(id)).join(" + "))
-    lines.push("{number}{titled(names, words.stage_text(sketch, stage))}")
+  for at, step in order.extraction_order(sketch) {
+    (number, names) = ("{at + 1}. ", step.services.map(id => sketch.service_name(id)).join(" + "))
+    lines.push("{number}{titled(names, words.step_text(sketch, step))}")
 
-    var details = sublist(words.work_heading, stage.work().map(it => words.wire_text(sketch, it)))
-    if stage.services.size > 1 {
-      details += remedies(sketch, Opening.of(sketch, stage.services[0]))
+    var details = sublist(words.work_heading, step.work().map(it => words.wire_text(sketch, it)))
+    if step.services.size > 1 {
+      details += remedies(sketch, Opening.of(sketch, step.services[0]))
     }
 
     lines += details.map(line => " ".repeat(number.size) + line)

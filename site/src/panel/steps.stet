@@ -1,5 +1,7 @@
 // The Order tab, which lists the steps of the extraction.
-import ../rules/plan { Stage }
+import ../rules/order { Step }
+import ../rules/reach { Circle }
+import ../rules/strands
 import ../state/document
 import ../state/spotlight
 import ../words
@@ -7,7 +9,7 @@ import ./parts { ServiceTag }
 import ./remedies { Remedies }
 
 pub view Steps() {
-  live stages = plan.stages(document.current)
+  live steps = order.extraction_order(document.current)
 
   if document.current.services.is_empty() {
     <p class="muted">
@@ -18,47 +20,45 @@ pub view Steps() {
       "Each service leaves after those that it depends on. Where there's a choice, the monolith waits, and smaller and quieter steps go first."
     </p>
     <ol class="steps" tabindex="-1">
-      for at, stage in @stages key at { <Step stage={stage} number={at + 1}/> }
+      for at, step in @steps key at { <StepRow step={step} number={at + 1}/> }
     </ol>
   }
 }
 
-view Step(stage: Stage, number: Int) {
+view StepRow(step: Step, number: Int) {
   <li
-    on.pointerenter={spotlight.shine_on(
-      stage.services.flat_map(id => document.current.members(id))
-    )}
+    on.pointerenter={spotlight.shine_on(step.services.flat_map(id => document.current.members(id)))}
     on.pointerleave={spotlight.turn_off()}
   >
     <div class="tags">
-      for id in stage.services { <ServiceTag id={id}/> }
+      for id in step.services { <ServiceTag id={id}/> }
     </div>
-    <p>{words.stage_text(document.current, stage)}</p>
-    if not stage.work().is_empty() {
+    <p>{words.step_text(document.current, step)}</p>
+    if not step.work().is_empty() {
       <section class="work">
         <h3>{words.work_heading}</h3>
         <ul>
-          for wire in stage.work() key wire.route {
+          for wire in step.work() key wire.route {
             <li>{words.wire_text(document.current, wire)}</li>
           }
         </ul>
       </section>
     }
-    if stage.services.size > 1 {
-      <Remedies service={stage.services[0]} step={number} key={stage.services}/>
-    }
-    if not stage.strands.is_empty() {
-      <ul class="strands" aria-label="Dependencies in this circle">
-        for strand in stage.strands key strand.dependency {
-          (from, to) = (strand.dependency.from, strand.dependency.to)
-          <li>
-            <span>
-              "{document.current.service_name(from)} → {document.current.service_name(to)}"
-            </span>
-            <strong>{words.per_minute(strand.rate)}</strong>
-          </li>
-        }
-      </ul>
+    if step.services.size > 1 {
+      <Remedies service={step.services[0]} step={number} key={step.services}/>
+      <Strands circle={step.services}/>
     }
   </li>
+}
+
+view Strands(circle: Circle) {
+  <ul class="strands" aria-label="Dependencies in this circle">
+    for strand in strands.of(document.current, circle) key strand.dependency {
+      (from, to) = (strand.dependency.from, strand.dependency.to)
+      <li>
+        <span>"{document.current.service_name(from)} → {document.current.service_name(to)}"</span>
+        <strong>{words.per_minute(strand.rate)}</strong>
+      </li>
+    }
+  </ul>
 }

@@ -1,14 +1,13 @@
 // What gets better and what gets worse between two sets of boundaries. The four figures can't tell,
 // since one problem may take the place of another.
 import ./cuts
-import ./order { Step }
-import ./reach { Network }
+import ./reach { Circle, Network }
 import ./sketch { BoxId, OperationId, ServiceId, Sketch }
 
 // All that one set of boundaries cuts.
 pub type Problems {
   split: List<OperationId>,
-  circles: List<Step>,
+  circles: List<Circle>,
   writers: Map<BoxId, Set<ServiceId>>,
   traffic: Int,
 }
@@ -23,9 +22,9 @@ pub fn Problems.of(sketch: Sketch) -> Problems {
 }
 
 // This is asked for each suggested move, so it doesn't spend time putting the circles in order.
-fn circles_in(sketch: Sketch) -> List<Step> {
+fn circles_in(sketch: Sketch) -> List<Circle> {
   network = Network.of(reach.dependencies(sketch))
-  var found = List<Step>()
+  var found = List<Circle>()
   for id in reach.in_circles(network.edges) {
     if not found.any(circle => circle.has(id)) { found.push(network.circle_of(id).keys()) }
   }
@@ -37,7 +36,7 @@ pub data Changes {
   mended: List<OperationId>,
   freed: List<ServiceId>,
   unshared: List<BoxId>,
-  new_circles: List<Step>,    // Each has two services that didn't share a circle before.
+  new_circles: List<Circle>,  // Each has two services that didn't share a circle before.
   more_writers: List<BoxId>,  // These tables become shared, or more so.
   traffic_saved: Int,
 }

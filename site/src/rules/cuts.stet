@@ -18,11 +18,14 @@ pub fn crossing_wires(sketch: Sketch) -> List<Wire> {
 
 pub fn total_rate(wires: [Wire]) -> Int { wires.sum(wire => Int(wire.rate)) }
 
-// The wires that cross one service's boundary, in either direction.
-pub fn boundary_wires(sketch: Sketch, service: ServiceId) -> List<Wire> {
-  sketch.wires.filter(wire => {
-    (sketch.home(wire.route.from) == service) != (sketch.home(wire.route.to) == service)
-  })
+// The traffic across the boundary of each service that has a box, counting both directions.
+pub fn boundary_traffic(sketch: Sketch) -> Map<ServiceId, Int> {
+  var traffic = Map.of_pairs(sketch.boxes.map((_, box) => (box.home, 0)))
+  for wire in sketch.wires.filter(it => crosses(sketch, it)) {
+    for end in [wire.route.from, wire.route.to] { traffic[sketch.home(end)] += wire.rate }
+  }
+
+  traffic
 }
 
 // The box whose service does a wire's writing. An event is written by the table's own service.

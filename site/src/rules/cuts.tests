@@ -14,7 +14,7 @@ test "circling a module cuts its calls, shares its table and splits its operatio
 
   taxes = circle(edit sketch, "Taxes", [tax])
   expect crossing_wires(sketch).map(it => it.rate) == [300, 20]
-  expect total_rate(boundary_wires(sketch, taxes)) == 320
+  expect boundary_traffic(sketch) == Map.of([monolith, taxes], id => (id, 320))
   expect shared_tables(sketch)[carts].keys() == [monolith, taxes]
   expect split_operations(sketch) == [pay]
 }

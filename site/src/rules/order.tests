@@ -1,4 +1,11 @@
+import random
+import ./model
 import ./samples { Recipe, add, circle, plan_wire, wire }
+import ./strands
+
+fn services_by_step(sketch: Sketch) -> List<List<ServiceId>> {
+  extraction_order(sketch).map(step => step.services)
+}
 
 // Puts each module in a service of its own, wires them by position, and names the steps.
 fn steps_for(names: [Text], calls: [(Int, Int, Int)]) -> List<Text> {
@@ -9,7 +16,7 @@ fn steps_for(names: [Text], calls: [(Int, Int, Int)]) -> List<Text> {
   }
 
   for (from, to, rate) in calls { wire(edit sketch, ids[from], :call, ids[to], rate) }
-  extraction_order(sketch).map(step => step.map(id => sketch.service_name(id)).sorted().join("+"))
+  services_by_step(sketch).map(step => step.map(id => sketch.service_name(id)).sorted().join("+"))
 }
 
 test "a service comes after those that it calls" {
@@ -39,10 +46,10 @@ test "a decoupled wire is no dependency, and one that's kept direct is" {
   wire(edit sketch, ids[0], :call, ids[1], 5)
   wire(edit sketch, ids[1], :call, ids[0], 5)
   plan_wire(edit sketch, "B calls A", :keep_direct)
-  expect extraction_order(sketch).size == 1
+  expect services_by_step(sketch).size == 1
   plan_wire(edit sketch, "B calls A", :decoupled)
-  expect extraction_order(sketch).flatten() == [homes[1], homes[0]]
-  expect extraction_order(sketch).size == 2
+  expect services_by_step(sketch).flatten() == [homes[1], homes[0]]
+  expect services_by_step(sketch).size == 2
 }
 
 test "a circle can run through the monolith" {
@@ -76,7 +83,7 @@ test "services share a step only if each can reach the other" (recipe: Recipe, s
     if sketch.wires.size > size { sketch.remove_wire(it.route) }
   }
 
-  order = extraction_order(sketch)
+  order = services_by_step(sketch)
   listed = order.flatten()
   expect Set.of(listed).size == listed.size and order.all(step => not step.is_empty())
   for a in listed {
@@ -85,4 +92,56 @@ test "services share a step only if each can reach the other" (recipe: Recipe, s
       expect are_together == (reaches(sketch, a, b) and reaches(sketch, b, a))
     }
   }
+}
+
+test "the steps cut each crossing wire once, and only a circle has strands" (recipe: Recipe) {
+  sketch = recipe.build()
+  all = extraction_order(sketch)
+  cut = all.flat_map(step => step.newly_cut)
+  crossing = cuts.crossing_wires(sketch)
+  expect cut.size == crossing.size and crossing.all(wire => cut.has(wire))
+  expect all.all(step => strands.of(sketch, step.services).is_empty() == (step.services.size == 1))
+}
+
+// Twelve services, counting the monolith, with few enough wires to leave a choice. Some call each
+// other, so that there are several circles.
+fn loosely_wired(seed: Int) -> Sketch {
+  var sketch = Sketch(), rng = random.new(seed)
+  ids = List.filled_by(12, at => add(edit sketch, "B{at}"))
+  for id in ids[1..] { _ = circle(edit sketch, "S{id}", [id]) }
+  for _ in 0..rng.below(16) {
+    (from, to) = (ids[rng.below(12)], ids[rng.below(12)])
+    wire(edit sketch, from, :call, to, rng.below(9))
+    if rng.below(2) == 0 { wire(edit sketch, to, :call, from, rng.below(9)) }
+  }
+
+  for it in copy sketch.wires {
+    if rng.below(5) == 0 { sketch.set_plan([it.route], :decoupled) }
+  }
+
+  sketch
+}
+
+test "each step is the smallest that could go next, and then prints the lowest rate" (seed: u16) {
+  sketch = each(loosely_wired(seed), samples.scattered(seed))
+  var gone = List<ServiceId>()
+  for step in extraction_order(sketch) {
+    choices = model.next_steps(sketch, gone)
+    rate = cuts.total_rate(step.newly_cut)
+    expect choices.get(step.services.sorted()) == rate
+    expect choices.map((ids, other) => (ids.size, other)).min() == (step.services.size, rate)
+    gone += step.services
+  }
+}
+
+test "ties are settled the same way, whichever wire was drawn first" (seed: u16) {
+  sketch = loosely_wired(seed)
+  var redrawn = copy sketch
+  for it in sketch.wires.reversed() {
+    redrawn.remove_wire(it.route)
+    redrawn.set_wire(it.route, it.rate)
+    redrawn.set_plan([it.route], it.plan)
+  }
+
+  expect services_by_step(redrawn) == services_by_step(sketch)
 }

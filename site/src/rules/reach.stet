@@ -7,6 +7,9 @@ part proofs/reach
 // that's direct.
 pub data Dependency { from: ServiceId, to: ServiceId }
 
+// Two or more services that all depend on each other.
+pub type Circle = List<ServiceId>
+
 // The services at the two ends of each direct wire, even where they're the same.
 pub spec fn wiring(sketch: Sketch) -> [Dependency] {
   sketch.wires
@@ -129,6 +132,25 @@ pub fn Network.needs(self, start: ServiceId) -> Set<ServiceId> {
   }
 
   found
+}
+
+// For each of these services, itself and all that it depends on, however indirectly.
+pub fn Network.reached_from(self, starts: [ServiceId]) -> Map<ServiceId, Set<ServiceId>> {
+  claim every start in starts {
+    result.has(start)
+      and every id: ServiceId { result[start].has(id) == reaches(@edges, start, id) }
+  }
+
+  var reached = Map<ServiceId, Set<ServiceId>>()
+  for start in starts {
+    invariant every from, ids in reached {
+      every id: ServiceId { ids.has(id) == reaches(@edges, from, id) }
+    }
+
+    reached[start] = @needs(start)
+  }
+
+  reached
 }
 
 // The services that are in any circle.

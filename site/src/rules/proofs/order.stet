@@ -1,279 +1,514 @@
 part of order
 
-proof fn fewer_if_one_is_missing(ids: [ServiceId], part: Set<ServiceId>, whole: Set<ServiceId>) {
-  require every id in part { whole.has(id) }
-  claim ids.count(id => part.has(id)) <= ids.count(id => whole.has(id))
-  claim if any id in ids { whole.has(id) and not part.has(id) } {
-    ids.count(id => part.has(id)) < ids.count(id => whole.has(id))
-  }
+// What the functions that make the order know of each other's answers.
+
+spec fn are_crossing(sketch: Sketch, wires: [Wire]) -> Bool {
+  is_permutation(wires, sketch.wires.filter(wire => cuts.crosses(sketch, wire)))
 }
 
-// The numbers never rise on the way round a circle, and end where they began, so they're all equal.
-proof fn circle_is_level(sketch: Sketch, numbers: Map<ServiceId, Int>, circle: [ServiceId]) {
-  require is_circle(sketch, circle)
-  require every wire in sketch.wires {
+spec fn are_the_services(sketch: Sketch, services: [ServiceId]) -> Bool {
+  services.all_distinct(id => id)
+    and (every _, box in sketch.boxes { services.has(box.home) })
+    and every id in services {
+      any _, box in sketch.boxes { box.home == id }
+    }
+}
+
+spec fn are_dependencies(sketch: Sketch, edges: [Dependency]) -> Bool {
+  (every wire in sketch.wires {
     spec (from, to) = (sketch.home(wire.route.from), sketch.home(wire.route.to))
-    if wire.is_direct() {
-      numbers.has(from) and numbers.has(to) and numbers[to] <= numbers[from]
-    }
-  }
+    from == to or not wire.is_direct() or edges.has(Dependency { from, to })
+  }) and every edge in edges { reach.wiring(sketch).has(edge) }
+}
 
-  claim every at in 0..circle.size {
-    numbers.has(circle[at]) and numbers[circle[at]] == numbers[circle[0]]
-  }
-
-  prove every at in 0..circle.size {
-    every earlier in 0..=at { numbers[circle[at]] <= numbers[circle[earlier]] }
+spec fn lead_out_to(edges: [Dependency], services: [ServiceId], needs: [ServiceId]) -> Bool {
+  every id: ServiceId {
+    needs.has(id)
+      == (not services.has(id) and any edge in edges { services.has(edge.from) and edge.to == id })
   }
 }
 
-// The rest shows that choosing by `easiest` puts the smallest and quietest step first.
-
-spec fn does_need(needs: Needs, id: ServiceId, other: ServiceId) -> Bool {
-  needs.has(id) and needs[id].has(other)
-}
-
-spec fn step_of(services: [ServiceId], needs: Needs, id: ServiceId) -> [ServiceId] {
-  services.filter(it => does_need(needs, id, it) and does_need(needs, it, id))
-}
-
-spec fn are_borders(sketch: Sketch, services: [ServiceId], needs: Needs, borders: Borders) -> Bool {
-  every id in services {
-    borders.has(id)
-      and borders[id]
-        == sketch.wires.filter(it => is_cut_by(sketch, step_of(services, needs, id), it))
-  }
-}
-
-spec fn is_uncut(sketch: Sketch, waiting: [ServiceId], wire: Wire) -> Bool {
-  (from, to) = (sketch.home(wire.route.from), sketch.home(wire.route.to))
-  (from == monolith or waiting.has(from)) and (to == monolith or waiting.has(to))
-}
-
-spec fn rate_left(sketch: Sketch, border: [Wire], waiting: [ServiceId]) -> Int {
-  border.filter(wire => is_uncut(sketch, waiting, wire)).sum(wire => Int(wire.rate))
-}
-
-spec fn waits_for(waiting: [ServiceId], needs: Needs, id: ServiceId) -> Int {
-  waiting.count(it => does_need(needs, id, it))
-}
-
-spec fn is_easiest(
-  sketch: Sketch,
-  waiting: [ServiceId],
-  needs: Needs,
-  borders: Borders,
-  id: ServiceId,
-) -> Bool {
-  every other in waiting {
-    spec (size, other_size) = (waits_for(waiting, needs, id), waits_for(waiting, needs, other))
-    if does_need(needs, id, monolith) != does_need(needs, other, monolith) {
-      does_need(needs, other, monolith)
-    } else {
-      size < other_size
-        or (size == other_size
-          and borders.has(id)
-          and borders.has(other)
-          and rate_left(sketch, borders[id], waiting) <= rate_left(sketch, borders[other], waiting))
-    }
-  }
-}
-
-spec fn is_waiting(numbers: Map<ServiceId, Int>, at: Int, id: ServiceId) -> Bool {
-  not numbers.has(id) or numbers[id] >= at
-}
-
-// The services that were still waiting when the step with this number was chosen.
-spec fn waiting_at(services: [ServiceId], numbers: Map<ServiceId, Int>, at: Int) -> [ServiceId] {
-  services.filter(id => is_waiting(numbers, at, id))
-}
-
-proof fn waits_the_same(
+// Each group is all the services of one circle, or one that's in none. Those that are done are in
+// a group, and none is in two.
+spec fn are_grouped(
   services: [ServiceId],
-  these: Map<ServiceId, Int>,
-  those: Map<ServiceId, Int>,
-  at: Int,
-) {
-  require every id in services { is_waiting(these, at, id) == is_waiting(those, at, id) }
-  claim identical(waiting_at(services, these, at), waiting_at(services, those, at))
-}
-
-pub proof fn filter_twice<T: Exact>(
-  items: [T],
-  first: fn(T) -> Bool,
-  second: fn(T) -> Bool,
-  both: fn(T) -> Bool,
-) {
-  require every it in items { both(it) == (first(it) and second(it)) }
-  claim identical(items.filter(first).filter(second), items.filter(both))
-}
-
-spec fn took_easiest(
-  sketch: Sketch,
-  services: [ServiceId],
-  needs: Needs,
-  borders: Borders,
-  numbers: Map<ServiceId, Int>,
-  at: Int,
+  edges: [Dependency],
+  done: [ServiceId],
+  groups: [List<ServiceId>],
 ) -> Bool {
-  any id in services {
-    numbers.get(id) == at
-      and is_easiest(sketch, waiting_at(services, numbers, at), needs, borders, id)
-  }
-}
-
-// The steps list the sketch's services by their numbers, which follow what each needs.
-spec fn is_numbered(
-  sketch: Sketch,
-  services: [ServiceId],
-  needs: Needs,
-  numbers: Map<ServiceId, Int>,
-  steps: [Step],
-) -> Bool {
-  (every _, box in sketch.boxes { services.has(box.home) })
-    and (every id in services {
-      needs.has(id) and numbers.has(id) and 0 <= numbers[id] < steps.size
+  (every id in done {
+    any group in groups { group.has(id) }
+  })
+    and (every group in groups { not group.is_empty() and group.all_distinct(id => id) })
+    and (every group in groups {
+      every a in group {
+        every b: ServiceId {
+          group.has(b) == (services.has(b) and reach.are_in_one_circle(edges, a, b))
+        }
+      }
     })
-    and (every number, step in steps { step == services.filter(id => numbers[id] == number) })
-    and every a in services {
-      every b in services {
-        if needs[a].has(b) { numbers[b] <= numbers[a] } else { numbers[b] != numbers[a] }
+    and every later in 0..groups.size {
+      every earlier in 0..later {
+        every id in groups[earlier] { not groups[later].has(id) }
       }
     }
 }
 
-// What's left of a service's border has the rate that its step would print, if it went next.
-proof fn border_is_printed(
-  sketch: Sketch,
-  services: [ServiceId],
-  needs: Needs,
-  borders: Borders,
-  numbers: Map<ServiceId, Int>,
-  steps: [Step],
-  at: Int,
-  id: ServiceId,
-) {
-  require is_numbered(sketch, services, needs, numbers, steps),
-    are_borders(sketch, services, needs, borders)
-  require services.has(id), 0 <= at <= numbers[id]
-  claim rate_left(sketch, borders[id], waiting_at(services, numbers, at))
-    == rate_after(sketch, steps[..at], steps[numbers[id]])
-
-  spec waiting = waiting_at(services, numbers, at)
-  prove every it in services { steps[numbers[it]].has(it) }
-  prove every it in services {
-    if numbers[it] < at { steps[..at][numbers[it]].has(it) }
-  }
-
-  prove step_of(services, needs, id) == steps[numbers[id]]
-  prove every it in services {
-    waiting.has(it) == every step in steps[..at] { not step.has(it) }
-  }
-
-  prove every wire in sketch.wires {
-    if is_cut_by(sketch, steps[numbers[id]], wire) {
-      is_uncut(sketch, waiting, wire)
-        == every step in steps[..at] { not is_cut_by(sketch, step, wire) }
+// No step leaves out a service that's in a circle with one of its own.
+spec fn have_whole_circles(sketch: Sketch, steps: [Step]) -> Bool {
+  every step in steps {
+    every a in step.services {
+      every _, box in sketch.boxes {
+        if reach.are_in_one_circle(reach.wiring(sketch), a, box.home) {
+          step.services.has(box.home)
+        }
+      }
     }
   }
 }
 
-// If a service's step could go next, all that it needs is in that step, or has gone.
-proof fn is_ready(
-  sketch: Sketch,
-  services: List<ServiceId>,
-  edges: List<Dependency>,
-  needs: Needs,
-  numbers: Map<ServiceId, Int>,
-  steps: [Step],
-  at: Int,
-  id: ServiceId,
+spec fn are_unordered_steps(sketch: Sketch, steps: [Step]) -> Bool {
+  lists_each_once(sketch, steps)
+    and groups_only_circles(sketch, steps)
+    and have_whole_circles(sketch, steps)
+    and (every step in steps { are_needs_of(sketch, step.services, step.needs) })
+    and every step in steps {
+      is_permutation(
+        step.newly_cut,
+        sketch.wires.filter(it => is_cut_by(sketch, step.services, it)),
+      )
+    }
+}
+
+spec fn has_gone(earlier: [Step], id: ServiceId) -> Bool {
+  any step in earlier { step.services.has(id) }
+}
+
+spec fn is_ready(earlier: [Step], step: Step) -> Bool {
+  not step.services.is_empty()
+    and not has_gone(earlier, step.services[0])
+    and every id in step.needs { has_gone(earlier, id) }
+}
+
+// The step has just the wires that it would be the first to cut after these, and so their rate.
+spec fn has_first_cuts(sketch: Sketch, earlier: [Step], step: Step) -> Bool {
+  step.newly_cut.sum(wire => Int(wire.rate)) == rate_after(sketch, earlier, step.services)
+    and every wire: Wire {
+      step.newly_cut.has(wire)
+        == (sketch.wires.has(wire) and is_first_cut(sketch, earlier, step.services, wire))
+    }
+}
+
+spec fn is_one_of(steps: [Step], step: Step) -> Bool {
+  any it in steps {
+    identical(it.services, step.services) and identical(it.needs, step.needs)
+  }
+}
+
+spec fn are_ready_steps(sketch: Sketch, steps: [Step], earlier: [Step], ready: [Step]) -> Bool {
+  (every step in ready {
+    is_one_of(steps, step) and is_ready(earlier, step) and has_first_cuts(sketch, earlier, step)
+  })
+    and every step in steps {
+      if is_ready(earlier, step) { is_one_of(ready, step) }
+    }
+}
+
+spec fn goes_next(sketch: Sketch, steps: [Step], earlier: [Step], next: Step) -> Bool {
+  is_one_of(steps, next)
+    and is_ready(earlier, next)
+    and has_first_cuts(sketch, earlier, next)
+    and every other in steps {
+      if is_ready(earlier, other) and not other.services.has(monolith) {
+        not next.services.has(monolith)
+          and is_no_harder(sketch, earlier, next.services, other.services)
+      }
+    }
+}
+
+spec fn is_chosen_from(sketch: Sketch, steps: [Step], order: [Step]) -> Bool {
+  every at in 0..order.size { goes_next(sketch, steps, order[..at], order[at]) }
+}
+
+// The services are grouped into steps.
+
+proof fn adds_a_group(
+  services: [ServiceId],
+  edges: [Dependency],
+  done: Int,
+  groups: [List<ServiceId>],
+  group: List<ServiceId>,
 ) {
-  require is_numbered(sketch, services, needs, numbers, steps),
-    services.has(id),
-    0 <= at <= numbers[id]
-  require could_follow(sketch, steps[..at], steps[numbers[id]]), puts_needs_first(sketch, steps)
-  require every edge in edges { reach.wiring(sketch).has(edge) }
-  require every it in needs[id] { reach.reaches(edges, id, it) }
-  claim every it in needs[id] {
-    services.has(it) and (numbers[it] < at or numbers[it] == numbers[id])
+  require 0 <= done < services.size, are_grouped(services, edges, services[..done], groups)
+  require every it in groups { not it.has(services[done]) }
+  require group.all_distinct(id => id)
+  require every id: ServiceId {
+    group.has(id) == (services.has(id) and reach.are_in_one_circle(edges, services[done], id))
   }
 
-  spec group = services.filter(it => numbers[it] < at or numbers[it] == numbers[id])
-  prove every it in services { steps[numbers[it]].has(it) }
-  prove every wire in sketch.wires {
-    if wire.is_direct() and group.has(sketch.home(wire.route.from)) {
-      group.has(sketch.home(wire.route.to))
+  claim are_grouped(services, edges, services[..done + 1], groups + [group])
+
+  reach.reaches_is_a_chain(edges)
+  prove group.has(services[done])
+  prove every it in groups {
+    every id in it { not group.has(id) }
+  }
+
+  prove every a in group {
+    every b: ServiceId {
+      group.has(b) == (services.has(b) and reach.are_in_one_circle(edges, a, b))
     }
   }
 
-  prove reach.needs_no_other(edges, group)
-  proof reach.stays_within(edges, group)
+  prove (groups + [group])[groups.size] == group
 }
 
-proof fn waits_for_its_step(
+proof fn needs_follow_the_wires(sketch: Sketch, edges: [Dependency], step: Step) {
+  require are_dependencies(sketch, edges), lead_out_to(edges, step.services, step.needs)
+  claim are_needs_of(sketch, step.services, step.needs)
+
+  prove every edge in edges { depends_on(sketch, edge.from, edge.to) }
+}
+
+proof fn makes_a_step_of_each(
   sketch: Sketch,
   services: [ServiceId],
-  needs: Needs,
-  numbers: Map<ServiceId, Int>,
+  edges: [Dependency],
+  groups: [List<ServiceId>],
   steps: [Step],
-  at: Int,
-  id: ServiceId,
 ) {
-  require is_numbered(sketch, services, needs, numbers, steps),
-    services.has(id),
-    0 <= at <= numbers[id]
-  require every it in services {
-    if needs[id].has(it) { numbers[it] < at or numbers[it] == numbers[id] }
+  require are_the_services(sketch, services), are_dependencies(sketch, edges)
+  require are_grouped(services, edges, services, groups), steps.size == groups.size
+  require every at, step in steps {
+    identical(step.services, groups[at]) and lead_out_to(edges, step.services, step.needs)
   }
 
-  claim waits_for(waiting_at(services, numbers, at), needs, id) == steps[numbers[id]].size
+  claim lists_each_once(sketch, steps)
+  claim groups_only_circles(sketch, steps) and have_whole_circles(sketch, steps)
+  claim every step in steps { are_needs_of(sketch, step.services, step.needs) }
 
-  spec number = numbers[id]
-  proof filter_twice(
-    services,
-    it => is_waiting(numbers, at, it),
-    it => does_need(needs, id, it),
-    it => numbers.get(it) == number,
+  prove every at, group in groups { identical(group, steps[at].services) }
+  prove every id in services {
+    any step in steps { step.services.has(id) }
+  }
+
+  prove every step in steps {
+    every id in step.services { services.has(id) }
+  }
+
+  reach.reaches_all(edges, reach.wiring(sketch))
+  reach.reaches_all(reach.wiring(sketch), edges)
+  prove every step in steps { are_needs_of(sketch, step.services, step.needs) } by {
+    needs_follow_the_wires(sketch, edges, step)
+  }
+}
+
+// A step's rate doesn't depend on the order of its wires, or on how many filters they came through.
+
+proof fn filter_twice(
+  wires: [Wire],
+  first: fn(Wire) -> Bool,
+  second: fn(Wire) -> Bool,
+  both: fn(Wire) -> Bool,
+) {
+  require every it in wires { both(it) == (first(it) and second(it)) }
+  claim identical(wires.filter(first).filter(second), wires.filter(both))
+}
+
+proof fn narrows(
+  wires: [Wire],
+  some_wires: [Wire],
+  first: fn(Wire) -> Bool,
+  second: fn(Wire) -> Bool,
+  both: fn(Wire) -> Bool,
+) {
+  require is_permutation(some_wires, wires.filter(first))
+  require every it in wires { both(it) == (first(it) and second(it)) }
+  claim is_permutation(some_wires.filter(second), wires.filter(both))
+
+  permutation_filter(some_wires, wires.filter(first), second)
+  filter_twice(wires, first, second, both)
+}
+
+proof fn keeps_its_cuts(
+  sketch: Sketch,
+  crossing: [Wire],
+  services: [ServiceId],
+  own: Set<ServiceId>,
+) {
+  require are_crossing(sketch, crossing), every id: ServiceId { own.has(id) == services.has(id) }
+  claim is_permutation(
+    crossing.filter(wire => is_cut(sketch, own, wire)),
+    sketch.wires.filter(wire => is_cut_by(sketch, services, wire)),
   )
-  proof filter_is(waiting_at(services, numbers, at), it => does_need(needs, id, it))
+
+  narrows(
+    sketch.wires,
+    crossing,
+    wire => cuts.crosses(sketch, wire),
+    wire => is_cut(sketch, own, wire),
+    wire => is_cut_by(sketch, services, wire),
+  )
 }
 
-proof fn easiest_goes_first(
-  sketch: Sketch,
-  services: List<ServiceId>,
-  edges: List<Dependency>,
-  needs: Needs,
-  borders: Borders,
-  numbers: Map<ServiceId, Int>,
-  steps: List<Step>,
-  at: Int,
-  later: Int,
-) {
-  require is_numbered(sketch, services, needs, numbers, steps),
-    are_borders(sketch, services, needs, borders)
-  require 0 <= at < later < steps.size, not steps[later].is_empty()
-  require took_easiest(sketch, services, needs, borders, numbers, at)
-  require could_follow(sketch, steps[..at], steps[later]), puts_needs_first(sketch, steps)
-  require every edge in edges { reach.wiring(sketch).has(edge) }
-  require every id in services {
-    (every it in needs[id] { reach.reaches(edges, id, it) })
-      and if services.has(monolith) and numbers[id] >= numbers[monolith] { needs[id].has(monolith) }
+proof fn keeps_first_cuts(sketch: Sketch, earlier: [Step], gone: Set<ServiceId>, step: Step) {
+  require every id: ServiceId { gone.has(id) == has_gone(earlier, id) }
+  require is_permutation(
+    step.newly_cut,
+    sketch.wires.filter(it => is_cut_by(sketch, step.services, it)),
+  )
+  claim has_first_cuts(sketch, earlier, step.once_gone(sketch, gone))
+
+  narrows(
+    sketch.wires,
+    step.newly_cut,
+    it => is_cut_by(sketch, step.services, it),
+    it => not is_cut(sketch, gone, it),
+    it => is_first_cut(sketch, earlier, step.services, it),
+  )
+  permutation_sum(
+    step.newly_cut.filter(it => not is_cut(sketch, gone, it)),
+    sketch.wires.filter(it => is_first_cut(sketch, earlier, step.services, it)),
+    it => Int(it.rate),
+  )
+}
+
+proof fn has_those_gone(earlier: [Step], gone: Set<ServiceId>) {
+  require every id: ServiceId {
+    gone.has(id) == earlier.flat_map(step => step.services).has(id)
   }
 
-  claim is_no_harder(sketch, steps[..at], steps[at], steps[later])
+  claim every id: ServiceId { gone.has(id) == has_gone(earlier, id) }
+}
 
-  spec waiting = waiting_at(services, numbers, at)
-  spec id = services.first_where(
-    it => numbers[it] == at and is_easiest(sketch, waiting, needs, borders, it)
-  ) else 0
-  spec other = steps[later][0]
-  prove services.has(id) and numbers[id] == at and is_easiest(sketch, waiting, needs, borders, id)
-  prove services.has(other) and numbers[other] == later and waiting.has(other)
-  proof is_ready(sketch, services, edges, needs, numbers, steps, at, other)
-  prove needs[id].has(monolith) or not needs[other].has(monolith)
-  proof waits_for_its_step(sketch, services, needs, numbers, steps, at, id)
-  proof waits_for_its_step(sketch, services, needs, numbers, steps, at, other)
-  proof border_is_printed(sketch, services, needs, borders, numbers, steps, at, id)
-  proof border_is_printed(sketch, services, needs, borders, numbers, steps, at, other)
+proof fn keeps_ready_steps(
+  sketch: Sketch,
+  steps: [Step],
+  earlier: [Step],
+  gone: Set<ServiceId>,
+  ready: [Step],
+) {
+  require are_unordered_steps(sketch, steps)
+  require every id: ServiceId { gone.has(id) == has_gone(earlier, id) }
+  require every step: Step {
+    ready.has(step) == (steps.has(step) and is_ready(earlier, step))
+  }
+
+  claim are_ready_steps(sketch, steps, earlier, ready.map(step => step.once_gone(sketch, gone)))
+
+  prove every step in ready {
+    has_first_cuts(sketch, earlier, step.once_gone(sketch, gone))
+  } by {
+    keeps_first_cuts(sketch, earlier, gone, step)
+  }
+}
+
+// Some step is always ready, since a step needs only those that reach fewer services.
+
+spec fn reach_of(sketch: Sketch, id: ServiceId) -> Int {
+  sketch.boxes.values().count(box => reach.reaches(reach.wiring(sketch), id, box.home))
+}
+
+proof fn counts_fewer<T>(items: [T], few: fn(T) -> Bool, many: fn(T) -> Bool) {
+  require every it in items {
+    if few(it) { many(it) }
+  }
+
+  claim items.count(few) <= items.count(many)
+  claim if any it in items { many(it) and not few(it) } { items.count(few) < items.count(many) }
+}
+
+proof fn need_reaches_fewer(
+  sketch: Sketch,
+  steps: [Step],
+  step: Step,
+  id: ServiceId,
+  need: ServiceId,
+) {
+  require are_unordered_steps(sketch, steps),
+    steps.has(step),
+    step.services.has(id),
+    step.needs.has(need)
+  claim reach.reaches(reach.wiring(sketch), id, need)
+  claim reach_of(sketch, need) < reach_of(sketch, id)
+  claim any other in steps { other.services.has(need) }
+
+  spec wiring = reach.wiring(sketch)
+  reach.reaches_is_a_chain(wiring)
+  prove every wire in sketch.wires {
+    if wire.is_direct() {
+      reach.reaches(wiring, sketch.home(wire.route.from), sketch.home(wire.route.to))
+    }
+  } by {
+    reach.is_wired(sketch, wire)
+  }
+
+  prove reach.reaches(wiring, id, need)
+  prove any _, box in sketch.boxes { box.home == need }
+  prove not reach.reaches(wiring, need, id)
+  prove any box in sketch.boxes.values() { box.home == id }
+  prove reach.reaches(wiring, id, id)
+  counts_fewer(
+    sketch.boxes.values(),
+    box => reach.reaches(wiring, need, box.home),
+    box => reach.reaches(wiring, id, box.home),
+  )
+}
+
+// A service that hasn't gone is in a step that's ready, or depends on one.
+proof fn leads_to_ready(sketch: Sketch, steps: [Step], earlier: [Step], id: ServiceId) {
+  require are_unordered_steps(sketch, steps), every it in earlier { is_one_of(steps, it) }
+  require not has_gone(earlier, id), any step in steps { step.services.has(id) }
+  claim any step in steps {
+    is_ready(earlier, step)
+      and every it in step.services { reach.reaches(reach.wiring(sketch), id, it) }
+  }
+
+  decreases reach_of(sketch, id)
+
+  spec step = steps[steps.find_where(it => it.services.has(id)) else 0]
+  prove not has_gone(earlier, step.services[0])
+  if step.needs.first_where(it => not has_gone(earlier, it)) is some(need) {
+    need_reaches_fewer(sketch, steps, step, id, need)
+    leads_to_ready(sketch, steps, earlier, need)
+    reach.reaches_is_a_chain(reach.wiring(sketch))
+  }
+}
+
+// Choosing so, until no step is ready, keeps each of the order's rules.
+
+proof fn takes_ready_steps(sketch: Sketch, steps: [Step], order: [Step]) {
+  require is_chosen_from(sketch, steps, order)
+  claim every step in order { is_one_of(steps, step) }
+  claim every at in 0..order.size { is_ready(order[..at], order[at]) }
+  claim prints_its_rates(sketch, order) and cuts_each_wire_once(sketch, order)
+}
+
+proof fn takes_each_once(sketch: Sketch, steps: [Step], order: [Step]) {
+  require are_unordered_steps(sketch, steps), every step in order { is_one_of(steps, step) }
+  require every at in 0..order.size { is_ready(order[..at], order[at]) }
+  require every step in steps { not is_ready(order, step) }
+  claim lists_each_once(sketch, order)
+
+  prove every _, box in sketch.boxes { has_gone(order, box.home) } by {
+    if not has_gone(order, box.home) { leads_to_ready(sketch, steps, order, box.home) }
+  }
+}
+
+proof fn takes_needs_first(sketch: Sketch, order: [Step]) {
+  require lists_each_once(sketch, order)
+  require every step in order { are_needs_of(sketch, step.services, step.needs) }
+  require every at in 0..order.size { is_ready(order[..at], order[at]) }
+  claim puts_needs_first(sketch, order)
+
+  prove every later in 0..order.size {
+    every at in 0..later {
+      every id in order[later].services {
+        not has_gone(order[..at], id) and not order[at].needs.has(id)
+      }
+    }
+  }
+}
+
+proof fn goes_round(sketch: Sketch, circle: [ServiceId]) {
+  require is_circle(sketch, circle)
+  claim every at in 0..circle.size {
+    reach.are_in_one_circle(reach.wiring(sketch), circle[0], circle[at])
+  }
+
+  spec wiring = reach.wiring(sketch)
+  reach.reaches_is_a_chain(wiring)
+  prove every wire in sketch.wires {
+    if wire.is_direct() {
+      reach.reaches(wiring, sketch.home(wire.route.from), sketch.home(wire.route.to))
+    }
+  } by {
+    reach.is_wired(sketch, wire)
+  }
+
+  prove every at in 1..circle.size { reach.reaches(wiring, circle[at - 1], circle[at]) }
+  prove every at in 0..circle.size {
+    every earlier in 0..=at { reach.reaches(wiring, circle[earlier], circle[at]) }
+  }
+}
+
+proof fn takes_whole_circles(sketch: Sketch, order: [Step]) {
+  require have_whole_circles(sketch, order)
+  claim keeps_circles_together(sketch, order)
+
+  prove every circle: List<ServiceId> {
+    if is_circle(sketch, circle) {
+      every at in 0..circle.size {
+        reach.are_in_one_circle(reach.wiring(sketch), circle[0], circle[at])
+          and any _, box in sketch.boxes { box.home == circle[at] }
+      }
+    }
+  } by {
+    goes_round(sketch, circle)
+  }
+}
+
+proof fn monolith_waited(
+  sketch: Sketch,
+  steps: [Step],
+  earlier: [Step],
+  next: Step,
+  id: ServiceId,
+) {
+  require are_unordered_steps(sketch, steps), every it in earlier { is_one_of(steps, it) }
+  require goes_next(sketch, steps, earlier, next), next.services.has(monolith)
+  require not has_gone(earlier, id), any step in steps { step.services.has(id) }
+  claim reach.reaches(reach.wiring(sketch), id, monolith)
+
+  leads_to_ready(sketch, steps, earlier, id)
+}
+
+proof fn easiest_went_first(
+  sketch: Sketch,
+  steps: [Step],
+  earlier: [Step],
+  next: Step,
+  other: Step,
+) {
+  require goes_next(sketch, steps, earlier, next)
+  require is_one_of(steps, other), are_needs_of(sketch, other.services, other.needs)
+  require not other.services.is_empty(), not has_gone(earlier, other.services[0])
+  require could_follow(sketch, earlier, other.services)
+  claim is_no_harder(sketch, earlier, next.services, other.services)
+
+  prove is_ready(earlier, other)
+}
+
+proof fn keeps_every_rule(sketch: Sketch, steps: [Step], order: [Step]) {
+  require are_unordered_steps(sketch, steps), is_chosen_from(sketch, steps, order)
+  require every step in steps { not is_ready(order, step) }
+  claim keeps_circles_together(sketch, order) and groups_only_circles(sketch, order)
+  claim lists_each_once(sketch, order) and puts_needs_first(sketch, order)
+  claim puts_monolith_late(sketch, order) and puts_easiest_first(sketch, order)
+  claim prints_its_rates(sketch, order) and cuts_each_wire_once(sketch, order)
+  claim every step in order { are_needs_of(sketch, step.services, step.needs) }
+
+  takes_ready_steps(sketch, steps, order)
+  takes_each_once(sketch, steps, order)
+  takes_needs_first(sketch, order)
+  takes_whole_circles(sketch, order)
+  prove every later in 0..order.size {
+    every at in 0..later {
+      every id in order[later].services {
+        if order[at].services.has(monolith) { reach.reaches(reach.wiring(sketch), id, monolith) }
+      }
+    }
+  } by {
+    monolith_waited(sketch, steps, order[..at], order[at], id)
+  }
+
+  prove every later in 0..order.size {
+    every at in 0..later {
+      if could_follow(sketch, order[..at], order[later].services) {
+        is_no_harder(sketch, order[..at], order[at].services, order[later].services)
+      }
+    }
+  } by {
+    easiest_went_first(sketch, steps, order[..at], order[at], order[later])
+  }
 }

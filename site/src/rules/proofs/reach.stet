@@ -75,7 +75,7 @@ proof fn passes_along(
   if ids.has(from) { stays_within(edges, ids.filter(holds)) } else { stays_within(edges, [from]) }
 }
 
-proof fn reaches_is_a_chain(edges: [Dependency]) {
+pub proof fn reaches_is_a_chain(edges: [Dependency]) {
   claim every id: ServiceId { reaches(edges, id, id) }
   claim every edge in edges { reaches(edges, edge.from, edge.to) }
   claim every a: ServiceId {
