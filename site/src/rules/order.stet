@@ -34,6 +34,7 @@ pub fn extraction_order(sketch: Sketch) -> List<Step> {
   steps = unordered_steps(sketch)
   var order = List<Step>()
   while next_step(sketch, steps, order) is some(next) {
+    // Each step so far was the right one to follow those before it.
     invariant is_chosen_from(sketch, steps, order)
 
     order.push(next)

@@ -142,13 +142,7 @@ pub fn Network.reached_from(self, starts: [ServiceId]) -> Map<ServiceId, Set<Ser
   }
 
   var reached = Map<ServiceId, Set<ServiceId>>()
-  for start in starts {
-    invariant every from, ids in reached {
-      every id: ServiceId { ids.has(id) == reaches(@edges, from, id) }
-    }
-
-    reached[start] = @needs(start)
-  }
+  for start in starts { reached[start] = @needs(start) }
 
   reached
 }

@@ -149,25 +149,11 @@ proof fn adds_a_group(
   claim are_grouped(services, edges, services[..done + 1], groups + [group])
 
   reach.reaches_is_a_chain(edges)
-  prove group.has(services[done])
-  prove every it in groups {
-    every id in it { not group.has(id) }
-  }
-
-  prove every a in group {
-    every b: ServiceId {
-      group.has(b) == (services.has(b) and reach.are_in_one_circle(edges, a, b))
-    }
-  }
-
-  prove (groups + [group])[groups.size] == group
 }
 
 proof fn needs_follow_the_wires(sketch: Sketch, edges: [Dependency], step: Step) {
   require are_dependencies(sketch, edges), lead_out_to(edges, step.services, step.needs)
   claim are_needs_of(sketch, step.services, step.needs)
-
-  prove every edge in edges { depends_on(sketch, edge.from, edge.to) }
 }
 
 proof fn makes_a_step_of_each(
@@ -187,11 +173,6 @@ proof fn makes_a_step_of_each(
   claim groups_only_circles(sketch, steps) and have_whole_circles(sketch, steps)
   claim every step in steps { are_needs_of(sketch, step.services, step.needs) }
 
-  prove every at, group in groups { identical(group, steps[at].services) }
-  prove every id in services {
-    any step in steps { step.services.has(id) }
-  }
-
   prove every step in steps {
     every id in step.services { services.has(id) }
   }
@@ -205,16 +186,6 @@ proof fn makes_a_step_of_each(
 
 // A step's rate doesn't depend on the order of its wires, or on how many filters they came through.
 
-proof fn filter_twice(
-  wires: [Wire],
-  first: fn(Wire) -> Bool,
-  second: fn(Wire) -> Bool,
-  both: fn(Wire) -> Bool,
-) {
-  require every it in wires { both(it) == (first(it) and second(it)) }
-  claim identical(wires.filter(first).filter(second), wires.filter(both))
-}
-
 proof fn narrows(
   wires: [Wire],
   some_wires: [Wire],
@@ -227,7 +198,6 @@ proof fn narrows(
   claim is_permutation(some_wires.filter(second), wires.filter(both))
 
   permutation_filter(some_wires, wires.filter(first), second)
-  filter_twice(wires, first, second, both)
 }
 
 proof fn keeps_its_cuts(
@@ -309,15 +279,6 @@ spec fn reach_of(sketch: Sketch, id: ServiceId) -> Int {
   sketch.boxes.values().count(box => reach.reaches(reach.wiring(sketch), id, box.home))
 }
 
-proof fn counts_fewer<T>(items: [T], few: fn(T) -> Bool, many: fn(T) -> Bool) {
-  require every it in items {
-    if few(it) { many(it) }
-  }
-
-  claim items.count(few) <= items.count(many)
-  claim if any it in items { many(it) and not few(it) } { items.count(few) < items.count(many) }
-}
-
 proof fn need_reaches_fewer(
   sketch: Sketch,
   steps: [Step],
@@ -339,20 +300,12 @@ proof fn need_reaches_fewer(
     if wire.is_direct() {
       reach.reaches(wiring, sketch.home(wire.route.from), sketch.home(wire.route.to))
     }
-  } by {
-    reach.is_wired(sketch, wire)
   }
 
   prove reach.reaches(wiring, id, need)
   prove any _, box in sketch.boxes { box.home == need }
   prove not reach.reaches(wiring, need, id)
   prove any box in sketch.boxes.values() { box.home == id }
-  prove reach.reaches(wiring, id, id)
-  counts_fewer(
-    sketch.boxes.values(),
-    box => reach.reaches(wiring, need, box.home),
-    box => reach.reaches(wiring, id, box.home),
-  )
 }
 
 // A service that hasn't gone is in a step that's ready, or depends on one.
@@ -367,7 +320,6 @@ proof fn leads_to_ready(sketch: Sketch, steps: [Step], earlier: [Step], id: Serv
   decreases reach_of(sketch, id)
 
   spec step = steps[steps.find_where(it => it.services.has(id)) else 0]
-  prove not has_gone(earlier, step.services[0])
   if step.needs.first_where(it => not has_gone(earlier, it)) is some(need) {
     need_reaches_fewer(sketch, steps, step, id, need)
     leads_to_ready(sketch, steps, earlier, need)
@@ -422,11 +374,8 @@ proof fn goes_round(sketch: Sketch, circle: [ServiceId]) {
     if wire.is_direct() {
       reach.reaches(wiring, sketch.home(wire.route.from), sketch.home(wire.route.to))
     }
-  } by {
-    reach.is_wired(sketch, wire)
   }
 
-  prove every at in 1..circle.size { reach.reaches(wiring, circle[at - 1], circle[at]) }
   prove every at in 0..circle.size {
     every earlier in 0..=at { reach.reaches(wiring, circle[earlier], circle[at]) }
   }
