@@ -3,7 +3,9 @@ import unicode
 import ../rules/cuts
 import ../rules/opening { Opening }
 import ../rules/order
+import ../rules/score { Score }
 import ../rules/sketch { Sketch, monolith }
+import ../sentences/order_text
 import ../words
 
 const wordy = ascii_set_where(c => c is 'a'..='z' | 'A'..='Z' | '0'..='9')
@@ -60,9 +62,10 @@ fn steps(sketch: Sketch) -> List<Text> {
   var lines = List<Text>()
   for at, step in order.extraction_order(sketch) {
     (number, names) = ("{at + 1}. ", step.services.map(id => sketch.service_name(id)).join(" + "))
-    lines.push("{number}{titled(names, words.step_text(sketch, step))}")
+    lines.push("{number}{titled(names, order_text.step_text(sketch, step))}")
 
-    var details = sublist(words.work_heading, step.work().map(it => words.wire_text(sketch, it)))
+    var details =
+      sublist(order_text.work_heading, step.work().map(it => words.wire_text(sketch, it)))
     if step.services.size > 1 {
       details += remedies(sketch, Opening.of(sketch, step.services[0]))
     }
@@ -78,8 +81,14 @@ fn remedies(sketch: Sketch, opening: Opening) -> List<Text> {
     "Suggested to open this circle, but not applied",
     opening.wires.map(wire => words.remedy_text(sketch, wire)),
   )
-  if not opening.wires.is_empty() { lines.push(bullet(words.opening_text(opening))) }
-  lines + sublist(words.fixed_heading, opening.fixed.map(wire => words.fixed_text(sketch, wire)))
+  if not opening.wires.is_empty() {
+    lines.push(bullet(order_text.opening_text(opening, Score.of(opening.after))))
+  }
+
+  lines + sublist(
+    order_text.fixed_heading,
+    opening.fixed.map(wire => order_text.fixed_text(sketch, wire)),
+  )
 }
 
 // A bullet with these beneath it, or nothing if there are none.

@@ -4,8 +4,8 @@ import unicode
 import ../drawing/layout
 import ../drawing/scene
 import ../editing/naming
+import ../editing/rate_text
 import ../rules/sketch { BoxId, BoxKind, Name, Rate, Route, Sketch, WireKind }
-import ../words
 
 pub data Line { from: Name, kind: WireKind, to: Name, rate: Rate }
 pub data Mistake { line_number: Int, advice: Text }
@@ -19,7 +19,7 @@ pub fn read(text: Str) -> List<Line> fails Mistake {
     identity = (naming.key(line.from), line.kind, naming.key(line.to))
     edit total = found.get_or_insert(identity, Line { ..line, rate: 0 })
     total.rate = Rate.of(total.rate + line.rate)
-      else fail Mistake { line_number: index + 1, advice: words.rate_advice }
+      else fail Mistake { line_number: index + 1, advice: rate_text.advice }
   }
 
   found.values()
@@ -45,7 +45,7 @@ fn read_line(written: Str, line_number: Int) -> Line fails Mistake {
     fail Mistake { line_number, advice: "The rate after the tab is missing." }
   }
 
-  rate = words.read_rate(parts.rate) else fail Mistake { line_number, advice: words.rate_advice }
+  rate = rate_text.read(parts.rate) else fail Mistake { line_number, advice: rate_text.advice }
   (some(from), some(to)) = (Name.of(parts.from), Name.of(parts.to))
     else fail Mistake { line_number, advice: "That name is too long." }
   if parts.kind == :call and naming.key(from) == naming.key(to) {

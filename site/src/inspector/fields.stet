@@ -3,11 +3,11 @@
 import unicode
 import widgets/combobox
 import ../editing/naming
+import ../editing/rate_text
 import ../editing/search { Found }
 import ../rules/sketch { Name, Rate }
 import ../state/attention
 import ../state/document
-import ../words
 
 // The field of something new starts out empty, so that its first name needn't be deleted.
 pub view NameField(saved: Name, taken: [Text], on.rename: Name) {
@@ -52,12 +52,12 @@ fn problem_with(name: Str, taken: [Text]) -> Text? {
 pub view RateField(label: Str, saved: Rate, is_first: Bool, on.rate: Rate) {
   var typed: Text? = if is_first and attention.is_fresh { "" } else { none }
   var before = saved
-  live is_wrong = @typed is some(text) and not text.is_blank() and words.read_rate(text) is none
+  live is_wrong = @typed is some(text) and not text.is_blank() and rate_text.read(text) is none
 
   fn enter(text: Str) {
     if @typed is none { @before = saved }
     @typed = text
-    on.rate(words.read_rate(text) else @before)
+    on.rate(rate_text.read(text) else @before)
   }
 
   fn leave() {
@@ -79,7 +79,7 @@ pub view RateField(label: Str, saved: Rate, is_first: Bool, on.rate: Rate) {
     on.keydown.enter={Window.focus("inspector")}
   />
   if @is_wrong {
-    <small class="danger" role="alert">{words.rate_advice}</small>
+    <small class="danger" role="alert">{rate_text.advice}</small>
   }
 }
 

@@ -4,10 +4,10 @@ import widgets/toasts
 import ../editing/search
 import ../rules/merging { Merge }
 import ../rules/sketch { BoxId }
+import ../sentences/notices
 import ../state/attention
 import ../state/camera
 import ../state/document
-import ../words
 import ./fields { mode_for }
 
 pub view MergeField(id: BoxId) {
@@ -35,7 +35,7 @@ fn carry_out(merge: Merge) {
   before = document.newest()
   var after = copy before
   after.merge(merge) catch refusal {
-    toasts.show(words.refusal_notice(before, merge, refusal), kind: :warning)
+    toasts.show(notices.not_merged(before, merge, refusal), kind: :warning)
     return
   }
 
@@ -43,6 +43,6 @@ fn carry_out(merge: Merge) {
   attention.select(:box(merge.kept))
   camera.bring_into_view([merge.kept])
   Window.focus("inspector")
-  toasts.show(words.merge_notice(before, merge))
-  if words.merge_direct_notice(before, after, merge) is some(notice) { toasts.show(notice) }
+  toasts.show(notices.merged(before, merge))
+  if notices.merge_direct_notice(before, after, merge) is some(notice) { toasts.show(notice) }
 }

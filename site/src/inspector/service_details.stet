@@ -5,9 +5,9 @@ import ../editing/naming
 import ../panel/findings { Findings }
 import ../rules/moves { Move }
 import ../rules/sketch { BoxId, ServiceId, monolith }
+import ../sentences/notices
 import ../state/document
 import ../state/glide
-import ../words
 import ./box_picker { BoxPicker }
 import ./fields { NameField }
 
@@ -37,7 +37,7 @@ fn set_members(service: ServiceId, chosen: [BoxId]) {
   (joining, leaving) =
     (chosen.filter(id => not members.has(id)), members.filter(id => not chosen.has(id)))
   pinned = (joining + leaving).filter(id => document.current.is_pinned(id))
-  if not pinned.is_empty() { toasts.show(words.pin_notice(document.current, pinned)) }
+  if not pinned.is_empty() { toasts.show(notices.held_by_pins(document.current, pinned)) }
 
   glide.begin()
   document.change((edit it) => {

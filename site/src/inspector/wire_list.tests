@@ -1,5 +1,6 @@
 import test_tabs { css, open_tab, role }
 import ../driving { choose_plan, drag_over, figures, open_with, stored }
+import ../editing/rate_text
 import ../rules/samples { add, circle, wire }
 import ../rules/sketch { Sketch }
 
@@ -11,7 +12,7 @@ test "a rate counts as it's typed, and a mistake leaves the old one" {
   expect tab.texts(css(".wires span")) == ["Cart calls Pricing", "Pricing reads products"]
 
   tab.type("Rate at which Pricing reads products", "12x")
-  expect tab.is_visible(words.rate_advice) and figures(tab)[0] == "7,188"
+  expect tab.is_visible(rate_text.advice) and figures(tab)[0] == "7,188"
   tab.type("Rate at which Pricing reads products", "1,200")
   expect figures(tab)[0] == "5,188"
   tab.click("Remove the wire: Pricing reads products")

@@ -1,6 +1,8 @@
 // The part of a circle's step that suggests wires to decouple, and names those that can't be.
 import ../rules/opening { Opening }
+import ../rules/score { Score }
 import ../rules/sketch { ServiceId, Wire }
+import ../sentences/order_text
 import ../state/document
 import ../words
 
@@ -10,7 +12,7 @@ pub view Remedies(service: ServiceId, step: Int) {
   if not @opening.wires.is_empty() {
     <section class="remedies">
       <header>
-        <h3>{words.opening_heading(@opening)}</h3>
+        <h3>{order_text.opening_heading(@opening)}</h3>
         <button
           class="primary small"
           aria-label="Apply: open the circle at step {step}"
@@ -19,7 +21,7 @@ pub view Remedies(service: ServiceId, step: Int) {
           "Apply"
         </button>
       </header>
-      <small>{words.opening_text(@opening)}</small>
+      <small>{order_text.opening_text(@opening, Score.of(@opening.after))}</small>
       <ul>
         for wire in @opening.wires key wire.route { <Remedy wire={wire}/> }
       </ul>
@@ -27,10 +29,10 @@ pub view Remedies(service: ServiceId, step: Int) {
   }
   if not @opening.fixed.is_empty() {
     <section class="fixed">
-      <h3>{words.fixed_heading}</h3>
+      <h3>{order_text.fixed_heading}</h3>
       <ul>
         for wire in @opening.fixed key wire.route {
-          <li>{words.fixed_text(document.current, wire)}</li>
+          <li>{order_text.fixed_text(document.current, wire)}</li>
         }
       </ul>
     </section>

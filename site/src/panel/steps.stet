@@ -2,6 +2,7 @@
 import ../rules/order { Step }
 import ../rules/reach { Circle }
 import ../rules/strands
+import ../sentences/order_text
 import ../state/document
 import ../state/spotlight
 import ../words
@@ -33,10 +34,10 @@ view StepRow(step: Step, number: Int) {
     <div class="tags">
       for id in step.services { <ServiceTag id={id}/> }
     </div>
-    <p>{words.step_text(document.current, step)}</p>
+    <p>{order_text.step_text(document.current, step)}</p>
     if not step.work().is_empty() {
       <section class="work">
-        <h3>{words.work_heading}</h3>
+        <h3>{order_text.work_heading}</h3>
         <ul>
           for wire in step.work() key wire.route {
             <li>{words.wire_text(document.current, wire)}</li>

@@ -1,7 +1,8 @@
 // The Moves tab, which offers single moves that would help.
 import icons { Icon }
-import ../rules/changes { Problems }
+import ../rules/changes { Changes, Problems }
 import ../rules/moves { Suggestion }
+import ../sentences/effects
 import ../state/actions
 import ../state/document
 import ../state/spotlight
@@ -36,6 +37,7 @@ pub view Suggestions() {
 view Offer(suggestion: Suggestion, now: Problems) {
   move = suggestion.move
   names = words.box_names(document.current, move.boxes)
+  change = Changes.of_move(document.current, now, move)
 
   <li
     class="move"
@@ -51,7 +53,7 @@ view Offer(suggestion: Suggestion, now: Problems) {
       <ServiceTag id={move.to}/>
     </div>
     <ul class="effects">
-      for at, effect in words.effects(document.current, now, move) key at {
+      for at, effect in effects.of(document.current, change) key at {
         <li class={if effect.is_gain { "success" } else { "warning" }}>
           {effect.text}
         </li>

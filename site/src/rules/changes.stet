@@ -1,6 +1,7 @@
 // What gets better and what gets worse between two sets of boundaries. The four figures can't tell,
 // since one problem may take the place of another.
 import ./cuts
+import ./moves { Move }
 import ./reach { Circle, Network }
 import ./sketch { BoxId, OperationId, ServiceId, Sketch }
 
@@ -41,7 +42,9 @@ pub data Changes {
   traffic_saved: Int,
 }
 
-pub fn Changes.between(before: Problems, after: Problems) -> Changes {
+// What a move would change, from the problems that the sketch has before it.
+pub fn Changes.of_move(sketch: Sketch, before: Problems, move: Move) -> Changes {
+  after = Problems.of(moves.after(sketch, move))
   Changes {
     mended: before.split.filter(id => not after.split.has(id)),
     freed: before.circles.flatten().filter(id => not after.circles.any(it => it.has(id))),

@@ -6,7 +6,7 @@ import ../editing/naming
 import ../editing/subject { Subject }
 import ../rules/moves { Move }
 import ../rules/sketch { BoxKind, Sketch }
-import ../words
+import ../sentences/notices
 import ./attention
 import ./camera
 import ./document
@@ -23,7 +23,7 @@ pub fn add_box(kind: BoxKind) {
 
 pub fn remove(subject: Subject) {
   document.change((edit it) => subject.remove_from(edit it))
-  if subject is :service(id) and words.boundary_notice(document.current, id) is some(notice) {
+  if subject is :service(id) and notices.boundary_kept(document.current, id) is some(notice) {
     toasts.show(notice)
   }
 }
@@ -32,7 +32,7 @@ pub fn remove(subject: Subject) {
 pub fn change_ties<R: Owned>(make_change: fn(edit Sketch) -> R) -> R {
   before = document.newest()
   answer = document.change(make_change)
-  if words.direct_notice(before, document.current) is some(notice) { toasts.show(notice) }
+  if notices.direct_notice(before, document.current) is some(notice) { toasts.show(notice) }
   answer
 }
 

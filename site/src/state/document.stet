@@ -5,7 +5,7 @@ import widgets/toasts
 import ../example
 import ../exchange/damage
 import ../rules/sketch { Sketch }
-import ../words
+import ../sentences/notices
 
 const key = "sketch"
 
@@ -76,7 +76,7 @@ fn save(sketch: Sketch) {
   end_burst()
   if not is_replaced {
     forget_history()
-    toasts.show(words.stale_notice, kind: :warning)
+    toasts.show(notices.stale, kind: :warning)
   }
 }
 

@@ -6,7 +6,7 @@ import ../editing/gesture { Gesture, Intent }
 import ../editing/subject { Subject }
 import ../rules/links
 import ../rules/sketch { Sketch }
-import ../words
+import ../sentences/notices
 import ./actions
 import ./attention
 import ./camera
@@ -108,7 +108,7 @@ pub fn abandon() {
 fn finish(gesture: Gesture) {
   enclosed = gesture.enclosed(document.current)
   made = actions.change_ties((edit sketch) => gesture.apply(edit sketch))
-  if words.gesture_notice(document.current, gesture.intent, enclosed, made) is some(notice) {
+  if notices.after_gesture(document.current, gesture.intent, enclosed, made) is some(notice) {
     toasts.show(notice)
   }
 

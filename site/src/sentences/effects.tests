@@ -1,5 +1,12 @@
-import ./rules/model { Homes }
-import ./rules/samples { add, circle, wire }
+import ../rules/changes { Problems }
+import ../rules/model { Homes }
+import ../rules/moves { Move }
+import ../rules/samples { add, circle, wire }
+import ../rules/sketch { ServiceId }
+
+fn effects(sketch: Sketch, move: Move) -> List<Effect> {
+  of(sketch, Changes.of_move(sketch, Problems.of(sketch), move))
+}
 
 test "a move that costs traffic says so" {
   var sketch = Sketch()
@@ -7,7 +14,7 @@ test "a move that costs traffic says so" {
   books = circle(edit sketch, "Books", ids[2..])
   wire(edit sketch, ids[0], :call, ids[1], 1500)
   for name in ["Post", "Refund"] { _ = sketch.add_operation(name, ids[1..]) }
-  expect effects(sketch, Problems.of(sketch), Move { boxes: [ids[1]], to: books }) == [
+  expect effects(sketch, Move { boxes: [ids[1]], to: books }) == [
     Effect { text: "Makes 2 operations whole", is_gain: true },
     Effect { text: "1,500/min more over the network", is_gain: false },
   ]
@@ -32,7 +39,7 @@ fn expect_the_whole_truth(sketch: Sketch, move: Move) {
 
   freed = was.count((id, circle) => circle.size > 1 and now[id].size == 1)
   unshared = writers.count((_, counts) => counts.0 > 1 and counts.1 == 1)
-  said = effects(sketch, Problems.of(sketch), move)
+  said = effects(sketch, move)
   for (opening, count) in [("Frees", freed), ("Leaves", unshared)] {
     lines = said.filter(it => it.text.starts_with(opening))
     expect lines.size == min(count, 1)
@@ -42,12 +49,15 @@ fn expect_the_whole_truth(sketch: Sketch, move: Move) {
   var harms = Set<Text>()
   for id, circle in now {
     if circle.any(other => not was[id].has(other)) {
-      harms.add("Puts {service_names(sketch, circle)} in one circle")
+      harms.add("Puts {words.service_names(sketch, circle)} in one circle")
     }
   }
 
   worse = writers.filter((_, counts) => counts.1 > counts.0).keys()
-  if not worse.is_empty() { harms.add("Adds a writer to {box_names(sketch, worse)}") }
+  if not worse.is_empty() {
+    harms.add("Adds a writer to {words.box_names(sketch, worse)}")
+  }
+
   warnings = said.filter(it => not it.is_gain and not it.text.ends_with("over the network"))
   expect warnings.map(it => it.text).sorted() == harms.keys().sorted()
 }
