@@ -2,6 +2,7 @@
 // together, and the services that have been drawn round the boxes.
 import json { Json }
 import ./merging { Merge, Refusal }
+import ./ties
 
 pub const max_name_bytes = 120
 pub const max_rate = 1_000_000_000
@@ -265,13 +266,7 @@ pub fn Sketch.merge(edit self, merge: Merge) {
     operation.members = merge.members_after(operation.members)
   }
 
-  // An operation may now have both ends of an event or a copy, which a transaction can't wait for.
-  for edit wire in @wires {
-    if wire.plan == :decoupled and @operations.any((_, operation) => operation.ties(wire.route)) {
-      wire.plan = :direct
-    }
-  }
-
+  ties.make_direct(edit @wires, @operations)
   @boxes[merge.kept].is_pinned = gone.is_pinned or kept.is_pinned
   @boxes.retain((id, _) => id != merge.gone)
   @drop_empty_services()
@@ -305,8 +300,8 @@ pub fn Sketch.set_plan(edit self, routes: [Route], plan: WirePlan) {
 pub fn Sketch.remove_wire(edit self, route: Route) { @wires.retain(wire => wire.route != route) }
 
 pub fn Sketch.add_operation(edit self, name: Name, members: [BoxId]) -> OperationId {
-  @make_direct_within(members)
   @operations[@next_id] = Operation { name, members: Set.of(members.filter(id => @boxes.has(id))) }
+  ties.make_direct(edit @wires, @operations)
   @next_id += 1
   @next_id - 1
 }
@@ -317,22 +312,8 @@ pub fn Sketch.rename_operation(edit self, id: OperationId, name: Name) {
 
 pub fn Sketch.set_operation_members(edit self, id: OperationId, members: [BoxId]) {
   if not @operations.has(id) { return }
-  @make_direct_within(members)
   @operations[id].members = Set.of(members.filter(member => @boxes.has(member)))
-}
-
-// Takes back the events and copies between boxes that are about to be tied.
-fn Sketch.make_direct_within(edit self, ids: [BoxId]) {
-  claim identical(self, Sketch { ..old self, wires: @wires })
-  claim every wire in @wires {
-    if ids.has(wire.route.from) and ids.has(wire.route.to) { wire.plan != :decoupled }
-  }
-
-  for edit wire in @wires {
-    if wire.plan == :decoupled and ids.has(wire.route.from) and ids.has(wire.route.to) {
-      wire.plan = :direct
-    }
-  }
+  ties.make_direct(edit @wires, @operations)
 }
 
 pub fn Sketch.remove_operation(edit self, id: OperationId) {

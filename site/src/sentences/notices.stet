@@ -9,23 +9,9 @@ pub fn held_by_pins(sketch: Sketch, ids: [BoxId]) -> Text {
   "A pin kept {words.box_names(sketch, ids)} from moving."
 }
 
-// Names the events and copies that a change to an operation has made direct, if there are any.
-pub fn direct_notice(before: Sketch, now: Sketch) -> Text? {
-  tied = before.wires.filter(wire => not wire.is_direct() and now.is_tied(wire.route))
-  tied_notice(now, tied.map(wire => wire.route))
-}
-
-// The same for a merge, which gives wires new ends, and may make one out of two.
-pub fn merge_direct_notice(before: Sketch, now: Sketch, merge: Merge) -> Text? {
-  decoupled = before.wires.filter(wire => not wire.is_direct())
-  routes = Set.of(decoupled.map(wire => merge.route_after(wire.route)))
-  tied_notice(now, routes.keys().filter(route => route.from != route.to and now.is_tied(route)))
-}
-
-fn tied_notice(sketch: Sketch, tied: [Route]) -> Text? {
-  if tied.is_empty() { return none }
-  names = words.listed(tied.map(route => words.route_text(sketch, route)))
-  verb = if tied.size == 1 { "is" } else { "are" }
+pub fn made_direct(sketch: Sketch, routes: [Route]) -> Text {
+  names = words.listed(routes.map(route => words.route_text(sketch, route)))
+  verb = if routes.size == 1 { "is" } else { "are" }
   "{names} {verb} direct again, since a transaction can't wait for an event or a copy."
 }
 

@@ -1,11 +1,13 @@
-// Changes that can be asked for from more than one place.
+// Changes that can be asked for from more than one place, or that share a notice.
 import widgets/toasts
 import ../drawing/layout
 import ../drawing/placing
 import ../editing/naming
 import ../editing/subject { Subject }
+import ../rules/merging { Merge }
 import ../rules/moves { Move }
 import ../rules/sketch { BoxKind, Sketch }
+import ../rules/ties
 import ../sentences/notices
 import ./attention
 import ./camera
@@ -32,8 +34,29 @@ pub fn remove(subject: Subject) {
 pub fn change_ties<R: Owned>(make_change: fn(edit Sketch) -> R) -> R {
   before = document.newest()
   answer = document.change(make_change)
-  if notices.direct_notice(before, document.current) is some(notice) { toasts.show(notice) }
+  tell_of_direct_wires(before, document.current)
   answer
+}
+
+pub fn merge_boxes(merge: Merge) {
+  before = document.newest()
+  var after = copy before
+  after.merge(merge) catch refusal {
+    toasts.show(notices.not_merged(before, merge, refusal), kind: :warning)
+    return
+  }
+
+  document.set(after)
+  attention.select(:box(merge.kept))
+  camera.bring_into_view([merge.kept])
+  Window.focus("inspector")
+  toasts.show(notices.merged(before, merge))
+  tell_of_direct_wires(before, after, merge: merge)
+}
+
+fn tell_of_direct_wires(before: Sketch, now: Sketch, merge: Merge? = none) {
+  routes = ties.made_direct(before, now, merge)
+  if not routes.is_empty() { toasts.show(notices.made_direct(now, routes)) }
 }
 
 pub fn make_move(move: Move) {
