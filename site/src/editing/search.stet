@@ -26,36 +26,61 @@ pub fn likeness(typed: Phrase, row: Phrase) -> Likeness {
 
 fn Likeness.is_in_full(self) -> Bool { self is :same | :same_but_for_case }
 
-// Something that the text may mean, even if the field doesn't offer it. `name` is that of the box
-// that it's about.
-data Candidate<T> { item: T, likeness: Likeness, name: Phrase, is_offered: Bool }
+// Why a field can't take something that the text may mean.
+pub table Obstacle | note: Str {
+  there_already    | "there already"
+  out_of_place     | "can't be added here"
+}
 
-// Of two that are as like the text, the better is about a box that the text names in full. A tie
-// goes to one that's offered, unless both were typed in full.
-fn rank<T>(candidate: Candidate<T>, typed: Phrase) -> (Int, Int, Bool, Bool) {
-  Candidate { likeness, name, is_offered, .. } = candidate
-  if likeness.is_in_full() { return (Int(likeness), 0, false, is_offered) }
+// What the text most likely means. Enter takes the first row only if it's that.
+pub type Meant<T> =
+  | nothing  // Nothing is typed, or nothing is like it.
+  | first_row
+  | refused(T, Obstacle)
 
-  named_size = if has_words(typed.key, name.key) { name.key.size } else { 0 }
-  (Int(likeness), -named_size, not has_words(typed.spelling, name.spelling), not is_offered)
+// The rows are what the field can take, with the best first.
+pub data Found<T> { rows: List<T>, meant: Meant<T> }
+
+// Something that the text may mean. `name` is that of the box that it's about.
+data Candidate<T> { item: T, likeness: Likeness, name: Phrase, obstacle: Obstacle? }
+
+// The lowest is the best, and each field only settles ties in those above it. The middle two put
+// first a box that the text names in full: the longest such name, and then one in its own case.
+data Rank {
+  likeness: Int,
+  minus_name_size: Int = 0,
+  lacks_exact_name: Bool = false,
+  gives_way: Bool,
+}
+
+Rank is Ordered
+
+// Of two that were typed in full, one that's refused comes first, so that Enter doesn't take its
+// twin. Otherwise a tie goes to one that can be taken.
+fn rank<T>(candidate: Candidate<T>, typed: Phrase) -> Rank {
+  Candidate { likeness, name, obstacle, .. } = candidate
+  if likeness.is_in_full() {
+    return Rank { likeness: Int(likeness), gives_way: obstacle is none }
+  }
+
+  Rank {
+    likeness: Int(likeness),
+    minus_name_size: if has_words(typed.key, name.key) { -name.key.size } else { 0 },
+    lacks_exact_name: not has_words(typed.spelling, name.spelling),
+    gives_way: obstacle is not none,
+  }
 }
 
 fn has_words(text: Str, run: Str) -> Bool { " {text} ".contains(" {run} ") }
 
-// The rows have the best first. A `rival` is a better one that the field can't take, such as a wire
-// that's there already.
-pub data Found<T> { rows: List<T>, rival: T?, is_first_meant: Bool }
-
 fn ranked<T: Copy + Owned>(typed: Phrase, candidates: [Candidate<T>]) -> Found<T> {
   sorted = candidates.sorted_by(it => rank(it, typed))
-  rows = sorted.filter(it => it.is_offered).map(it => it.item)
-  match sorted.first() {
-    some(best) if not typed.key.is_empty() => Found {
-      rows,
-      rival: if best.is_offered { none } else { best.item },
-      is_first_meant: best.is_offered,
-    }
-    else => Found { rows, rival: none, is_first_meant: false }
+  rows = sorted.filter(it => it.obstacle is none).map(it => it.item)
+  if typed.key.is_empty() or sorted.is_empty() { return Found { rows, meant: :nothing } }
+
+  match sorted[0].obstacle {
+    some(obstacle) => Found { rows, meant: :refused(sorted[0].item, obstacle) }
+    none => Found { rows, meant: :first_row }
   }
 }
 
@@ -78,11 +103,17 @@ pub fn wires_to_add(sketch: Sketch, id: BoxId, text: Str) -> Found<Route> {
       item: route,
       likeness: like,
       name: names[if route.from == id { route.to } else { route.from }],
-      is_offered: is_wire_of(id, route) and not existing.has(route),
+      obstacle: obstacle_to_wire(existing.has(route), is_wire_of(id, route)),
     }
   })
 
   ranked(typed, candidates)
+}
+
+table obstacle_to_wire(is_there: Bool, is_own: Bool) -> Obstacle? {
+  true  | _     => :there_already
+  false | false => :out_of_place
+  false | true  => none
 }
 
 fn is_wire_of(id: BoxId, route: Route) -> Bool { (route.from == id) != (route.to == id) }
@@ -100,31 +131,33 @@ fn routes_between(sketch: Sketch, these: [BoxId], those: [BoxId]) -> List<Route>
 fn boxes_like(
   sketch: Sketch,
   typed: Phrase,
-  is_offered: fn(BoxId) -> Bool,
+  obstacle_to: fn(BoxId) -> Obstacle?,
 ) -> List<Candidate<BoxId>> {
   sketch.boxes.filter_map((id, box) => {
     name = Phrase.of(box.name)
     if not name.key.contains(typed.key) { return none }
-    Candidate { item: id, likeness: likeness(typed, name), name, is_offered: is_offered(id) }
+    Candidate { item: id, likeness: likeness(typed, name), name, obstacle: obstacle_to(id) }
   })
 }
 
 // The boxes that could join those that are chosen.
 pub fn boxes_to_add(sketch: Sketch, chosen: [BoxId], text: Str) -> Found<BoxId> {
   typed = Phrase.of(text)
-  ranked(typed, boxes_like(sketch, typed, id => not chosen.has(id)))
+  ranked(typed, boxes_like(sketch, typed, id => if chosen.has(id) { :there_already } else { none }))
 }
 
 // The other boxes of a box's kind. Equals are in order of their names.
 pub fn boxes_to_merge_into(sketch: Sketch, id: BoxId, text: Str) -> Found<BoxId> {
   (typed, kind) = (Phrase.of(text), sketch.boxes.get(id)?.kind)
-  alike = boxes_like(sketch, typed, other => other != id and sketch.boxes[other].kind == kind)
+  alike = boxes_like(sketch, typed, other => {
+    if other == id or sketch.boxes[other].kind != kind { :out_of_place } else { none }
+  })
 
-  // A box of the other kind counts only if the text is its very name, and then comes after one of
-  // this kind that has the name in any case.
-  candidates = alike.filter_map(it => {
-    if sketch.boxes[it.item].kind == kind { return it }
-    if it.likeness == :same { Candidate { ..it, likeness: :words_in_order } } else { none }
+  // A box of the other kind counts only if the text is its very name, and no box of this kind has
+  // that name in any case.
+  is_name_of_kind = alike.any(it => it.likeness.is_in_full() and sketch.boxes[it.item].kind == kind)
+  candidates = alike.filter(it => {
+    sketch.boxes[it.item].kind == kind or (it.likeness == :same and not is_name_of_kind)
   })
 
   ranked(typed, candidates.sorted_by(it => it.name.key))

@@ -1,8 +1,9 @@
 // A field for choosing several boxes by name.
 import widgets/combobox { MultiSelect, Option }
-import ../editing/search { Found }
+import ../editing/search
 import ../rules/sketch { BoxId }
 import ../state/document
+import ./search_field
 
 pub view BoxPicker(chosen: [BoxId], on.choose: List<BoxId>) {
   var query = ""
@@ -19,22 +20,15 @@ pub view BoxPicker(chosen: [BoxId], on.choose: List<BoxId>) {
       id="boxes"
       placeholder="Add a box"
       chosen={chosen.map(id => option_for(id))}
-      options={idle_rows(@found) + @found.rows.map(id => option_for(id))}
+      options={search_field.options_for(
+        @found,
+        "Type a name, or choose a box",
+        id => option_for(id),
+      )}
       on.search={@query = value}
       on.change={choose(value)}
     />
   </div>
-}
-
-// A MultiSelect's first row always starts out active. So unless the first box is what was meant, a
-// row that stands for no box comes before it, and Enter on that changes nothing.
-fn idle_rows(found: Found<BoxId>) -> List<Option> {
-  if found.rival is some(id) {
-    return [Option { value: "", label: "{option_for(id).label} (there already)" }]
-  }
-
-  if found.is_first_meant or found.rows.is_empty() { return [] }
-  [Option { value: "", label: "Type a name, or choose a box" }]
 }
 
 // A table says that it's one only if a module has the very same name.

@@ -1,10 +1,8 @@
 // Fields that change the sketch as they're typed in, so that nothing is lost however they're left.
 // While one is blank or holds a mistake, the sketch has the value from before the typing began.
 import unicode
-import widgets/combobox
 import ../editing/naming
 import ../editing/rate_text
-import ../editing/search { Found }
 import ../rules/sketch { Name, Rate }
 import ../state/attention
 import ../state/document
@@ -81,10 +79,4 @@ pub view RateField(label: Str, saved: Rate, is_first: Bool, on.rate: Rate) {
   if @is_wrong {
     <small class="danger" role="alert">{rate_text.advice}</small>
   }
-}
-
-// In a field that searches, Enter takes the active row. Unless the first is what was meant, none is
-// active until someone moves to it.
-pub fn mode_for<T>(found: Found<T>) -> combobox.Mode {
-  if found.is_first_meant { :auto_highlight } else { :suggest }
 }

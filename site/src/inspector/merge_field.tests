@@ -1,6 +1,6 @@
 import json
 import test_tabs { BrowserTab, css, open_tab, role }
-import ../driving { figures, offers, open_with, paste_wires, pick_from_menu, show_order, stored }
+import ../driving { figures, offers, open_with, paste_wires, show_order, stored }
 import ../example
 import ../rules/samples { add, circle, plan_wire, wire }
 import ../rules/sketch { Rate, Sketch, WirePlan }

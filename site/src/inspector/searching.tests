@@ -3,7 +3,6 @@ import random
 import test_tabs { BrowserTab, css, open_tab }
 import ../driving { figures, offers, open_with, pasted, pick_from_menu, stored }
 import ../example
-import ../exchange/wire_text
 import ../rules/samples
 import ../rules/sketch { BoxId, BoxKind, Name, Route, Sketch, WireKind }
 import ../words
@@ -63,6 +62,8 @@ test "a wire that's typed in full is listed first, however many others have its 
   sketch = pasted(lines.join("\n"))
   tab = open_with(sketch)
   tab.press_in(each("Orders module", "orders table"), "enter")
+  tab.click("Add a wire")
+  expect offers(tab).size == 30
   tab.type("Add a wire", "Orders writes orders")
   expect offers(tab)[0] == "Orders writes orders"
   tab.press("enter")

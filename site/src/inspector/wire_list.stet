@@ -1,13 +1,13 @@
 // Wires whose rates and plans can be changed, and the field that adds another.
 import icons { Icon }
-import widgets/combobox { Combobox }
 import ../editing/gesture
 import ../editing/search
 import ../rules/cuts
 import ../rules/sketch { BoxId, Route, Wire, WirePlan }
 import ../state/document
 import ../words
-import ./fields { RateField, mode_for }
+import ./fields { RateField }
+import ./search_field { SearchField }
 
 const most_offered = 30
 
@@ -68,31 +68,22 @@ pub view WireAdder(id: BoxId) {
   var query = ""
   live found = search.wires_to_add(document.current, id, @query)
 
-  // A rival is shown, though it can't be picked, to say why Enter does nothing.
-  live rivals: List<Route> = if @found.rival is some(route) { [route] } else { [] }
-
   fn add(route: Route) {
     document.change((edit it) => it.set_wire(route, gesture.first_rate))
     @query = ""
   }
 
-  <Combobox
+  <SearchField
     aria-label="Add a wire"
     placeholder="Add a wire: type a module or a table"
-    mode={mode_for(@found)}
     text={@query}
-    options={@rivals + @found.rows.first_items(most_offered)}
-    disabled={@rivals}
+    found={@found}
+    most_rows={most_offered}
+    shows_refusal={true}
     no_options="There's no such wire to add."
     on.input={@query = value}
     on.pick={add(value)}
   >
-    view row(route) {
-      {words.route_text(document.current, route)}
-      if @rivals.has(route) {
-        is_there = document.current.wires.any(wire => wire.route == route)
-        if is_there { " (there already)" } else { " (can't be added here)" }
-      }
-    }
-  </Combobox>
+    view label(route) { {words.route_text(document.current, route)} }
+  </SearchField>
 }

@@ -1,5 +1,5 @@
 import json
-import test_tabs { css, open_tab, role }
+import test_tabs { css, open_tab }
 import ../driving {
   choose_plan, downloaded, downloaded_plan, drag_over, figures, open_text, open_with, paste_wires,
   pasted, pick_from_menu, show_order, stored,
