@@ -1,36 +1,40 @@
-// Damage to a sketch's JSON that reading it as a Sketch would let through.
+// Reads a sketch's JSON, and refuses damage that decoding alone would let through.
 import json { Json }
 import ../rules/sketch { Sketch }
 
-// These are looked for before decoding, which would blame a wire for the loss of the boxes.
-const keys: List<Text> = ["boxes", "wires", "operations", "services", "next_id"]
-
 // An Int holds over 9.2 quintillion. What the browser keeps has the higher limit, so that work on
 // any file that opens outlasts a reload.
-const max_next_id_in_file = 9_000_000_000_000_000_000
-const max_next_id_in_browser = 9_100_000_000_000_000_000
-
-fn check(sketch: json.Node, max_next_id: Int) {
-  for key in keys {
-    if not sketch.at(key).has_value() { fail sketch.at(key).error("is missing") }
-  }
-
-  if sketch.at("next_id").int() > max_next_id {
-    fail sketch.at("next_id").error("leaves too little room to add to the sketch")
-  }
+pub table Source | max_next_id: Int {
+  file           | 9_000_000_000_000_000_000
+  browser        | 9_100_000_000_000_000_000
 }
 
-pub fn check_file(sketch: json.Node) { check(sketch, max_next_id_in_file) }
+// The text is a sketch, or else has one under the key `inside`.
+pub fn decode<T: Json + Owned>(text: Str, source: Source, inside: Str? = none) -> T {
+  found = json.parse(text)
+  sketch = if inside is some(key) { found.at(key) } else { found.root() }
 
-// Decoding skips a key that it doesn't know, and puts a default in place of one that's lost. So
-// this compares the text's keys with those that the page would save for what was decoded.
-pub fn decode_whole<T: Json + Owned>(text: Str) -> T {
+  // A sketch's own keys come before decoding, which would blame a wire for the loss of the boxes.
+  for it in as_saved(Sketch()).root().entries() { _ = required(sketch, it.name) }
+  if sketch.at("next_id").int() > source.max_next_id {
+    fail sketch.at("next_id").error("leaves too little room to add to the sketch")
+  }
+
   decoded = json.decode<T>(text)
-  check_keys(json.parse(text).root(), json.parse(json.encode(decoded)).root())
+  compare_keys(found.root(), as_saved(decoded).root())
   decoded
 }
 
-fn check_keys(found: json.Node, saved: json.Node) {
+// The keys that some JSON should have are always those that the page would save.
+fn as_saved<T: Json>(value: T) -> json.Doc { json.parse(json.encode(value)) }
+
+fn required(object: json.Node, key: Str) -> json.Node {
+  if not object.at(key).has_value() { fail object.at(key).error("is missing") }
+  object.at(key)
+}
+
+// Decoding skips a key that it doesn't know, and puts a default in place of one that's lost.
+fn compare_keys(found: json.Node, saved: json.Node) {
   match saved.value() {
     :object(members) => {
       for it in found.entries() {
@@ -38,16 +42,13 @@ fn check_keys(found: json.Node, saved: json.Node) {
       }
 
       for it in members {
-        if found.at(it.name).has_value() {
-          check_keys(found.at(it.name), it.value)
-        } else if it.name != "plan" {  // Older files have no plans.
-          fail found.at(it.name).error("is missing")
-        }
+        // Older files have no plans.
+        if it.name != "plan" { compare_keys(required(found, it.name), it.value) }
       }
     }
     :list(items) => {
       found_items = found.items().list()
-      for at, item in items { check_keys(found_items[at], item) }
+      for at, item in items { compare_keys(found_items[at], item) }
     }
     else => {}
   }
@@ -55,6 +56,5 @@ fn check_keys(found: json.Node, saved: json.Node) {
 
 // Reads the sketch that the browser has kept, unless it's damaged.
 pub fn read_kept(text: Str) -> Sketch? {
-  check(json.parse(text).root(), max_next_id_in_browser) catch _ { return none }
-  decode_whole<Sketch>(text) catch _ { return none }
+  decode<Sketch>(text, :browser) catch _ { return none }
 }

@@ -93,7 +93,6 @@ pub action open(file: File) {
   offer(Replacement { sketch, name: "The file's sketch", notice: "Opened the file." })
 }
 
-fn sketch_in(text: Str) -> Sketch {
-  damage.check_file(json.parse(text).at("service_boundary_sketch"))
-  damage.decode_whole<SketchFile>(text).service_boundary_sketch
+pub fn sketch_in(text: Str) -> Sketch {
+  damage.decode<SketchFile>(text, :file, inside: "service_boundary_sketch").service_boundary_sketch
 }

@@ -380,6 +380,16 @@ fn with_key(take tree: json.Tree, key: Str, value: json.Tree) -> json.Tree {
   tree
 }
 
+test "a lost outer key is named first, then too large a next_id, and then other damage" {
+  text = wrapped(with_next_id(Int.max_value())).replace(`"home"`, `"hom"`)
+  expect refusal_of(text.replace(`"wires"`, `"wirez"`))
+    == `"service_boundary_sketch.wires": is missing`
+  expect refusal_of(text)
+    == `"service_boundary_sketch.next_id": leaves too little room to add to the sketch`
+  expect refusal_of(text.replace("{Int.max_value()}", "2"))
+    == `"service_boundary_sketch.boxes[0][1].hom": is an unknown key`
+}
+
 fn refusal_of(text: Str) -> Text? {
   _ = sketch_in(text) catch problem { return problem.public_message() }
   none
