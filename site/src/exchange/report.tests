@@ -1,3 +1,5 @@
+import test_tabs { open_tab }
+import ../driving { downloaded_plan, pick_from_menu }
 import ../example
 import ../rules/samples { plan_wire }
 import ../rules/sketch { Name }
@@ -79,4 +81,45 @@ test "a circle's step has its work, and then its suggestion, marked as not appli
     "   - That would leave 7,188/min over the network, 1 split operation, 0 shared tables and 0 services in a circle.",
   ]
   expect lines[6].starts_with("3. ")
+}
+
+test "the plan has the order and the cuts" with test_tabs {
+  tab = open_tab("/")
+  lines = downloaded_plan(tab).lines().map(line => "{line}")
+  expect lines.has("- **Billing**: payments, Payments, ledger and Refunds")
+  expect lines.has("1. **Catalog**: Cuts 3 wires, 5,860/min.")
+  expect lines.any(
+    line => line.starts_with("2. **Billing + Ordering**: These depend on each other")
+  )
+  expect lines.has("- Reserve stock, across Ordering and Catalog")
+  expect lines.has("- orders, written by Ordering and Billing")
+  expect lines.has("- Pricing reads products, 3,200/min")
+}
+
+test "a blank sketch's plan has every section, and each says that there's nothing" with test_tabs {
+  tab = open_tab("/")
+  pick_from_menu(tab, "Start a blank sketch")
+  expect downloaded_plan(tab).lines().filter(line => not line.is_empty()) == [
+    "# Extraction plan",
+    "## Services",
+    "None.",
+    "## Order of extraction",
+    "None.",
+    "## Split operations",
+    "None.",
+    "## Tables with several writers",
+    "None.",
+    "## Wires over the network",
+    "None.",
+  ]
+}
+
+test "names that look like Markdown are still there when the plan is shown" with test_tabs {
+  tab = open_tab("/")
+  for (before, after) in [("Pricing module", "__init__"), ("products table", "Cache<Item>")] {
+    tab.press_in(before, "enter")
+    tab.type("Name", after)
+  }
+
+  expect downloaded_plan(tab).contains(`- \_\_init\_\_ reads Cache\<Item\>, 3,200/min`)
 }

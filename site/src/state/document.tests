@@ -1,9 +1,44 @@
 import json
 import test_tabs { BrowserTab, css, open_tab, role }
-import ../driving { pick_from_menu, stored }
+import ../driving { downloaded, figures, pick_from_menu, stored }
 import ../rules/samples
 
 with test_tabs
+
+test "the page says so if what was saved can't be read" {
+  tab = open_tab("/")
+  tab.store(:local, "sketch", "not a sketch")
+  tab.reload()
+  expect tab.has_text(role(:alert), "can't be read")
+}
+
+test "what can't be read can be downloaded, just as it was saved" {
+  text = each("not a sketch", "", " \{\"boxes\": [[1, \"Straße\r\n")
+  tab = open_tab("/")
+  tab.store(:local, "sketch", text)
+  tab.reload()
+  expect figures(tab) == ["7,188", "1", "1", "2"]
+  tab.click("Download its text")
+  expect downloaded(tab) == text
+}
+
+test "what can't be read is still what's downloaded once another tab has set it aside" {
+  tab = open_tab("/")
+  tab.store(:local, "sketch", "not a sketch")
+  tab.store(:local, "sketch.unread", "not a sketch", is_heard: false)
+  tab.store(:local, "sketch", json.encode(Sketch()), is_heard: false)
+  tab.click("Download its text")
+  expect downloaded(tab) == "not a sketch"
+}
+
+test "the page says so if it can't save, and keeps working" {
+  tab = open_tab("/")
+  tab.set_storage_full(true)
+  tab.click("Add a table")
+  expect tab.has_text(css("#notices"), "save")
+  tab.click("Add a table")
+  expect tab.count(css(".tile")) == 22
+}
 
 test "a tab that once failed to save doesn't erase what another has saved since" {
   (first, second) = (open_tab("/"), open_tab("/"))
