@@ -1,4 +1,5 @@
 import test_tabs { css, open_tab, role }
+import ./driving { drag_over, figures, paste_wires, pick_from_menu, services, show_order }
 
 with test_tabs
 
@@ -10,6 +11,39 @@ test "the first visit draws the example, with a rate on each wire that crosses a
   expect tab.texts(css(".tile:has(.writers) text")) == ["orders", "2 writers"]
   expect tab.texts(css(".tile:has(.split) .name")) == ["stock", "Inventory"]
   expect tab.texts(css(".region-label:has(.circle)")) == ["Ordering", "Billing"]
+}
+
+test "the first sketch in README.md goes as it says" {
+  tab = open_tab("/")
+  pick_from_menu(tab, "Start a blank sketch")
+  lines = """
+    Web calls Checkout 900
+    Checkout writes orders 300
+    Checkout calls Payments 120
+    Payments writes ledger 120
+    Payments writes orders 15
+    """
+  paste_wires(tab, lines)
+
+  // The first loop goes round Checkout and orders, and the second round Payments and ledger.
+  for (top, bottom) in [(-15, 150), (-205, -30)] {
+    tab.click("Circle")
+    drag_over(tab, [(-80, top), (190, top), (190, bottom), (-80, bottom)])
+  }
+
+  expect services(tab) == ["Checkout", "Payments"] and figures(tab) == ["1,035", "0", "1", "2"]
+  tab.click("Back")
+  show_order(tab)
+  expect tab.texts(css(".steps .tags")) == ["Payments Checkout", "Monolith"]
+  expect tab.texts(css(".steps p")) == [
+    "These depend on each other in a circle, so they go together. Cuts 3 wires, 1,035/min.",
+    "What's left stays where it is. Depends on Checkout.",
+  ]
+  expect tab.texts(css(".remedies li span")) == ["Payments writes orders, 15/min, as an event"]
+
+  tab.click("Apply: open the circle at step 1")
+  expect figures(tab) == ["1,035", "0", "0", "0"]
+  expect tab.texts(css(".steps .tags")) == ["Payments", "Checkout", "Monolith"]
 }
 
 test "the page fits a phone" {

@@ -105,6 +105,12 @@ test "a file opens just if its next_id is within the limit, and then leaves room
   expect_room_to_work(tab)
 }
 
+test "a file that's saved after its next_id has passed the limit doesn't open again" {
+  var sketch = sketch_in(wrapped(with_next_id(9_000_000_000_000_000_000)))
+  _ = samples.add(edit sketch, "One more")
+  expect (refusal_of(file_of(sketch)) else "It opened.").contains("next_id")
+}
+
 test "a sketch that the browser has kept with no ids left is treated as one that can't be read" {
   tab = open_tab("/")
   tab.store(:local, "sketch", with_next_id(Int.max_value() - each(0, 1, 1_000_000)))
