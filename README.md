@@ -33,7 +33,7 @@ The page opens on an example shop that has one of each problem.
    | Shared tables | 1 | Both services write orders. |
    | Services in a circle | 2 | Each of the two services depends on the other. |
 
-5. Click **Back**, and then the **Order** tab. It lists two steps.
+5. The panel is showing the new service, so click its back arrow, and then the **Order** tab. It lists two steps.
 
    | Step | What it says |
    |-|-|

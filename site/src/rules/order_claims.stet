@@ -1,4 +1,4 @@
-// What `extraction_order` promises, in words that share no code with it.
+// What `extraction_order` promises, said apart from how it works that out.
 part of order
 
 // Each of these services has a direct wire to the next, and the last has one to the first.
